@@ -1,0 +1,119 @@
+// The stops and routes, as the operator describes them and as they lie on the map.
+import json { Json }
+import ./geometry { Latitude, Longitude, Plane, Point, Road }
+
+// A display sends its stop's id as a line of text.
+pub type StopId = Text where is_stop_id(it), "must be letters, digits, - and _"
+
+fn is_stop_id(id: Str) -> Bool {
+  not id.is_empty() and id.bytes.all(c => c.is_letter() or c.is_digit() or c is '-' | '_')
+}
+
+pub type Name = Text where not it.is_blank(), "can't be blank"
+pub type Radius = Int where 1 <= it <= 10_000
+
+pub data StopPlan is Json {
+  id: StopId,
+  name: Name,
+  lat: Latitude,
+  lon: Longitude,
+  // If a route begins here, this is how far its loading area reaches.
+  terminus_metres: Radius = 120,
+}
+
+pub type Waypoint = stop(StopId) | bend(Latitude, Longitude)
+
+// One direction of a route. The way back is another plan, usually of the same name.
+pub data RoutePlan is Json { name: Name, path: List<Waypoint> }
+
+pub type BadNetwork =
+  | no_stops
+  | repeated_stop(id: Text)
+  | unknown_stop(route: Text, id: Text)
+  | bad_ends(route: Text)
+  | stops_coincide(route: Text, id: Text)
+
+pub BadNetwork is Shown {
+  fn text(self) -> LogLine {
+    match self {
+      :no_stops => "there are no stops"
+      :repeated_stop(id) => "two stops have the id {id}"
+      :unknown_stop(route, id) => "route {route} calls at {id}, which isn't a stop"
+      :bad_ends(route) => "route {route} has to begin and end with a stop"
+      :stops_coincide(route, id) => "route {route} reaches {id} at the same place as the last stop"
+    }
+  }
+}
+
+pub data Stop { id: Text, name: Text, point: Point, terminus_metres: Radius }
+
+// A route calls at the network's stop of this index, `at` metres from its terminus.
+pub data Call { stop: Size, at: Int }
+
+// Leg n of a route runs from call n to call n + 1.
+pub data Route { name: Text, destination: Text, terminus: Stop, road: Road, calls: List<Call> }
+
+pub fn Route.is_at_terminus(self, point: Point) -> Bool {
+  point.is_within(@terminus.terminus_metres, @terminus.point)
+}
+
+// Returns how far along the route its next call at a stop is, for a minibus that has come
+// `progress` metres. It's none if the minibus has passed the stop, or the route doesn't go there.
+pub fn Route.next_call(self, stop: Size, progress: Int) -> Int? {
+  @calls.first_where(call => call.stop == stop and call.at >= progress)?.at
+}
+
+// Other modules refer to a stop or a route by its index here.
+pub type Network {
+  pub readonly plane: Plane,
+  pub readonly stops: List<Stop> = [],
+  pub readonly routes: List<Route> = [],
+  stops_by_id: Map<Text, Size> = Map(),
+}
+
+pub fn Network.new(stops: [StopPlan], routes: [RoutePlan]) -> Network {
+  centre = stops.first() else fail BadNetwork.no_stops
+  var network = Network { plane: Plane { lat: centre.lat, lon: centre.lon } }
+  for stop in stops { network.add_stop(stop) }
+  for route in routes { network.add_route(route) }
+  network
+}
+
+fn Network.add_stop(edit self, plan: StopPlan) {
+  if @stops_by_id.has(plan.id) { fail BadNetwork.repeated_stop(plan.id) }
+  point = @plane.point(plan.lat, plan.lon)
+  @stops_by_id[plan.id] = @stops.size
+  @stops.push(Stop { id: plan.id, name: plan.name, point, terminus_metres: plan.terminus_metres })
+}
+
+fn Network.add_route(edit self, plan: RoutePlan) {
+  [:stop(first), .., :stop(last)] = plan.path else fail BadNetwork.bad_ends(plan.name)
+  terminus = @stops[@stop_on(plan, first)]
+  var road = Road.new(terminus.point), calls = List<Call>()
+  for waypoint in plan.path {
+    match waypoint {
+      :bend(lat, lon) => road.extend_to(@plane.point(lat, lon))
+      :stop(id) => {
+        stop = @stop_on(plan, id)
+        road.extend_to(@stops[stop].point)
+        if calls.last()?.at == road.length { fail BadNetwork.stops_coincide(plan.name, id) }
+        calls.push(Call { stop, at: road.length })
+      }
+    }
+  }
+
+  destination = @stops[@stop_on(plan, last)].name
+  @routes.push(Route { name: plan.name, destination, terminus, road, calls })
+}
+
+fn Network.stop_on(self, plan: RoutePlan, id: Str) -> Size {
+  @find_stop(id) else fail BadNetwork.unknown_stop(plan.name, id)
+}
+
+pub fn Network.find_stop(self, id: Str) -> Size? { @stops_by_id.get(id) }
+
+// Returns the nearest stop that's within so many metres of a point.
+pub fn Network.stop_near(self, point: Point, metres: Int) -> Size? {
+  nearest = try @stops.find_min_by(stop => point.metres_to(stop.point))
+  if point.is_within(metres, @stops[nearest].point) { nearest } else { none }
+}

@@ -1,0 +1,45 @@
+import ./town
+
+test "a route's calls are measured along its bends" {
+  route = town.new().routes[town.to_school]
+  expect route.calls.map(call => call.at) == [0, 1000, 2000, 3000]
+  expect route.destination == "School"
+}
+
+test "a call is ahead until the minibus is beyond it" {
+  network = town.new()
+  route = network.routes[town.outbound]
+  market = network.find_stop("market") else panic("the town has a market")
+  school = network.find_stop("school") else panic("the town has a school")
+  expect route.next_call(market, each(0, 1000)) == 1000
+  expect route.next_call(market, 1001) is none
+  expect route.next_call(school, 0) is none
+}
+
+test "a circular route calls at its terminus twice" {
+  network = Network.new(town.stops(), [town.route("9", ["town", "market", "town"])])
+  expect network.routes[0].next_call(0, 0) == 0 and network.routes[0].next_call(0, 1) == 2000
+}
+
+test "a terminus reaches 120 m by default" {
+  route = town.new().routes[town.outbound]
+  expect route.is_at_terminus(Point { east: 0, north: -120 })
+  expect not route.is_at_terminus(Point { east: 121, north: 0 })
+}
+
+test "the nearest stop is found only if it's near" {
+  expect town.new().stop_near(Point { east: 1060, north: 0 }, 60) == 1
+  expect town.new().stop_near(Point { east: 1061, north: 0 }, 60) is none
+}
+
+test "mistakes in the plans are refused" {
+  stops = town.stops()
+  expect Network.new([], []) fails :no_stops
+  expect Network.new(stops + [town.stop("fork", "Other", 5)], []) fails :repeated_stop("fork")
+  expect Network.new(stops, [town.route("9", ["town", "moon"])]) fails :unknown_stop("9", "moon")
+  expect Network.new(stops, [town.route("9", ["town"])]) fails :bad_ends("9")
+  expect Network.new(stops, [town.route("9", ["town", "town"])]) fails :stops_coincide("9", "town")
+
+  open_ended = RoutePlan { name: "9", path: [:stop("town"), :stop("fork"), :bend(0.0, 1.0)] }
+  expect Network.new(stops, [open_ended]) fails :bad_ends("9")
+}
