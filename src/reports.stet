@@ -1,0 +1,65 @@
+// What a feed says about a minibus, and how long that's believed.
+import json { Json }
+import ./geometry { Latitude, Longitude }
+
+// A number plate has one spelling here, so that two feeds' reports meet under the same key.
+pub type Plate = Text where not it.is_empty() and it.bytes.all(c => c is 'A'..='Z' | '0'..='9')
+
+// Operators write the same plate as "KDA 123A", "kda-123a" and so on.
+pub fn normalize_plate(written: Str) -> Plate? {
+  var plate = ""
+  for c in written.upper_ascii().bytes {
+    if c is 'A'..='Z' | '0'..='9' { plate.push(c) }
+  }
+
+  Plate.of(plate)
+}
+
+pub data Report {
+  plate: Plate,
+  time: Moment,
+  lat: Latitude,
+  lon: Longitude,
+  route: Text? = none,  // the route that the operator says it's serving
+}
+
+data Line is Json { plate: Text, time: Moment, lat: Latitude, lon: Longitude, route: Text? }
+
+pub type BadReport = malformed(json.Error) | no_plate | too_old | from_the_future
+
+pub BadReport is Shown {
+  fn text(self) -> LogLine {
+    match self {
+      :malformed(e) => "{e}"
+      :no_plate => "the plate has no letters or digits"
+      :too_old => "it's over {max_age} old"
+      :from_the_future => "it's dated over {max_lead} ahead"
+    }
+  }
+}
+
+const max_age = 90s
+
+// A tracker's clock may run a little fast. A report from further ahead would shut out the true
+// ones, and keep a silent minibus on the displays until that time came.
+const max_lead = 15s
+
+pub fn is_fresh(time: Moment, now: Moment) -> Bool { now - max_age <= time <= now + max_lead }
+
+pub fn parse(line: [u8], now: Moment) -> Report {
+  Line { plate, time, lat, lon, route } = json.decode<Line>(line) catch e {
+    fail BadReport.malformed(e)
+  }
+
+  if not is_fresh(time, now) {
+    fail if time < now { BadReport.too_old } else { BadReport.from_the_future }
+  }
+
+  Report {
+    plate: normalize_plate(plate) else fail BadReport.no_plate,
+    time,
+    lat,
+    lon,
+    route: if route is some(name) and not name.is_blank() { name.trim() } else { none },
+  }
+}

@@ -1,0 +1,35 @@
+import time
+
+test normalize_plate {
+  "KDA 123A"      => "KDA123A"
+  " kda-123a\t"   => "KDA123A"
+  "KDA\u{a0}123A" => "KDA123A"
+  " - "           => none
+}
+
+fn nine() -> Moment {
+  time.parse("2027-03-01T09:00:00Z") else panic("that's a time")
+}
+
+const sample = `{"plate":"kda 123a","time":"2027-03-01T12:00:00+03:00","lat":-1.5,"lon":36.75}`
+
+test "a report is read, whatever else is in it" {
+  report = Report { plate: "KDA123A", time: nine(), lat: -1.5, lon: 36.75 }
+  expect parse(sample, nine()) == report
+  expect parse(sample.replace("}", `,"route":"","speed":4}`), nine()) == report
+  expect parse(sample.replace("}", `,"route":"46"}`), nine()) == Report { ..report, route: "46" }
+}
+
+test "a report is believed from 15 s before its time until 90 s after" {
+  expect parse(sample, nine() + 90s) succeeds
+  expect parse(sample, nine() + 91s) fails :too_old
+  expect parse(sample, nine() - 15s) succeeds
+  expect parse(sample, nine() - 16s) fails :from_the_future
+  expect parse(sample.replace("2027", "9999"), nine()) fails :from_the_future
+}
+
+test "a damaged report is refused" {
+  expect parse(sample.replace("kda 123a", "?"), nine()) fails :no_plate
+  expect parse(sample.replace("-1.5", each("91", "1e999", "null")), nine()) fails :malformed(_)
+  expect parse(sample[..each(0..sample.size)], nine()) fails :malformed(_)
+}
