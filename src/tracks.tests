@@ -1,0 +1,43 @@
+// Each pair is a number of metres and the feed that reported it.
+fn after(marks: [(Int, Size)]) -> Track {
+  var track = Track.new(Mark { metres: marks[0].0, feed: marks[0].1 })
+  for (metres, feed) in marks[1..] { _ = track.advance(Mark { metres, feed }) }
+  track
+}
+
+test "a minibus is under way once it has driven 100 m forward" {
+  expect not after([(500, 0), (599, 0)]).is_under_way
+  expect after([(500, 0), (550, 0), (600, 0)]).is_under_way
+}
+
+test "GPS error neither turns a minibus nor takes it back" {
+  track = after([(0, 0), (500, 0), (426, 0), (480, 0)])
+  expect track.is_under_way and track.progress() == 500
+}
+
+test "a turn is noticed, however slowly the minibus comes back" {
+  expect not after([(0, 0), (500, 0), (475, 0), (450, 0), (425, 0)]).is_under_way
+}
+
+test "a minibus that turns twice is under way again" {
+  track = after([(0, 0), (500, 0), (300, 0), (400, 0)])
+  expect track.is_under_way and track.progress() == 400 and track.metres_followed() == 100
+}
+
+test "a second tracker that lags isn't a turn" {
+  expect after([(0, 0), (500, 0), (380, 1), (650, 0), (530, 1)]).is_under_way
+  expect not after([(0, 0), (500, 0), (275, 1)]).is_under_way
+}
+
+test "a second tracker that lags isn't a trip in the other direction" {
+  expect not after([(900, 0), (1020, 1)]).is_under_way
+}
+
+test "a minibus that only goes backward is never under way" (steps: List<u8>) {
+  var metres = 1_000_000, track = after([(metres, 0)])
+  for step in steps {
+    metres -= step
+    _ = track.advance(Mark { metres, feed: 0 })
+    expect not track.is_under_way
+  }
+}
