@@ -1,0 +1,82 @@
+import ./town { inbound, outbound, to_school }
+
+// One minibus in the town, which reports every 10 s.
+type Trip { network: Network, vehicle: Vehicle }
+
+fn Trip.new(east: Int, north: Int = 0, network: Network = town.new()) -> Trip {
+  fix = Fix { time: Moment.epoch(), point: Point { east, north }, feed: 0 }
+  Trip { vehicle: Vehicle.new(network, fix), network }
+}
+
+fn Trip.report(edit self, east: Int, north: Int = 0, feed: Size = 0, route: Text? = none) {
+  fix = Fix { time: @vehicle.last.time + 10s, point: Point { east, north }, feed, route }
+  @vehicle.observe(@network, fix)
+}
+
+// Drives along the main road, at 100 m a report.
+fn Trip.drive_to(edit self, east: Int) {
+  while @vehicle.last.point.east != east {
+    here = @vehicle.last.point.east
+    @report(here + (east - here).clamp(-100, 100))
+  }
+}
+
+fn Trip.routes(self) -> List<Size> { @vehicle.matches.map(found => found.route) }
+
+test "one position says nothing about the direction" { expect Trip.new(1500).routes() == [] }
+
+test "on a shared road both routes match, until they part" {
+  var trip = Trip.new(1500)
+  trip.drive_to(2400)
+  expect trip.vehicle.matches
+    == [Match { route: outbound, progress: 2400 }, Match { route: to_school, progress: 2400 }]
+  trip.report(2500, 100)
+  expect trip.vehicle.matches == [Match { route: to_school, progress: 2600 }]
+}
+
+test "the route that has been followed for longer wins" {
+  joining = town.route("7", ["school", "fork", "market"])
+  var trip = Trip.new(2800, 0, Network.new(town.stops(), town.routes() + [joining]))
+  trip.drive_to(1500)
+  expect trip.routes() == [inbound]
+}
+
+test "a feed's route name narrows the match, until that feed drops it" {
+  var trip = Trip.new(1500)
+  trip.report(1600, route: "111")
+  expect trip.routes() == [to_school]
+  trip.report(1700, feed: 1)
+  expect trip.routes() == [to_school]
+  trip.report(1800)
+  expect trip.routes() == [outbound, to_school]
+  trip.report(1900, route: "unheard of")
+  expect trip.routes() == []
+}
+
+test "a minibus that turns back leaves its route, and then joins the way home" {
+  var trip = Trip.new(1000)
+  trip.drive_to(1800)
+  trip.report(1720)
+  expect trip.routes() == []
+  trip.report(1620)
+  expect trip.routes() == [inbound]
+}
+
+test "a minibus on a detour is unmatched until it's driving the route again" {
+  var trip = Trip.new(2800)
+  trip.drive_to(2000)
+  trip.report(1900, -200)
+  expect trip.routes() == []
+  trip.report(1800)
+  expect trip.routes() == []
+  trip.report(1700)
+  expect trip.routes() == [inbound]
+}
+
+test "a minibus at the end of its route has finished" {
+  var trip = Trip.new(2500, 200)
+  trip.report(2500, 400)
+  expect trip.routes() == [to_school]
+  trip.report(2500, 500)
+  expect trip.routes() == []
+}
