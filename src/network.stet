@@ -117,3 +117,19 @@ pub fn Network.stop_near(self, point: Point, metres: Int) -> Size? {
   nearest = try @stops.find_min_by(stop => point.metres_to(stop.point))
   if point.is_within(metres, @stops[nearest].point) { nearest } else { none }
 }
+
+// Returns the stop whose loading area a point is in, or the nearest if there are several.
+pub fn Network.terminus_at(self, point: Point) -> Size? {
+  var nearest: Size? = none
+  for route in @routes {
+    if not route.is_at_terminus(point) { continue }
+    if nearest is some(other)
+        and point.metres_to(@stops[other].point) <= point.metres_to(route.terminus.point) {
+      continue
+    }
+
+    nearest = route.calls[0].stop
+  }
+
+  nearest
+}

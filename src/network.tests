@@ -43,3 +43,11 @@ test "mistakes in the plans are refused" {
   open_ended = RoutePlan { name: "9", path: [:stop("town"), :stop("fork"), :bend(0.0, 1.0)] }
   expect Network.new(stops, [open_ended]) fails :bad_ends("9")
 }
+
+test "where loading areas overlap, the nearer terminus is meant" {
+  stops = town.stops() + [town.stop("yard", "Yard", 100)]
+  network = Network.new(stops, town.routes() + [town.route("9", ["yard", "fork"])])
+  expect network.terminus_at(Point { east: 40, north: 0 }) == network.find_stop("town")
+  expect network.terminus_at(Point { east: 60, north: 0 }) == network.find_stop("yard")
+  expect network.terminus_at(Point { east: 1000, north: 0 }) is none
+}

@@ -12,6 +12,33 @@ pub data Match { route: Size, progress: Int }
 // Routes share roads. One that has been followed this much less far than another is ruled out.
 const match_margin_metres = 300
 
+// The cases that hold a number name a stop.
+pub type Activity =
+  | moving
+  | loading(Size)  // at the terminus of its route
+  | near(Size)     // driving by a terminus, where it may yet stop to load
+  | waiting(Size)  // standing at a stop along the way, for passengers
+  | held_up        // standing between stops
+  | parked
+
+// A minibus is standing once it has stayed within this distance of one place for this long.
+const halt_metres = 40
+const standing_after = 1m
+const parked_after = 1h
+
+// A minibus that stands this close to a stop is waiting at it.
+const stop_metres = 60
+
+// The place that the minibus hasn't moved on from, and when it got there.
+data Halt { point: Point, since: Moment }
+
+// A visit to a terminus. `has_strayed` is whether the last fix was outside the loading area.
+data Stay { stop: Size, has_strayed: Bool = false }
+
+// Crews circle and creep forward to find passengers, so a minibus hasn't left until it's this far
+// beyond the loading area.
+const clearance_metres = 100
+
 // The route name that a feed gave.
 data Sign { name: Text, feed: Size }
 
@@ -19,13 +46,16 @@ pub type Vehicle {
   pub readonly last: Fix,
   // It's empty until the minibus is matched, and has several routes while they can't be told apart.
   pub readonly matches: List<Match> = [],
+  pub readonly activity: Activity = :moving,
+  halt: Halt,
+  stay: Stay? = none,
   sign: Sign? = none,
   // There's a track for each route whose road the minibus is on.
   tracks: Map<Size, Track> = Map(),
 }
 
 pub fn Vehicle.new(network: Network, fix: Fix) -> Vehicle {
-  var vehicle = Vehicle { last: fix }
+  var vehicle = Vehicle { last: fix, halt: Halt { point: fix.point, since: fix.time } }
   vehicle.observe(network, fix)
   vehicle
 }
@@ -33,9 +63,38 @@ pub fn Vehicle.new(network: Network, fix: Fix) -> Vehicle {
 // Takes in the next fix, which mustn't be older than the last.
 pub fn Vehicle.observe(edit self, network: Network, fix: Fix) {
   @read_sign(fix)
+  @stay = next_stay(@stay, network, fix.point)
+  if not fix.point.is_within(halt_metres, @halt.point) {
+    @halt = Halt { point: fix.point, since: fix.time }
+  }
+
+  // Standing at a terminus ends a trip, so the way in says nothing about the way out.
+  stood_for = fix.time - @halt.since
+  if @stay is not none and stood_for >= standing_after { @tracks.clear() }
+
   @follow_routes(network, fix)
   @last = fix
   @matches = @routes_under_way(network)
+  if stood_for >= parked_after {
+    @activity = :parked
+  } else if @stay is some(stay) {
+    @activity = if @matches.is_empty() { :loading(stay.stop) } else { :near(stay.stop) }
+    if @matches.is_empty() { @matches = @routes_loading(network, stay) }
+  } else if stood_for >= standing_after {
+    stop = network.stop_near(@halt.point, stop_metres)
+    @activity = if stop is some(found) { :waiting(found) } else { :held_up }
+  } else {
+    @activity = :moving
+  }
+}
+
+// It takes two fixes in a row to end a stay, since one may be a GPS error.
+fn next_stay(stay: Stay?, network: Network, point: Point) -> Stay? {
+  if network.terminus_at(point) is some(stop) { return Stay { stop } }
+  Stay { stop, has_strayed } = try stay
+  terminus = network.stops[stop]
+  is_clear = not point.is_within(terminus.terminus_metres + clearance_metres, terminus.point)
+  if has_strayed and is_clear { none } else { Stay { stop, has_strayed: true } }
 }
 
 // A feed that never names routes doesn't erase what another feed has said.
@@ -76,4 +135,20 @@ fn Vehicle.routes_under_way(self, network: Network) -> List<Match> {
 
   has_finished = matches.all(found => found.progress >= network.routes[found.route].road.length)
   if has_finished { [] } else { matches }
+}
+
+// Returns the routes that begin where the minibus is staying. Inside a loading area, it hasn't
+// passed any stop. Just outside, it has to be on the route's road.
+fn Vehicle.routes_loading(self, network: Network, stay: Stay) -> List<Match> {
+  var matches = List<Match>()
+  for index, route in network.routes {
+    if not @may_serve(network, index) { continue }
+    if route.is_at_terminus(@last.point) {
+      matches.push(Match { route: index, progress: 0 })
+    } else if route.calls[0].stop == stay.stop and @tracks.get(index) is some(track) {
+      matches.push(Match { route: index, progress: track.progress() })
+    }
+  }
+
+  matches
 }

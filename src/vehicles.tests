@@ -80,3 +80,83 @@ test "a minibus at the end of its route has finished" {
   trip.report(2500, 500)
   expect trip.routes() == []
 }
+
+fn Trip.stand(edit self, time: Duration) {
+  until = @vehicle.last.time + time
+  while @vehicle.last.time < until { @report(@vehicle.last.point.east, @vehicle.last.point.north) }
+}
+
+const town_stop = 0
+const market = 1
+
+test "a minibus at the terminus is loading for each route that begins there" {
+  trip = Trip.new(0, -110)
+  expect trip.vehicle.activity == :loading(town_stop)
+  expect trip.vehicle.matches
+    == [Match { route: outbound, progress: 0 }, Match { route: to_school, progress: 0 }]
+}
+
+test "creeping forward at the terminus isn't leaving" {
+  var trip = Trip.new(-60)
+  for east in [-20, 30, 80, 130, 170, 210] {
+    trip.report(east)
+    expect trip.vehicle.activity != :moving
+    trip.stand(2m)
+    expect trip.vehicle.activity == :loading(town_stop)
+  }
+}
+
+test "one wild position at the terminus isn't leaving" {
+  var trip = Trip.new(0)
+  for east in [400, 0, 400, 0] {
+    trip.report(east)
+    expect trip.vehicle.activity != :moving
+  }
+}
+
+test "a minibus is moving once it's clear of the terminus" {
+  var trip = Trip.new(0)
+  trip.stand(10m)
+  trip.drive_to(200)
+  expect trip.vehicle.activity == :near(town_stop)
+  trip.drive_to(300)
+  expect trip.vehicle.activity == :moving and trip.routes() == [outbound, to_school]
+}
+
+test "a minibus that comes in to the terminus goes on to load" {
+  var trip = Trip.new(1000)
+  trip.drive_to(50)
+  expect trip.vehicle.activity == :near(town_stop) and trip.routes() == [inbound]
+  trip.stand(1m)
+  expect trip.vehicle.activity == :loading(town_stop) and trip.routes() == [outbound, to_school]
+}
+
+test "a terminus on another route's road isn't mistaken for a stop on that route" {
+  shuttle = town.route("7", ["market", "school"])
+  var trip = Trip.new(500, 0, Network.new(town.stops(), town.routes() + [shuttle]))
+  trip.drive_to(1000)
+  expect trip.vehicle.activity == :near(market) and trip.routes() == [outbound, to_school]
+  trip.stand(1m)
+  expect trip.vehicle.activity == :loading(market) and trip.routes() == [3]
+}
+
+test "standing for a minute is waiting at a stop, and being held up elsewhere" {
+  var trip = Trip.new(500)
+  trip.drive_to(980)
+  trip.stand(50s)
+  expect trip.vehicle.activity == :moving
+  trip.report(1005, 20)
+  expect trip.vehicle.activity == :waiting(market)
+  trip.drive_to(1500)
+  expect trip.vehicle.activity == :moving
+  trip.stand(1m)
+  expect trip.vehicle.activity == :held_up
+}
+
+test "a minibus that has stood for an hour is parked" {
+  var trip = Trip.new(each(0, 1500))
+  trip.stand(59m)
+  expect trip.vehicle.activity != :parked
+  trip.stand(1m)
+  expect trip.vehicle.activity == :parked
+}
