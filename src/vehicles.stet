@@ -1,7 +1,9 @@
 // Works out, from one minibus's positions, which routes it may be serving and what it's doing.
 import ./geometry { Point }
 import ./network { Network }
+import ./stopwatch { Step, Stopwatch }
 import ./tracks { Mark, Track }
+import ./travel_times { Lap }
 
 // A report, placed on the map.
 pub data Fix { time: Moment, point: Point, feed: Size, route: Text? = none }
@@ -20,6 +22,12 @@ pub type Activity =
   | waiting(Size)  // standing at a stop along the way, for passengers
   | held_up        // standing between stops
   | parked
+
+// Whether time that's spent like this is part of the time that the road takes.
+table Activity.is_driving(self) -> Bool {
+  :moving or :near(_) or :held_up       => true
+  :loading(_) or :waiting(_) or :parked => false
+}
 
 // A minibus is standing once it has stayed within this distance of one place for this long.
 const halt_metres = 40
@@ -42,6 +50,8 @@ const clearance_metres = 100
 // The route name that a feed gave.
 data Sign { name: Text, feed: Size }
 
+data Run { track: Track, stopwatch: Stopwatch = Stopwatch.new() }
+
 pub type Vehicle {
   pub readonly last: Fix,
   // It's empty until the minibus is matched, and has several routes while they can't be told apart.
@@ -50,18 +60,18 @@ pub type Vehicle {
   halt: Halt,
   stay: Stay? = none,
   sign: Sign? = none,
-  // There's a track for each route whose road the minibus is on.
-  tracks: Map<Size, Track> = Map(),
+  // There's one for each route whose road the minibus is on.
+  runs: Map<Size, Run> = Map(),
 }
 
 pub fn Vehicle.new(network: Network, fix: Fix) -> Vehicle {
   var vehicle = Vehicle { last: fix, halt: Halt { point: fix.point, since: fix.time } }
-  vehicle.observe(network, fix)
+  _ = vehicle.observe(network, fix)
   vehicle
 }
 
-// Takes in the next fix, which mustn't be older than the last.
-pub fn Vehicle.observe(edit self, network: Network, fix: Fix) {
+// Takes in the next fix, which mustn't be older than the last, and returns the laps that it ends.
+pub fn Vehicle.observe(edit self, network: Network, fix: Fix) -> List<Lap> {
   @read_sign(fix)
   @stay = next_stay(@stay, network, fix.point)
   if not fix.point.is_within(halt_metres, @halt.point) {
@@ -70,10 +80,15 @@ pub fn Vehicle.observe(edit self, network: Network, fix: Fix) {
 
   // Standing at a terminus ends a trip, so the way in says nothing about the way out.
   stood_for = fix.time - @halt.since
-  if @stay is not none and stood_for >= standing_after { @tracks.clear() }
+  if @stay is not none and stood_for >= standing_after { @runs.clear() }
 
-  @follow_routes(network, fix)
+  laps = @follow_routes(network, fix)
   @last = fix
+  @classify(network, stood_for)
+  laps
+}
+
+fn Vehicle.classify(edit self, network: Network, stood_for: Duration) {
   @matches = @routes_under_way(network)
   if stood_for >= parked_after {
     @activity = :parked
@@ -110,28 +125,45 @@ fn Vehicle.may_serve(self, network: Network, route: Size) -> Bool {
   if @sign is some(sign) { sign.name == network.routes[route].name } else { true }
 }
 
-fn Vehicle.follow_routes(edit self, network: Network, fix: Fix) {
-  var followed = Map<Size, Track>()
+fn Vehicle.follow_routes(edit self, network: Network, fix: Fix) -> List<Lap> {
+  took = if @activity.is_driving() { fix.time - @last.time } else { none }
+  var followed = Map<Size, Run>(), laps = List<Lap>()
   for index, route in network.routes {
-    earliest = @tracks.get(index)?.earliest_next() else 0
+    earliest = @runs.get(index)?.track.earliest_next() else 0
     metres = route.road.locate(fix.point, earliest) else continue
     mark = Mark { metres, feed: fix.feed }
-    var track = @tracks.swap_remove(index) else Track.new(mark)
-    _ = track.advance(mark)
-    followed[index] = track
+    var run = @runs.swap_remove(index) else {
+      followed[index] = Run { track: Track.new(mark) }
+      continue
+    }
+
+    from = run.track.progress()
+    if run.track.advance(mark) {
+      for time in run.stopwatch.run(route, Step { from, to: run.track.progress(), took }) {
+        if not run.track.is_under_way { continue }
+        laps.push(Lap { route: index, leg: time.leg, took: time.took, finished: fix.time })
+      }
+    } else {
+      run.stopwatch = Stopwatch.new()
+    }
+
+    followed[index] = run
   }
 
-  @tracks = followed
+  @runs = followed
+  laps
 }
 
 // Returns the routes that the minibus has driven along for longest, unless it has finished them.
 fn Vehicle.routes_under_way(self, network: Network) -> List<Match> {
-  candidates = @tracks.entry_list()
-    .filter(entry => { entry.value.is_under_way and @may_serve(network, entry.key) })
-  longest = candidates.map(entry => entry.value.metres_followed()).max() else return []
+  candidates = @runs.entry_list().filter(entry => {
+    entry.value.track.is_under_way and @may_serve(network, entry.key)
+  })
+
+  longest = candidates.map(entry => entry.value.track.metres_followed()).max() else return []
   matches = candidates
-    .filter(entry => entry.value.metres_followed() > longest - match_margin_metres)
-    .map(entry => Match { route: entry.key, progress: entry.value.progress() })
+    .filter(entry => entry.value.track.metres_followed() > longest - match_margin_metres)
+    .map(entry => Match { route: entry.key, progress: entry.value.track.progress() })
 
   has_finished = matches.all(found => found.progress >= network.routes[found.route].road.length)
   if has_finished { [] } else { matches }
@@ -145,8 +177,8 @@ fn Vehicle.routes_loading(self, network: Network, stay: Stay) -> List<Match> {
     if not @may_serve(network, index) { continue }
     if route.is_at_terminus(@last.point) {
       matches.push(Match { route: index, progress: 0 })
-    } else if route.calls[0].stop == stay.stop and @tracks.get(index) is some(track) {
-      matches.push(Match { route: index, progress: track.progress() })
+    } else if route.calls[0].stop == stay.stop and @runs.get(index) is some(run) {
+      matches.push(Match { route: index, progress: run.track.progress() })
     }
   }
 

@@ -1,7 +1,7 @@
 import ./town { inbound, outbound, to_school }
 
 // One minibus in the town, which reports every 10 s.
-type Trip { network: Network, vehicle: Vehicle }
+type Trip { network: Network, vehicle: Vehicle, laps: List<Lap> = [] }
 
 fn Trip.new(east: Int, north: Int = 0, network: Network = town.new()) -> Trip {
   fix = Fix { time: Moment.epoch(), point: Point { east, north }, feed: 0 }
@@ -10,7 +10,7 @@ fn Trip.new(east: Int, north: Int = 0, network: Network = town.new()) -> Trip {
 
 fn Trip.report(edit self, east: Int, north: Int = 0, feed: Size = 0, route: Text? = none) {
   fix = Fix { time: @vehicle.last.time + 10s, point: Point { east, north }, feed, route }
-  @vehicle.observe(@network, fix)
+  @laps += @vehicle.observe(@network, fix)
 }
 
 // Drives along the main road, at 100 m a report.
@@ -159,4 +159,32 @@ test "a minibus that has stood for an hour is parked" {
   expect trip.vehicle.activity != :parked
   trip.stand(1m)
   expect trip.vehicle.activity == :parked
+}
+
+fn Trip.leg_times(self, route: Size) -> List<(Size, Duration)> {
+  @laps.filter(lap => lap.route == route).map(lap => (lap.leg, lap.took))
+}
+
+test "loading isn't timed, a wait counts for its first minute, and a jam counts in full" {
+  var trip = Trip.new(0)
+  trip.stand(20m)
+  trip.drive_to(1000)
+  trip.stand(10m)
+  trip.drive_to(2500)
+  trip.stand(220s)
+  trip.drive_to(3000)
+
+  // The 100 m after the wait aren't timed, so 150 s for 900 m are scaled up. So are 308 s for 880
+  // m.
+  expect trip.leg_times(outbound) == [(0, 100s), (1, 150s * 10 / 9), (2, 350s)]
+  expect trip.leg_times(inbound) == []
+}
+
+test "the time before a turn isn't part of a lap" {
+  var trip = Trip.new(1000)
+  trip.drive_to(1800)
+  trip.stand(5m)
+  trip.drive_to(1200)
+  trip.drive_to(2000)
+  expect trip.leg_times(outbound) == [(1, 100s)]
 }
