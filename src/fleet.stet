@@ -1,0 +1,50 @@
+// All the minibuses that the feeds have reported, and what their trips have taught.
+import ./network { Network }
+import ./reports { Plate, Report }
+import ./travel_times { TravelTimes }
+import ./vehicles { Fix, Vehicle }
+
+// After a longer silence, there's no telling what a minibus did in between.
+const longest_gap = 3m
+
+// A silent minibus is kept until no report that's still fresh could continue its trip.
+const forget_after = 5m
+
+// A move that's further than this speed and this error can explain didn't happen.
+const top_metres_per_second = 40
+const error_metres = 250
+
+pub type Fleet {
+  pub readonly network: Network,
+  pub readonly vehicles: Map<Plate, Vehicle> = Map(),
+  pub readonly times: TravelTimes = TravelTimes.new(),
+}
+
+pub fn Fleet.new(take network: Network) -> Fleet { Fleet { network } }
+
+// Takes in a report from the feed with this number. Of all the feeds' reports, the newest counts.
+pub fn Fleet.accept(edit self, report: Report, feed: Size, now: Moment) {
+  point = @network.plane.point(report.lat, report.lon)
+  fix = Fix { time: report.time, point, feed, route: report.route }
+  if edit @vehicles.get(report.plate) is some(vehicle) {
+    // The last fix can be newer and yet not fresh, if this machine's clock has been set back.
+    if fix.time <= vehicle.last.time and reports.is_fresh(vehicle.last.time, now) { return }
+    if could_follow(vehicle.last, fix) {
+      for lap in vehicle.observe(@network, fix) { @times.record(lap) }
+      return
+    }
+  }
+
+  @vehicles[report.plate] = Vehicle.new(@network, fix)
+}
+
+fn could_follow(last: Fix, next: Fix) -> Bool {
+  gap = next.time - last.time
+  0s < gap <= longest_gap
+    and next.point.is_within(gap.seconds() * top_metres_per_second + error_metres, last.point)
+}
+
+// This only frees memory. A stale minibus is off the displays long before.
+pub fn Fleet.forget_silent(edit self, now: Moment) {
+  @vehicles.retain((_, vehicle) => (now - vehicle.last.time).abs() <= forget_after)
+}

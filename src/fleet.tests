@@ -1,0 +1,58 @@
+import ./town { outbound, report, second }
+
+// Each entry is a second, a place and a feed. A report arrives as soon as it's made.
+fn after(entries: [(Int, Int, Size)]) -> Fleet {
+  var fleet = Fleet.new(town.new())
+  for (at, east, feed) in entries { fleet.accept(report("KDA1", at, east), feed, second(at)) }
+  fleet
+}
+
+fn Fleet.progress(self) -> Int? { @vehicles["KDA1"].matches.first()?.progress }
+
+test "two feeds' reports make one trip" {
+  fleet = after([(0, 500, 0), (10, 650, 1), (20, 800, 0)])
+  expect fleet.vehicles.size == 1 and fleet.progress() == 800
+}
+
+test "a late or repeated report isn't a turn" {
+  var fleet = after([(0, 500, 0), (30, 900, 0)])
+  fleet.accept(report("KDA1", each(10, 30), 600), each(0, 1), second(35))
+  expect fleet.progress() == 900
+}
+
+test "an impossible jump starts the minibus afresh" {
+  expect after([(0, 500, 0), (10, 600, 0), (20, 1250, 0)]).progress() == 1250
+  expect after([(0, 500, 0), (10, 600, 0), (20, 1251, 0)]).progress() is none
+}
+
+test "a trip outlasts a short silence, but not a long one" {
+  expect after([(0, 500, 0), (10, 600, 0), (190, 800, 0)]).progress() == 800
+  expect after([(0, 500, 0), (10, 600, 0), (191, 800, 0)]).progress() is none
+}
+
+test "reports still count after the clock is set back" {
+  expect after([(3600, 500, 0), (0, 600, 0), (10, 700, 0)]).progress() == 700
+}
+
+test "silent minibuses are forgotten" {
+  var fleet = after([(0, 500, 0)])
+  fleet.forget_silent(second(300))
+  expect fleet.vehicles.size == 1
+  fleet.forget_silent(second(301))
+  expect fleet.vehicles.is_empty()
+}
+
+test "three trips teach a leg's time, and a trip that two feeds report is only one" {
+  var fleet = Fleet.new(town.new())
+  route = fleet.network.routes[outbound]
+  for plate in ["KDA1", "KDA2", "KDA3"] {
+    expect fleet.times.estimate(route, outbound, 1000, 2000, second(0)).longest == 360s
+    for step in 0..=12 {
+      for feed in 0..2 {
+        fleet.accept(report(plate, step * 20, 900 + step * 100), feed, second(step * 20))
+      }
+    }
+  }
+
+  expect fleet.times.estimate(route, outbound, 1000, 2000, second(0)).longest == 230s
+}
