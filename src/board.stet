@@ -1,0 +1,104 @@
+// What a stop's display shows.
+import format { Flat }
+import json { Json }
+import ./fleet { Fleet }
+import ./network { Network }
+import ./reports { Plate }
+import ./travel_times { Span }
+import ./vehicles { Match, Vehicle }
+
+// One message to a display. It replaces all earlier ones, and is void after `expires_at`.
+pub data Picture is Json {
+  stop: Text,
+  issued_at: Moment,
+  expires_at: Moment,
+  arrivals: List<Arrival>,  // the nearest first
+}
+
+pub data Arrival {
+  plate: Plate,
+  routes: List<Service>,  // several, if it could be serving any of them
+  metres: Int,
+  status: Flat<Status>,
+}
+
+pub data Service { name: Text, to: Text }
+
+// Only a minibus that's moving has a countdown.
+pub type Status = coming(Countdown) | loading(Place) | near(Place) | waiting(Place) | held_up
+
+pub Status is Json { tag = :member("status") }
+
+pub data Countdown { min_minutes: Int, max_minutes: Int }
+pub data Place { at: Text }
+
+// Returns what the stop with this index should show now.
+pub fn picture(fleet: Fleet, stop: Size, now: Moment, lifetime: Duration) -> Picture {
+  var arrivals = List<Arrival>()
+  for plate, vehicle in fleet.vehicles {
+    if arrival(fleet, plate, vehicle, stop, now) is some(found) { arrivals.push(found) }
+  }
+
+  arrivals.sort_by_int(found => found.metres)
+  Picture {
+    stop: fleet.network.stops[stop].name,
+    issued_at: now,
+    expires_at: now + lifetime,
+    arrivals,
+  }
+}
+
+fn arrival(fleet: Fleet, plate: Plate, vehicle: Vehicle, stop: Size, now: Moment) -> Arrival? {
+  network = fleet.network
+  if not reports.is_fresh(vehicle.last.time, now) { return none }
+  if not is_bound_for(network, vehicle, stop) { return none }
+  status: Status = match vehicle.activity {
+    :moving => :coming(countdown(time_to(fleet, vehicle, stop, now), now - vehicle.last.time))
+    :loading(at) => :loading(Place { at: network.stops[at].name })
+    :near(at) => :near(Place { at: network.stops[at].name })
+    :waiting(at) => :waiting(Place { at: network.stops[at].name })
+    :held_up => :held_up
+    :parked => return none
+  }
+
+  var routes = List<Service>(), metres = Int.max_value()
+  for found in vehicle.matches {
+    route = network.routes[found.route]
+    routes.push_unique(Service { name: route.name, to: route.destination })
+    metres = min(metres, call_at(network, found, stop) - found.progress)
+  }
+
+  Arrival { plate, routes, metres, status: Flat(status) }
+}
+
+// A minibus that could be serving several routes is promised only to the stops on all of them.
+fn is_bound_for(network: Network, vehicle: Vehicle, stop: Size) -> Bool {
+  not vehicle.matches.is_empty() and vehicle.matches.all(found => {
+    network.routes[found.route].next_call(stop, found.progress) is not none
+  })
+}
+
+fn call_at(network: Network, found: Match, stop: Size) -> Int {
+  network.routes[found.route].next_call(stop, found.progress)
+    else panic("the minibus is bound for this stop")
+}
+
+// The time from the minibus's last fix to the stop, whichever of its routes it's serving.
+fn time_to(fleet: Fleet, vehicle: Vehicle, stop: Size, now: Moment) -> Span {
+  var span = Span { shortest: forever, longest: 0s }
+  for found in vehicle.matches {
+    route = fleet.network.routes[found.route]
+    to = call_at(fleet.network, found, stop)
+    span = span.covering(fleet.times.estimate(route, found.route, found.progress, to, now))
+  }
+
+  span
+}
+
+// Since its last fix the minibus may have driven on or stood still, so the fix's age brings only
+// the early end forward. Both ends are rounded outward.
+fn countdown(span: Span, age: Duration) -> Countdown {
+  earliest = max(span.shortest - max(age, 0s), 0s)
+  min_minutes = earliest.seconds() / 60
+  Countdown { min_minutes, max_minutes: max(span.longest.ms().ceil_div(60_000), min_minutes + 1) }
+}

@@ -1,0 +1,80 @@
+import ./town { report, second }
+
+fn Fleet.hear(edit self, plate: Plate, at_second: Int, east: Int) {
+  @accept(report(plate, at_second, east), 0, second(at_second))
+}
+
+// A fleet of one minibus, which reported from each of these places, every 30 s until second 0.
+fn after(places: [Int]) -> Fleet {
+  var fleet = Fleet.new(town.new())
+  for index, east in places { fleet.hear("KDA1", (index + 1 - places.size) * 30, east) }
+  fleet
+}
+
+fn shown(fleet: Fleet, stop: Str, at_second: Int = 0) -> Picture {
+  index = fleet.network.find_stop(stop) else panic("the town has no such stop")
+  picture(fleet, index, second(at_second), 30s)
+}
+
+fn statuses(fleet: Fleet, stop: Str, at_second: Int = 0) -> List<Status> {
+  shown(fleet, stop, at_second).arrivals.map(arrival => arrival.status.value)
+}
+
+fn coming(min_minutes: Int, max_minutes: Int) -> Status {
+  :coming(Countdown { min_minutes, max_minutes })
+}
+
+test "a picture lists the nearest minibus first, as JSON" {
+  var fleet = after([0])
+  fleet.hear("KDB2", -30, 400)
+  fleet.hear("KDB2", 0, 600)
+  routes = `"routes":[{"name":"46","to":"Estate"},{"name":"111","to":"School"}]`
+  times = `"issued_at":"2027-01-15T08:00:00.000Z","expires_at":"2027-01-15T08:00:30.000Z"`
+  first = `{"status":"coming","plate":"KDB2",`
+    + routes
+    + `,"metres":1400,"min_minutes":2,"max_minutes":9}`
+  last = `{"status":"loading","plate":"KDA1",` + routes + `,"metres":2000,"at":"Town"}`
+  expect json.encode(shown(fleet, "fork"))
+    == "\{\"stop\":\"Fork\",{times},\"arrivals\":[{first},{last}]}"
+}
+
+test "a minibus that may turn off isn't promised beyond the turning" {
+  expect statuses(after([1500, 1800]), each("estate", "school")) == []
+  expect statuses(after([2400, 2700]), "estate") == [coming(0, 2)]
+}
+
+test "a standing minibus has no countdown" {
+  expect statuses(after([700, 990, 990, 990]), "fork") == [:waiting(Place { at: "Market" })]
+  expect statuses(after([300, 600, 600, 600]), "fork") == [:held_up]
+  expect statuses(after([0, 150]), "fork") == [:near(Place { at: "Town" })]
+  expect statuses(after(List.filled(121, 0)), "fork") == []
+}
+
+test "a minibus is gone once it has passed the stop, even if its GPS slips back" {
+  expect statuses(after([700, 1000]), "market") == [coming(0, 1)]
+  expect statuses(after([700, 1001]), "market") == []
+  expect statuses(after([700, 1020, 980]), "market") == []
+}
+
+test "a minibus that turns back is gone, and comes to the stops behind it" {
+  expect statuses(after([1500, 1800, 1720]), each("market", "fork")) == []
+  expect statuses(after([1500, 1800, 1720, 1500]), "fork") == []
+  expect statuses(after([1500, 1800, 1720, 1500]), "market") == [coming(0, 3)]
+}
+
+test "a silent minibus's range widens, and then it's gone" {
+  fleet = after([300, 600])
+  expect statuses(fleet, "fork", 0) == [coming(2, 9)]
+  expect statuses(fleet, "fork", 90) == [coming(0, 9)]
+  expect statuses(fleet, "fork", each(91, -16)) == []
+}
+
+test "the range follows what earlier minibuses took" {
+  var fleet = after([700, 1000])
+  expect statuses(fleet, "fork") == [coming(1, 6)]
+  for plate in ["KDB1", "KDB2", "KDB3"] {
+    for step in 0..=12 { fleet.hear(plate, step * 60 - 1000, 900 + step * 100) }
+  }
+
+  expect statuses(fleet, "fork") == [coming(8, 12)]
+}
