@@ -1,0 +1,33 @@
+// Serves the stops' displays. Each has a task of its own, which makes a picture just before it
+// sends it. So nothing is queued for a display, and a slow one delays only itself.
+import json
+import tasks
+import server/listener
+import ./keeper { Keeper }
+
+const max_id_bytes = 1024
+
+pub data Settings {
+  refresh: Duration,
+  rows: Size?,  // the most arrivals to send
+}
+
+// A message outlasts two late or lost refreshes.
+fn Settings.lifetime(self) -> Duration { @refresh * 3 }
+
+// Reads a stop's id, and then sends that stop's picture at each refresh.
+pub fn serve(edit display: listener.Connection, settings: Settings) {
+  display.mark_idle()
+  id = display.read_line(max_id_bytes).utf8_lossy()
+  stop = Keeper.find_stop(id.trim()) else return display.send("\{\"error\":\"no such stop\"}\n")
+
+  // A display that takes nothing for this long has only void messages waiting.
+  display.write_timeout = settings.lifetime()
+  loop {
+    var picture = Keeper.picture(stop, Clock.now(), settings.lifetime())
+    if settings.rows is some(rows) { picture.arrivals.truncate(rows) }
+    display.send("{json.encode(picture)}\n")
+    display.flush()
+    if tasks.sleep(settings.refresh) is not :woke { return }
+  }
+}
