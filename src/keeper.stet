@@ -3,12 +3,19 @@
 import ./board { Picture }
 import ./fleet { Fleet }
 import ./network { Network }
+import ./reports { Report }
 
-pub shared port Keeper = State { find_stop, picture }
+pub shared port Keeper = State { accept, forget_silent, find_stop, picture }
 
 pub type State { fleet: Fleet }
 
 pub fn State.new(take network: Network) -> State { State { fleet: Fleet.new(network) } }
+
+pub fn State.accept(edit self, report: Report, feed: Size, now: Moment) {
+  @fleet.accept(report, feed, now)
+}
+
+pub fn State.forget_silent(edit self, now: Moment) { @fleet.forget_silent(now) }
 
 pub fn State.find_stop(self, id: Str) -> Size? { @fleet.network.find_stop(id) }
 

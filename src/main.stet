@@ -1,17 +1,20 @@
-// minibus-board NETWORK --listen HOST:PORT [--refresh TIME] [--rows N]
+// minibus-board NETWORK --feed HOST:PORT... --listen HOST:PORT [--refresh TIME] [--rows N]
 import cli
 import io
 import json { Json }
 import net
 import settings
+import tasks
 import server/listener
 import ./displays
+import ./feeds
 import ./keeper { Keeper }
 import ./network { Network, RoutePlan, StopPlan }
 
 // Follows minibuses by their operators' feeds, and tells each stop's display what's coming.
 data Options {
   network: cli.File,
+  feed: Feeds,             // an operator's feed; give this once for each
   listen: net.Address,     // where displays connect
   refresh: Refresh = 10s,  // how often a display gets a new picture
   rows: Rows?,             // send only this many of the nearest minibuses
@@ -19,10 +22,12 @@ data Options {
 
 Options is cli.Cli {
   network as "NETWORK"
+  feed as "--feed HOST:PORT"
   listen as "--listen HOST:PORT"
   refresh as "--refresh TIME"
 }
 
+type Feeds = List<settings.Peer> where not it.is_empty(), "give at least one"
 type Refresh = Duration where 100ms <= it <= 1m, "must be 100ms to 1m"
 type Rows = Size where it >= 1, "must be at least 1"
 
@@ -31,6 +36,15 @@ data NetworkFile is Json { stops: List<StopPlan>, routes: List<RoutePlan> }
 fn read_network(path: Path) -> Network {
   file = settings.json_file<NetworkFile>(path)
   Network.new(file.stops, file.routes)
+}
+
+fn follow_fleet(peers: [settings.Peer]) {
+  _ = tasks.all(
+    () => tasks.each_index(peers.size, number => feeds.follow(peers[number], number)),
+    () => {
+      while tasks.sleep(1m) is :woke { Keeper.forget_silent(Clock.now()) }
+    },
+  )
 }
 
 fn main() -> u8 {
@@ -45,6 +59,7 @@ fn main() -> u8 {
       port => Log.line("displays can connect on port {port}"),
       display => displays.serve(edit display, display_settings),
       (_, _) => {},
+      background: () => follow_fleet(options.feed),
     )
     if has_listened { 0 } else { 1 }
   }

@@ -1,6 +1,8 @@
 // These tests run the real main, with simulated sockets and time.
 import json { Json }
-import server/scenarios { Reply, close, run_command, send_sigterm, wait, write_bytes_until }
+import server/scenarios {
+  Reply, checkpoint, close, listen_at, run_command, send_sigterm, wait, write, write_bytes_until,
+}
 import ./board { Picture }
 import ./town
 
@@ -11,8 +13,33 @@ fn town_file() -> Text {
 }
 
 fn with_keeper(options: [Str] = [], scene: fn()) {
-  arguments: List<Str> = ["town.json", "--listen", "127.0.0.1:8090"]
-  scenarios.run(main, settings: arguments + options, files: [("town.json", town_file())], scene)
+  arguments: List<Str> = [
+    "town.json", "--listen", "127.0.0.1:8090", "--feed", "127.0.0.1:7001", "--feed",
+    "127.0.0.1:7002",
+  ]
+  scenarios.run(main, settings: arguments + options, files: [("town.json", town_file())], () => {
+    listen_at("metro", 7001)
+    listen_at("citi", 7002)
+    for feed in ["metro", "citi"] { send(feed, "\n", 5s) }
+    scene()
+  })
+}
+
+// Sends text from a feed. `patience` is how long to wait for the program to connect.
+fn send(feed: Str, text: Str, patience: Duration = 10ms) { _ = write(feed, text, patience) }
+
+// A feed's line for a minibus that's on the main road now.
+fn line(plate: Str, east: Int) -> Text {
+  now = Moment.from_ms(checkpoint().at)
+  "\{\"plate\":\"{plate}\",\"time\":\"{now}\",\"lat\":0,\"lon\":{town.degrees(east)}}\n"
+}
+
+// Reports a minibus from each of these places, 5 s apart.
+fn drive(feed: Str, plate: Str, places: [Int]) {
+  for east in places {
+    wait(5s)
+    send(feed, line(plate, east))
+  }
 }
 
 fn exchange(connection: Str, text: Str) -> Reply {
@@ -21,7 +48,7 @@ fn exchange(connection: Str, text: Str) -> Reply {
 
 // Sends text from a display, and returns the pictures that have come since it last read.
 fn pictures(display: Str, text: Str = "") -> List<Picture> {
-  exchange(display, text).body.lines().map(line => json.decode<Picture>(line))
+  exchange(display, text).body.lines().map(sent => json.decode<Picture>(sent))
 }
 
 test "a display gets a picture at once and at each refresh, and each one expires" {
@@ -53,7 +80,125 @@ test "mistakes in the options or the network stop it from starting" {
       ("broken.json --refresh 0s", "must be 100ms to 1m"),
       ("broken.json --rows 0", "must be at least 1"),
     )
-    result = run_command("{arguments} --listen 127.0.0.1:8090")
+    result = run_command("{arguments} --feed 127.0.0.1:7001 --listen 127.0.0.1:8090")
     expect result.exit_code == 2 and result.stderr.contains(message)
+  })
+}
+
+fn summary(picture: Picture) -> List<Text> {
+  picture.arrivals.map(arrival => match arrival.status.value {
+    :coming(_) => "{arrival.plate} coming"
+    :loading(_) => "{arrival.plate} loading"
+    :near(_) | :waiting(_) | :held_up => "{arrival.plate} not moving"
+  })
+}
+
+// Returns what an open display shows at its next refresh.
+fn next_refresh(display: Str) -> List<Text> {
+  _ = write(display, "", 1ms)
+  [picture] = pictures(display) else panic("expected one picture")
+  summary(picture)
+}
+
+// Returns what a display that connects now is shown.
+fn glance(stop: Str) -> List<Text> {
+  [picture] = pictures("glance", "{stop}\n") else panic("expected one picture")
+  close("glance")
+  summary(picture)
+}
+
+test "a minibus that two feeds report loads, comes and passes, once" {
+  with_keeper(() => {
+    _ = pictures("display", "market\n")
+    for (places, expected) in [([0, 20], "KDA123A loading"), ([200, 400], "KDA123A coming")] {
+      drive("metro", "KDA 123A", places[..1])
+      drive("citi", "kda-123a", places[1..])
+      expect next_refresh("display") == [expected]
+    }
+
+    drive("metro", "KDA 123A", [700, 1050])
+    expect next_refresh("display") == []
+    expect glance("fork") == ["KDA123A coming"]
+  })
+}
+
+test "a minibus that turns back or falls silent is gone at the next refresh" {
+  with_keeper(() => {
+    _ = pictures("display", "fork\n")
+    drive("metro", "KDA1", [1200, 1400])
+    drive("citi", "KDB2", [1100, 1300])
+    expect next_refresh("display") == ["KDA1 coming", "KDB2 coming"]
+    drive("metro", "KDA1", [1300])
+    expect next_refresh("display") == ["KDB2 coming"]
+    wait(70s)
+    expect next_refresh("display") == []
+  })
+}
+
+test "a display that reconnects gets only the current picture" {
+  with_keeper(() => {
+    drive("metro", "KDA1", [500, 700])
+    expect glance("market") == ["KDA1 coming"]
+    drive("metro", "KDA1", [800, 900, 1000, 1100])
+    drive("citi", "KDB2", [300, 500])
+    expect glance("market") == ["KDB2 coming"]
+  })
+}
+
+test "--rows keeps the nearest" {
+  with_keeper(["--rows", "1"], () => {
+    drive("metro", "KDA1", [300, 500])
+    drive("metro", "KDB2", [600, 800])
+    expect glance("market") == ["KDB2 coming"]
+  })
+}
+
+test "bad lines are skipped, with one complaint a minute" {
+  with_keeper(() => {
+    since = checkpoint()
+    send("metro", "not json\n" + line("KDA1", 0).replace("2027", "2028"))
+    send("metro", "x".repeat(70_000) + "\n", 1s)
+    drive("metro", "KDA1", [500, 700])
+    expect glance("market") == ["KDA1 coming"]
+    expect since.log_lines().count(logged => logged.contains("skipped")) == 1
+
+    wait(50s)
+    send("metro", "?\n")
+    expect since.was_logged("skipped a line (4 so far)")
+  })
+}
+
+test "a feed that drops in mid-line is reconnected, and the other carries on" {
+  with_keeper(() => {
+    send("metro", line("KDA1", 0)[..20])
+    close("metro")
+    drive("citi", "KDB2", [300, 500])
+    expect glance("market") == ["KDB2 coming"]
+
+    listen_at("metro", 7001)
+    send("metro", "\n", 30s)
+    drive("metro", "KDA1", [600, 800])
+    expect glance("market") == ["KDA1 coming", "KDB2 coming"]
+  })
+}
+
+test "a silent feed is reconnected, and one that sends blank lines is left alone" {
+  with_keeper(() => {
+    since = checkpoint()
+    for _ in 0..3 {
+      wait(25s)
+      send("citi", "\n")
+    }
+
+    expect since.was_logged("7001: connected") and not since.was_logged("7002")
+  })
+}
+
+test "SIGTERM stops it cleanly" {
+  with_keeper(() => {
+    _ = pictures("display", "market\n")
+    since = checkpoint()
+    send_sigterm()
+    expect since.exit_codes() == [0]
   })
 }

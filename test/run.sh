@@ -6,6 +6,6 @@ set -eu
 grep -q usage out
 
 code=0
-"$PROGRAM" missing.json --listen "127.0.0.1:$PORT" 2> err || code=$?
+"$PROGRAM" missing.json --feed 127.0.0.1:1 --listen "127.0.0.1:$PORT" 2> err || code=$?
 [ "$code" = 2 ]
 grep -q 'no such file' err
