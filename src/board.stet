@@ -95,10 +95,13 @@ fn time_to(fleet: Fleet, vehicle: Vehicle, stop: Size, now: Moment) -> Span {
   span
 }
 
+// However short the distance that's left, the minibus may halt on the way to pick someone up.
+const halt_allowance = 45s
+
 // Since its last fix the minibus may have driven on or stood still, so the fix's age brings only
 // the early end forward. Both ends are rounded outward.
 fn countdown(span: Span, age: Duration) -> Countdown {
   earliest = max(span.shortest - max(age, 0s), 0s)
-  min_minutes = earliest.seconds() / 60
-  Countdown { min_minutes, max_minutes: max(span.longest.ms().ceil_div(60_000), min_minutes + 1) }
+  latest = span.longest + halt_allowance
+  Countdown { min_minutes: earliest.seconds() / 60, max_minutes: latest.ms().ceil_div(60_000) }
 }

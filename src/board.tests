@@ -32,7 +32,7 @@ test "a picture lists the nearest minibus first, as JSON" {
   times = `"issued_at":"2027-01-15T08:00:00.000Z","expires_at":"2027-01-15T08:00:30.000Z"`
   first = `{"status":"coming","plate":"KDB2",`
     + routes
-    + `,"metres":1400,"min_minutes":2,"max_minutes":9}`
+    + `,"metres":1400,"min_minutes":2,"max_minutes":10}`
   last = `{"status":"loading","plate":"KDA1",` + routes + `,"metres":2000,"at":"Town"}`
   expect json.encode(shown(fleet, "fork"))
     == "\{\"stop\":\"Fork\",{times},\"arrivals\":[{first},{last}]}"
@@ -40,7 +40,7 @@ test "a picture lists the nearest minibus first, as JSON" {
 
 test "a minibus that may turn off isn't promised beyond the turning" {
   expect statuses(after([1500, 1800]), each("estate", "school")) == []
-  expect statuses(after([2400, 2700]), "estate") == [coming(0, 2)]
+  expect statuses(after([2400, 2700]), "estate") == [coming(0, 3)]
 }
 
 test "a standing minibus has no countdown" {
@@ -59,22 +59,22 @@ test "a minibus is gone once it has passed the stop, even if its GPS slips back"
 test "a minibus that turns back is gone, and comes to the stops behind it" {
   expect statuses(after([1500, 1800, 1720]), each("market", "fork")) == []
   expect statuses(after([1500, 1800, 1720, 1500]), "fork") == []
-  expect statuses(after([1500, 1800, 1720, 1500]), "market") == [coming(0, 3)]
+  expect statuses(after([1500, 1800, 1720, 1500]), "market") == [coming(0, 4)]
 }
 
 test "a silent minibus's range widens, and then it's gone" {
   fleet = after([300, 600])
-  expect statuses(fleet, "fork", 0) == [coming(2, 9)]
-  expect statuses(fleet, "fork", 90) == [coming(0, 9)]
+  expect statuses(fleet, "fork", 0) == [coming(2, 10)]
+  expect statuses(fleet, "fork", 90) == [coming(0, 10)]
   expect statuses(fleet, "fork", each(91, -16)) == []
 }
 
 test "the range follows what earlier minibuses took" {
   var fleet = after([700, 1000])
-  expect statuses(fleet, "fork") == [coming(1, 6)]
+  expect statuses(fleet, "fork") == [coming(1, 7)]
   for plate in ["KDB1", "KDB2", "KDB3"] {
     for step in 0..=12 { fleet.hear(plate, step * 60 - 1000, 900 + step * 100) }
   }
 
-  expect statuses(fleet, "fork") == [coming(8, 12)]
+  expect statuses(fleet, "fork") == [coming(8, 13)]
 }

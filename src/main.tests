@@ -202,3 +202,47 @@ test "SIGTERM stops it cleanly" {
     expect since.exit_codes() == [0]
   })
 }
+
+test "feeds and displays that act at once see each minibus once" {
+  with_keeper(() => {
+    drive("metro", "KDA1", [300, 500])
+    wait(5s)
+    (_, _, seen) = simulate(
+      only: [],
+      () => tasks.all(
+        () => send("metro", line("KDA 1", 650)),
+        () => send("citi", line("kda-1", 660)),
+        () => tasks.map_index(3, n => pictures("display {n}", "market\n").map(summary)),
+      ),
+    )
+    expect seen.all(received => received == [["KDA1 coming"]])
+  })
+}
+
+test "a display that stops reading is dropped, and holds up no other" {
+  with_keeper(["--refresh", "1s"], () => {
+    send("metro", List.filled_by(200, n => line("KDA{n}", 0)).join(""), 1s)
+    _ = pictures("stuck", "market\n")
+    _ = pictures("display", "market\n")
+    for _ in 0..8 {
+      [picture] = pictures("display") else panic("expected one picture")
+      expect picture.arrivals.size == 200 and checkpoint().at - picture.issued_at.ms() < 500
+    }
+
+    expect write_bytes_until("stuck", "", 5s, _ => false).is_closed()
+  })
+}
+
+test "the displays recover from a fault" {
+  with_keeper(() => {
+    simulate(() => {
+      drive("metro", "KDA1", [100, 300])
+      _ = exchange("display", "market\n")
+    })
+
+    // KDA1 goes stale meanwhile, and there's time to notice a dead connection.
+    for _ in 0..20 { send("metro", "\n", 5s) }
+    drive("metro", "KDB2", [500, 700])
+    expect glance("market") == ["KDB2 coming"]
+  })
+}

@@ -1,0 +1,94 @@
+// These tests know where a minibus really is, and check the displays as a passenger would. They use
+// none of the program's own limits or helpers.
+import random
+import ./board { Arrival }
+import ./fleet { Fleet }
+import ./town { report, second }
+
+// The main road's stops are the town's first four.
+const stops_east = [0, 1000, 2000, 3000]
+
+fn shown(fleet: Fleet, stop: Size, at_second: Int) -> List<Arrival> {
+  board.picture(fleet, stop, second(at_second), 30s).arrivals
+}
+
+table Move   | metres: Int | seconds: Int {
+  dash_east  | 400         | 30
+  east       | 130         | 10
+  creep_east | 30          | 10
+  stand      | 0           | 40
+  creep_west | -30         | 10
+  west       | -130        | 10
+  dash_west  | -400        | 30
+}
+
+type Start = Int where 0 <= it <= 3000
+
+test "whatever a minibus does, no display misleads" (start: Start, moves: List<(Move, Bool)>) {
+  var fleet = Fleet.new(town.new()), east: Int = start, now = 0
+  fleet.accept(report("KDA1", now, east), 0, second(now))
+  for (move, is_echoed) in moves {
+    if not (0 <= east + move.metres <= 3000) { continue }
+    before = report("KDA1", now, east)
+    east += move.metres
+    now += move.seconds
+    fleet.accept(report("KDA1", now, east), 0, second(now))
+
+    // A second feed passes on the same tracker's reports, late.
+    if is_echoed { fleet.accept(before, 1, second(now)) }
+
+    is_at_terminus = east <= 120 or east >= 2880
+    is_well_clear = 700 <= east <= 2300
+    for stop, stop_east in stops_east {
+      arrivals = shown(fleet, stop, now)
+      expect arrivals.size <= 1
+      expect shown(fleet, stop, now + 91) == []
+
+      // A minibus that's plainly on its way is shown. Estate isn't on every route that goes east.
+      is_approaching = (stop_east - east) * move.metres > 0
+      if move.metres.abs() == 400 and is_well_clear and is_approaching and stop < 3 {
+        expect arrivals is [arrival] and arrival.status.value is :coming(_)
+      }
+
+      [arrival] = arrivals else continue
+      if arrival.status.value is :loading(_) { continue }
+      expect not (is_at_terminus and arrival.status.value is :coming(_))
+      heading = if arrival.routes[0].to == "Town" { -1 } else { 1 }
+      expect (stop_east - east) * heading >= 0  // It hasn't passed the stop.
+      expect move.metres * heading > -100       // It isn't driving the other way.
+    }
+  }
+}
+
+// A countdown at Fork, and the second that it was shown.
+data Promise { at_second: Int, countdown: board.Countdown }
+
+test "in steady traffic, with GPS error and short halts, ranges narrow and hold" (seed: u64) {
+  var rng = random.new(seed), fleet = Fleet.new(town.new()), now = 0
+  var first_widths = List<Int>(), kept = 0, made = 0
+  for trip in 0..8 {
+    var east = 0, promises = List<Promise>()
+    while east < 2000 {
+      now += 10
+      is_halted = rng.below(10) == 0
+      if not is_halted { east += 60 + rng.below(30) }
+      fleet.accept(report("KDA{trip}", now, east + rng.below(31) - 15), 0, second(now))
+      for arrival in shown(fleet, 2, now) {
+        if arrival.plate == "KDA{trip}" and arrival.status.value is :coming(countdown) {
+          promises.push(Promise { at_second: now, countdown })
+        }
+      }
+    }
+
+    fleet.accept(report("KDA{trip}", now + 10, east + 75), 0, second(now + 10))
+    first_widths.push(promises[0].countdown.max_minutes - promises[0].countdown.min_minutes)
+    made += promises.size
+    kept += promises.count(promise => {
+      wait = now - promise.at_second
+      promise.countdown.min_minutes * 60 <= wait <= promise.countdown.max_minutes * 60
+    })
+  }
+
+  expect kept * 100 >= made * 90
+  expect first_widths[0] >= 9 and first_widths[7] <= 6
+}
