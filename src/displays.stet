@@ -9,7 +9,7 @@ const max_id_bytes = 1024
 
 pub data Settings {
   refresh: Duration,
-  rows: Size?,  // the most arrivals to send
+  rows: Int?,  // the most arrivals to send
 }
 
 // A message outlasts two late or lost refreshes.
@@ -28,6 +28,22 @@ pub fn serve(edit display: listener.Connection, settings: Settings) {
     if settings.rows is some(rows) { picture.arrivals.truncate(rows) }
     display.send("{json.encode(picture)}\n")
     display.flush()
-    if tasks.sleep(settings.refresh) is not :woke { return }
+    pause(edit display, settings.refresh)
+  }
+}
+
+// Nothing wakes a display early.
+const no_news = tasks.Notify.new()
+
+// Unlike a sleep, this ends the session as soon as the display hangs up or the program is told to
+// stop. Anything else that the display sends is ignored.
+fn pause(edit display: listener.Connection, time: Duration) {
+  until = Clock.monotonic() + time
+  while Clock.monotonic() < until {
+    display.skip(display.buffered_size())
+    display.mark_idle()
+    if display.wait_for_input_or(no_news, until - Clock.monotonic(), () => false) is not :input {
+      return
+    }
   }
 }

@@ -14,7 +14,7 @@ import ./network { Network, RoutePlan, StopPlan }
 // Follows minibuses by their operators' feeds, and tells each stop's display what's coming.
 data Options {
   network: cli.File,
-  feed: Feeds,             // an operator's feed; give this once for each
+  feed: Feeds,             // an operator's feed
   listen: net.Address,     // where displays connect
   refresh: Refresh = 10s,  // how often a display gets a new picture
   rows: Rows?,             // send only this many of the nearest minibuses
@@ -29,7 +29,7 @@ Options is cli.Cli {
 
 type Feeds = List<settings.Peer> where not it.is_empty(), "give at least one"
 type Refresh = Duration where 100ms <= it <= 1m, "must be 100ms to 1m"
-type Rows = Size where it >= 1, "must be at least 1"
+type Rows = Int where it >= 1
 
 data NetworkFile is Json { stops: List<StopPlan>, routes: List<RoutePlan> }
 

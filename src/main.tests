@@ -62,6 +62,14 @@ test "a display gets a picture at once and at each refresh, and each one expires
   })
 }
 
+test "a display's chatter doesn't change its refreshes" {
+  with_keeper(() => {
+    [first] = pictures("display", "market\nhello") else panic("expected one picture")
+    [second] = pictures("display", "fork\n") else panic("expected one picture")
+    expect second.stop == "Market" and (second.issued_at - first.issued_at).seconds() == 10
+  })
+}
+
 test "a display for an unknown stop is told so" {
   with_keeper(() => {
     expect exchange("display", "moon\n").body == "\{\"error\":\"no such stop\"}\n"
@@ -199,7 +207,7 @@ test "SIGTERM stops it cleanly" {
     _ = pictures("display", "market\n")
     since = checkpoint()
     send_sigterm()
-    expect since.exit_codes() == [0]
+    expect since.exit_codes() == [0] and not since.was_logged("still busy")
   })
 }
 
