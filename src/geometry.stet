@@ -41,6 +41,24 @@ const corridor_metres = 75
 // Where a road comes by twice, a pass that's this much further off than the nearest isn't meant.
 const tie_metres = 25
 
+// A rectangle around some points, for ruling out most of a city quickly.
+data Bounds { low: Point, high: Point }
+
+fn Bounds.of(point: Point) -> Bounds { Bounds { low: point, high: point } }
+
+fn Bounds.including(self, point: Point) -> Bounds {
+  Bounds {
+    low: Point { east: min(@low.east, point.east), north: min(@low.north, point.north) },
+    high: Point { east: max(@high.east, point.east), north: max(@high.north, point.north) },
+  }
+}
+
+// This is false only if the point is off every road inside the rectangle.
+fn Bounds.is_near(self, point: Point) -> Bool {
+  @low.east - corridor_metres <= point.east <= @high.east + corridor_metres
+    and @low.north - corridor_metres <= point.north <= @high.north + corridor_metres
+}
+
 // A straight piece of road, which begins `start` metres along it.
 data Segment { from: Point, to: Point, start: Int, length: Int } where length > 0
 
@@ -48,9 +66,11 @@ data Segment { from: Point, to: Point, start: Int, length: Int } where length > 
 data Pass { along: Int, offset: Int }
 
 // A road in one direction, drawn as straight pieces.
-pub type Road { segments: List<Segment>, end: Point, pub readonly length: Int }
+pub type Road { segments: List<Segment>, end: Point, bounds: Bounds, pub readonly length: Int }
 
-pub fn Road.new(start: Point) -> Road { Road { segments: [], end: start, length: 0 } }
+pub fn Road.new(start: Point) -> Road {
+  Road { segments: [], end: start, bounds: Bounds.of(start), length: 0 }
+}
 
 pub fn Road.extend_to(edit self, to: Point) {
   length = @end.metres_to(to)
@@ -58,11 +78,13 @@ pub fn Road.extend_to(edit self, to: Point) {
   @segments.push(Segment { from: @end, to, start: @length, length })
   @length += length
   @end = to
+  @bounds = @bounds.including(to)
 }
 
 // Returns how many metres along the road a point is, or none if it's off the road. Where the road
 // comes by more than once, that's the first pass from `earliest` on, or else the last one before.
 pub fn Road.locate(self, point: Point, earliest: Int = 0) -> Int? {
+  if not @bounds.is_near(point) { return none }
   var passes = @passes(point)
   nearest = (try passes.min_by(pass => pass.offset)).offset
   passes.retain(pass => pass.offset <= nearest + tie_metres)
@@ -73,7 +95,7 @@ pub fn Road.locate(self, point: Point, earliest: Int = 0) -> Int? {
 fn Road.passes(self, point: Point) -> List<Pass> {
   var passes = List<Pass>(), is_approaching = true
   for index, segment in @segments {
-    if not segment.is_near(point) {
+    if not Bounds.of(segment.from).including(segment.to).is_near(point) {
       is_approaching = true
       continue
     }
@@ -94,16 +116,6 @@ fn Road.passes(self, point: Point) -> List<Pass> {
 
   passes.retain(pass => pass.offset <= corridor_metres)
   passes
-}
-
-// A quick test, which is false only if the point is outside this segment's corridor.
-fn Segment.is_near(self, point: Point) -> Bool {
-  is_about_between(point.east, @from.east, @to.east)
-    and is_about_between(point.north, @from.north, @to.north)
-}
-
-fn is_about_between(value: Coordinate, a: Coordinate, b: Coordinate) -> Bool {
-  min(a, b) - corridor_metres <= value <= max(a, b) + corridor_metres
 }
 
 // Returns how far the point is along this segment's line, and how far to the side of it.
