@@ -32,10 +32,51 @@ pub Status is Json { tag = :member("status") }
 pub data Countdown { min_minutes: Int, max_minutes: Int }
 pub data Place { at: Text }
 
+// A minibus belongs on a display if it's reporting and in service, and the stop is still ahead of
+// it on every route that it may be serving.
+spec fn is_due(network: Network, vehicle: Vehicle, stop: Size, now: Moment) -> Bool {
+  now - 90s <= vehicle.last.time <= now + 15s
+    and vehicle.activity is not :parked
+    and vehicle.matches.size > 0
+    and every found in vehicle.matches {
+      network.routes.get(found.route) is some(route)
+        and any call in route.calls { call.stop == stop and call.at >= found.progress }
+    }
+}
+
+// The minibus is due, and has no countdown if it's standing or is at a terminus.
+spec fn is_honest(listed: Arrival, fleet: Fleet, stop: Size, now: Moment) -> Bool {
+  vehicle = fleet.vehicles.get(listed.plate) else return false
+  may_count_down =
+    vehicle.activity is :moving and not fleet.network.is_in_loading_area(vehicle.last.point)
+  is_due(fleet.network, vehicle, stop, now)
+    and (listed.status.value is :coming(_)) == may_count_down
+}
+
 // Returns what the stop with this index should show now.
 pub fn picture(fleet: Fleet, stop: Size, now: Moment, lifetime: Duration) -> Picture {
+  claim result.issued_at == now and result.expires_at == now + lifetime
+
+  // No minibus is listed twice.
+  claim every plate: Plate { result.arrivals.count(listed => listed.plate == plate) <= 1 }
+
+  // All that's listed is true, and no minibus that's due is left out.
+  claim every listed in result.arrivals { is_honest(listed, fleet, stop, now) }
+  claim every plate, vehicle in fleet.vehicles {
+    if is_due(fleet.network, vehicle, stop, now) {
+      result.arrivals.any(listed => listed.plate == plate)
+    }
+  }
+
   var arrivals = List<Arrival>()
   for plate, vehicle in fleet.vehicles {
+    invariant every listed in arrivals { is_honest(listed, fleet, stop, now) }
+    invariant every done, other in fleet.vehicles {
+      if not _rest.has(done) and is_due(fleet.network, other, stop, now) {
+        arrivals.any(listed => listed.plate == done)
+      }
+    }
+
     if arrival(fleet, plate, vehicle, stop, now) is some(found) { arrivals.push(found) }
   }
 
@@ -49,6 +90,11 @@ pub fn picture(fleet: Fleet, stop: Size, now: Moment, lifetime: Duration) -> Pic
 }
 
 fn arrival(fleet: Fleet, plate: Plate, vehicle: Vehicle, stop: Size, now: Moment) -> Arrival? {
+  claim (result is not none) == is_due(fleet.network, vehicle, stop, now)
+  claim if result is some(listed) {
+    listed.plate == plate and (listed.status.value is :coming(_)) == (vehicle.activity is :moving)
+  }
+
   network = fleet.network
   if not reports.is_fresh(vehicle.last.time, now) { return none }
   if not is_bound_for(network, vehicle, stop) { return none }

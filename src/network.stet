@@ -118,8 +118,18 @@ pub fn Network.stop_near(self, point: Point, metres: Int) -> Size? {
   if point.is_within(metres, @stops[nearest].point) { nearest } else { none }
 }
 
+pub spec fn Network.is_in_loading_area(self, point: Point) -> Bool {
+  any route in @routes {
+    east = point.east - route.terminus.point.east
+    north = point.north - route.terminus.point.north
+    east * east + north * north <= route.terminus.terminus_metres * route.terminus.terminus_metres
+  }
+}
+
 // Returns the stop whose loading area a point is in, or the nearest if there are several.
 pub fn Network.terminus_at(self, point: Point) -> Size? {
+  claim (result is not none) == @is_in_loading_area(point)
+
   var nearest: Size? = none
   for route in @routes {
     if not route.is_at_terminus(point) { continue }

@@ -65,6 +65,9 @@ pub type Vehicle {
 }
 
 pub fn Vehicle.new(network: Network, fix: Fix) -> Vehicle {
+  claim result.last == fix
+  claim if network.is_in_loading_area(fix.point) { result.activity is not :moving }
+
   var vehicle = Vehicle { last: fix, halt: Halt { point: fix.point, since: fix.time } }
   _ = vehicle.observe(network, fix)
   vehicle
@@ -72,6 +75,9 @@ pub fn Vehicle.new(network: Network, fix: Fix) -> Vehicle {
 
 // Takes in the next fix, which mustn't be older than the last, and returns the laps that it ends.
 pub fn Vehicle.observe(edit self, network: Network, fix: Fix) -> List<Lap> {
+  claim @last == fix
+  claim if network.is_in_loading_area(fix.point) { @activity is not :moving }
+
   @read_sign(fix)
   @stay = next_stay(@stay, network, fix.point)
   if not fix.point.is_within(halt_metres, @halt.point) {
