@@ -28,6 +28,9 @@ pub fn Fleet.new(take network: Network) -> Fleet { Fleet { network } }
 
 // Takes in a report from the feed with this number. Of all the feeds' reports, the newest counts.
 pub fn Fleet.accept(edit self, report: Report, feed: Size, now: Moment) {
+  // A report is never lost, unless the minibus has one that's at least as new.
+  claim @vehicles.get(report.plate) is some(vehicle) and vehicle.last.time >= report.time
+
   point = @network.plane.point(report.lat, report.lon)
   fix = Fix { time: report.time, point, feed, route: report.route }
   if edit @vehicles.get(report.plate) is some(vehicle) {

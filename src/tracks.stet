@@ -36,9 +36,18 @@ pub fn Track.metres_followed(self) -> Int { @furthest.metres - @start.metres }
 // The earliest place on the route where the minibus could be next, unless it has turned.
 pub fn Track.earliest_next(self) -> Int { @furthest.metres - turn_metres - disagreement_metres }
 
+// Whether a mark shows that the minibus has turned: it's 75 m back by the feed that saw it get
+// furthest, or 225 m by another.
+pub spec fn Track.is_reversed_by(self, mark: Mark) -> Bool {
+  mark.metres <= @furthest.metres - if mark.feed == @furthest.feed { 75 } else { 225 }
+}
+
 // Moves on to a new mark. If the minibus has turned back, the track starts again from there, and
 // this returns false.
 pub fn Track.advance(edit self, mark: Mark) -> Bool {
+  claim result == not (old self).is_reversed_by(mark)
+  claim if result { @progress() == max(old @progress(), mark.metres) } else { not @is_under_way }
+
   if @furthest.is_beyond(mark, turn_metres) {
     self = Track.new(mark)
     return false

@@ -66,6 +66,7 @@ pub type Vehicle {
 
 pub fn Vehicle.new(network: Network, fix: Fix) -> Vehicle {
   claim result.last == fix
+  claim result.activity is :loading(_) | :parked or result.matches.is_empty()
   claim if network.is_in_loading_area(fix.point) { result.activity is not :moving }
 
   var vehicle = Vehicle { last: fix, halt: Halt { point: fix.point, since: fix.time } }
@@ -73,10 +74,27 @@ pub fn Vehicle.new(network: Network, fix: Fix) -> Vehicle {
   vehicle
 }
 
+// Whether this minibus, after one more fix, can have come `progress` metres along a route. The fix
+// has to be on the road and no turn, and the progress is the furthest that it has been seen.
+spec fn Vehicle.drives_on(self, network: Network, fix: Fix, index: Size, progress: Int) -> Bool {
+  route = network.routes.get(index) else return false
+  run = @runs.get(index) else return false
+  metres = route.road.locate(fix.point, run.track.earliest_next()) else return false
+  not run.track.is_reversed_by(Mark { metres, feed: fix.feed })
+    and progress == max(run.track.progress(), metres)
+}
+
 // Takes in the next fix, which mustn't be older than the last, and returns the laps that it ends.
 pub fn Vehicle.observe(edit self, network: Network, fix: Fix) -> List<Lap> {
   claim @last == fix
   claim if network.is_in_loading_area(fix.point) { @activity is not :moving }
+
+  // Out on the road, a minibus that has turned back isn't matched, and a passed stop stays passed.
+  claim if @activity is not :loading(_) | :parked {
+    every found in @matches {
+      (old self).drives_on(network, fix, found.route, found.progress)
+    }
+  }
 
   @read_sign(fix)
   @stay = next_stay(@stay, network, fix.point)
@@ -132,9 +150,22 @@ fn Vehicle.may_serve(self, network: Network, route: Size) -> Bool {
 }
 
 fn Vehicle.follow_routes(edit self, network: Network, fix: Fix) -> List<Lap> {
+  claim every index, run in @runs {
+    if run.track.is_under_way {
+      (old self).drives_on(network, fix, index, run.track.progress())
+    }
+  }
+
   took = if @activity.is_driving() { fix.time - @last.time } else { none }
   var followed = Map<Size, Run>(), laps = List<Lap>()
   for index, route in network.routes {
+    invariant every later: Size { later < index or @runs.get(later) == (old @runs).get(later) }
+    invariant every done, run in followed {
+      if run.track.is_under_way {
+        (old self).drives_on(network, fix, done, run.track.progress())
+      }
+    }
+
     earliest = @runs.get(index)?.track.earliest_next() else 0
     metres = route.road.locate(fix.point, earliest) else continue
     mark = Mark { metres, feed: fix.feed }
@@ -162,6 +193,12 @@ fn Vehicle.follow_routes(edit self, network: Network, fix: Fix) -> List<Lap> {
 
 // Returns the routes that the minibus has driven along for longest, unless it has finished them.
 fn Vehicle.routes_under_way(self, network: Network) -> List<Match> {
+  claim every found in result {
+    @runs.get(found.route) is some(run)
+      and run.track.is_under_way
+      and run.track.progress() == found.progress
+  }
+
   candidates = @runs.entry_list().filter(entry => {
     entry.value.track.is_under_way and @may_serve(network, entry.key)
   })
