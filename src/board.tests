@@ -78,3 +78,34 @@ test "the range follows what earlier minibuses took" {
 
   expect statuses(fleet, "fork") == [coming(8, 13)]
 }
+
+// Places are 70 m apart on a small grid, so roads cross and double back, and termini overlap.
+type Cell = Int where 0 <= it <= 12
+type Gap = Int where -20 <= it <= 100
+type Sighting { cell: (Cell, Cell), gap: Gap, feed: Bool }
+type Paths = List<List<(Cell, Cell)>> where it.size <= 4
+
+test "a tangled network and wild reports still give sound ranges" (
+  paths: Paths,
+  sightings: List<Sighting>,
+) {
+  places = Set.of(paths.flat_map(path => path) + [(0, 0)]).keys()
+  stops = places.map(((x, y)) => town.stop("{x}-{y}", "Stop", x * 70, y * 70))
+  routes = paths.filter_map(path => {
+    var ids = path.map(((x, y)) => "{x}-{y}")
+    ids.dedup()
+    if ids.size < 2 { none } else { town.route("9", ids.map(id => id[..])) }
+  })
+
+  var fleet = Fleet.new(Network.new(stops, routes)), now = 0
+  for Sighting { cell: (x, y), gap, feed } in sightings {
+    now += gap
+    seen = reports.Report { ..report("KDA1", now, x * 70), lat: town.degrees(y * 70) }
+    fleet.accept(seen, if feed { 1 } else { 0 }, second(now))
+    for stop in stops {
+      for status in statuses(fleet, stop.id, now) {
+        if status is :coming(range) { expect 0 <= range.min_minutes < range.max_minutes }
+      }
+    }
+  }
+}
