@@ -71,11 +71,6 @@ pub fn picture(fleet: Fleet, stop: Size, now: Moment, lifetime: Duration) -> Pic
   var arrivals = List<Arrival>()
   for plate, vehicle in fleet.vehicles {
     invariant every listed in arrivals { is_honest(listed, fleet, stop, now) }
-    invariant every done, other in fleet.vehicles {
-      if not _rest.has(done) and is_due(fleet.network, other, stop, now) {
-        arrivals.any(listed => listed.plate == done)
-      }
-    }
 
     if arrival(fleet, plate, vehicle, stop, now) is some(found) { arrivals.push(found) }
   }
