@@ -9,6 +9,9 @@ SPEC.md is a short brief, so these were decided here. Each is the owner's to cha
   known to be of one minibus.
 - **Are the distances and times right for Nairobi?** They're estimates, and haven't been tried on
   real traces.
+- **Should a minibus that only drives through a terminus keep its countdown?** It loses it there,
+  since it can't be told from one that's about to load. One that's stuck there for a minute is taken
+  to be loading.
 
 ## Rules that must always hold
 1. A minibus appears only once on a display, however many feeds report it.
@@ -17,3 +20,42 @@ SPEC.md is a short brief, so these were decided here. Each is the owner's to cha
 4. A minibus that has stopped reporting is gone at the next refresh.
 5. Every message expires by itself, and a display that reconnects gets only the current picture.
 6. A broken feed or a stuck display doesn't hold up the others.
+
+## Other rules
+Reports
+- Plates are compared, and shown, in capitals with only their letters and digits.
+- Of all the feeds' reports of a minibus, the newest counts, and a late or repeated one is ignored.
+- A line that's malformed, over 64 KB, over 90 s old or over 15 s ahead is skipped. Each feed logs
+  that at most once a minute.
+- A feed that's down is tried again forever, at first within 1 s and at last within 30 s.
+- After 3 minutes' silence, or a jump of over 250 m plus 40 m for each second, a minibus is matched
+  afresh.
+
+Matching
+- A minibus is matched once it has driven 100 m forward along a route. It loses the route if it goes
+  more than 75 m off the road, or falls back 75 m. Between two feeds' positions, the distances
+  forward and back are 150 m more, since trackers disagree.
+- On a shared road, the route that it has followed for longest wins. Any within 300 m of that are
+  listed too, and it's then shown only at the stops that they all have ahead.
+- If a feed names a route, the minibus is shown only on routes of that name, until a feed names
+  another or that feed leaves it out.
+- A minibus that turns back is shown at the stops behind it once it matches a route going that way.
+
+Standing
+- A minibus that stays within 40 m for a minute is standing. It's `waiting` if a stop is within 60 m,
+  and otherwise `held_up`. After an hour it's parked, and isn't shown.
+- It has left a terminus after two positions in a row outside the loading area, the second over
+  100 m outside.
+
+Ranges
+- A leg's range runs from 15% under the quickest to 15% over the slowest of its last 8 trips within
+  45 minutes. With fewer than 3, it also covers 40 km/h to 10 km/h.
+- Time in traffic counts toward a trip. Time that's spent `loading` or `waiting` doesn't.
+- The late end has 45 s added for a halt, the early end has the report's age taken off, and both are
+  rounded outward.
+- Nothing is saved. After a restart, minibuses are matched and times are learned again.
+
+Displays
+- An unknown stop gets `{"error":"no such stop"}`, and is disconnected.
+- A display is disconnected if it names no stop within a minute, or if a message can't be written to
+  it for three refreshes.
