@@ -33,8 +33,11 @@ Reports
 
 Matching
 - A minibus is matched once it has driven 100 m forward along a route. It loses the route if it goes
-  more than 75 m off the road, or falls back 75 m. Between two feeds' positions, the distances
-  forward and back are 150 m more, since trackers disagree.
+  more than 75 m off the road, or falls back 75 m. Trackers disagree, so each feed's positions
+  are compared only with its own, and the minibus is as far along as any feed has put it.
+- The first time that a feed puts it 225 m behind that, it may have turned, so it loses the route
+  until a feed shows it going forward.
+- For 90 s after a feed has seen it turn, only that feed can match it to that route again.
 - On a shared road, the route that it has followed for longest wins. Any within 300 m of that are
   listed too, and it's then shown only at the stops that they all have ahead.
 - If a feed names a route, the minibus is shown only on routes of that name, until a feed names

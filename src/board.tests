@@ -62,6 +62,17 @@ test "a minibus that turns back is gone, and comes to the stops behind it" {
   expect statuses(after([1500, 1800, 1720, 1500]), "market") == [coming(0, 4)]
 }
 
+test "a second tracker that's 300 m behind doesn't turn a minibus round" {
+  var fleet = Fleet.new(town.new())
+  for step in 0..20 {
+    (now, feed) = (step * 5, step % 2)
+    fleet.accept(report("KDA1", now, 700 + now * 10 - feed * 300), feed, second(now))
+    expect statuses(fleet, "town", now) == []
+    if step >= 2 { expect statuses(fleet, "fork", now) is [:coming(_)] }
+    if step >= 8 { expect statuses(fleet, "market", now) == [] }
+  }
+}
+
 test "a silent minibus's range widens, and then it's gone" {
   fleet = after([300, 600])
   expect statuses(fleet, "fork", 0) == [coming(2, 10)]

@@ -1,7 +1,8 @@
 // Follows one minibus along one route, and tells going forward from turning back.
+import ./witnesses { Witness }
 
 // How far along the route a feed put the minibus.
-pub data Mark { metres: Int, feed: Size }
+pub data Mark { metres: Int, witness: Witness }
 
 // A minibus has to come this far along a route before it counts as driving it.
 const proof_metres = 100
@@ -10,50 +11,67 @@ const proof_metres = 100
 // minibus has left one direction before it can be seen in the other.
 const turn_metres = 75
 
-// Two trackers on one minibus can disagree by several seconds of driving. Without this allowance,
-// each report from the slower one would look like a turn.
-const disagreement_metres = 150
+// When a feed is first this far behind the others, either the minibus has turned or that feed lags.
+const doubt_metres = 225
 
-fn Mark.is_beyond(self, other: Mark, metres: Int) -> Bool {
-  allowance = if @feed == other.feed { 0 } else { disagreement_metres }
-  @metres - other.metres >= metres + allowance
-}
+// What one feed has seen. Two trackers on one minibus can disagree by hundreds of metres, so its
+// direction is judged by comparing each with itself.
+data Trail { start: Int, furthest: Int, is_lagging: Bool = false }
+
+fn Trail.new(metres: Int) -> Trail { Trail { start: metres, furthest: metres } }
 
 pub type Track {
-  start: Mark,
-  furthest: Mark,
+  start: Int,
+  // The furthest that the minibus has come. GPS error can't take it back before a stop.
+  pub readonly progress: Int,
   // Whether the minibus has been seen to drive forward since it joined the route or last turned.
   pub readonly is_under_way: Bool = false,
+  trails: Map<Size, Trail>,  // by feed
+  turn: Witness? = none,
 }
 
-pub fn Track.new(start: Mark) -> Track { Track { start, furthest: start } }
+pub fn Track.new(mark: Mark) -> Track {
+  trails = Map.of_pairs([(mark.witness.feed, Trail.new(mark.metres))])
+  Track { start: mark.metres, progress: mark.metres, trails }
+}
 
-// The furthest that the minibus has come. GPS error can't take it back before a stop.
-pub fn Track.progress(self) -> Int { @furthest.metres }
-
-pub fn Track.metres_followed(self) -> Int { @furthest.metres - @start.metres }
+pub fn Track.metres_followed(self) -> Int { @progress - @start }
 
 // The earliest place on the route where the minibus could be next, unless it has turned.
-pub fn Track.earliest_next(self) -> Int { @furthest.metres - turn_metres - disagreement_metres }
+pub fn Track.earliest_next(self) -> Int { @progress - doubt_metres }
 
-// Whether a mark shows that the minibus has turned: it's 75 m back by the feed that saw it get
-// furthest, or 225 m by another.
+// Whether a mark shows that the minibus may have turned: it's 75 m behind the furthest that its own
+// feed has seen, or it's 225 m behind any feed's and its own isn't known to lag.
 pub spec fn Track.is_reversed_by(self, mark: Mark) -> Bool {
-  mark.metres <= @furthest.metres - if mark.feed == @furthest.feed { 75 } else { 225 }
+  trail = @trails.get(mark.witness.feed) else return mark.metres <= @progress - 225
+  mark.metres <= trail.furthest - 75 or (mark.metres <= @progress - 225 and not trail.is_lagging)
 }
 
 // Moves on to a new mark. If the minibus has turned back, the track starts again from there, and
 // this returns false.
 pub fn Track.advance(edit self, mark: Mark) -> Bool {
-  claim result == not (old self).is_reversed_by(mark)
-  claim if result { @progress() == max(old @progress(), mark.metres) } else { not @is_under_way }
+  claim if (old self).is_reversed_by(mark) { not @is_under_way } else { result }
+  claim if result { @progress == max(old @progress, mark.metres) } else { not @is_under_way }
 
-  if @furthest.is_beyond(mark, turn_metres) {
-    self = Track.new(mark)
+  Mark { metres, witness } = mark
+  trail = @trails.get(witness.feed) else Trail.new(metres)
+  if trail.furthest - metres >= turn_metres {
+    self = Track { ..Track.new(mark), turn: witness }
     return false
   }
 
-  if mark.metres > @furthest.metres { @furthest = mark }
-  if mark.is_beyond(@start, proof_metres) { @is_under_way = true }
+  // The progress is kept, so that a feed that lags can't bring back a stop that has been passed.
+  if @progress - metres >= doubt_metres and not trail.is_lagging {
+    @trails[witness.feed] = Trail { ..Trail.new(metres), is_lagging: true }
+    @is_under_way = false
+    return true
+  }
+
+  @trails[witness.feed] = Trail { ..trail, furthest: max(trail.furthest, metres) }
+  @progress = max(@progress, metres)
+
+  // After a turn, a feed that lags still shows the minibus going forward for a while.
+  is_overruled = @turn is some(turn) and turn.overrules(witness)
+  if metres - trail.start >= proof_metres and not is_overruled { @is_under_way = true }
   true
 }

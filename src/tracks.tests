@@ -1,7 +1,11 @@
+fn mark(metres: Int, feed: Size, second: Int = 0) -> Mark {
+  Mark { metres, witness: Witness { feed, time: Moment.from_seconds(second) } }
+}
+
 // Each pair is a number of metres and the feed that reported it.
 fn after(marks: [(Int, Size)]) -> Track {
-  var track = Track.new(Mark { metres: marks[0].0, feed: marks[0].1 })
-  for (metres, feed) in marks[1..] { _ = track.advance(Mark { metres, feed }) }
+  var track = Track.new(mark(marks[0].0, marks[0].1))
+  for (metres, feed) in marks[1..] { _ = track.advance(mark(metres, feed)) }
   track
 }
 
@@ -12,7 +16,7 @@ test "a minibus is under way once it has driven 100 m forward" {
 
 test "GPS error neither turns a minibus nor takes it back" {
   track = after([(0, 0), (500, 0), (426, 0), (480, 0)])
-  expect track.is_under_way and track.progress() == 500
+  expect track.is_under_way and track.progress == 500
 }
 
 test "a turn is noticed, however slowly the minibus comes back" {
@@ -21,7 +25,7 @@ test "a turn is noticed, however slowly the minibus comes back" {
 
 test "a minibus that turns twice is under way again" {
   track = after([(0, 0), (500, 0), (300, 0), (400, 0)])
-  expect track.is_under_way and track.progress() == 400 and track.metres_followed() == 100
+  expect track.is_under_way and track.progress == 400 and track.metres_followed() == 100
 }
 
 test "a second tracker that lags isn't a turn" {
@@ -30,14 +34,36 @@ test "a second tracker that lags isn't a turn" {
 }
 
 test "a second tracker that lags isn't a trip in the other direction" {
-  expect not after([(900, 0), (1020, 1)]).is_under_way
+  expect not after([(900, 0), (each(1020, 1200, 2000), 1)]).is_under_way
+}
+
+test "a tracker that's far behind is taken for a turn only once" {
+  marks: List<(Int, Size)> = [(0, 0), (500, 0), (250, 1), (600, 0), (350, 1), (700, 0), (450, 1)]
+  expect after(marks[..each(4..=7)]).is_under_way
+}
+
+test "a tracker that's far behind doesn't take the minibus back" {
+  track = after([(0, 0), (500, 0), (250, 1), (350, 1)])
+  expect track.is_under_way and track.progress == 500
+}
+
+test "either tracker can see a turn of 75 m" {
+  expect not after([(0, 0), (500, 0), (400, 1), each((425, 0), (325, 1))]).is_under_way
+}
+
+test "another tracker can't undo a turn until the one that saw it has been silent for 90 s" {
+  var track = after([(0, 0), (500, 0), (400, 0), (300, 1)])
+  _ = track.advance(mark(400, 1, second: 90))
+  expect not track.is_under_way
+  _ = track.advance(mark(410, 1, second: 91))
+  expect track.is_under_way
 }
 
 test "a minibus that only goes backward is never under way" (steps: List<u8>) {
   var metres = 1_000_000, track = after([(metres, 0)])
   for step in steps {
     metres -= step
-    _ = track.advance(Mark { metres, feed: 0 })
+    _ = track.advance(mark(metres, 0))
     expect not track.is_under_way
   }
 }

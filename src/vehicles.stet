@@ -4,9 +4,12 @@ import ./network { Network }
 import ./stopwatch { Step, Stopwatch }
 import ./tracks { Mark, Track }
 import ./travel_times { Lap }
+import ./witnesses { Witness }
 
 // A report, placed on the map.
 pub data Fix { time: Moment, point: Point, feed: Size, route: Text? = none }
+
+fn Fix.witness(self) -> Witness { Witness { feed: @feed, time: @time } }
 
 // A route that the minibus may be serving, and how many metres along it the minibus has come.
 pub data Match { route: Size, progress: Int }
@@ -80,8 +83,8 @@ spec fn Vehicle.drives_on(self, network: Network, fix: Fix, index: Size, progres
   route = network.routes.get(index) else return false
   run = @runs.get(index) else return false
   metres = route.road.locate(fix.point, run.track.earliest_next()) else return false
-  not run.track.is_reversed_by(Mark { metres, feed: fix.feed })
-    and progress == max(run.track.progress(), metres)
+  not run.track.is_reversed_by(Mark { metres, witness: fix.witness() })
+    and progress == max(run.track.progress, metres)
 }
 
 // Takes in the next fix, which mustn't be older than the last, and returns the laps that it ends.
@@ -152,7 +155,7 @@ fn Vehicle.may_serve(self, network: Network, route: Size) -> Bool {
 fn Vehicle.follow_routes(edit self, network: Network, fix: Fix) -> List<Lap> {
   claim every index, run in @runs {
     if run.track.is_under_way {
-      (old self).drives_on(network, fix, index, run.track.progress())
+      (old self).drives_on(network, fix, index, run.track.progress)
     }
   }
 
@@ -161,22 +164,20 @@ fn Vehicle.follow_routes(edit self, network: Network, fix: Fix) -> List<Lap> {
   for index, route in network.routes {
     invariant every later: Size { later < index or @runs.get(later) == (old @runs).get(later) }
     invariant every done, run in followed {
-      if run.track.is_under_way {
-        (old self).drives_on(network, fix, done, run.track.progress())
-      }
+      if run.track.is_under_way { (old self).drives_on(network, fix, done, run.track.progress) }
     }
 
     earliest = @runs.get(index)?.track.earliest_next() else 0
     metres = route.road.locate(fix.point, earliest) else continue
-    mark = Mark { metres, feed: fix.feed }
+    mark = Mark { metres, witness: fix.witness() }
     var run = @runs.swap_remove(index) else {
       followed[index] = Run { track: Track.new(mark) }
       continue
     }
 
-    from = run.track.progress()
+    from = run.track.progress
     if run.track.advance(mark) {
-      for time in run.stopwatch.run(route, Step { from, to: run.track.progress(), took }) {
+      for time in run.stopwatch.run(route, Step { from, to: run.track.progress, took }) {
         if not run.track.is_under_way { continue }
         laps.push(Lap { route: index, leg: time.leg, took: time.took, finished: fix.time })
       }
@@ -196,7 +197,7 @@ fn Vehicle.routes_under_way(self, network: Network) -> List<Match> {
   claim every found in result {
     @runs.get(found.route) is some(run)
       and run.track.is_under_way
-      and run.track.progress() == found.progress
+      and run.track.progress == found.progress
   }
 
   candidates = @runs.entry_list().filter(entry => {
@@ -206,7 +207,7 @@ fn Vehicle.routes_under_way(self, network: Network) -> List<Match> {
   longest = candidates.map(entry => entry.value.track.metres_followed()).max() else return []
   matches = candidates
     .filter(entry => entry.value.track.metres_followed() > longest - match_margin_metres)
-    .map(entry => Match { route: entry.key, progress: entry.value.track.progress() })
+    .map(entry => Match { route: entry.key, progress: entry.value.track.progress })
 
   has_finished = matches.all(found => found.progress >= network.routes[found.route].road.length)
   if has_finished { [] } else { matches }
@@ -221,7 +222,7 @@ fn Vehicle.routes_loading(self, network: Network, stay: Stay) -> List<Match> {
     if route.is_at_terminus(@last.point) {
       matches.push(Match { route: index, progress: 0 })
     } else if route.calls[0].stop == stay.stop and @runs.get(index) is some(run) {
-      matches.push(Match { route: index, progress: run.track.progress() })
+      matches.push(Match { route: index, progress: run.track.progress })
     }
   }
 
