@@ -73,6 +73,33 @@ test "a second tracker that's 300 m behind doesn't turn a minibus round" {
   }
 }
 
+fn has_countdown(fleet: Fleet, at_second: Int) -> Bool {
+  fleet.network.stops.any(stop => statuses(fleet, stop.id, at_second) is [:coming(_)])
+}
+
+test "a tracker that lags gives no countdown to a minibus that's already at the terminus" {
+  var fleet = after([900, 600, 300, 50])
+  for (now, east) in [(5, 400), (10, 350), (15, 300), (20, 250)] {
+    fleet.accept(report("KDA1", now, east), 1, second(now))
+    expect not has_countdown(fleet, now)
+  }
+}
+
+test "a silence or a wild position doesn't end a stay at the terminus" {
+  var fleet = after([-100])
+  if each(true, false) { fleet.hear("KDA1", 1, 900) }
+  fleet.hear("KDA1", 200, 125)
+  expect statuses(fleet, "market", 200) == [:loading(Place { at: "Town" })]
+}
+
+test "a minibus that's next heard of far from the terminus isn't shown as loading" {
+  var fleet = after([0])
+  fleet.hear("KDA1", 200, 1500)
+  expect statuses(fleet, "fork", 200) == []
+  fleet.hear("KDA1", 210, 1600)
+  expect statuses(fleet, "fork", 210) is [:coming(_)]
+}
+
 test "a silent minibus's range widens, and then it's gone" {
   fleet = after([300, 600])
   expect statuses(fleet, "fork", 0) == [coming(2, 10)]

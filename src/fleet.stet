@@ -42,7 +42,7 @@ pub fn Fleet.accept(edit self, report: Report, feed: Size, now: Moment) {
     }
   }
 
-  @vehicles[report.plate] = Vehicle.new(@network, fix)
+  @vehicles[report.plate] = Vehicle.new(@network, fix, @vehicles.get(report.plate)?.stay)
 }
 
 fn could_follow(last: Fix, next: Fix) -> Bool {

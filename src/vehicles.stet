@@ -1,6 +1,7 @@
 // Works out, from one minibus's positions, which routes it may be serving and what it's doing.
 import ./geometry { Point }
 import ./network { Network }
+import ./stays { Stay }
 import ./stopwatch { Step, Stopwatch }
 import ./tracks { Mark, Track }
 import ./travel_times { Lap }
@@ -43,13 +44,6 @@ const stop_metres = 60
 // The place that the minibus hasn't moved on from, and when it got there.
 data Halt { point: Point, since: Moment }
 
-// A visit to a terminus. `has_strayed` is whether the last fix was outside the loading area.
-data Stay { stop: Size, has_strayed: Bool = false }
-
-// Crews circle and creep forward to find passengers, so a minibus hasn't left until it's this far
-// beyond the loading area.
-const clearance_metres = 100
-
 // The route name that a feed gave.
 data Sign { name: Text, feed: Size }
 
@@ -61,18 +55,20 @@ pub type Vehicle {
   pub readonly matches: List<Match> = [],
   pub readonly activity: Activity = :moving,
   halt: Halt,
-  stay: Stay? = none,
+  pub readonly stay: Stay?,
   sign: Sign? = none,
   // There's one for each route whose road the minibus is on.
   runs: Map<Size, Run> = Map(),
 }
 
-pub fn Vehicle.new(network: Network, fix: Fix) -> Vehicle {
+// A minibus that's matched afresh keeps its stay, since a silence or a jump doesn't show it
+// leaving.
+pub fn Vehicle.new(network: Network, fix: Fix, stay: Stay? = none) -> Vehicle {
   claim result.last == fix
   claim result.activity is :loading(_) | :parked or result.matches.is_empty()
   claim if network.is_in_loading_area(fix.point) { result.activity is not :moving }
 
-  var vehicle = Vehicle { last: fix, halt: Halt { point: fix.point, since: fix.time } }
+  var vehicle = Vehicle { last: fix, halt: Halt { point: fix.point, since: fix.time }, stay }
   _ = vehicle.observe(network, fix)
   vehicle
 }
@@ -100,7 +96,7 @@ pub fn Vehicle.observe(edit self, network: Network, fix: Fix) -> List<Lap> {
   }
 
   @read_sign(fix)
-  @stay = next_stay(@stay, network, fix.point)
+  @stay = stays.next(@stay, network, fix.point, fix.witness())
   if not fix.point.is_within(halt_metres, @halt.point) {
     @halt = Halt { point: fix.point, since: fix.time }
   }
@@ -128,15 +124,6 @@ fn Vehicle.classify(edit self, network: Network, stood_for: Duration) {
   } else {
     @activity = :moving
   }
-}
-
-// It takes two fixes in a row to end a stay, since one may be a GPS error.
-fn next_stay(stay: Stay?, network: Network, point: Point) -> Stay? {
-  if network.terminus_at(point) is some(stop) { return Stay { stop } }
-  Stay { stop, has_strayed } = try stay
-  terminus = network.stops[stop]
-  is_clear = not point.is_within(terminus.terminus_metres + clearance_metres, terminus.point)
-  if has_strayed and is_clear { none } else { Stay { stop, has_strayed: true } }
 }
 
 // A feed that never names routes doesn't erase what another feed has said.
@@ -216,6 +203,7 @@ fn Vehicle.routes_under_way(self, network: Network) -> List<Match> {
 // Returns the routes that begin where the minibus is staying. Inside a loading area, it hasn't
 // passed any stop. Just outside, it has to be on the route's road.
 fn Vehicle.routes_loading(self, network: Network, stay: Stay) -> List<Match> {
+  if not stays.is_by_terminus(network, @last.point) { return [] }
   var matches = List<Match>()
   for index, route in network.routes {
     if not @may_serve(network, index) { continue }

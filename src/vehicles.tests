@@ -106,6 +106,20 @@ test "creeping forward at the terminus isn't leaving" {
   }
 }
 
+test "creeping by a large terminus isn't leaving, even from a small one inside it" {
+  var stops = town.stops() + [town.stop("yard", "Yard", 300)]
+  stops[town_stop].terminus_metres = 500
+  var trip =
+    Trip.new(300, 0, Network.new(stops, town.routes() + [town.route("9", ["yard", "fork"])]))
+  for east in [510, 550, 600] {
+    trip.report(east)
+    expect trip.vehicle.activity != :moving
+  }
+
+  trip.report(601)
+  expect trip.vehicle.activity == :moving
+}
+
 test "one wild position at the terminus isn't leaving" {
   var trip = Trip.new(0)
   for east in [400, 0, 400, 0] {

@@ -1,0 +1,32 @@
+// Decides when a minibus has left a terminus.
+import ./geometry { Point }
+import ./network { Network }
+import ./witnesses { Witness }
+
+// A visit to a terminus.
+pub data Stay {
+  stop: Size,
+  seen_inside: Witness?,      // the last feed to put it in the loading area, while that stands
+  has_strayed: Bool = false,  // whether the last fix was outside the loading area
+}
+
+// Crews circle and creep forward to find passengers, so a minibus hasn't left until it's this far
+// beyond the loading area.
+const clearance_metres = 100
+
+pub fn is_by_terminus(network: Network, point: Point) -> Bool {
+  network.routes.any(route => {
+    point.is_within(route.terminus.terminus_metres + clearance_metres, route.terminus.point)
+  })
+}
+
+// It takes two fixes in a row to end a stay, since one may be a GPS error.
+pub fn next(stay: Stay?, network: Network, point: Point, witness: Witness) -> Stay? {
+  if network.terminus_at(point) is some(stop) { return Stay { stop, seen_inside: witness } }
+  Stay { stop, seen_inside, has_strayed } = try stay
+
+  // A feed that lags still shows the minibus on its way in.
+  is_overruled = seen_inside is some(inside) and inside.overrules(witness)
+  if has_strayed and not is_overruled and not is_by_terminus(network, point) { return none }
+  Stay { stop, seen_inside: if is_overruled { seen_inside } else { none }, has_strayed: true }
+}
