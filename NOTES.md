@@ -29,7 +29,7 @@ Reports
   that at most once a minute.
 - A feed that's down is tried again forever, at first within 1 s and at last within 30 s.
 - After 3 minutes' silence, or a jump of over 250 m plus 40 m for each second, a minibus is matched
-  afresh.
+  afresh. Between two feeds' positions, it's 500 m plus 40 m for each second.
 
 Matching
 - A minibus is matched once it has driven 100 m forward along a route. It loses the route if it goes
@@ -46,7 +46,8 @@ Matching
 
 Standing
 - A minibus that stays within 40 m for a minute is standing. It's `waiting` if a stop is within 60 m,
-  and otherwise `held_up`. After an hour it's parked, and isn't shown.
+  and otherwise `held_up`. After an hour it's parked, and isn't shown. Feeds needn't agree on where
+  it stands.
 - It has left a terminus after two positions in a row outside the loading area, the second over
   100 m outside every loading area. The feed that last saw it inside has to have seen it outside,
   or have been silent for 90 s. Being matched afresh isn't leaving, but after 5 minutes' silence a

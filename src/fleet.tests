@@ -25,6 +25,11 @@ test "an impossible jump starts the minibus afresh" {
   expect after([(0, 500, 0), (10, 600, 0), (20, 1251, 0)]).progress() is none
 }
 
+test "two trackers can be 500 m apart without a jump" {
+  expect after([(0, 500, 0), (10, 600, 0), (11, 1140, 1)]).progress() == 1140
+  expect after([(0, 500, 0), (10, 600, 0), (11, 1141, 1)]).progress() is none
+}
+
 test "a trip outlasts a short silence, but not a long one" {
   expect after([(0, 500, 0), (10, 600, 0), (190, 800, 0)]).progress() == 800
   expect after([(0, 500, 0), (10, 600, 0), (191, 800, 0)]).progress() is none

@@ -1,5 +1,6 @@
 // Works out, from one minibus's positions, which routes it may be serving and what it's doing.
 import ./geometry { Point }
+import ./halts { Halt }
 import ./network { Network }
 import ./stays { Stay }
 import ./stopwatch { Step, Stopwatch }
@@ -33,16 +34,12 @@ table Activity.is_driving(self) -> Bool {
   :loading(_) or :waiting(_) or :parked => false
 }
 
-// A minibus is standing once it has stayed within this distance of one place for this long.
-const halt_metres = 40
+// A minibus is standing once it has stayed in one place for this long.
 const standing_after = 1m
 const parked_after = 1h
 
 // A minibus that stands this close to a stop is waiting at it.
 const stop_metres = 60
-
-// The place that the minibus hasn't moved on from, and when it got there.
-data Halt { point: Point, since: Moment }
 
 // The route name that a feed gave.
 data Sign { name: Text, feed: Size }
@@ -68,7 +65,7 @@ pub fn Vehicle.new(network: Network, fix: Fix, stay: Stay? = none) -> Vehicle {
   claim result.activity is :loading(_) | :parked or result.matches.is_empty()
   claim if network.is_in_loading_area(fix.point) { result.activity is not :moving }
 
-  var vehicle = Vehicle { last: fix, halt: Halt { point: fix.point, since: fix.time }, stay }
+  var vehicle = Vehicle { last: fix, halt: Halt.new(fix.point, fix.witness()), stay }
   _ = vehicle.observe(network, fix)
   vehicle
 }
@@ -97,29 +94,26 @@ pub fn Vehicle.observe(edit self, network: Network, fix: Fix) -> List<Lap> {
 
   @read_sign(fix)
   @stay = stays.next(@stay, network, fix.point, fix.witness())
-  if not fix.point.is_within(halt_metres, @halt.point) {
-    @halt = Halt { point: fix.point, since: fix.time }
-  }
+  @halt.observe(fix.point, fix.witness())
 
   // Standing at a terminus ends a trip, so the way in says nothing about the way out.
-  stood_for = fix.time - @halt.since
-  if @stay is not none and stood_for >= standing_after { @runs.clear() }
+  if @stay is not none and @halt.length >= standing_after { @runs.clear() }
 
   laps = @follow_routes(network, fix)
   @last = fix
-  @classify(network, stood_for)
+  @classify(network)
   laps
 }
 
-fn Vehicle.classify(edit self, network: Network, stood_for: Duration) {
+fn Vehicle.classify(edit self, network: Network) {
   @matches = @routes_under_way(network)
-  if stood_for >= parked_after {
+  if @halt.length >= parked_after {
     @activity = :parked
   } else if @stay is some(stay) {
     @activity = if @matches.is_empty() { :loading(stay.stop) } else { :near(stay.stop) }
     if @matches.is_empty() { @matches = @routes_loading(network, stay) }
-  } else if stood_for >= standing_after {
-    stop = network.stop_near(@halt.point, stop_metres)
+  } else if @halt.length >= standing_after {
+    stop = network.stop_near(@halt.point(), stop_metres)
     @activity = if stop is some(found) { :waiting(found) } else { :held_up }
   } else {
     @activity = :moving

@@ -1,0 +1,29 @@
+// Each entry is a second, a place and a feed.
+fn length_after(entries: [(Int, Int, Size)]) -> Duration {
+  seen = entries.map(((second, east, feed)) => {
+    (Point { east, north: 0 }, Witness { feed, time: Moment.from_seconds(second) })
+  })
+
+  var halt = Halt.new(seen[0].0, seen[0].1)
+  for (point, witness) in seen[1..] { halt.observe(point, witness) }
+  halt.length
+}
+
+test "a halt lasts until the minibus is over 40 m from where it began" {
+  expect length_after([(0, 0, 0), (30, 30, 0), (60, 40, each(0, 1))]) == 60s
+  expect length_after([(0, 0, 0), (30, 30, 0), (60, 41, 0)]) == 0s
+  expect length_after([(0, 0, 0), (30, 41, 0), (60, 41, 0)]) == 30s
+}
+
+test "trackers that disagree about the place can agree that it's standing" {
+  expect length_after([(0, 0, 0), (30, -300, 1), (60, 0, 0), (70, -300, 1)]) == 60s
+}
+
+test "either tracker can see it move on" {
+  moved = each((70, 100, 0), (70, -200, 1))
+  expect length_after([(0, 0, 0), (30, -300, 1), (60, 0, 0), moved]) == 0s
+}
+
+test "a minibus that's handed from one feed to another isn't standing" {
+  expect length_after([(0, 0, 0), (60, 600, 1), (65, 630, 1)]) == 5s
+}
