@@ -38,6 +38,8 @@ Matching
 - The first time that a feed puts it 225 m behind that, it may have turned, so it loses the route
   until a feed shows it going forward.
 - For 90 s after a feed has seen it turn, only that feed can match it to that route again.
+- Where a route uses a road twice, the minibus's direction decides which pass it's on. It can be
+  unmatched for a report or two as it comes out of a dead end.
 - On a shared road, the route that it has followed for longest wins. Any within 300 m of that are
   listed too, and it's then shown only at the stops that they all have ahead.
 - If a feed names a route, the minibus is shown only on routes of that name, until a feed names

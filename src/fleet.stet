@@ -10,11 +10,6 @@ const longest_gap = 3m
 // A silent minibus is kept until no report that's still fresh could continue its trip.
 const forget_after = 5m
 
-// A move that's further than this speed and this error can explain didn't happen. Two trackers
-// can each be out by as much.
-const top_metres_per_second = 40
-const error_metres = 250
-
 pub type Fleet {
   pub readonly network: Network,
   pub readonly vehicles: Map<Plate, Vehicle> = Map(),
@@ -47,10 +42,8 @@ pub fn Fleet.accept(edit self, report: Report, feed: Size, now: Moment) {
 }
 
 fn could_follow(last: Fix, next: Fix) -> Bool {
-  gap = next.time - last.time
-  error = if next.feed == last.feed { error_metres } else { 2 * error_metres }
-  0s < gap <= longest_gap
-    and next.point.is_within(gap.seconds() * top_metres_per_second + error, last.point)
+  0s < next.time - last.time <= longest_gap
+    and next.point.is_within(last.reach_to(next), last.point)
 }
 
 // This only frees memory. A stale minibus is off the displays long before.

@@ -38,7 +38,9 @@ fn coordinate(degrees: F64) -> Coordinate {
 // second carriageway, and a curve that's drawn as a straight line.
 const corridor_metres = 75
 
-// Where a road comes by twice, a pass that's this much further off than the nearest isn't meant.
+// Inside a bend, the road is near on two sides. Passes this close together are one place, which is
+// the first unless the second is nearer by more than `tie_metres`.
+const bend_metres = 2 * corridor_metres
 const tie_metres = 25
 
 // A rectangle around some points, for ruling out most of a city quickly.
@@ -81,14 +83,22 @@ pub fn Road.extend_to(edit self, to: Point) {
   @bounds = @bounds.including(to)
 }
 
-// Returns how many metres along the road a point is, or none if it's off the road. Where the road
-// comes by more than once, that's the first pass from `earliest` on, or else the last one before.
-pub fn Road.locate(self, point: Point, earliest: Int = 0) -> Int? {
-  if not @bounds.is_near(point) { return none }
-  var passes = @passes(point)
-  nearest = (try passes.min_by(pass => pass.offset)).offset
-  passes.retain(pass => pass.offset <= nearest + tie_metres)
-  (passes.first_where(pass => pass.along >= earliest) else passes.last())?.along
+// A quick test, which is false only if the point is off the road.
+pub fn Road.is_near(self, point: Point) -> Bool { @bounds.is_near(point) }
+
+// Returns how many metres along the road a point is, for each time that the road comes by it, in
+// order. It's empty if the point is off the road.
+pub fn Road.places(self, point: Point) -> List<Int> {
+  var kept = List<Pass>()
+  for pass in @passes(point) {
+    if edit kept.last() is some(last) and pass.along - last.along <= bend_metres {
+      if pass.offset < last.offset - tie_metres { last = pass }
+    } else {
+      kept.push(pass)
+    }
+  }
+
+  kept.map(pass => pass.along)
 }
 
 // Lists, in order, each place where the road stops approaching the point and starts to recede.

@@ -19,26 +19,25 @@ test "any position on the earth has a point" (plane: Plane, lat: Latitude, lon: 
 test "a point is located along a road with a corner" {
   road = road_through([at(0, 0), at(1000, 0), at(1000, 500)])
   expect road.length == 1500
-  expect road.locate(at(400, 75)) == 400
-  expect road.locate(at(400, 76)) is none
-  expect road.locate(at(-30, 0)) == 0
-  expect road.locate(at(1030, -30)) == 1000
-  expect road.locate(at(995, 70)) == 1070
-  expect road.locate(at(1000, 560)) == 1500
-  expect road.locate(at(1000, 580)) is none
+  expect road.places(at(400, 75)) == [400]
+  expect road.places(at(400, 76)) == []
+  expect road.places(at(-30, 0)) == [0]
+  expect road.places(at(1030, -30)) == [1000]
+  expect road.places(at(995, 70)) == [1070]
+  expect road.places(at(1000, 560)) == [1500]
+  expect road.places(at(1000, 580)) == []
 }
 
 test "the joints of a straight road make no difference" {
   road = road_through([at(0, 0), at(30, 0), at(60, 0), at(200, 0)])
   east = each(0..=200)
-  expect road.locate(at(east, each(0, 70)), each(0, 200)) == east
+  expect road.places(at(east, each(0, 70))) == [east]
 }
 
-test "a road that doubles back is followed out and then home" {
+test "a road that doubles back comes by twice, except at its tip" {
   road = road_through([at(0, 0), at(1000, 0), at(0, 0)])
-  expect road.locate(at(300, 5)) == 300
-  expect road.locate(at(300, 5), 900) == 1700
-  expect road.locate(at(300, 5), 1900) == 1700
+  expect road.places(at(300, 5)) == [300, 1700]
+  expect road.places(at(950, 5)) == [950]
 }
 
 type Near = Int where -300 <= it <= 300
@@ -47,6 +46,8 @@ test "a road's own points are on it" (first: (Near, Near), others: List<(Near, N
   points = [at(first.0, first.1)] + others.map(((east, north)) => at(east, north))
   road = road_through(points)
   for point in points {
-    expect road.length == 0 or (road.locate(point) is some(along) and 0 <= along <= road.length)
+    places = road.places(point)
+    expect road.length == 0 or not places.is_empty()
+    expect places.all(along => 0 <= along <= road.length)
   }
 }

@@ -47,6 +47,14 @@ pub fn new() -> Network {
   Network.new(stops(), routes()) catch e { panic("{e}") }
 }
 
+// Route 9 runs out to fork, round a loop of 2 km by way of school, and home along the same road.
+pub fn loop_route() -> RoutePlan {
+  var plan = route("9", ["town", "market", "fork", "school", "fork", "market", "town"])
+  plan.path.insert(4, :bend(degrees(500), degrees(2000)))
+  plan.path.insert(3, :bend(0.0, degrees(2500)))
+  plan
+}
+
 // A time, in seconds from the start of a test.
 pub fn second(n: Int) -> Moment { Moment.from_seconds(1_800_000_000 + n) }
 

@@ -37,8 +37,10 @@ pub fn Track.new(mark: Mark) -> Track {
 
 pub fn Track.metres_followed(self) -> Int { @progress - @start }
 
-// The earliest place on the route where the minibus could be next, unless it has turned.
-pub fn Track.earliest_next(self) -> Int { @progress - doubt_metres }
+// How far a mark is from where its own feed had the minibus, or failing that, any feed.
+pub fn Track.metres_from(self, mark: Mark) -> Int {
+  (mark.metres - (@trails.get(mark.witness.feed)?.furthest else @progress)).abs()
+}
 
 // Whether a mark shows that the minibus may have turned: it's 75 m behind the furthest that its own
 // feed has seen, or it's 225 m behind any feed's and its own isn't known to lag.

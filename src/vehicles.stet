@@ -2,9 +2,10 @@
 import ./geometry { Point }
 import ./halts { Halt }
 import ./network { Network }
+import ./runs { Move, Run }
 import ./stays { Stay }
-import ./stopwatch { Step, Stopwatch }
-import ./tracks { Mark, Track }
+import ./stopwatch { LegTime }
+import ./tracks { Mark }
 import ./travel_times { Lap }
 import ./witnesses { Witness }
 
@@ -12,6 +13,17 @@ import ./witnesses { Witness }
 pub data Fix { time: Moment, point: Point, feed: Size, route: Text? = none }
 
 fn Fix.witness(self) -> Witness { Witness { feed: @feed, time: @time } }
+
+// A move that's further than this speed and this error can explain didn't happen. Two trackers
+// can each be out by as much.
+const top_metres_per_second = 40
+const error_metres = 250
+
+// The most metres that the minibus can have moved between this fix and the next.
+pub fn Fix.reach_to(self, next: Fix) -> Int {
+  error = if next.feed == @feed { error_metres } else { 2 * error_metres }
+  (next.time - @time).seconds() * top_metres_per_second + error
+}
 
 // A route that the minibus may be serving, and how many metres along it the minibus has come.
 pub data Match { route: Size, progress: Int }
@@ -44,8 +56,6 @@ const stop_metres = 60
 // The route name that a feed gave.
 data Sign { name: Text, feed: Size }
 
-data Run { track: Track, stopwatch: Stopwatch = Stopwatch.new() }
-
 pub type Vehicle {
   pub readonly last: Fix,
   // It's empty until the minibus is matched, and has several routes while they can't be told apart.
@@ -54,8 +64,8 @@ pub type Vehicle {
   halt: Halt,
   pub readonly stay: Stay?,
   sign: Sign? = none,
-  // There's one for each route whose road the minibus is on.
-  runs: Map<Size, Run> = Map(),
+  // There's an entry for each route whose road the minibus is on.
+  runs: Map<Size, List<Run>> = Map(),
 }
 
 // A minibus that's matched afresh keeps its stay, since a silence or a jump doesn't show it
@@ -74,10 +84,13 @@ pub fn Vehicle.new(network: Network, fix: Fix, stay: Stay? = none) -> Vehicle {
 // has to be on the road and no turn, and the progress is the furthest that it has been seen.
 spec fn Vehicle.drives_on(self, network: Network, fix: Fix, index: Size, progress: Int) -> Bool {
   route = network.routes.get(index) else return false
-  run = @runs.get(index) else return false
-  metres = route.road.locate(fix.point, run.track.earliest_next()) else return false
-  not run.track.is_reversed_by(Mark { metres, witness: fix.witness() })
-    and progress == max(run.track.progress, metres)
+  earlier = @runs.get(index) else return false
+  any run in earlier {
+    any metres in route.road.places(fix.point) {
+      not run.track.is_reversed_by(Mark { metres, witness: fix.witness() })
+        and progress == max(run.track.progress, metres)
+    }
+  }
 }
 
 // Takes in the next fix, which mustn't be older than the last, and returns the laps that it ends.
@@ -134,39 +147,17 @@ fn Vehicle.may_serve(self, network: Network, route: Size) -> Bool {
 }
 
 fn Vehicle.follow_routes(edit self, network: Network, fix: Fix) -> List<Lap> {
-  claim every index, run in @runs {
-    if run.track.is_under_way {
-      (old self).drives_on(network, fix, index, run.track.progress)
-    }
-  }
-
   took = if @activity.is_driving() { fix.time - @last.time } else { none }
-  var followed = Map<Size, Run>(), laps = List<Lap>()
+  move = Move { to: fix.point, witness: fix.witness(), reach: @last.reach_to(fix), took }
+  var followed = Map<Size, List<Run>>(), laps = List<Lap>()
   for index, route in network.routes {
-    invariant every later: Size { later < index or @runs.get(later) == (old @runs).get(later) }
-    invariant every done, run in followed {
-      if run.track.is_under_way { (old self).drives_on(network, fix, done, run.track.progress) }
+    if not route.road.is_near(fix.point) { continue }
+    var times = List<LegTime>()
+    on_route = runs.follow(@runs.get(index) else [], route, move, edit times)
+    if not on_route.is_empty() { followed[index] = on_route }
+    for time in times {
+      laps.push(Lap { route: index, leg: time.leg, took: time.took, finished: fix.time })
     }
-
-    earliest = @runs.get(index)?.track.earliest_next() else 0
-    metres = route.road.locate(fix.point, earliest) else continue
-    mark = Mark { metres, witness: fix.witness() }
-    var run = @runs.swap_remove(index) else {
-      followed[index] = Run { track: Track.new(mark) }
-      continue
-    }
-
-    from = run.track.progress
-    if run.track.advance(mark) {
-      for time in run.stopwatch.run(route, Step { from, to: run.track.progress, took }) {
-        if not run.track.is_under_way { continue }
-        laps.push(Lap { route: index, leg: time.leg, took: time.took, finished: fix.time })
-      }
-    } else {
-      run.stopwatch = Stopwatch.new()
-    }
-
-    followed[index] = run
   }
 
   @runs = followed
@@ -175,20 +166,19 @@ fn Vehicle.follow_routes(edit self, network: Network, fix: Fix) -> List<Lap> {
 
 // Returns the routes that the minibus has driven along for longest, unless it has finished them.
 fn Vehicle.routes_under_way(self, network: Network) -> List<Match> {
-  claim every found in result {
-    @runs.get(found.route) is some(run)
-      and run.track.is_under_way
-      and run.track.progress == found.progress
+  var candidates = List<(Match, Int)>()
+  for route, on_route in @runs {
+    if not @may_serve(network, route) { continue }
+    for Run { track, .. } in on_route {
+      if not track.is_under_way { continue }
+      candidates.push((Match { route, progress: track.progress }, track.metres_followed()))
+    }
   }
 
-  candidates = @runs.entry_list().filter(entry => {
-    entry.value.track.is_under_way and @may_serve(network, entry.key)
-  })
-
-  longest = candidates.map(entry => entry.value.track.metres_followed()).max() else return []
+  longest = candidates.map(((_, followed)) => followed).max() else return []
   matches = candidates
-    .filter(entry => entry.value.track.metres_followed() > longest - match_margin_metres)
-    .map(entry => Match { route: entry.key, progress: entry.value.track.progress })
+    .filter(((_, followed)) => followed > longest - match_margin_metres)
+    .map(((found, _)) => found)
 
   has_finished = matches.all(found => found.progress >= network.routes[found.route].road.length)
   if has_finished { [] } else { matches }
@@ -203,7 +193,7 @@ fn Vehicle.routes_loading(self, network: Network, stay: Stay) -> List<Match> {
     if not @may_serve(network, index) { continue }
     if route.is_at_terminus(@last.point) {
       matches.push(Match { route: index, progress: 0 })
-    } else if route.calls[0].stop == stay.stop and @runs.get(index) is some(run) {
+    } else if route.calls[0].stop == stay.stop and @runs.get(index) is some([run, ..]) {
       matches.push(Match { route: index, progress: run.track.progress })
     }
   }

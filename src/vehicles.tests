@@ -202,3 +202,63 @@ test "the time before a turn isn't part of a lap" {
   trip.drive_to(2000)
   expect trip.leg_times(outbound) == [(1, 100s)]
 }
+
+fn loop_trip(east: Int) -> Trip {
+  Trip.new(east, 0, Network.new(town.stops(), [town.loop_route()]))
+}
+
+fn Trip.progress(self) -> List<Int> { @vehicle.matches.map(found => found.progress) }
+
+test "on a road that a route uses twice, the direction tells the way out from the way home" {
+  (east, progress) = each((1600, 1600), (1400, 4600))
+  var trip = loop_trip(1500)
+  trip.report(east)
+  expect trip.progress() == [progress]
+}
+
+test "one position far back doesn't strand a minibus on the way home" {
+  var trip = loop_trip(500)
+  trip.drive_to(1200)
+  trip.report(960)
+  trip.report(1400)
+  expect trip.progress() == [1400]
+  expect trip.leg_times(0) == [(0, 100s)]
+}
+
+test "a minibus that turns back before the loop is on its way home" {
+  var trip = loop_trip(1000)
+  trip.drive_to(1800)
+  trip.report(1720)
+  expect trip.progress() == []
+  trip.report(1700)
+  expect trip.progress() == [4300]
+}
+
+test "a minibus is followed and timed all the way round a loop" {
+  var trip = loop_trip(1000)
+  trip.drive_to(2500)
+  for step in 1..=5 { trip.report(2500, step * 100) }
+  for step in 1..=5 { trip.report(2500 - step * 100, 500) }
+  for step in 1..=5 { trip.report(2000, 500 - step * 100) }
+  trip.drive_to(900)
+  expect trip.progress() == [5100]
+  expect trip.leg_times(0) == [(1, 100s), (2, 100s), (3, 100s), (4, 100s)]
+}
+
+test "a minibus is followed out of a dead end" {
+  spur = town.route("9", ["town", "market", "fork", "market", "town"])
+  var trip = Trip.new(1500, 0, Network.new(town.stops(), [spur]))
+  trip.drive_to(each(1950, 2000))
+  trip.drive_to(1750)
+  expect trip.progress() == [2250]
+}
+
+test "one position on a parallel street isn't a leap to the way home" {
+  var plan = town.route("9", ["town", "fork", "town"])
+  plan.path.insert(2, :bend(town.degrees(150), 0.0))
+  plan.path.insert(2, :bend(town.degrees(150), town.degrees(2000)))
+  var trip = Trip.new(500, 0, Network.new(town.stops(), [plan]))
+  trip.drive_to(1000)
+  trip.report(1100, 150)
+  expect trip.progress() == [] and trip.laps == []
+}

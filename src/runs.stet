@@ -1,0 +1,59 @@
+// Follows one minibus along a route whose road may come by the same spot more than once. A position
+// there could be on any of those passes, so each is followed until the direction tells them apart.
+import ./geometry { Point }
+import ./network { Route }
+import ./stopwatch { LegTime, Step, Stopwatch }
+import ./tracks { Mark, Track }
+import ./witnesses { Witness }
+
+// A minibus's move to its latest position.
+pub data Move {
+  to: Point,
+  witness: Witness,
+  reach: Int,       // the most metres that it could have driven
+  took: Duration?,  // none if it was loading or waiting
+}
+
+// The minibus on one pass of the road.
+pub type Run { pub readonly track: Track, stopwatch: Stopwatch = Stopwatch.new() }
+
+// Returns a run for each place on the route where the minibus may be now, in order. The legs that
+// it has just finished are added to `times`.
+pub fn follow(runs: [Run], route: Route, move: Move, edit times: List<LegTime>) -> List<Run> {
+  places = route.road.places(move.to)
+  var followed = List<Run>()
+  followed.reserve(places.size)
+  for metres in places {
+    mark = Mark { metres, witness: move.witness }
+    if leading_to(runs, places, mark, move.reach) is some(earlier) {
+      var run = copy runs[earlier]
+      times += run.advance(route, mark, move.took)
+      followed.push(run)
+    } else {
+      followed.push(Run { track: Track.new(mark) })
+    }
+  }
+
+  followed
+}
+
+// Returns the index of the run that a mark continues. Each run goes to the nearest of the places,
+// so that a step back is a turn, and not a leap to the way home.
+fn leading_to(runs: [Run], places: [Int], mark: Mark, reach: Int) -> Size? {
+  nearest = try runs.find_min_by(run => run.track.metres_from(mark))
+  track = runs[nearest].track
+  has_nearer_place =
+    places.any(metres => track.metres_from(Mark { ..mark, metres }) < track.metres_from(mark))
+  if has_nearer_place or mark.metres - track.progress > reach { none } else { nearest }
+}
+
+fn Run.advance(edit self, route: Route, mark: Mark, took: Duration?) -> List<LegTime> {
+  from = @track.progress
+  if not @track.advance(mark) {
+    @stopwatch = Stopwatch.new()
+    return []
+  }
+
+  times = @stopwatch.run(route, Step { from, to: @track.progress, took })
+  if @track.is_under_way { times } else { [] }
+}
