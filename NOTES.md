@@ -34,10 +34,12 @@ Reports
 Matching
 - A minibus is matched once it has driven 100 m forward along a route. It loses the route if it goes
   more than 75 m off the road, or falls back 75 m. Trackers disagree, so each feed's positions
-  are compared only with its own, and the minibus is as far along as any feed has put it.
+  are compared only with its own, and the minibus is as far along as any feed has put it. After a
+  turn, that leaves out the feeds that have been silent for 90 s.
 - The first time that a feed puts it 225 m behind that, it may have turned, so it loses the route
   until a feed shows it going forward.
-- For 90 s after a feed has seen it turn, only that feed can match it to that route again.
+- Once a feed has seen it turn, it isn't matched to that route again until that feed has seen it
+  drive forward, or 90 s have passed.
 - Where a route uses a road twice, the minibus's direction decides which pass it's on. It can be
   unmatched for a report or two as it comes out of a dead end.
 - On a shared road, the route that it has followed for longest wins. Any within 300 m of that are

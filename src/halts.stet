@@ -5,27 +5,36 @@ import ./witnesses { Witness }
 // A minibus hasn't moved on while it stays within this distance.
 const halt_metres = 40
 
-// Where a feed first put the minibus during this halt. Trackers can disagree by more than
-// `halt_metres`, so each has its own.
-data Spot { point: Point, witness: Witness }
+// Where a feed put the minibus, and how long it has been seen to stay near there.
+pub data Spot { point: Point, witness: Witness, stayed: Duration = 0s }
 
-pub type Halt { spots: List<Spot>, pub readonly length: Duration = 0s } where spots.size > 0
+// Trackers can disagree by more than `halt_metres`, so each has its own spots. It has several,
+// since the first may be from before the minibus pulled up, and GPS error can then take it out of
+// reach.
+const spots_per_feed = 4
+const spot_interval = 15s
 
-pub fn Halt.new(point: Point, witness: Witness) -> Halt {
-  Halt { spots: [Spot { point, witness }] }
-}
+pub type Halt { spots: List<Spot> = [] }
 
-pub fn Halt.point(self) -> Point { @spots[0].point }
+pub fn Halt.new() -> Halt { Halt {} }
+
+pub fn Halt.longest(self) -> read Spot? { @spots.max_by(spot => spot.stayed) }
+
+pub fn Halt.length(self) -> Duration { @longest()?.stayed else 0s }
 
 // Takes in the next position, and starts again from there if the minibus has moved on.
 pub fn Halt.observe(edit self, point: Point, witness: Witness) {
-  if not @spots.any(spot => spot.witness.feed == witness.feed) {
-    @spots.push(Spot { point, witness })
+  is_known_feed = @spots.any(spot => spot.witness.feed == witness.feed)
+  if is_known_feed and not @spots.any(spot => spot.is_near(point)) { @spots.clear() }
+  @spots.retain(spot => spot.witness.feed != witness.feed or spot.is_near(point))
+  for edit spot in @spots {
+    if spot.is_near(point) { spot.stayed = witness.time - spot.witness.time }
   }
 
-  if @spots.first_where(spot => point.is_within(halt_metres, spot.point)) is some(spot) {
-    @length = max(@length, witness.time - spot.witness.time)
-  } else {
-    self = Halt.new(point, witness)
+  own = @spots.filter(spot => spot.witness.feed == witness.feed)
+  if own.size < spots_per_feed and own.all(spot => spot.stayed >= spot_interval) {
+    @spots.push(Spot { point, witness })
   }
 }
+
+fn Spot.is_near(self, point: Point) -> Bool { point.is_within(halt_metres, @point) }

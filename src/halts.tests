@@ -1,17 +1,17 @@
 // Each entry is a second, a place and a feed.
 fn length_after(entries: [(Int, Int, Size)]) -> Duration {
-  seen = entries.map(((second, east, feed)) => {
-    (Point { east, north: 0 }, Witness { feed, time: Moment.from_seconds(second) })
-  })
+  var halt = Halt.new()
+  for (second, east, feed) in entries {
+    halt.observe(Point { east, north: 0 }, Witness { feed, time: Moment.from_seconds(second) })
+  }
 
-  var halt = Halt.new(seen[0].0, seen[0].1)
-  for (point, witness) in seen[1..] { halt.observe(point, witness) }
-  halt.length
+  halt.length()
 }
 
-test "a halt lasts until the minibus is over 40 m from where it began" {
+test "a halt lasts until the minibus is over 40 m from each place where it was seen" {
   expect length_after([(0, 0, 0), (30, 30, 0), (60, 40, each(0, 1))]) == 60s
-  expect length_after([(0, 0, 0), (30, 30, 0), (60, 41, 0)]) == 0s
+  expect length_after([(0, 0, 0), (30, 30, 0), (60, 41, 0)]) == 30s
+  expect length_after([(0, 0, 0), (30, 30, 0), (60, 71, 0)]) == 0s
   expect length_after([(0, 0, 0), (30, 41, 0), (60, 41, 0)]) == 30s
 }
 
@@ -26,4 +26,8 @@ test "either tracker can see it move on" {
 
 test "a minibus that's handed from one feed to another isn't standing" {
   expect length_after([(0, 0, 0), (60, 600, 1), (65, 630, 1)]) == 5s
+}
+
+test "GPS error doesn't end a halt that began just before the minibus pulled up" {
+  expect length_after([(0, 0, 0), (20, 30, 0), (100, 35, 0), (110, 45, 0)]) == 90s
 }

@@ -16,9 +16,17 @@ const doubt_metres = 225
 
 // What one feed has seen. Two trackers on one minibus can disagree by hundreds of metres, so its
 // direction is judged by comparing each with itself.
-data Trail { start: Int, furthest: Int, is_lagging: Bool = false }
+data Trail {
+  start: Int,
+  furthest: Int,
+  latest: Witness,
+  is_lagging: Bool = false,
+  turn: Witness? = none,  // when it saw the minibus turn, until it sees it drive forward again
+}
 
-fn Trail.new(metres: Int) -> Trail { Trail { start: metres, furthest: metres } }
+fn Trail.new(mark: Mark) -> Trail {
+  Trail { start: mark.metres, furthest: mark.metres, latest: mark.witness }
+}
 
 pub type Track {
   start: Int,
@@ -27,11 +35,10 @@ pub type Track {
   // Whether the minibus has been seen to drive forward since it joined the route or last turned.
   pub readonly is_under_way: Bool = false,
   trails: Map<Size, Trail>,  // by feed
-  turn: Witness? = none,
 }
 
 pub fn Track.new(mark: Mark) -> Track {
-  trails = Map.of_pairs([(mark.witness.feed, Trail.new(mark.metres))])
+  trails = Map.of_pairs([(mark.witness.feed, Trail.new(mark))])
   Track { start: mark.metres, progress: mark.metres, trails }
 }
 
@@ -56,24 +63,46 @@ pub fn Track.advance(edit self, mark: Mark) -> Bool {
   claim if result { @progress == max(old @progress, mark.metres) } else { not @is_under_way }
 
   Mark { metres, witness } = mark
-  trail = @trails.get(witness.feed) else Trail.new(metres)
+  var trail = @trails.get(witness.feed) else Trail.new(mark)
   if trail.furthest - metres >= turn_metres {
-    self = Track { ..Track.new(mark), turn: witness }
+    @restart(mark)
     return false
   }
 
-  // The progress is kept, so that a feed that lags can't bring back a stop that has been passed.
+  has_advanced = metres - trail.start >= proof_metres
+  if has_advanced { trail.turn = none }
   if @progress - metres >= doubt_metres and not trail.is_lagging {
-    @trails[witness.feed] = Trail { ..Trail.new(metres), is_lagging: true }
+    // It takes a new 100 m to tell a lag from a turn, unless that's already being counted.
+    if trail.turn is none { trail.start = metres }
+    trail.is_lagging = true
     @is_under_way = false
-    return true
+  } else if has_advanced and not @has_turn_against(witness) {
+    @is_under_way = true
   }
 
-  @trails[witness.feed] = Trail { ..trail, furthest: max(trail.furthest, metres) }
+  trail.latest = witness
+  trail.furthest = max(trail.furthest, metres)
   @progress = max(@progress, metres)
-
-  // After a turn, a feed that lags still shows the minibus going forward for a while.
-  is_overruled = @turn is some(turn) and turn.overrules(witness)
-  if metres - trail.start >= proof_metres and not is_overruled { @is_under_way = true }
+  @trails[witness.feed] = trail
   true
+}
+
+// The other feeds' furthest points stand until each sees the turn itself, since this may be old
+// news from a feed that lags.
+fn Track.restart(edit self, mark: Mark) {
+  @trails.retain((_, trail) => trail.latest.overrules(mark.witness))
+  @progress = mark.metres
+  for _, edit trail in @trails {
+    trail.start = trail.furthest
+    @progress = max(@progress, trail.furthest)
+  }
+
+  @trails[mark.witness.feed] = Trail { ..Trail.new(mark), turn: mark.witness }
+  @start = @progress
+  @is_under_way = false
+}
+
+// After a turn, a feed that lags still shows the minibus going forward for a while.
+fn Track.has_turn_against(self, witness: Witness) -> Bool {
+  @trails.any((_, trail) => trail.turn is some(turn) and turn.overrules(witness))
 }

@@ -67,3 +67,14 @@ test "a minibus that only goes backward is never under way" (steps: List<u8>) {
     expect not track.is_under_way
   }
 }
+
+test "a turn that a lagging tracker sees late doesn't take the minibus back" {
+  track = after([(400, 1), (300, 0), (200, 0), (500, 0), (200, 1), (300, 1)])
+  expect track.is_under_way and track.progress == 500
+}
+
+test "a tracker that has gone silent doesn't hold the minibus where it turned" {
+  var track = after([(0, 0), (500, 0), (500, 1)])
+  for metres in [300, 400] { _ = track.advance(mark(metres, 0, second: 91)) }
+  expect track.is_under_way and track.progress == 400
+}

@@ -61,7 +61,7 @@ pub type Vehicle {
   // It's empty until the minibus is matched, and has several routes while they can't be told apart.
   pub readonly matches: List<Match> = [],
   pub readonly activity: Activity = :moving,
-  halt: Halt,
+  halt: Halt = Halt.new(),
   pub readonly stay: Stay?,
   sign: Sign? = none,
   // There's an entry for each route whose road the minibus is on.
@@ -75,7 +75,7 @@ pub fn Vehicle.new(network: Network, fix: Fix, stay: Stay? = none) -> Vehicle {
   claim result.activity is :loading(_) | :parked or result.matches.is_empty()
   claim if network.is_in_loading_area(fix.point) { result.activity is not :moving }
 
-  var vehicle = Vehicle { last: fix, halt: Halt.new(fix.point, fix.witness()), stay }
+  var vehicle = Vehicle { last: fix, stay }
   _ = vehicle.observe(network, fix)
   vehicle
 }
@@ -110,7 +110,7 @@ pub fn Vehicle.observe(edit self, network: Network, fix: Fix) -> List<Lap> {
   @halt.observe(fix.point, fix.witness())
 
   // Standing at a terminus ends a trip, so the way in says nothing about the way out.
-  if @stay is not none and @halt.length >= standing_after { @runs.clear() }
+  if @stay is not none and @halt.length() >= standing_after { @runs.clear() }
 
   laps = @follow_routes(network, fix)
   @last = fix
@@ -120,13 +120,13 @@ pub fn Vehicle.observe(edit self, network: Network, fix: Fix) -> List<Lap> {
 
 fn Vehicle.classify(edit self, network: Network) {
   @matches = @routes_under_way(network)
-  if @halt.length >= parked_after {
+  if @halt.length() >= parked_after {
     @activity = :parked
   } else if @stay is some(stay) {
     @activity = if @matches.is_empty() { :loading(stay.stop) } else { :near(stay.stop) }
     if @matches.is_empty() { @matches = @routes_loading(network, stay) }
-  } else if @halt.length >= standing_after {
-    stop = network.stop_near(@halt.point(), stop_metres)
+  } else if @halt.longest() is some(spot) and spot.stayed >= standing_after {
+    stop = network.stop_near(spot.point, stop_metres)
     @activity = if stop is some(found) { :waiting(found) } else { :held_up }
   } else {
     @activity = :moving
