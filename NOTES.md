@@ -65,6 +65,9 @@ Ranges
   rounded outward.
 - Nothing is saved. After a restart, minibuses are matched and times are learned again.
 
+The network
+- A route that's longer than the equator is refused.
+
 Displays
 - An unknown stop gets `{"error":"no such stop"}`, and is disconnected.
 - A display is disconnected if it names no stop within a minute, or if a message can't be written to

@@ -2,6 +2,7 @@
 import format { Flat }
 import json { Json }
 import ./fleet { Fleet }
+import ./geometry { Metres }
 import ./network { Network }
 import ./reports { Plate }
 import ./travel_times { Span }
@@ -38,10 +39,12 @@ spec fn is_due(network: Network, vehicle: Vehicle, stop: Size, now: Moment) -> B
   now - 90s <= vehicle.last.time <= now + 15s
     and vehicle.activity is not :parked
     and vehicle.matches.size > 0
-    and every found in vehicle.matches {
-      network.routes.get(found.route) is some(route)
-        and any call in route.calls { call.stop == stop and call.at >= found.progress }
-    }
+    and every found in vehicle.matches { has_ahead(network, found, stop) }
+}
+
+spec fn has_ahead(network: Network, found: Match, stop: Size) -> Bool {
+  network.routes.get(found.route) is some(route)
+    and any call in route.calls { call.stop == stop and call.at >= found.progress }
 }
 
 // The minibus is due, and has no countdown if it's standing or is at a terminus.
@@ -55,6 +58,7 @@ spec fn is_honest(listed: Arrival, fleet: Fleet, stop: Size, now: Moment) -> Boo
 
 // Returns what the stop with this index should show now.
 pub fn picture(fleet: Fleet, stop: Size, now: Moment, lifetime: Duration) -> Picture {
+  require stop < fleet.network.stops.size
   claim result.issued_at == now and result.expires_at == now + lifetime
 
   // No minibus is listed twice.
@@ -85,6 +89,7 @@ pub fn picture(fleet: Fleet, stop: Size, now: Moment, lifetime: Duration) -> Pic
 }
 
 fn arrival(fleet: Fleet, plate: Plate, vehicle: Vehicle, stop: Size, now: Moment) -> Arrival? {
+  proved require vehicle.belongs_to(fleet.network)
   claim (result is not none) == is_due(fleet.network, vehicle, stop, now)
   claim if result is some(listed) {
     listed.plate == plate and (listed.status.value is :coming(_)) == (vehicle.activity is :moving)
@@ -114,18 +119,24 @@ fn arrival(fleet: Fleet, plate: Plate, vehicle: Vehicle, stop: Size, now: Moment
 
 // A minibus that could be serving several routes is promised only to the stops on all of them.
 fn is_bound_for(network: Network, vehicle: Vehicle, stop: Size) -> Bool {
+  proved require vehicle.belongs_to(network)
+
   not vehicle.matches.is_empty() and vehicle.matches.all(found => {
     network.routes[found.route].next_call(stop, found.progress) is not none
   })
 }
 
-fn call_at(network: Network, found: Match, stop: Size) -> Int {
+fn call_at(network: Network, found: Match, stop: Size) -> Metres {
+  proved require has_ahead(network, found, stop)
+
   network.routes[found.route].next_call(stop, found.progress)
     else panic("the minibus is bound for this stop")
 }
 
 // The time from the minibus's last fix to the stop, whichever of its routes it's serving.
 fn time_to(fleet: Fleet, vehicle: Vehicle, stop: Size, now: Moment) -> Span {
+  proved require every found in vehicle.matches { has_ahead(fleet.network, found, stop) }
+
   var span = Span { shortest: forever, longest: 0s }
   for found in vehicle.matches {
     route = fleet.network.routes[found.route]

@@ -7,9 +7,11 @@ import ./keeper { Keeper }
 
 const max_id_bytes = 1024
 
+pub type Rows = Int where it >= 1
+
 pub data Settings {
   refresh: Duration,
-  rows: Int?,  // the most arrivals to send
+  rows: Rows?,  // the most arrivals to send
 }
 
 // A message outlasts two late or lost refreshes.
@@ -19,12 +21,12 @@ fn Settings.lifetime(self) -> Duration { @refresh * 3 }
 pub fn serve(edit display: listener.Connection, settings: Settings) {
   display.mark_idle()
   id = display.read_line(max_id_bytes).utf8_lossy()
-  stop = Keeper.find_stop(id.trim()) else return display.send("\{\"error\":\"no such stop\"}\n")
 
   // A display that takes nothing for this long has only void messages waiting.
   display.write_timeout = settings.lifetime()
   loop {
-    var picture = Keeper.picture(stop, Clock.now(), settings.lifetime())
+    var picture = Keeper.picture(id.trim(), Clock.now(), settings.lifetime())
+      else return display.send("\{\"error\":\"no such stop\"}\n")
     if settings.rows is some(rows) { picture.arrivals.truncate(rows) }
     display.send("{json.encode(picture)}\n")
     display.flush()

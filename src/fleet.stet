@@ -15,6 +15,8 @@ pub type Fleet {
   pub readonly vehicles: Map<Plate, Vehicle> = Map(),
   pub readonly times: TravelTimes = TravelTimes.new(),
 }
+  claim every _, vehicle in @vehicles { vehicle.belongs_to(@network) }
+
   // No minibus that was last seen at a terminus counts as moving.
   claim every _, vehicle in @vehicles {
     if @network.is_in_loading_area(vehicle.last.point) { vehicle.activity is not :moving }

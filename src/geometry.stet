@@ -7,15 +7,18 @@ pub type Longitude = F64 where -180.0 <= it <= 180.0, "must be -180 to 180"
 // A little more than the length of the equator.
 type Coordinate = Int where -41_000_000 <= it <= 41_000_000
 
+// A distance along a road, which can't be longer than the equator.
+pub type Metres = Int where 0 <= it <= 41_000_000
+
 pub data Point { east: Coordinate, north: Coordinate }
 
-pub fn Point.is_within(self, metres: Int, other: Point) -> Bool {
+pub fn Point.is_within(self, metres: Metres, other: Point) -> Bool {
   east = @east - other.east
   north = @north - other.north
   east * east + north * north <= metres * metres
 }
 
-pub fn Point.metres_to(self, other: Point) -> Int {
+pub fn Point.metres_to(self, other: Point) -> Size {
   east = @east - other.east
   north = @north - other.north
   (east * east + north * north).isqrt()
@@ -27,11 +30,16 @@ const metres_per_degree = 111_195.0
 pub data Plane { lat: Latitude, lon: Longitude }
 
 pub fn Plane.point(self, lat: Latitude, lon: Longitude) -> Point {
-  Point { east: coordinate((lon - @lon) * @lat.to_radians().cos()), north: coordinate(lat - @lat) }
+  // The cosine of a latitude is always in this range, but the prover doesn't know that.
+  scale = @lat.to_radians().cos().max_ignoring_nan(0.0).min_ignoring_nan(1.0)
+  Point { east: coordinate(lon - @lon, scale), north: coordinate(lat - @lat, 1.0) }
 }
 
-fn coordinate(degrees: F64) -> Coordinate {
-  (degrees * metres_per_degree).round().to_int() else panic("an angle is at most 360 degrees")
+fn coordinate(degrees: F64, scale: F64) -> Coordinate {
+  proved require -361.0 <= degrees <= 361.0, 0.0 <= scale <= 1.0
+
+  (degrees * scale * metres_per_degree).round().to_int()
+    else panic("an angle is at most a full turn")
 }
 
 // How far from a road a position may be and still count as on it. This allows for GPS error, a
@@ -62,23 +70,29 @@ fn Bounds.is_near(self, point: Point) -> Bool {
 }
 
 // A straight piece of road, which begins `start` metres along it.
-data Segment { from: Point, to: Point, start: Int, length: Int } where length > 0
+data Segment { from: Point, to: Point, start: Metres, length: Metres }
+  where length > 0 and start + length <= 41_000_000
 
 // The point of a road that's nearest to a position, and how far off the position is.
-data Pass { along: Int, offset: Int }
+data Pass { along: Metres, offset: Size }
 
 // A road in one direction, drawn as straight pieces.
-pub type Road { segments: List<Segment>, end: Point, bounds: Bounds, pub readonly length: Int }
+pub type Road { segments: List<Segment>, end: Point, bounds: Bounds, pub readonly length: Metres }
 
 pub fn Road.new(start: Point) -> Road {
   Road { segments: [], end: start, bounds: Bounds.of(start), length: 0 }
 }
 
+pub type TooLong {}
+
 pub fn Road.extend_to(edit self, to: Point) {
+  claim @length >= old @length
+
   length = @end.metres_to(to)
   if length == 0 { return }
+  total = Metres.of(@length + length) else fail TooLong {}
   @segments.push(Segment { from: @end, to, start: @length, length })
-  @length += length
+  @length = total
   @end = to
   @bounds = @bounds.including(to)
 }
@@ -88,7 +102,7 @@ pub fn Road.is_near(self, point: Point) -> Bool { @bounds.is_near(point) }
 
 // Returns how many metres along the road a point is, for each time that the road comes by it, in
 // order. It's empty if the point is off the road.
-pub fn Road.places(self, point: Point) -> List<Int> {
+pub fn Road.places(self, point: Point) -> List<Metres> {
   var kept = List<Pass>()
   for pass in @passes(point) {
     if edit kept.last() is some(last) and pass.along - last.along <= bend_metres {
@@ -129,7 +143,7 @@ fn Road.passes(self, point: Point) -> List<Pass> {
 }
 
 // Returns how far the point is along this segment's line, and how far to the side of it.
-fn Segment.measure(self, point: Point) -> (Int, Int) {
+fn Segment.measure(self, point: Point) -> (Int, Size) {
   (east, north) = (@to.east - @from.east, @to.north - @from.north)
   (point_east, point_north) = (point.east - @from.east, point.north - @from.north)
   along = (point_east * east + point_north * north) / @length

@@ -1,11 +1,13 @@
 // The state that the tasks share. No other task runs during one of its calls, so a picture is never
 // made from half a report.
+must not panic  // A panic here would end the process, and with it every display's updates.
+
 import ./board { Picture }
 import ./fleet { Fleet }
 import ./network { Network }
 import ./reports { Report }
 
-pub shared port Keeper = State { accept, forget_silent, find_stop, picture }
+pub shared port Keeper = State { accept, forget_silent, picture }
 
 pub type State { fleet: Fleet }
 
@@ -17,8 +19,7 @@ pub fn State.accept(edit self, report: Report, feed: Size, now: Moment) {
 
 pub fn State.forget_silent(edit self, now: Moment) { @fleet.forget_silent(now) }
 
-pub fn State.find_stop(self, id: Str) -> Size? { @fleet.network.find_stop(id) }
-
-pub fn State.picture(self, stop: Size, now: Moment, lifetime: Duration) -> Picture {
-  board.picture(@fleet, stop, now, lifetime)
+// Returns none if no stop has this id.
+pub fn State.picture(self, stop_id: Str, now: Moment, lifetime: Duration) -> Picture? {
+  board.picture(@fleet, try @fleet.network.find_stop(stop_id), now, lifetime)
 }

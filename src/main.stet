@@ -1,4 +1,6 @@
 // minibus-board NETWORK --feed HOST:PORT... --listen HOST:PORT [--refresh TIME] [--rows N]
+must only panic explicitly
+
 import cli
 import io
 import json { Json }
@@ -6,7 +8,7 @@ import net
 import settings
 import tasks
 import server/listener
-import ./displays
+import ./displays { Rows }
 import ./feeds
 import ./keeper { Keeper }
 import ./network { Network, RoutePlan, StopPlan }
@@ -29,7 +31,6 @@ Options is cli.Cli {
 
 type Feeds = List<settings.Peer> where not it.is_empty(), "give at least one"
 type Refresh = Duration where 100ms <= it <= 1m, "must be 100ms to 1m"
-type Rows = Int where it >= 1
 
 data NetworkFile is Json { stops: List<StopPlan>, routes: List<RoutePlan> }
 

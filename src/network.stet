@@ -1,6 +1,6 @@
 // The stops and routes, as the operator describes them and as they lie on the map.
 import json { Json }
-import ./geometry { Latitude, Longitude, Plane, Point, Road }
+import ./geometry { Latitude, Longitude, Metres, Plane, Point, Road }
 
 // A display sends its stop's id as a line of text.
 pub type StopId = Text where is_stop_id(it), "must be letters, digits, - and _"
@@ -32,6 +32,7 @@ pub type BadNetwork =
   | unknown_stop(route: Text, id: Text)
   | bad_ends(route: Text)
   | stops_coincide(route: Text, id: Text)
+  | too_long(route: Text)
 
 pub BadNetwork is Shown {
   fn text(self) -> LogLine {
@@ -41,6 +42,7 @@ pub BadNetwork is Shown {
       :unknown_stop(route, id) => "route {route} calls at {id}, which isn't a stop"
       :bad_ends(route) => "route {route} has to begin and end with a stop"
       :stops_coincide(route, id) => "route {route} reaches {id} at the same place as the last stop"
+      :too_long(route) => "route {route} is longer than the equator"
     }
   }
 }
@@ -48,10 +50,15 @@ pub BadNetwork is Shown {
 pub data Stop { id: Text, name: Text, point: Point, terminus_metres: Radius }
 
 // A route calls at the network's stop of this index, `at` metres from its terminus.
-pub data Call { stop: Size, at: Int }
+pub data Call { stop: Size, at: Metres }
+
+fn are_in_order(calls: [Call]) -> Bool {
+  every leg in 1..calls.size { calls[leg - 1].at < calls[leg].at }
+}
 
 // Leg n of a route runs from call n to call n + 1.
 pub data Route { name: Text, destination: Text, terminus: Stop, road: Road, calls: List<Call> }
+  where calls.size > 0 and are_in_order(calls)
 
 pub fn Route.is_at_terminus(self, point: Point) -> Bool {
   point.is_within(@terminus.terminus_metres, @terminus.point)
@@ -59,7 +66,7 @@ pub fn Route.is_at_terminus(self, point: Point) -> Bool {
 
 // Returns how far along the route its next call at a stop is, for a minibus that has come
 // `progress` metres. It's none if the minibus has passed the stop, or the route doesn't go there.
-pub fn Route.next_call(self, stop: Size, progress: Int) -> Int? {
+pub fn Route.next_call(self, stop: Size, progress: Metres) -> Metres? {
   @calls.first_where(call => call.stop == stop and call.at >= progress)?.at
 }
 
@@ -70,12 +77,17 @@ pub type Network {
   pub readonly routes: List<Route> = [],
   stops_by_id: Map<Text, Size> = Map(),
 }
+  claim every _, stop in @stops_by_id { stop < @stops.size }
+  claim every route in @routes { route.calls[0].stop < @stops.size }
 
 pub fn Network.new(stops: [StopPlan], routes: [RoutePlan]) -> Network {
   centre = stops.first() else fail BadNetwork.no_stops
   var network = Network { plane: Plane { lat: centre.lat, lon: centre.lon } }
   for stop in stops { network.add_stop(stop) }
-  for route in routes { network.add_route(route) }
+  for route in routes {
+    network.add_route(route) catch geometry.TooLong {} { fail BadNetwork.too_long(route.name) }
+  }
+
   network
 }
 
@@ -91,6 +103,9 @@ fn Network.add_route(edit self, plan: RoutePlan) {
   terminus = @stops[@stop_on(plan, first)]
   var road = Road.new(terminus.point), calls = List<Call>()
   for waypoint in plan.path {
+    invariant if calls.last() is some(call) { call.at <= road.length }
+    invariant are_in_order(calls)
+
     match waypoint {
       :bend(lat, lon) => road.extend_to(@plane.point(lat, lon))
       :stop(id) => {
@@ -107,13 +122,15 @@ fn Network.add_route(edit self, plan: RoutePlan) {
 }
 
 fn Network.stop_on(self, plan: RoutePlan, id: Str) -> Size {
+  claim if succeeds { result < @stops.size }
+
   @find_stop(id) else fail BadNetwork.unknown_stop(plan.name, id)
 }
 
 pub fn Network.find_stop(self, id: Str) -> Size? { @stops_by_id.get(id) }
 
 // Returns the nearest stop that's within so many metres of a point.
-pub fn Network.stop_near(self, point: Point, metres: Int) -> Size? {
+pub fn Network.stop_near(self, point: Point, metres: Metres) -> Size? {
   nearest = try @stops.find_min_by(stop => point.metres_to(stop.point))
   if point.is_within(metres, @stops[nearest].point) { nearest } else { none }
 }
@@ -129,6 +146,7 @@ pub spec fn Network.is_in_loading_area(self, point: Point) -> Bool {
 // Returns the stop whose loading area a point is in, or the nearest if there are several.
 pub fn Network.terminus_at(self, point: Point) -> Size? {
   claim (result is not none) == @is_in_loading_area(point)
+  claim if result is some(stop) { stop < @stops.size }
 
   var nearest: Size? = none
   for route in @routes {

@@ -44,6 +44,12 @@ test "mistakes in the plans are refused" {
   expect Network.new(stops, [open_ended]) fails :bad_ends("9")
 }
 
+test "a route that's longer than the equator is refused" {
+  stops = town.stops() + [town.stop("far", "Far", 20_000_000)]
+  expect Network.new(stops, [town.route("9", ["town", "far", "town"])]) succeeds
+  expect Network.new(stops, [town.route("9", ["town", "far", "town", "far"])]) fails :too_long("9")
+}
+
 test "where loading areas overlap, the nearer terminus is meant" {
   stops = town.stops() + [town.stop("yard", "Yard", 100)]
   network = Network.new(stops, town.routes() + [town.route("9", ["yard", "fork"])])

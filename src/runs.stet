@@ -1,6 +1,6 @@
 // Follows one minibus along a route whose road may come by the same spot more than once. A position
 // there could be on any of those passes, so each is followed until the direction tells them apart.
-import ./geometry { Point }
+import ./geometry { Metres, Point }
 import ./network { Route }
 import ./stopwatch { LegTime, Step, Stopwatch }
 import ./tracks { Mark, Track }
@@ -16,10 +16,22 @@ pub data Move {
 
 // The minibus on one pass of the road.
 pub type Run { pub readonly track: Track, stopwatch: Stopwatch = Stopwatch.new() }
+  claim @stopwatch.metres <= @track.progress
 
 // Returns a run for each place on the route where the minibus may be now, in order. The legs that
 // it has just finished are added to `times`.
 pub fn follow(runs: [Run], route: Route, move: Move, edit times: List<LegTime>) -> List<Run> {
+  claim every run in result {
+    if run.track.is_under_way {
+      any earlier in runs {
+        any metres in route.road.places(move.to) {
+          not earlier.track.is_reversed_by(Mark { metres, witness: move.witness })
+            and run.track.progress == max(earlier.track.progress, metres)
+        }
+      }
+    }
+  }
+
   places = route.road.places(move.to)
   var followed = List<Run>()
   followed.reserve(places.size)
@@ -39,7 +51,7 @@ pub fn follow(runs: [Run], route: Route, move: Move, edit times: List<LegTime>) 
 
 // Returns the index of the run that a mark continues. Each run goes to the nearest of the places,
 // so that a step back is a turn, and not a leap to the way home.
-fn leading_to(runs: [Run], places: [Int], mark: Mark, reach: Int) -> Size? {
+fn leading_to(runs: [Run], places: [Metres], mark: Mark, reach: Int) -> Size? {
   nearest = try runs.find_min_by(run => run.track.metres_from(mark))
   track = runs[nearest].track
   has_nearer_place =

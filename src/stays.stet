@@ -10,6 +10,10 @@ pub data Stay {
   has_strayed: Bool = false,  // whether the last fix was outside the loading area
 }
 
+pub spec fn is_in(stay: Stay?, network: Network) -> Bool {
+  if stay is some(visit) { visit.stop < network.stops.size }
+}
+
 // Crews circle and creep forward to find passengers, so a minibus hasn't left until it's this far
 // beyond the loading area.
 const clearance_metres = 100
@@ -22,6 +26,8 @@ pub fn is_by_terminus(network: Network, point: Point) -> Bool {
 
 // It takes two fixes in a row to end a stay, since one may be a GPS error.
 pub fn next(stay: Stay?, network: Network, point: Point, witness: Witness) -> Stay? {
+  claim if is_in(stay, network) { is_in(result, network) }
+
   if network.terminus_at(point) is some(stop) { return Stay { stop, seen_inside: witness } }
   Stay { stop, seen_inside, has_strayed } = try stay
 

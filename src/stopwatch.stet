@@ -1,20 +1,24 @@
 // Times one minibus over the legs of one route.
+import ./geometry { Metres }
 import ./network { Route }
 
 // A move between two fixes, in metres along the route. `took` is none if the minibus was loading or
 // waiting for passengers, since that says nothing about the road.
-pub data Step { from: Int, to: Int, took: Duration? }
+pub data Step { from: Metres, to: Metres, took: Duration? } where from <= to
 
 pub data LegTime { leg: Size, took: Duration }
 
 // The part of the current leg that has been timed so far.
-pub type Stopwatch { metres: Int = 0, elapsed: Duration = 0s }
+pub type Stopwatch { pub readonly metres: Metres = 0, elapsed: Duration = 0s }
 
 pub fn Stopwatch.new() -> Stopwatch { Stopwatch {} }
 
 // Counts a step, and returns the legs that it finished. A leg counts if at least half of it was
 // timed, and the rest is taken to go at the same pace.
 pub fn Stopwatch.run(edit self, route: Route, step: Step) -> List<LegTime> {
+  require @metres <= step.from
+  claim @metres <= step.to
+
   var finished = List<LegTime>(), at = step.from
   for leg in 0..route.calls.size - 1 {
     line = finish_line(route, leg)
@@ -35,7 +39,9 @@ pub fn Stopwatch.run(edit self, route: Route, step: Step) -> List<LegTime> {
 }
 
 // Counts so many metres of a step, with their share of its time.
-fn Stopwatch.count(edit self, step: Step, metres: Int) {
+fn Stopwatch.count(edit self, step: Step, metres: Metres) {
+  require @metres + metres <= step.to
+
   took = step.took else return
   @metres += metres
   @elapsed += if step.to > step.from { took * metres / (step.to - step.from) } else { took }
@@ -44,7 +50,9 @@ fn Stopwatch.count(edit self, step: Step, metres: Int) {
 // A minibus often pulls up short of its last stop, so the last leg's timing ends this much early.
 const last_stretch_metres = 120
 
-fn finish_line(route: Route, leg: Size) -> Int {
+fn finish_line(route: Route, leg: Size) -> Metres {
+  require leg + 1 < route.calls.size
+
   (start, end) = (route.calls[leg].at, route.calls[leg + 1].at)
   is_last = leg == route.calls.size - 2
   if is_last { end - min(last_stretch_metres, (end - start) / 2) } else { end }

@@ -1,8 +1,9 @@
 // Follows one minibus along one route, and tells going forward from turning back.
+import ./geometry { Metres }
 import ./witnesses { Witness }
 
 // How far along the route a feed put the minibus.
-pub data Mark { metres: Int, witness: Witness }
+pub data Mark { metres: Metres, witness: Witness }
 
 // A minibus has to come this far along a route before it counts as driving it.
 const proof_metres = 100
@@ -17,8 +18,8 @@ const doubt_metres = 225
 // What one feed has seen. Two trackers on one minibus can disagree by hundreds of metres, so its
 // direction is judged by comparing each with itself.
 data Trail {
-  start: Int,
-  furthest: Int,
+  start: Metres,
+  furthest: Metres,
   latest: Witness,
   is_lagging: Bool = false,
   turn: Witness? = none,  // when it saw the minibus turn, until it sees it drive forward again
@@ -29,20 +30,21 @@ fn Trail.new(mark: Mark) -> Trail {
 }
 
 pub type Track {
-  start: Int,
+  start: Metres,
   // The furthest that the minibus has come. GPS error can't take it back before a stop.
-  pub readonly progress: Int,
+  pub readonly progress: Metres,
   // Whether the minibus has been seen to drive forward since it joined the route or last turned.
   pub readonly is_under_way: Bool = false,
   trails: Map<Size, Trail>,  // by feed
 }
+  claim @start <= @progress
 
 pub fn Track.new(mark: Mark) -> Track {
   trails = Map.of_pairs([(mark.witness.feed, Trail.new(mark))])
   Track { start: mark.metres, progress: mark.metres, trails }
 }
 
-pub fn Track.metres_followed(self) -> Int { @progress - @start }
+pub fn Track.metres_followed(self) -> Metres { @progress - @start }
 
 // How far a mark is from where its own feed had the minibus, or failing that, any feed.
 pub fn Track.metres_from(self, mark: Mark) -> Int {

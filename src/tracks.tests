@@ -60,9 +60,9 @@ test "another tracker can't undo a turn until the one that saw it has been silen
 }
 
 test "a minibus that only goes backward is never under way" (steps: List<u8>) {
-  var metres = 1_000_000, track = after([(metres, 0)])
+  var metres = 41_000_000, track = after([(metres, 0)])
   for step in steps {
-    metres -= step
+    metres = max(metres - step, 0)
     _ = track.advance(mark(metres, 0))
     expect not track.is_under_way
   }

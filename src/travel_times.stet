@@ -1,4 +1,5 @@
 // Remembers how long each leg has taken lately, and estimates from that.
+import ./geometry { Metres }
 import ./network { Route }
 
 // One minibus's time over one leg of a route.
@@ -38,8 +39,8 @@ pub fn TravelTimes.estimate(
   self,
   route: Route,
   index: Size,
-  from: Int,
-  to: Int,
+  from: Metres,
+  to: Metres,
   now: Moment,
 ) -> Span {
   var total = Span { shortest: 0s, longest: 0s }

@@ -1,7 +1,7 @@
 // Works out, from one minibus's positions, which routes it may be serving and what it's doing.
-import ./geometry { Point }
+import ./geometry { Metres, Point }
 import ./halts { Halt }
-import ./network { Network }
+import ./network { Network, Route }
 import ./runs { Move, Run }
 import ./stays { Stay }
 import ./stopwatch { LegTime }
@@ -26,7 +26,7 @@ pub fn Fix.reach_to(self, next: Fix) -> Int {
 }
 
 // A route that the minibus may be serving, and how many metres along it the minibus has come.
-pub data Match { route: Size, progress: Int }
+pub data Match { route: Size, progress: Metres }
 
 // Routes share roads. One that has been followed this much less far than another is ruled out.
 const match_margin_metres = 300
@@ -68,10 +68,18 @@ pub type Vehicle {
   runs: Map<Size, List<Run>> = Map(),
 }
 
+// Whether all the stops and routes that it names are in this network.
+pub spec fn Vehicle.belongs_to(self, network: Network) -> Bool {
+  (every found in @matches { found.route < network.routes.size })
+    and stays.is_in(@stay, network)
+    and if @activity is :loading(stop) | :near(stop) | :waiting(stop) { stop < network.stops.size }
+}
+
 // A minibus that's matched afresh keeps its stay, since a silence or a jump doesn't show it
 // leaving.
 pub fn Vehicle.new(network: Network, fix: Fix, stay: Stay? = none) -> Vehicle {
   claim result.last == fix
+  claim if stays.is_in(stay, network) { result.belongs_to(network) }
   claim result.activity is :loading(_) | :parked or result.matches.is_empty()
   claim if network.is_in_loading_area(fix.point) { result.activity is not :moving }
 
@@ -96,6 +104,7 @@ spec fn Vehicle.drives_on(self, network: Network, fix: Fix, index: Size, progres
 // Takes in the next fix, which mustn't be older than the last, and returns the laps that it ends.
 pub fn Vehicle.observe(edit self, network: Network, fix: Fix) -> List<Lap> {
   claim @last == fix
+  claim if (old self).belongs_to(network) { @belongs_to(network) }
   claim if network.is_in_loading_area(fix.point) { @activity is not :moving }
 
   // Out on the road, a minibus that has turned back isn't matched, and a passed stop stays passed.
@@ -119,6 +128,8 @@ pub fn Vehicle.observe(edit self, network: Network, fix: Fix) -> List<Lap> {
 }
 
 fn Vehicle.classify(edit self, network: Network) {
+  require every route, _ in @runs { route < network.routes.size }
+
   @matches = @routes_under_way(network)
   if @halt.length() >= parked_after {
     @activity = :parked
@@ -142,11 +153,19 @@ fn Vehicle.read_sign(edit self, fix: Fix) {
   }
 }
 
-fn Vehicle.may_serve(self, network: Network, route: Size) -> Bool {
-  if @sign is some(sign) { sign.name == network.routes[route].name } else { true }
+fn Vehicle.may_serve(self, route: Route) -> Bool {
+  if @sign is some(sign) { sign.name == route.name } else { true }
 }
 
 fn Vehicle.follow_routes(edit self, network: Network, fix: Fix) -> List<Lap> {
+  claim every index, on_route in @runs {
+    index < network.routes.size and every run in on_route {
+      if run.track.is_under_way {
+        (old self).drives_on(network, fix, index, run.track.progress)
+      }
+    }
+  }
+
   took = if @activity.is_driving() { fix.time - @last.time } else { none }
   move = Move { to: fix.point, witness: fix.witness(), reach: @last.reach_to(fix), took }
   var followed = Map<Size, List<Run>>(), laps = List<Lap>()
@@ -164,21 +183,37 @@ fn Vehicle.follow_routes(edit self, network: Network, fix: Fix) -> List<Lap> {
   laps
 }
 
+data Candidate { found: Match, followed: Metres }
+
+spec fn Vehicle.is_under_way(self, found: Match) -> Bool {
+  @runs.get(found.route) is some(on_route) and any run in on_route {
+    run.track.is_under_way and run.track.progress == found.progress
+  }
+}
+
 // Returns the routes that the minibus has driven along for longest, unless it has finished them.
 fn Vehicle.routes_under_way(self, network: Network) -> List<Match> {
-  var candidates = List<(Match, Int)>()
+  require every route, _ in @runs { route < network.routes.size }
+  claim every found in result { @is_under_way(found) }
+
+  var candidates = List<Candidate>()
   for route, on_route in @runs {
-    if not @may_serve(network, route) { continue }
+    invariant every candidate in candidates { @is_under_way(candidate.found) }
+
+    if not @may_serve(network.routes[route]) { continue }
     for Run { track, .. } in on_route {
+      invariant every candidate in candidates { @is_under_way(candidate.found) }
+
       if not track.is_under_way { continue }
-      candidates.push((Match { route, progress: track.progress }, track.metres_followed()))
+      found = Match { route, progress: track.progress }
+      candidates.push(Candidate { found, followed: track.metres_followed() })
     }
   }
 
-  longest = candidates.map(((_, followed)) => followed).max() else return []
+  longest = candidates.max_by(candidate => candidate.followed)?.followed else return []
   matches = candidates
-    .filter(((_, followed)) => followed > longest - match_margin_metres)
-    .map(((found, _)) => found)
+    .filter(candidate => candidate.followed + match_margin_metres > longest)
+    .map(candidate => candidate.found)
 
   has_finished = matches.all(found => found.progress >= network.routes[found.route].road.length)
   if has_finished { [] } else { matches }
@@ -187,10 +222,12 @@ fn Vehicle.routes_under_way(self, network: Network) -> List<Match> {
 // Returns the routes that begin where the minibus is staying. Inside a loading area, it hasn't
 // passed any stop. Just outside, it has to be on the route's road.
 fn Vehicle.routes_loading(self, network: Network, stay: Stay) -> List<Match> {
+  claim every found in result { found.route < network.routes.size }
+
   if not stays.is_by_terminus(network, @last.point) { return [] }
   var matches = List<Match>()
   for index, route in network.routes {
-    if not @may_serve(network, index) { continue }
+    if not @may_serve(route) { continue }
     if route.is_at_terminus(@last.point) {
       matches.push(Match { route: index, progress: 0 })
     } else if route.calls[0].stop == stay.stop and @runs.get(index) is some([run, ..]) {
