@@ -48,7 +48,7 @@ spec fn has_ahead(network: Network, found: Match, stop: Size) -> Bool {
 }
 
 // The minibus is due, and has no countdown if it's standing or is at a terminus.
-spec fn is_honest(listed: Arrival, fleet: Fleet, stop: Size, now: Moment) -> Bool {
+pub spec fn is_honest(listed: Arrival, fleet: Fleet, stop: Size, now: Moment) -> Bool {
   vehicle = fleet.vehicles.get(listed.plate) else return false
   may_count_down =
     vehicle.activity is :moving and not fleet.network.is_in_loading_area(vehicle.last.point)

@@ -17,17 +17,40 @@ pub type Fleet {
 }
   claim every _, vehicle in @vehicles { vehicle.belongs_to(@network) }
 
-  // No minibus that was last seen at a terminus counts as moving.
-  claim every _, vehicle in @vehicles {
-    if @network.is_in_loading_area(vehicle.last.point) { vehicle.activity is not :moving }
-  }
+  // A minibus that was last seen at a terminus is staying there, and so doesn't count as moving.
+  claim every _, vehicle in @vehicles { vehicle.keeps_stay(none, @network) }
+
+// Whether a report is newer than what's known of its minibus.
+pub spec fn Fleet.is_news(self, report: Report) -> Bool {
+  if @vehicles.get(report.plate) is some(known) { report.time > known.last.time }
+}
 
 pub fn Fleet.new(take network: Network) -> Fleet { Fleet { network } }
+
+// A report affects only its own minibus, which moves on to it unless it's late.
+pub spec fn Fleet.has_accepted(self, report: Report, feed: Size, before: Fleet) -> Bool {
+  identical(@network, before.network)
+    and (every other: Plate {
+      other == report.plate or identical(@vehicles.get(other), before.vehicles.get(other))
+    })
+    and ((not before.is_news(report) and identical(@vehicles, before.vehicles))
+      or @has_taken(report, feed, before.vehicles.get(report.plate)))
+}
+
+// Whether the report's minibus has moved on to it, from the state that it had before.
+pub spec fn Fleet.has_taken(self, report: Report, feed: Size, before: Vehicle?) -> Bool {
+  vehicle = @vehicles.get(report.plate) else return false
+  vehicle.last.time == report.time
+    and vehicle.last.feed == feed
+    and vehicle.last.point == @network.plane.point(report.lat, report.lon)
+    and vehicle.keeps_stay(before?.stay, @network)
+}
 
 // Takes in a report from the feed with this number. Of all the feeds' reports, the newest counts.
 pub fn Fleet.accept(edit self, report: Report, feed: Size, now: Moment) {
   // A report is never lost, unless the minibus has one that's at least as new.
   claim @vehicles.get(report.plate) is some(vehicle) and vehicle.last.time >= report.time
+  claim @has_accepted(report, feed, old self)
 
   point = @network.plane.point(report.lat, report.lon)
   fix = Fix { time: report.time, point, feed, route: report.route }
@@ -50,5 +73,9 @@ fn could_follow(last: Fix, next: Fix) -> Bool {
 
 // This only frees memory. A stale minibus is off the displays long before.
 pub fn Fleet.forget_silent(edit self, now: Moment) {
+  claim every plate, vehicle in old @vehicles {
+    if now - 5m <= vehicle.last.time <= now + 5m { identical(@vehicles.get(plate), vehicle) }
+  }
+
   @vehicles.retain((_, vehicle) => (now - vehicle.last.time).abs() <= forget_after)
 }

@@ -30,6 +30,9 @@ const metres_per_degree = 111_195.0
 pub data Plane { lat: Latitude, lon: Longitude }
 
 pub fn Plane.point(self, lat: Latitude, lon: Longitude) -> Point {
+  claim never panics
+  claim terminates
+
   // The cosine of a latitude is always in this range, but the prover doesn't know that.
   scale = @lat.to_radians().cos().max_ignoring_nan(0.0).min_ignoring_nan(1.0)
   Point { east: coordinate(lon - @lon, scale), north: coordinate(lat - @lat, 1.0) }

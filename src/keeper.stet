@@ -9,11 +9,13 @@ import ./reports { Report }
 
 pub shared port Keeper = State { accept, forget_silent, picture }
 
-pub type State { fleet: Fleet }
+pub type State { pub readonly fleet: Fleet }
 
 pub fn State.new(take network: Network) -> State { State { fleet: Fleet.new(network) } }
 
 pub fn State.accept(edit self, report: Report, feed: Size, now: Moment) {
+  claim @fleet.has_accepted(report, feed, old @fleet)
+
   @fleet.accept(report, feed, now)
 }
 
@@ -21,5 +23,10 @@ pub fn State.forget_silent(edit self, now: Moment) { @fleet.forget_silent(now) }
 
 // Returns none if no stop has this id.
 pub fn State.picture(self, stop_id: Str, now: Moment, lifetime: Duration) -> Picture? {
+  claim if result is some(shown) {
+    @fleet.network.find_stop(stop_id) is some(stop)
+      and every listed in shown.arrivals { board.is_honest(listed, @fleet, stop, now) }
+  }
+
   board.picture(@fleet, try @fleet.network.find_stop(stop_id), now, lifetime)
 }

@@ -77,7 +77,7 @@ pub type Network {
   pub readonly routes: List<Route> = [],
   stops_by_id: Map<Text, Size> = Map(),
 }
-  claim every _, stop in @stops_by_id { stop < @stops.size }
+  claim every id, stop in @stops_by_id { stop < @stops.size and @stops[stop].id == id }
   claim every route in @routes { route.calls[0].stop < @stops.size }
 
 pub fn Network.new(stops: [StopPlan], routes: [RoutePlan]) -> Network {
@@ -127,7 +127,11 @@ fn Network.stop_on(self, plan: RoutePlan, id: Str) -> Size {
   @find_stop(id) else fail BadNetwork.unknown_stop(plan.name, id)
 }
 
-pub fn Network.find_stop(self, id: Str) -> Size? { @stops_by_id.get(id) }
+pub fn Network.find_stop(self, id: Str) -> Size? {
+  claim if result is some(stop) { stop < @stops.size and @stops[stop].id == id }
+
+  @stops_by_id.get(id)
+}
 
 // Returns the nearest stop that's within so many metres of a point.
 pub fn Network.stop_near(self, point: Point, metres: Metres) -> Size? {

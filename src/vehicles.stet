@@ -75,13 +75,22 @@ pub spec fn Vehicle.belongs_to(self, network: Network) -> Bool {
     and if @activity is :loading(stop) | :near(stop) | :waiting(stop) { stop < network.stops.size }
 }
 
+// Whether its last fix has left it at a terminus, if it should have, given its stay before that.
+pub spec fn Vehicle.keeps_stay(self, earlier: Stay?, network: Network) -> Bool {
+  (if stays.is_kept(earlier, network, @last.point) { @stay is not none })
+    and (if network.is_in_loading_area(@last.point) {
+      @stay is some(stay) and not stay.has_strayed
+    })
+    and if @stay is not none { @activity is not :moving }
+}
+
 // A minibus that's matched afresh keeps its stay, since a silence or a jump doesn't show it
 // leaving.
 pub fn Vehicle.new(network: Network, fix: Fix, stay: Stay? = none) -> Vehicle {
   claim result.last == fix
   claim if stays.is_in(stay, network) { result.belongs_to(network) }
   claim result.activity is :loading(_) | :parked or result.matches.is_empty()
-  claim if network.is_in_loading_area(fix.point) { result.activity is not :moving }
+  claim result.keeps_stay(stay, network)
 
   var vehicle = Vehicle { last: fix, stay }
   _ = vehicle.observe(network, fix)
@@ -105,7 +114,7 @@ spec fn Vehicle.drives_on(self, network: Network, fix: Fix, index: Size, progres
 pub fn Vehicle.observe(edit self, network: Network, fix: Fix) -> List<Lap> {
   claim @last == fix
   claim if (old self).belongs_to(network) { @belongs_to(network) }
-  claim if network.is_in_loading_area(fix.point) { @activity is not :moving }
+  claim @keeps_stay(old @stay, network)
 
   // Out on the road, a minibus that has turned back isn't matched, and a passed stop stays passed.
   claim if @activity is not :loading(_) | :parked {
@@ -128,7 +137,7 @@ pub fn Vehicle.observe(edit self, network: Network, fix: Fix) -> List<Lap> {
 }
 
 fn Vehicle.classify(edit self, network: Network) {
-  require every route, _ in @runs { route < network.routes.size }
+  proved require every route, _ in @runs { route < network.routes.size }
 
   @matches = @routes_under_way(network)
   if @halt.length() >= parked_after {
@@ -193,7 +202,7 @@ spec fn Vehicle.is_under_way(self, found: Match) -> Bool {
 
 // Returns the routes that the minibus has driven along for longest, unless it has finished them.
 fn Vehicle.routes_under_way(self, network: Network) -> List<Match> {
-  require every route, _ in @runs { route < network.routes.size }
+  proved require every route, _ in @runs { route < network.routes.size }
   claim every found in result { @is_under_way(found) }
 
   var candidates = List<Candidate>()
