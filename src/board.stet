@@ -3,7 +3,7 @@ import format { Flat }
 import json { Json }
 import ./fleet { Fleet }
 import ./geometry { Metres }
-import ./network { Network }
+import ./network { Network, Route }
 import ./reports { Plate }
 import ./travel_times { Span }
 import ./vehicles { Match, Vehicle }
@@ -24,6 +24,10 @@ pub data Arrival {
 }
 
 pub data Service { name: Text, to: Text }
+
+pub spec fn Service.names(self, route: Route) -> Bool {
+  @name == route.name and @to == route.destination
+}
 
 // Only a minibus that's moving has a countdown.
 pub type Status = coming(Countdown) | loading(Place) | near(Place) | waiting(Place) | held_up
@@ -54,6 +58,21 @@ pub spec fn is_honest(listed: Arrival, fleet: Fleet, stop: Size, now: Moment) ->
     vehicle.activity is :moving and not fleet.network.is_in_loading_area(vehicle.last.point)
   is_due(fleet.network, vehicle, stop, now)
     and (listed.status.value is :coming(_)) == may_count_down
+    and describes(listed, vehicle, fleet.network)
+}
+
+// The row names at least one route, names only those that the minibus is matched to, and says
+// whether it's loading.
+spec fn describes(listed: Arrival, vehicle: Vehicle, network: Network) -> Bool {
+  (listed.status.value is :loading(_)) == (vehicle.activity is :loading(_))
+    and listed.routes.size > 0
+    and every service in listed.routes { is_matched_to(service, vehicle, network) }
+}
+
+spec fn is_matched_to(service: Service, vehicle: Vehicle, network: Network) -> Bool {
+  any found in vehicle.matches {
+    network.routes.get(found.route) is some(route) and service.names(route)
+  }
 }
 
 // Returns what the stop with this index should show now.
@@ -94,6 +113,8 @@ fn arrival(fleet: Fleet, plate: Plate, vehicle: Vehicle, stop: Size, now: Moment
   claim if result is some(listed) {
     listed.plate == plate and (listed.status.value is :coming(_)) == (vehicle.activity is :moving)
   }
+
+  claim if result is some(listed) { describes(listed, vehicle, fleet.network) }
 
   network = fleet.network
   if not reports.is_fresh(vehicle.last.time, now) { return none }

@@ -16,6 +16,7 @@ pub type Fleet {
   pub readonly times: TravelTimes = TravelTimes.new(),
 }
   claim every _, vehicle in @vehicles { vehicle.belongs_to(@network) }
+  claim every _, vehicle in @vehicles { vehicle.is_placed(@network) }
 
   // A minibus that was last seen at a terminus is staying there, and so doesn't count as moving.
   claim every _, vehicle in @vehicles { vehicle.keeps_stay(none, @network) }
@@ -44,6 +45,7 @@ pub spec fn Fleet.has_taken(self, report: Report, feed: Size, before: Vehicle?) 
     and vehicle.last.feed == feed
     and vehicle.last.point == @network.plane.point(report.lat, report.lon)
     and vehicle.keeps_stay(before?.stay, @network)
+    and vehicle.drives_on(before, @network)
 }
 
 // Takes in a report from the feed with this number. Of all the feeds' reports, the newest counts.

@@ -1,12 +1,13 @@
 // The program's rules, from end to end. Each function here gives reports to the keeper as the feeds
 // do, asks for a picture as a display does, and returns whether a rule held. None is ever run. They
 // are proved to return true for every network, every earlier state and every report.
-import ./board { Picture }
+import ./board { Picture, Service }
 import ./geometry { Point }
 import ./keeper { State }
-import ./network { Network }
+import ./network { Network, Route }
 import ./reports { Plate, Report }
 import ./stays
+import ./vehicles
 
 // A report, the feed that sent it, and when it arrived.
 pub data Heard { report: Report, feed: Size, at: Moment }
@@ -70,4 +71,96 @@ pub fn one_wild_position_gets_no_countdown(
   state.accept(wild.report, wild.feed, wild.at)
   picture = state.picture(request.stop_id, request.at, request.lifetime)
   proof_only(not has_countdown(picture, first.report.plate))
+}
+
+spec fn is_listed(picture: Picture?, plate: Plate, service: Service) -> Bool {
+  picture is some(shown)
+    and any listed in shown.arrivals { listed.plate == plate and listed.routes.has(service) }
+}
+
+// The same, but out on the road. A minibus that has gone back to load is rightly listed as loading.
+spec fn is_on_its_way(picture: Picture?, plate: Plate, service: Service) -> Bool {
+  picture is some(shown) and any listed in shown.arrivals {
+    listed.plate == plate and listed.routes.has(service) and listed.status.value is not :loading(_)
+  }
+}
+
+spec fn is_ahead(network: Network, route: Route, stop_id: Text, metres: Int) -> Bool {
+  any call in route.calls {
+    call.at >= metres and network.stops.get(call.stop) is some(stop) and stop.id == stop_id
+  }
+}
+
+// A minibus that's reported beyond a stop, or off the road, isn't listed there for that route.
+pub fn passing_removes(
+  take state: State,
+  heard: Heard,
+  service: Service,
+  request: Request,
+) -> ProofOnly<Bool> {
+  proved require state.fleet.is_news(heard.report)
+  proved require every route in state.fleet.network.routes {
+    point = heard.point(state.fleet.network)
+    if service.names(route) {
+      not route.is_at_terminus(point) and every metres in route.road.places(point) {
+        not is_ahead(state.fleet.network, route, request.stop_id, metres)
+      }
+    }
+  }
+
+  claim result
+
+  state.accept(heard.report, heard.feed, heard.at)
+  picture = state.picture(request.stop_id, request.at, request.lifetime)
+  proof vehicles.matches_are_placed(state.fleet.vehicles[heard.report.plate], state.fleet.network)
+  proof_only(not is_listed(picture, heard.report.plate, service))
+}
+
+// Whether a move is 75 m backward, or begins or ends beyond the stop. Where the road comes by
+// twice, that has to be so whichever passes are meant.
+spec fn leaves_stop(network: Network, route: Route, stop_id: Text, from: Point, to: Point) -> Bool {
+  every before in route.road.places(from) {
+    every after in route.road.places(to) {
+      after <= before - 75 or not is_ahead(network, route, stop_id, max(before, after))
+    }
+  }
+}
+
+// A minibus whose feed puts it 75 m back along a route is no longer on its way to any of that
+// route's stops. A smaller slip doesn't bring back a stop that it has passed.
+pub fn turning_back_removes(
+  take state: State,
+  first: Heard,
+  second: Heard,
+  service: Service,
+  request: Request,
+) -> ProofOnly<Bool> {
+  proved require state.fleet.is_news(first.report) and second.report.time > first.report.time
+  proved require second.report.plate == first.report.plate and second.feed == first.feed
+  proved require every route in state.fleet.network.routes {
+    network = state.fleet.network
+    if service.names(route) {
+      leaves_stop(network, route, request.stop_id, first.point(network), second.point(network))
+    }
+  }
+
+  claim result
+
+  state.accept(first.report, first.feed, first.at)
+  spec earlier = state.fleet.vehicles[first.report.plate]
+  state.accept(second.report, second.feed, second.at)
+  spec vehicle = state.fleet.vehicles[first.report.plate]
+  picture = state.picture(request.stop_id, request.at, request.lifetime)
+  proof if is_on_its_way(picture, first.report.plate, service) {
+    network = state.fleet.network
+    prove vehicle.activity is not :loading(_)
+    vehicles.matches_drove_on(earlier, vehicle, network)
+    prove every found in vehicle.matches {
+      if network.routes.get(found.route) is some(route) and service.names(route) {
+        not is_ahead(network, route, request.stop_id, found.progress)
+      }
+    }
+  }
+
+  proof_only(not is_on_its_way(picture, first.report.plate, service))
 }

@@ -18,18 +18,31 @@ pub data Move {
 pub type Run { pub readonly track: Track, stopwatch: Stopwatch = Stopwatch.new() }
   claim @stopwatch.metres <= @track.progress
 
+// Whether the run has come at least as far as one of a point's places on the route.
+pub spec fn Run.has_reached(self, route: Route, point: Point, feed: Size) -> Bool {
+  any metres in route.road.places(point) { @track.has_reached(metres, feed) }
+}
+
+// Whether the run is one of the earlier ones, after a position that's on the road and is no turn.
+pub spec fn Run.drives_on(
+  self,
+  earlier: [Run],
+  route: Route,
+  point: Point,
+  witness: Witness,
+) -> Bool {
+  any run in earlier {
+    any metres in route.road.places(point) { @track.drives_on(run.track, Mark { metres, witness }) }
+  }
+}
+
 // Returns a run for each place on the route where the minibus may be now, in order. The legs that
 // it has just finished are added to `times`.
 pub fn follow(runs: [Run], route: Route, move: Move, edit times: List<LegTime>) -> List<Run> {
+  claim result.size == route.road.places(move.to).size
+  claim every run in result { run.has_reached(route, move.to, move.witness.feed) }
   claim every run in result {
-    if run.track.is_under_way {
-      any earlier in runs {
-        any metres in route.road.places(move.to) {
-          not earlier.track.is_reversed_by(Mark { metres, witness: move.witness })
-            and run.track.progress == max(earlier.track.progress, metres)
-        }
-      }
-    }
+    if run.track.is_under_way { run.drives_on(runs, route, move.to, move.witness) }
   }
 
   places = route.road.places(move.to)

@@ -58,11 +58,27 @@ pub spec fn Track.is_reversed_by(self, mark: Mark) -> Bool {
   mark.metres <= trail.furthest - 75 or (mark.metres <= @progress - 225 and not trail.is_lagging)
 }
 
+// Whether the track remembers that this feed has put the minibus at least this far along.
+pub spec fn Track.has_reached(self, metres: Int, feed: Size) -> Bool {
+  @progress >= metres and @trails.get(feed) is some(trail) and trail.furthest >= metres
+}
+
+// Whether this track is an earlier one after a mark that's no turn, with nothing forgotten.
+pub spec fn Track.drives_on(self, earlier: Track, mark: Mark) -> Bool {
+  not earlier.is_reversed_by(mark)
+    and @progress == max(earlier.progress, mark.metres)
+    and every feed, trail in earlier.trails {
+      @trails.get(feed) is some(later) and later.furthest >= trail.furthest
+    }
+}
+
 // Moves on to a new mark. If the minibus has turned back, the track starts again from there, and
 // this returns false.
 pub fn Track.advance(edit self, mark: Mark) -> Bool {
   claim if (old self).is_reversed_by(mark) { not @is_under_way } else { result }
   claim if result { @progress == max(old @progress, mark.metres) } else { not @is_under_way }
+  claim if @is_under_way { @drives_on(old self, mark) }
+  claim @has_reached(mark.metres, mark.witness.feed)
 
   Mark { metres, witness } = mark
   var trail = @trails.get(witness.feed) else Trail.new(mark)

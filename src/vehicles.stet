@@ -1,11 +1,12 @@
 // Works out, from one minibus's positions, which routes it may be serving and what it's doing.
+part proofs/vehicles
+
 import ./geometry { Metres, Point }
 import ./halts { Halt }
 import ./network { Network, Route }
 import ./runs { Move, Run }
 import ./stays { Stay }
 import ./stopwatch { LegTime }
-import ./tracks { Mark }
 import ./travel_times { Lap }
 import ./witnesses { Witness }
 
@@ -84,6 +85,58 @@ pub spec fn Vehicle.keeps_stay(self, earlier: Stay?, network: Network) -> Bool {
     and if @stay is not none { @activity is not :moving }
 }
 
+// Whether its runs and its matches agree with its last position.
+pub spec fn Vehicle.is_placed(self, network: Network) -> Bool {
+  are_placed(@runs, network, @last) and every found in @matches {
+    if @activity is :loading(_) { @is_loading_for(found, network) } else { @is_under_way(found) }
+  }
+}
+
+spec fn are_placed(followed: Map<Size, List<Run>>, network: Network, fix: Fix) -> Bool {
+  every index, on_route in followed {
+    network.routes.get(index) is some(route)
+      and on_route.size == route.road.places(fix.point).size
+      and every run in on_route { run.has_reached(route, fix.point, fix.feed) }
+  }
+}
+
+spec fn Vehicle.is_under_way(self, found: Match) -> Bool {
+  @runs.get(found.route) is some(on_route) and any run in on_route {
+    run.track.is_under_way and run.track.progress == found.progress
+  }
+}
+
+spec fn Vehicle.is_loading_for(self, found: Match, network: Network) -> Bool {
+  route = network.routes.get(found.route) else return false
+  route.is_at_terminus(@last.point)
+    or (@runs.get(found.route) is some(on_route)
+      and any run in on_route { run.track.progress == found.progress })
+}
+
+// Whether it's under way only where its last fix took it on, without a turn, from its earlier
+// state. With no earlier state, it's under way nowhere.
+pub spec fn Vehicle.drives_on(self, earlier: Vehicle?, network: Network) -> Bool {
+  drive_on(@runs, earlier, network, @last)
+}
+
+spec fn drive_on(
+  followed: Map<Size, List<Run>>,
+  earlier: Vehicle?,
+  network: Network,
+  fix: Fix,
+) -> Bool {
+  every index, on_route in followed {
+    every run in on_route {
+      if run.track.is_under_way {
+        earlier is some(vehicle)
+          and vehicle.runs.get(index) is some(before)
+          and network.routes.get(index) is some(route)
+          and run.drives_on(before, route, fix.point, Witness { feed: fix.feed, time: fix.time })
+      }
+    }
+  }
+}
+
 // A minibus that's matched afresh keeps its stay, since a silence or a jump doesn't show it
 // leaving.
 pub fn Vehicle.new(network: Network, fix: Fix, stay: Stay? = none) -> Vehicle {
@@ -91,23 +144,12 @@ pub fn Vehicle.new(network: Network, fix: Fix, stay: Stay? = none) -> Vehicle {
   claim if stays.is_in(stay, network) { result.belongs_to(network) }
   claim result.activity is :loading(_) | :parked or result.matches.is_empty()
   claim result.keeps_stay(stay, network)
+  claim result.is_placed(network)
+  claim result.drives_on(none, network)
 
   var vehicle = Vehicle { last: fix, stay }
   _ = vehicle.observe(network, fix)
   vehicle
-}
-
-// Whether this minibus, after one more fix, can have come `progress` metres along a route. The fix
-// has to be on the road and no turn, and the progress is the furthest that it has been seen.
-spec fn Vehicle.drives_on(self, network: Network, fix: Fix, index: Size, progress: Int) -> Bool {
-  route = network.routes.get(index) else return false
-  earlier = @runs.get(index) else return false
-  any run in earlier {
-    any metres in route.road.places(fix.point) {
-      not run.track.is_reversed_by(Mark { metres, witness: fix.witness() })
-        and progress == max(run.track.progress, metres)
-    }
-  }
 }
 
 // Takes in the next fix, which mustn't be older than the last, and returns the laps that it ends.
@@ -115,13 +157,8 @@ pub fn Vehicle.observe(edit self, network: Network, fix: Fix) -> List<Lap> {
   claim @last == fix
   claim if (old self).belongs_to(network) { @belongs_to(network) }
   claim @keeps_stay(old @stay, network)
-
-  // Out on the road, a minibus that has turned back isn't matched, and a passed stop stays passed.
-  claim if @activity is not :loading(_) | :parked {
-    every found in @matches {
-      (old self).drives_on(network, fix, found.route, found.progress)
-    }
-  }
+  claim @is_placed(network)
+  claim @drives_on(old self, network)
 
   @read_sign(fix)
   @stay = stays.next(@stay, network, fix.point, fix.witness())
@@ -167,13 +204,8 @@ fn Vehicle.may_serve(self, route: Route) -> Bool {
 }
 
 fn Vehicle.follow_routes(edit self, network: Network, fix: Fix) -> List<Lap> {
-  claim every index, on_route in @runs {
-    index < network.routes.size and every run in on_route {
-      if run.track.is_under_way {
-        (old self).drives_on(network, fix, index, run.track.progress)
-      }
-    }
-  }
+  claim are_placed(@runs, network, fix)
+  claim drive_on(@runs, old self, network, fix)
 
   took = if @activity.is_driving() { fix.time - @last.time } else { none }
   move = Move { to: fix.point, witness: fix.witness(), reach: @last.reach_to(fix), took }
@@ -193,12 +225,6 @@ fn Vehicle.follow_routes(edit self, network: Network, fix: Fix) -> List<Lap> {
 }
 
 data Candidate { found: Match, followed: Metres }
-
-spec fn Vehicle.is_under_way(self, found: Match) -> Bool {
-  @runs.get(found.route) is some(on_route) and any run in on_route {
-    run.track.is_under_way and run.track.progress == found.progress
-  }
-}
 
 // Returns the routes that the minibus has driven along for longest, unless it has finished them.
 fn Vehicle.routes_under_way(self, network: Network) -> List<Match> {
@@ -231,7 +257,7 @@ fn Vehicle.routes_under_way(self, network: Network) -> List<Match> {
 // Returns the routes that begin where the minibus is staying. Inside a loading area, it hasn't
 // passed any stop. Just outside, it has to be on the route's road.
 fn Vehicle.routes_loading(self, network: Network, stay: Stay) -> List<Match> {
-  claim every found in result { found.route < network.routes.size }
+  claim every found in result { @is_loading_for(found, network) }
 
   if not stays.is_by_terminus(network, @last.point) { return [] }
   var matches = List<Match>()
