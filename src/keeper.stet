@@ -5,7 +5,7 @@ must not panic  // A panic here would end the process, and with it every display
 import ./board { Picture }
 import ./fleet { Fleet }
 import ./network { Network }
-import ./reports { Report }
+import ./reports { Plate, Report }
 
 pub shared port Keeper = State { accept, forget_silent, picture }
 
@@ -23,6 +23,12 @@ pub fn State.forget_silent(edit self, now: Moment) { @fleet.forget_silent(now) }
 
 // Returns none if no stop has this id.
 pub fn State.picture(self, stop_id: Str, now: Moment, lifetime: Duration) -> Picture? {
+  claim (result is none) == (@fleet.network.find_stop(stop_id) is none)
+  claim if result is some(shown) {
+    shown.expires_at == now + lifetime
+      and every plate: Plate { shown.arrivals.count(listed => listed.plate == plate) <= 1 }
+  }
+
   claim if result is some(shown) {
     @fleet.network.find_stop(stop_id) is some(stop)
       and every listed in shown.arrivals { board.is_honest(listed, @fleet, stop, now) }

@@ -2,7 +2,7 @@
 // do, asks for a picture as a display does, and returns whether a rule held. None is ever run. They
 // are proved to return true for every network, every earlier state and every report.
 import ./board { Picture, Service }
-import ./geometry { Point }
+import ./geometry { Metres, Point }
 import ./keeper { State }
 import ./network { Network, Route }
 import ./reports { Plate, Report }
@@ -17,6 +17,11 @@ pub data Request { stop_id: Text, at: Moment, lifetime: Duration }
 
 spec fn Heard.point(self, network: Network) -> Point {
   network.plane.point(@report.lat, @report.lon)
+}
+
+spec fn Heard.places(self, network: Network, route: Size) -> [Metres] {
+  found = network.routes.get(route) else return []
+  found.road.places(@point(network))
 }
 
 spec fn has_countdown(picture: Picture?, plate: Plate) -> Bool {
@@ -163,4 +168,94 @@ pub fn turning_back_removes(
   }
 
   proof_only(not is_on_its_way(picture, first.report.plate, service))
+}
+
+// However slowly a minibus comes back, and whatever other feeds say meanwhile, it can't stay on a
+// display while one feed's reports fall back 75 m. This is for a stretch that its route uses once.
+pub fn turning_back_slowly_removes(
+  take state: State,
+  route: Size,
+  service: Service,
+  first: Heard,
+  metres: Int,
+  later: [Heard],
+  request: Request,
+) -> ProofOnly<Bool> {
+  proved require route < state.fleet.network.routes.size
+  proved require every index, other in state.fleet.network.routes {
+    if service.names(other) { index == route }
+  }
+
+  proved require state.fleet.is_news(first.report)
+  proved require every place in first.places(state.fleet.network, route) { place >= metres }
+  proved require every heard in later {
+    if heard.report.plate == first.report.plate {
+      heard.places(state.fleet.network, route).size <= 1
+    }
+  }
+
+  claim result
+
+  spec network = state.fleet.network
+  plate = first.report.plate
+  state.accept(first.report, first.feed, first.at)
+  proof vehicles.has_reached_its_place(state.fleet.vehicles[plate], network, route, metres)
+  spec var has_stayed = true
+  spec var has_fallen_back = false
+  for heard in later {
+    invariant identical(state.fleet.network, network) and state.fleet.vehicles.has(plate)
+    invariant if has_stayed {
+      state.fleet.vehicles[plate].has_reached(route, metres, first.feed) and not has_fallen_back
+    }
+
+    spec before = state.fleet
+    state.accept(heard.report, heard.feed, heard.at)
+    picture = state.picture(request.stop_id, request.at, request.lifetime)
+    spec has_stayed = has_stayed and is_on_its_way(picture, plate, service)
+    if heard.report.plate != plate { continue }
+
+    point = state.fleet.network.plane.point(heard.report.lat, heard.report.lon)
+    places = state.fleet.network.routes[route].road.places(point)
+    spec is_back = heard.feed == first.feed and every place in places { place <= metres - 75 }
+    spec has_fallen_back = has_fallen_back or (is_back and before.is_news(heard.report))
+
+    spec earlier = before.vehicles[plate]
+    proof if has_stayed and state.fleet.has_taken(heard.report, heard.feed, earlier) {
+      vehicle = state.fleet.vehicles[plate]
+      vehicles.still_has_reached(earlier, vehicle, network, route, metres, first.feed)
+      prove not is_back
+    }
+  }
+
+  proof_only(not (has_stayed and has_fallen_back))
+}
+
+// A minibus is gone 90 s after its newest report, whatever else the feeds go on sending.
+pub fn silence_removes(
+  take state: State,
+  plate: Plate,
+  newest: Moment,
+  later: [Heard],
+  request: Request,
+) -> ProofOnly<Bool> {
+  proved require if state.fleet.vehicles.get(plate) is some(known) { known.last.time <= newest }
+  proved require every heard in later {
+    if heard.report.plate == plate { heard.report.time <= newest }
+  }
+
+  proved require newest < request.at - 90s
+  claim result
+
+  for heard in later {
+    invariant if state.fleet.vehicles.get(plate) is some(known) { known.last.time <= newest }
+
+    state.accept(heard.report, heard.feed, heard.at)
+  }
+
+  picture = state.picture(request.stop_id, request.at, request.lifetime)
+  proof_only(
+    if picture is some(shown) {
+      every listed in shown.arrivals { listed.plate != plate }
+    }
+  )
 }

@@ -5,11 +5,22 @@ import ./geometry { Latitude, Longitude }
 // A number plate has one spelling here, so that two feeds' reports meet under the same key.
 pub type Plate = Text where not it.is_empty() and it.bytes.all(c => c is 'A'..='Z' | '0'..='9')
 
+spec fn letters_and_digits(written: [u8]) -> [u8] {
+  written.filter(c => c is 'A'..='Z' | 'a'..='z' | '0'..='9').map(c => c.upper_ascii())
+}
+
 // Operators write the same plate as "KDA 123A", "kda-123a" and so on.
 pub fn normalize_plate(written: Str) -> Plate? {
+  claim match result {
+    some(plate) => plate.bytes == letters_and_digits(written.bytes)
+    none => letters_and_digits(written.bytes).is_empty()
+  }
+
   var plate = ""
-  for c in written.upper_ascii().bytes {
-    if c is 'A'..='Z' | '0'..='9' { plate.push(c) }
+  for at, c in written.bytes {
+    invariant plate.bytes == letters_and_digits(written.bytes[..at])
+
+    if c.is_letter() or c.is_digit() { plate.push(c.upper_ascii()) }
   }
 
   Plate.of(plate)
@@ -47,6 +58,8 @@ const max_lead = 15s
 pub fn is_fresh(time: Moment, now: Moment) -> Bool { now - max_age <= time <= now + max_lead }
 
 pub fn parse(line: [u8], now: Moment) -> Report {
+  claim if succeeds { now - 90s <= result.time <= now + 15s }
+
   Line { plate, time, lat, lon, route } = json.decode<Line>(line) catch e {
     fail BadReport.malformed(e)
   }
