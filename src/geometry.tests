@@ -51,3 +51,41 @@ test "a road's own points are on it" (first: (Near, Near), others: List<(Near, N
     expect places.all(along => 0 <= along <= road.length)
   }
 }
+
+// A slow model: how far the point is from the road, at each metre along it.
+fn offsets_along(corners: [(Near, Near)], point: (Near, Near)) -> List<F64> {
+  var offsets = List<F64>()
+  for index in 1..corners.size {
+    (from, to) = (corners[index - 1], corners[index])
+    (east, north) = (F64(to.0 - from.0), F64(to.1 - from.1))
+    length = (east * east + north * north).sqrt().to_int() else panic("the corners are near")
+    if length == 0 { continue }
+    _ = offsets.pop()  // This piece begins where the last one ended.
+    for metres in 0..=length {
+      share = F64(metres) / F64(length)
+      (x, y) = (F64(from.0 - point.0) + east * share, F64(from.1 - point.1) + north * share)
+      offsets.push((x * x + y * y).sqrt())
+    }
+  }
+
+  offsets
+}
+
+type Corners = List<(Near, Near)> where 2 <= it.size <= 6
+
+// The 3 m allow for rounding to whole metres.
+test "places agree with a walk along the road" (corners: Corners, point: (Near, Near)) {
+  places =
+    road_through(corners.map(((east, north)) => at(east, north))).places(at(point.0, point.1))
+  offsets = offsets_along(corners, point)
+  expect places.is_sorted() and places.all(place => offsets[place] <= 75.0 + 3.0)
+
+  // Wherever the road comes closest, a place is on that bend, and is nearly as close.
+  for along, offset in offsets {
+    around = offsets[max(along - 1, 0)..min(along + 2, offsets.size)]
+    if offset > 75.0 - 3.0 or around.any(other => other < offset) { continue }
+    expect places.any(
+      place => offsets[place] <= offset + 25.0 + 3.0 and (place - along).abs() <= 450
+    )
+  }
+}
