@@ -43,6 +43,14 @@ test "a minibus that may turn off isn't promised beyond the turning" {
   expect statuses(after([2400, 2700]), "estate") == [coming(0, 3)]
 }
 
+test "a minibus that may take either of two roads is as near as the shorter makes it" {
+  routes = [town.route("7", ["town", "fork", "school"]), town.routes()[town.to_school]]
+  var fleet = Fleet.new(Network.new(town.stops(), routes))
+  fleet.hear("KDA1", -30, 1200)
+  fleet.hear("KDA1", 0, 1500)
+  expect shown(fleet, "school").arrivals.map(arrival => arrival.metres) == [500 + 707]
+}
+
 test "a standing minibus has no countdown" {
   expect statuses(after([700, 990, 990, 990]), "fork") == [:waiting(Place { at: "Market" })]
   expect statuses(after([300, 600, 600, 600]), "fork") == [:held_up]

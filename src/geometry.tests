@@ -23,6 +23,7 @@ test "a point is located along a road with a corner" {
   expect road.places(at(400, 76)) == []
   expect road.places(at(-30, 0)) == [0]
   expect road.places(at(1030, -30)) == [1000]
+  expect road.places(at(960, 50)) == [960]
   expect road.places(at(995, 70)) == [1070]
   expect road.places(at(1000, 560)) == [1500]
   expect road.places(at(1000, 580)) == []

@@ -31,3 +31,8 @@ test "a minibus that's handed from one feed to another isn't standing" {
 test "GPS error doesn't end a halt that began just before the minibus pulled up" {
   expect length_after([(0, 0, 0), (20, 30, 0), (100, 35, 0), (110, 45, 0)]) == 90s
 }
+
+test "quick reports on the way in don't use up the spots" {
+  way_in = List.filled_by(10, n => (n, 0, Size(0)))
+  expect length_after(way_in + [(20, 30, 0), (100, 35, 0), (110, 45, 0)]) == 90s
+}

@@ -143,6 +143,18 @@ test "a minibus that turns back or falls silent is gone at the next refresh" {
   })
 }
 
+test "the program tells two feeds' trackers apart" {
+  with_keeper(() => {
+    drive("metro", "KDA1", [700])
+    drive("citi", "KDA1", [450])
+    for east in [820, 940] {
+      drive("metro", "KDA1", [east])
+      drive("citi", "KDA1", [east - 250])
+      expect glance("market") == ["KDA1 coming"] and glance("town") == []
+    }
+  })
+}
+
 test "a display that reconnects gets only the current picture" {
   with_keeper(() => {
     drive("metro", "KDA1", [500, 700])

@@ -78,3 +78,26 @@ test "a tracker that has gone silent doesn't hold the minibus where it turned" {
   for metres in [300, 400] { _ = track.advance(mark(metres, 0, second: 91)) }
   expect track.is_under_way and track.progress == 400
 }
+
+test "a tracker that falls far behind has to show a new 100 m" {
+  marks: List<(Int, Size)> = [(0, 1), (0, 0), (500, 0), (250, 1), (349, 1), (350, 1)]
+  expect not after(marks[..5]).is_under_way and after(marks).is_under_way
+}
+
+test "what a tracker saw before a turn doesn't show that the minibus is under way again" {
+  var track = after([(0, 0), (500, 0), (500, 1), (400, 1)])
+  _ = track.advance(mark(500, 0, second: 91))
+  expect not track.is_under_way
+}
+
+test "a tracker's silence is counted from its latest report" {
+  var track = after([(500, 0), (500, 1)])
+  _ = track.advance(mark(600, 1, second: 80))
+  _ = track.advance(mark(400, 0, second: 100))
+  expect track.progress == 600
+}
+
+test "a mark is measured from its own tracker's furthest, if it has one" {
+  track = after([(500, 0), (400, 1)])
+  expect track.metres_from(mark(420, 1)) == 20 and track.metres_from(mark(420, 2)) == 80
+}

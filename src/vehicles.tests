@@ -36,7 +36,7 @@ test "on a shared road both routes match, until they part" {
 
 test "the route that has been followed for longer wins" {
   joining = town.route("7", ["school", "fork", "market"])
-  var trip = Trip.new(2800, 0, Network.new(town.stops(), town.routes() + [joining]))
+  var trip = Trip.new(each(2800, 2500), 0, Network.new(town.stops(), town.routes() + [joining]))
   trip.drive_to(1500)
   expect trip.routes() == [inbound]
 }
@@ -137,6 +137,13 @@ test "a minibus is moving once it's clear of the terminus" {
   expect trip.vehicle.activity == :moving and trip.routes() == [outbound, to_school]
 }
 
+test "one feed can finish the departure that another began" {
+  var trip = Trip.new(0)
+  trip.report(150)
+  trip.report(300, feed: 1)
+  expect trip.vehicle.activity == :moving
+}
+
 test "a minibus that comes in to the terminus goes on to load" {
   var trip = Trip.new(1000)
   trip.drive_to(50)
@@ -165,6 +172,13 @@ test "standing for a minute is waiting at a stop, and being held up elsewhere" {
   expect trip.vehicle.activity == :moving
   trip.stand(1m)
   expect trip.vehicle.activity == :held_up
+}
+
+test "a minibus waits at a stop only if it's within 60 m" {
+  (east, activity) = each((1060, Activity.waiting(market)), (1061, Activity.held_up))
+  var trip = Trip.new(east)
+  trip.stand(1m)
+  expect trip.vehicle.activity == activity
 }
 
 test "a minibus that has stood for an hour is parked" {
@@ -201,6 +215,12 @@ test "the time before a turn isn't part of a lap" {
   trip.drive_to(1200)
   trip.drive_to(2000)
   expect trip.leg_times(outbound) == [(1, 100s)]
+}
+
+test "the gap between two trackers isn't a lap" {
+  var trip = Trip.new(1400)
+  trip.report(2000, feed: 1)
+  expect trip.laps == []
 }
 
 fn loop_trip(east: Int) -> Trip {
@@ -251,6 +271,20 @@ test "a minibus is followed out of a dead end" {
   trip.drive_to(each(1950, 2000))
   trip.drive_to(1750)
   expect trip.progress() == [2250]
+}
+
+test "GPS error near a dead end doesn't put a minibus on its way home" {
+  spur = town.route("9", ["town", "market", "fork", "market", "town"])
+  var trip = Trip.new(1500, 0, Network.new(town.stops(), [spur]))
+  trip.drive_to(1930)
+  trip.report(1900)
+  expect trip.progress() == [1930]
+}
+
+test "a minibus that's loading just outside a loop's terminus is on its way out" {
+  var trip = loop_trip(100)
+  trip.report(150)
+  expect trip.vehicle.activity == :loading(town_stop) and trip.progress() == [150]
 }
 
 test "one position on a parallel street isn't a leap to the way home" {
