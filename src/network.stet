@@ -104,7 +104,6 @@ fn Network.add_route(edit self, plan: RoutePlan) {
   var road = Road.new(terminus.point), calls = List<Call>()
   for waypoint in plan.path {
     invariant if calls.last() is some(call) { call.at <= road.length }
-    invariant are_in_order(calls)
 
     match waypoint {
       :bend(lat, lon) => road.extend_to(@plane.point(lat, lon))

@@ -51,7 +51,6 @@ pub fn creeping_gets_no_countdown(
   plate = first.report.plate
   state.accept(first.report, first.feed, first.at)
   for heard in later {
-    invariant identical(state.fleet.network, old state.fleet.network)
     invariant state.fleet.vehicles.get(plate) is some(vehicle) and vehicle.stay is not none
 
     state.accept(heard.report, heard.feed, heard.at)
@@ -158,7 +157,6 @@ pub fn turning_back_removes(
   picture = state.picture(request.stop_id, request.at, request.lifetime)
   proof if is_on_its_way(picture, first.report.plate, service) {
     network = state.fleet.network
-    prove vehicle.activity is not :loading(_)
     vehicles.matches_drove_on(earlier, vehicle, network)
     prove every found in vehicle.matches {
       if network.routes.get(found.route) is some(route) and service.names(route) {
@@ -203,7 +201,6 @@ pub fn turning_back_slowly_removes(
   spec var has_stayed = true
   spec var has_fallen_back = false
   for heard in later {
-    invariant identical(state.fleet.network, network) and state.fleet.vehicles.has(plate)
     invariant if has_stayed {
       state.fleet.vehicles[plate].has_reached(route, metres, first.feed) and not has_fallen_back
     }

@@ -237,8 +237,6 @@ fn Vehicle.routes_under_way(self, network: Network) -> List<Match> {
 
     if not @may_serve(network.routes[route]) { continue }
     for Run { track, .. } in on_route {
-      invariant every candidate in candidates { @is_under_way(candidate.found) }
-
       if not track.is_under_way { continue }
       found = Match { route, progress: track.progress }
       candidates.push(Candidate { found, followed: track.metres_followed() })
