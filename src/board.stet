@@ -39,7 +39,7 @@ pub data Place { at: Text }
 
 // A minibus belongs on a display if it's reporting and in service, and the stop is still ahead of
 // it on every route that it may be serving.
-spec fn is_due(network: Network, vehicle: Vehicle, stop: Size, now: Moment) -> Bool {
+pub spec fn is_due(network: Network, vehicle: Vehicle, stop: Size, now: Moment) -> Bool {
   now - 90s <= vehicle.last.time <= now + 15s
     and vehicle.activity is not :parked
     and vehicle.matches.size > 0
