@@ -12,6 +12,10 @@ SPEC.md is a short brief, so these were decided here. Each is the owner's to cha
 - **Should a minibus that only drives through a terminus keep its countdown?** It loses it there,
   since it can't be told from one that's about to load. One that's stuck there for a minute is taken
   to be loading.
+- **Should a tracker that's far behind be believed?** Its first report 225 m back can't be told from
+  a turn, so it hides the minibus until a later report shows it going forward. Trackers that are
+  over 500 m apart can look like a jump, and the minibus may then not be shown, or be shown where
+  the one that lags puts it.
 
 ## Rules that must always hold
 1. A minibus appears only once on a display, however many feeds report it.

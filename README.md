@@ -46,25 +46,47 @@ of JSON at once and at each refresh. Each replaces the last, and the display has
 Arrivals come nearest first. NOTES.md has the exact distances and times.
 
 ## What's proved
-These are about the picture that's made for a stop, and the state that it's made from.
-- No plate is listed twice. That two spellings of a plate become one is only tested.
-- A minibus whose last position is in any terminus's loading area has no countdown, and nor does
-  any other that's not classed as moving. Telling standing from moving, and that creeping just
-  outside the area isn't leaving, are only tested.
+These lead from the reports that the keeper takes in to the picture that it makes for a stop, for
+every network and whatever came before. src/promises.stet states the first five. "Reported" means
+by a report that's newer than the minibus's last.
+- **Loading.** Once a minibus is reported in a loading area, it has no countdown for as long as its
+  reports, from any feeds, stay within 100 m of one. Nor does it if the very next report is wild.
+- **Passing.** A minibus that's reported beyond a stop, or off the road, isn't listed there for that
+  route, unless it's in the loading area where the route begins.
+- **Turning back.** If two reports in a row from one feed go 75 m back along a route, the minibus
+  isn't listed for that route, except as `loading`. A smaller slip doesn't bring back a stop that
+  the first report had passed.
+- **Turning back slowly.** It can't stay on a display, except as `loading`, all the while that one
+  feed's reports fall back 75 m, whatever other feeds say. That's proved for a stretch of road that
+  the route uses once, and a route whose name and destination no other has.
+- **Silence.** A minibus isn't listed once its newest report is over 90 s old.
+- No plate is listed twice, and a plate is read as its letters and digits, in capitals.
 - A minibus is listed exactly when its last report is at most 90 s old (or 15 s ahead), it isn't
-  parked, it's matched, and the stop is still ahead on each route that it's matched to.
-- Unless it's loading or parked, a minibus stays matched to a route only if its latest position is on
-  that road and isn't a turn back, and its progress there is the furthest that it has been seen.
-  Placing a position along a road, and choosing among routes, are only tested.
-- Once a report is taken in, that minibus's last position is at least as new as it.
+  parked, it's matched, and the stop is still ahead on each route that it's matched to. It has a
+  countdown exactly when it's also classed as moving.
+- A report changes no other minibus's position or routes, and is lost only if its own has one that's
+  at least as new.
 - A picture expires at the time it's made plus the lifetime that it's given.
+- Taking in a report, making a picture and forgetting silent minibuses can't panic.
+
+Where the proofs stop:
+- They take on trust how a latitude and longitude become a point, and where that lies along a road.
+- They don't show that a minibus ever gets matched, or to the right route, or that standing is told
+  from moving.
+- A minibus that's silent for 5 minutes is forgotten, and with it that it was loading. It's proved
+  not to be forgotten sooner.
+- They begin at a report that has been read, and end before `--rows` and the JSON that's sent.
 
 ## What's only tested
-Everything else: reading reports, learning travel times, the ranges, `--rows`, the JSON that's sent,
-refreshes, reconnecting, and that a broken feed or a stuck display holds up no other. The ranges
-have been tried on simulated traffic, and not on real traces. Indexes and arithmetic that the
-compiler couldn't prove safe are checked at run time.
+All that the proofs stop at, and everything else: reading reports, that a lagging tracker doesn't
+make a minibus flicker or undo a turn, learning travel times, the ranges, refreshes, reconnecting,
+and that a broken feed or a stuck display holds up no other. It has all been tried on simulated
+traffic, and not on real traces.
 
-src/passengers.tests checks the displays against where a minibus really is, src/main.tests runs the
-whole program on a simulated network, and test/city.py runs the built one with 10,000 minibuses, 300
-routes and 800 displays.
+In the program's own code, just one check is left for run time: that a feed's count of skipped lines
+fits in 64 bits. The libraries for sockets, options and writing JSON keep their own checks.
+
+src/passengers.tests and src/traffic.tests check the displays against where minibuses really are,
+the second with GPS error, a tracker that lags by up to 30 s, and a route that uses a road twice.
+src/main.tests runs the whole program on a simulated network, and test/city.py runs the built one
+with 10,000 minibuses, 300 routes and 800 displays.
