@@ -83,8 +83,9 @@ make a minibus flicker or undo a turn, learning travel times, the ranges, refres
 and that a broken feed or a stuck display holds up no other. It has all been tried on simulated
 traffic, and not on real traces.
 
-In the program's own code, just one check is left for run time: that a feed's count of skipped lines
-fits in 64 bits. The libraries for sockets, options and writing JSON keep their own checks.
+Every index and sum in the program's own code is proved safe, except that a feed's count of skipped
+lines is checked at run time to fit in 64 bits. The proof doesn't cover the libraries for sockets,
+options and writing JSON.
 
 src/passengers.tests and src/traffic.tests check the displays against where minibuses really are,
 the second with GPS error, a tracker that lags by up to 30 s, and a route that uses a road twice.
