@@ -41,7 +41,11 @@ const no_news = tasks.Notify.new()
 // stop. Anything else that the display sends is ignored.
 fn pause(edit display: listener.Connection, time: Duration) {
   until = Clock.monotonic() + time
+
+  // Input that has already arrived takes no wait, so a noisy display has to give way to the other
+  // tasks.
   while Clock.monotonic() < until {
+    if not tasks.yield_now() { fail listener.EndReason.aborted }
     display.skip(display.buffered_size())
     display.mark_idle()
     if display.wait_for_input_or(no_news, until - Clock.monotonic(), () => false) is not :input {
