@@ -93,6 +93,34 @@ test "a tracker that lags gives no countdown to a minibus that's already at the 
   }
 }
 
+test "one wild position that two feeds pass on gives no countdown to a loading minibus" {
+  var fleet = Fleet.new(town.new())
+  for (now, east) in [(0, 0), (70, 0), (80, 260), (90, 0)] {
+    for feed in 0..2 {
+      fleet.accept(report("KDA1", now + feed, east), feed, second(now + feed))
+      expect not has_countdown(fleet, now + feed)
+    }
+  }
+}
+
+test "one wild position gives no countdown to a minibus that loads just outside the area" {
+  var fleet = after([100, 130, 130, 130])
+  fleet.hear("KDA1", 10, 260)
+  expect not has_countdown(fleet, 10)
+  fleet.hear("KDA1", 20, 130)
+  expect not has_countdown(fleet, 20)
+  fleet.hear("KDA1", 80, 130)
+  expect statuses(fleet, "market", 80) == [:loading(Place { at: "Town" })]
+}
+
+test "a lagging tracker gives no countdown to a minibus that queues just outside the area" {
+  var fleet = after([600, 300, 50, -130])
+  for (now, east) in [(5, 400), (10, 350), (15, 300), (20, 250)] {
+    fleet.accept(report("KDA1", now, east), 1, second(now))
+    expect not has_countdown(fleet, now)
+  }
+}
+
 test "a silence or a wild position doesn't end a stay at the terminus" {
   var fleet = after([-100])
   if each(true, false) { fleet.hear("KDA1", 1, 900) }
