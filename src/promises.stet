@@ -60,21 +60,76 @@ pub fn creeping_gets_no_countdown(
   proof_only(not has_countdown(picture, plate))
 }
 
-// Nor does one wild position, however far off, give it a countdown.
-pub fn one_wild_position_gets_no_countdown(
+// Nor do wild positions give it one, however many there are and however far off. One feed has to
+// put it further out twice, with no report from the terminus in between.
+pub fn wild_positions_get_no_countdown(
   take state: State,
   first: Heard,
-  wild: Heard,
+  later: [Heard],
   request: Request,
 ) -> ProofOnly<Bool> {
   proved require state.fleet.is_news(first.report)
   proved require state.fleet.network.is_in_loading_area(first.point(state.fleet.network))
   claim result
 
+  plate = first.report.plate
   state.accept(first.report, first.feed, first.at)
-  state.accept(wild.report, wild.feed, wild.at)
+  spec var wild_feeds = List<Size>()
+  spec var may_have_left = false
+  for heard in later {
+    invariant may_have_left or state.fleet.vehicles.get(plate)?.stay is not none
+
+    spec is_news = state.fleet.is_news(heard.report)
+    state.accept(heard.report, heard.feed, heard.at)
+    if heard.report.plate != plate { continue }
+
+    spec is_out = not stays.is_creeping(state.fleet.network, heard.point(state.fleet.network))
+    spec may_have_left = may_have_left or (is_out and wild_feeds.has(heard.feed))
+    spec wild_feeds = if is_out {
+      wild_feeds + [heard.feed]
+    } else if is_news {
+      []
+    } else {
+      wild_feeds
+    }
+  }
+
   picture = state.picture(request.stop_id, request.at, request.lifetime)
-  proof_only(not has_countdown(picture, first.report.plate))
+  proof_only(may_have_left or not has_countdown(picture, plate))
+}
+
+// Whether all of a minibus's reports are from other feeds than `first`'s, and at most 90 s newer.
+spec fn are_from_other_feeds(later: [Heard], first: Heard) -> Bool {
+  every heard in later {
+    if heard.report.plate == first.report.plate {
+      heard.feed != first.feed and heard.report.time - first.report.time <= 90s
+    }
+  }
+}
+
+// For 90 s after one feed has a minibus loading or creeping, no other can give it a countdown.
+pub fn other_feeds_give_no_countdown(
+  take state: State,
+  first: Heard,
+  later: [Heard],
+  request: Request,
+) -> ProofOnly<Bool> {
+  proved require state.fleet.is_news(first.report), are_from_other_feeds(later, first)
+  proved require state.fleet.network.is_in_loading_area(first.point(state.fleet.network))
+    or (state.fleet.vehicles.get(first.report.plate)?.stay is not none
+      and stays.is_creeping(state.fleet.network, first.point(state.fleet.network)))
+  claim result
+
+  plate = first.report.plate
+  state.accept(first.report, first.feed, first.at)
+  for heard in later {
+    invariant state.fleet.vehicles.get(plate)?.stay is not none
+
+    state.accept(heard.report, heard.feed, heard.at)
+  }
+
+  picture = state.picture(request.stop_id, request.at, request.lifetime)
+  proof_only(not has_countdown(picture, plate))
 }
 
 spec fn is_listed(picture: Picture?, plate: Plate, service: Service) -> Bool {
