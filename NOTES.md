@@ -56,10 +56,9 @@ Standing
 - A minibus that stays within 40 m for a minute is standing. It's `waiting` if a stop is within 60 m,
   and otherwise `held_up`. After an hour it's parked, and isn't shown. Feeds needn't agree on where
   it stands.
-- It has left a terminus after two positions in a row outside the loading area, the second over
-  100 m outside every loading area. The feed that last saw it inside has to have seen it outside,
-  or have been silent for 90 s. Being matched afresh isn't leaving, but after 5 minutes' silence a
-  minibus is forgotten.
+- It has left a terminus once each feed that had it there in the last 90 s, and at least one, has
+  twice put it over 100 m outside every loading area, with no nearer report in between. Being
+  matched afresh isn't leaving, but after 5 minutes' silence a minibus is forgotten.
 
 Ranges
 - A leg's range runs from 15% under the quickest to 15% over the slowest of its last 8 trips within

@@ -49,8 +49,9 @@ Arrivals come nearest first. NOTES.md has the exact distances and times.
 These lead from the reports that the keeper takes in to the picture that it makes for a stop, for
 every network and whatever came before. src/promises.stet states the first five. "Reported" means
 by a report that's newer than the minibus's last.
-- **Loading.** Once a minibus is reported in a loading area, it has no countdown for as long as its
-  reports, from any feeds, stay within 100 m of one. Nor does it if the very next report is wild.
+- **Loading.** Once a minibus is reported in a loading area, it has no countdown until one feed has
+  twice put it over 100 m outside, with no nearer report in between. For 90 s after a feed has it
+  loading, no other feed can give it one.
 - **Passing.** A minibus that's reported beyond a stop, or off the road, isn't listed there for that
   route, unless it's in the loading area where the route begins.
 - **Turning back.** If two reports in a row from one feed go 75 m back along a route, the minibus

@@ -118,7 +118,11 @@ fn glance(stop: Str) -> List<Text> {
 test "a minibus that two feeds report loads, comes and passes, once" {
   with_keeper(() => {
     _ = pictures("display", "market\n")
-    for (places, expected) in [([0, 20], "KDA123A loading"), ([200, 400], "KDA123A coming")] {
+    for (places, expected) in [
+      ([0, 20], "KDA123A loading"),
+      ([250, 300], "KDA123A not moving"),
+      ([400, 450], "KDA123A coming"),
+    ] {
       drive("metro", "KDA 123A", places[..1])
       drive("citi", "kda-123a", places[1..])
       expect next_refresh("display") == [expected]

@@ -8,6 +8,7 @@ import ./network { Network, Route }
 import ./reports { Plate, Report }
 import ./stays
 import ./vehicles
+import ./witnesses { Witness }
 
 // A report, the feed that sent it, and when it arrived.
 pub data Heard { report: Report, feed: Size, at: Moment }
@@ -77,13 +78,16 @@ pub fn wild_positions_get_no_countdown(
   spec var wild_feeds = List<Size>()
   spec var may_have_left = false
   for heard in later {
-    invariant may_have_left or state.fleet.vehicles.get(plate)?.stay is not none
+    invariant may_have_left
+      or (state.fleet.vehicles.get(plate)?.stay is some(stay)
+        and every feed in stay.seen_away { wild_feeds.has(feed) })
 
     spec is_news = state.fleet.is_news(heard.report)
     state.accept(heard.report, heard.feed, heard.at)
     if heard.report.plate != plate { continue }
 
-    spec is_out = not stays.is_creeping(state.fleet.network, heard.point(state.fleet.network))
+    point = state.fleet.network.plane.point(heard.report.lat, heard.report.lon)
+    spec is_out = not stays.is_creeping(state.fleet.network, point)
     spec may_have_left = may_have_left or (is_out and wild_feeds.has(heard.feed))
     spec wild_feeds = if is_out {
       wild_feeds + [heard.feed]
@@ -123,7 +127,8 @@ pub fn other_feeds_give_no_countdown(
   plate = first.report.plate
   state.accept(first.report, first.feed, first.at)
   for heard in later {
-    invariant state.fleet.vehicles.get(plate)?.stay is not none
+    invariant state.fleet.vehicles.get(plate)?.stay is some(stay)
+      and stay.seen_here.has(Witness { feed: first.feed, time: first.report.time })
 
     state.accept(heard.report, heard.feed, heard.at)
   }

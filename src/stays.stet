@@ -6,8 +6,8 @@ import ./witnesses { Witness }
 // A visit to a terminus.
 pub data Stay {
   stop: Size,
-  seen_inside: Witness?,      // the last feed to put it in the loading area, while that stands
-  has_strayed: Bool = false,  // whether the last fix was outside the loading area
+  seen_here: List<Witness> = [],  // when each feed last had it by the terminus, while that stands
+  seen_away: List<Size> = [],     // the feeds that have put it further out since any had it there
 }
 
 pub spec fn is_in(stay: Stay?, network: Network) -> Bool {
@@ -36,23 +36,50 @@ pub fn is_by_terminus(network: Network, point: Point) -> Bool {
   })
 }
 
-// Whether a minibus with this stay is sure to have one after a fix at this point.
-pub spec fn is_kept(stay: Stay?, network: Network, point: Point) -> Bool {
-  network.is_in_loading_area(point)
-    or (stay is some(visit) and (is_creeping(network, point) or not visit.has_strayed))
+// Whether a minibus is still staying after a position, if it has to be.
+pub spec fn follows(
+  stay: Stay?,
+  earlier: Stay?,
+  network: Network,
+  point: Point,
+  by: Witness,
+) -> Bool {
+  if network.is_in_loading_area(point) or (earlier is not none and is_creeping(network, point)) {
+    stay is some(visit) and visit.seen_away.is_empty() and visit.seen_here.has(by)
+  } else if earlier is some(before) and not before.seen_away.has(by.feed) {
+    stay is some(visit) and visit.seen_away == before.seen_away + [by.feed]
+  } else {
+    true
+  }
 }
 
-// It takes two fixes in a row to end a stay, since one may be a GPS error.
+// Whether a stay still has all that other feeds saw in the 90 s before this witness.
+pub spec fn remembers(stay: Stay?, earlier: Stay?, by: Witness) -> Bool {
+  before = earlier else return true
+  every seen in before.seen_here {
+    if seen.feed != by.feed and by.time - seen.time <= 90s {
+      stay is some(visit) and visit.seen_here.has(seen)
+    }
+  }
+}
+
 pub fn next(stay: Stay?, network: Network, point: Point, witness: Witness) -> Stay? {
   claim if is_in(stay, network) { is_in(result, network) }
-  claim if is_kept(stay, network, point) { result is not none }
-  claim if network.is_in_loading_area(point) { result is some(visit) and not visit.has_strayed }
+  claim follows(result, stay, network, point, witness)
+  claim remembers(result, stay, witness)
 
-  if network.terminus_at(point) is some(stop) { return Stay { stop, seen_inside: witness } }
-  Stay { stop, seen_inside, has_strayed } = try stay
+  stop = try (network.terminus_at(point) else stay?.stop)
+  var visit = stay else Stay { stop }
 
-  // A feed that lags still shows the minibus on its way in.
-  is_overruled = seen_inside is some(inside) and inside.overrules(witness)
-  if has_strayed and not is_overruled and not is_by_terminus(network, point) { return none }
-  Stay { stop, seen_inside: if is_overruled { seen_inside } else { none }, has_strayed: true }
+  // A feed that lags still shows the minibus on its way in, so each has to see it leave for itself.
+  others = visit.seen_here.filter(seen => seen.overrules(witness))
+  if is_by_terminus(network, point) { return Stay { stop, seen_here: others + [witness] } }
+
+  // That takes two positions, since one may be a GPS error, which other feeds may pass on too.
+  if not visit.seen_away.has(witness.feed) {
+    visit.seen_away.push(witness.feed)
+    return visit
+  }
+
+  if others.is_empty() { none } else { Stay { ..visit, seen_here: others } }
 }

@@ -150,7 +150,9 @@ fn Minibus.check(edit self, layout: Layout, stop_place: Int, shown: [Arrival], n
       expect now != @seen_at and (@hidden_at else @seen_at) == @seen_at
       @hidden_at = @seen_at
     } else if now >= 50 and (place - @journey[now - 50].place).abs() >= 350 {
-      expect has_countdown
+      // The second tracker can take until here to see it leave a terminus.
+      is_leaving = layout.metres_to_terminus(place) < 1000 and listed[0].status.value is :near(_)
+      expect has_countdown or is_leaving
     }
   }
 }
@@ -223,4 +225,8 @@ test "a tracker that lags neither takes a minibus back nor puts off its match" (
     [driver(0, zigzags, (15, 3), 28), driver(1500, [:drive(137), :turn_and_drive(1)], (3, 11), 27)],
     seed,
   )
+}
+
+test "a slow tracker that lags doesn't put off a countdown for long" (seed: u64) {
+  check_traffic(:two_way, [driver(0, [], (4, 15), 25)], seed)
 }

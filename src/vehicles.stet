@@ -78,10 +78,9 @@ pub spec fn Vehicle.belongs_to(self, network: Network) -> Bool {
 
 // Whether its last fix has left it at a terminus, if it should have, given its stay before that.
 pub spec fn Vehicle.keeps_stay(self, earlier: Stay?, network: Network) -> Bool {
-  (if stays.is_kept(earlier, network, @last.point) { @stay is not none })
-    and (if network.is_in_loading_area(@last.point) {
-      @stay is some(stay) and not stay.has_strayed
-    })
+  witness = Witness { feed: @last.feed, time: @last.time }
+  stays.follows(@stay, earlier, network, @last.point, witness)
+    and stays.remembers(@stay, earlier, witness)
     and if @stay is not none { @activity is not :moving }
 }
 

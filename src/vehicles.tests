@@ -111,7 +111,7 @@ test "creeping by a large terminus isn't leaving, even from a small one inside i
   stops[town_stop].terminus_metres = 500
   var trip =
     Trip.new(300, 0, Network.new(stops, town.routes() + [town.route("9", ["yard", "fork"])]))
-  for east in [510, 550, 600] {
+  for east in [510, 550, 600, 601] {
     trip.report(east)
     expect trip.vehicle.activity != :moving
   }
@@ -131,16 +131,36 @@ test "one wild position at the terminus isn't leaving" {
 test "a minibus is moving once it's clear of the terminus" {
   var trip = Trip.new(0)
   trip.stand(10m)
-  trip.drive_to(200)
-  expect trip.vehicle.activity == :near(town_stop)
-  trip.drive_to(300)
+  for east in [200, 300] {
+    trip.drive_to(east)
+    expect trip.vehicle.activity == :near(town_stop)
+  }
+
+  trip.drive_to(400)
   expect trip.vehicle.activity == :moving and trip.routes() == [outbound, to_school]
 }
 
-test "one feed can finish the departure that another began" {
+test "each feed that had a minibus at the terminus has to see it leave" {
+  var trip = Trip.new(0)
+  trip.report(150, feed: 1)
+  for (east, feed) in [(250, 0), (300, 1), (400, 1)] {
+    trip.report(east, feed: feed)
+    expect trip.vehicle.activity == :near(town_stop)
+  }
+
+  trip.report(500)
+  expect trip.vehicle.activity == :moving
+}
+
+test "one feed can finish the departure that another began, once that has been silent for 90 s" {
   var trip = Trip.new(0)
   trip.report(150)
-  trip.report(300, feed: 1)
+  for step in 1..=9 {
+    trip.report(250 + step * 50, feed: 1)
+    expect trip.vehicle.activity == :near(town_stop)
+  }
+
+  trip.report(750, feed: 1)
   expect trip.vehicle.activity == :moving
 }
 
