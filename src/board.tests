@@ -81,6 +81,35 @@ test "a second tracker that's 300 m behind doesn't turn a minibus round" {
   }
 }
 
+// Each entry is a second, metres east, metres north and a feed.
+fn Fleet.hear_feeds(edit self, entries: [(Int, Int, Int, Size)]) {
+  for (now, east, north, feed) in entries {
+    seen = reports.Report { ..report("KDA1", now, east), lat: town.degrees(north) }
+    @accept(seen, feed, second(now))
+  }
+}
+
+test "a tracker that's 660 m behind doesn't bring back a stop that has been passed" {
+  var fleet = after([900, 1120])
+  fleet.hear_feeds([(1, 480, 0, 1), (6, 590, 0, 1)])
+  expect statuses(fleet, "market", 6) == []
+  fleet.hear_feeds([(10, 1340, 0, 0), (11, 700, 0, 1), (16, 810, 0, 1)])
+  expect statuses(fleet, "market", 16) == []
+}
+
+test "a tracker that's stuck at the terminus doesn't bring back a stop that has been passed" {
+  var fleet = after([900, 1200])
+  fleet.hear_feeds([(1, 0, 0, 1)])
+  expect statuses(fleet, "market", 1) == []
+}
+
+test "a tracker that lags doesn't bring back a stop that was passed before a detour" {
+  var fleet = after([750, 1050])
+  fleet.hear_feeds([(15, 1100, 100, 0), (16, 880, 0, 1), (26, 990, 0, 1)])
+  expect statuses(fleet, "market", 26) == []
+  expect statuses(fleet, "fork", 26) is [:coming(_)]
+}
+
 fn has_countdown(fleet: Fleet, at_second: Int) -> Bool {
   fleet.network.stops.any(stop => statuses(fleet, stop.id, at_second) is [:coming(_)])
 }
