@@ -180,6 +180,53 @@ pub fn passing_removes(
   proof_only(not is_listed(picture, heard.report.plate, service))
 }
 
+// Once a feed has put a minibus beyond a stop, nothing that other feeds say in the next 90 s brings
+// it back there, even if it leaves the road meanwhile.
+pub fn other_feeds_bring_back_no_stop(
+  take state: State,
+  route: Size,
+  service: Service,
+  first: Heard,
+  later: [Heard],
+  request: Request,
+) -> ProofOnly<Bool> {
+  proved require route < state.fleet.network.routes.size
+  proved require every index, other in state.fleet.network.routes {
+    if service.names(other) { index == route }
+  }
+
+  proved require state.fleet.is_news(first.report)
+  proved require first.is_beyond(state.fleet.network, route, request.stop_id)
+  proved require every heard in later {
+    if heard.report.plate == first.report.plate {
+      heard.report.time - first.report.time <= 90s
+        and (heard.feed != first.feed or heard.is_off(state.fleet.network, route))
+    }
+  }
+
+  claim result
+
+  plate = first.report.plate
+  state.accept(first.report, first.feed, first.at)
+  for heard in later { state.accept(heard.report, heard.feed, heard.at) }
+
+  picture = state.picture(request.stop_id, request.at, request.lifetime)
+  proof_only(not is_listed(picture, plate, service))
+}
+
+spec fn Heard.is_beyond(self, network: Network, index: Size, stop_id: Text) -> Bool {
+  route = network.routes.get(index) else return false
+  places = @places(network, index)
+  not route.is_at_terminus(@point(network))
+    and places.size > 0
+    and every metres in places { not is_ahead(network, route, stop_id, metres) }
+}
+
+spec fn Heard.is_off(self, network: Network, index: Size) -> Bool {
+  route = network.routes.get(index) else return false
+  not route.is_at_terminus(@point(network)) and @places(network, index).is_empty()
+}
+
 // Whether a move is 75 m backward, or begins or ends beyond the stop. Where the road comes by
 // twice, that has to be so whichever passes are meant.
 spec fn leaves_stop(network: Network, route: Route, stop_id: Text, from: Point, to: Point) -> Bool {
