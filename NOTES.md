@@ -40,6 +40,8 @@ Matching
   more than 75 m off the road, or falls back 75 m. Trackers disagree, so each feed's positions
   are compared only with its own, and the minibus is as far along as any feed has put it. After a
   turn, that leaves out the feeds that have been silent for 90 s.
+- A feed that has put a minibus beyond a stop keeps it off that stop's display for 90 s, unless it
+  puts it back itself. That outlasts a detour, and being matched afresh.
 - The first time that a feed puts it 225 m behind that, it may have turned, so it loses the route
   until a feed shows it going forward.
 - Once a feed has seen it turn, it isn't matched to that route again until that feed has seen it

@@ -53,7 +53,8 @@ by a report that's newer than the minibus's last.
   twice put it over 100 m outside, with no nearer report in between. For 90 s after a feed has it
   loading, no other feed can give it one.
 - **Passing.** A minibus that's reported beyond a stop, or off the road, isn't listed there for that
-  route, unless it's in the loading area where the route begins.
+  route, unless it's in the loading area where the route begins. For 90 s, no other feed can
+  bring it back.
 - **Turning back.** If two reports in a row from one feed go 75 m back along a route, the minibus
   isn't listed for that route, except as `loading`. A smaller slip doesn't bring back a stop that
   the first report had passed.

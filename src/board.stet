@@ -43,12 +43,15 @@ pub spec fn is_due(network: Network, vehicle: Vehicle, stop: Size, now: Moment) 
   now - 90s <= vehicle.last.time <= now + 15s
     and vehicle.activity is not :parked
     and vehicle.matches.size > 0
-    and every found in vehicle.matches { has_ahead(network, found, stop) }
+    and every found in vehicle.matches { has_ahead(network, vehicle, found, stop) }
 }
 
-spec fn has_ahead(network: Network, found: Match, stop: Size) -> Bool {
-  network.routes.get(found.route) is some(route)
-    and any call in route.calls { call.stop == stop and call.at >= found.progress }
+spec fn has_ahead(network: Network, vehicle: Vehicle, found: Match, stop: Size) -> Bool {
+  network.routes.get(found.route) is some(route) and any call in route.calls {
+    call.stop == stop
+      and call.at >= found.progress
+      and call.at >= vehicle.sightings.furthest(found.route)
+  }
 }
 
 // The minibus is due, and has no countdown if it's standing or is at a terminus.
@@ -132,7 +135,7 @@ fn arrival(fleet: Fleet, plate: Plate, vehicle: Vehicle, stop: Size, now: Moment
   for found in vehicle.matches {
     route = network.routes[found.route]
     routes.push_unique(Service { name: route.name, to: route.destination })
-    metres = min(metres, call_at(network, found, stop) - found.progress)
+    metres = min(metres, call_at(network, vehicle, found, stop) - found.progress)
   }
 
   Arrival { plate, routes, metres, status: Flat(status) }
@@ -143,25 +146,25 @@ fn is_bound_for(network: Network, vehicle: Vehicle, stop: Size) -> Bool {
   proved require vehicle.belongs_to(network)
 
   not vehicle.matches.is_empty() and vehicle.matches.all(found => {
-    network.routes[found.route].next_call(stop, found.progress) is not none
+    network.routes[found.route].next_call(stop, vehicle.reached(found)) is not none
   })
 }
 
-fn call_at(network: Network, found: Match, stop: Size) -> Metres {
-  proved require has_ahead(network, found, stop)
+fn call_at(network: Network, vehicle: Vehicle, found: Match, stop: Size) -> Metres {
+  proved require has_ahead(network, vehicle, found, stop)
 
-  network.routes[found.route].next_call(stop, found.progress)
+  network.routes[found.route].next_call(stop, vehicle.reached(found))
     else panic("the minibus is bound for this stop")
 }
 
 // The time from the minibus's last fix to the stop, whichever of its routes it's serving.
 fn time_to(fleet: Fleet, vehicle: Vehicle, stop: Size, now: Moment) -> Span {
-  proved require every found in vehicle.matches { has_ahead(fleet.network, found, stop) }
+  proved require every found in vehicle.matches { has_ahead(fleet.network, vehicle, found, stop) }
 
   var span = Span { shortest: forever, longest: 0s }
   for found in vehicle.matches {
     route = fleet.network.routes[found.route]
-    to = call_at(fleet.network, found, stop)
+    to = call_at(fleet.network, vehicle, found, stop)
     span = span.covering(fleet.times.estimate(route, found.route, found.progress, to, now))
   }
 

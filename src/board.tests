@@ -110,6 +110,13 @@ test "a tracker that lags doesn't bring back a stop that was passed before a det
   expect statuses(fleet, "fork", 26) is [:coming(_)]
 }
 
+test "a stop comes back once the feed that saw it passed says otherwise, or after 90 s" {
+  (now, feed, is_listed) = each((40, 0, true), (90, 1, false), (91, 1, true))
+  var fleet = after([750, 1050])
+  fleet.hear_feeds([(15, 1000, 100, 0), (30, 700, 0, feed), (now, 800, 0, feed)])
+  expect statuses(fleet, "market", now).is_empty() != is_listed
+}
+
 fn has_countdown(fleet: Fleet, at_second: Int) -> Bool {
   fleet.network.stops.any(stop => statuses(fleet, stop.id, at_second) is [:coming(_)])
 }

@@ -45,6 +45,7 @@ pub spec fn Fleet.has_taken(self, report: Report, feed: Size, before: Vehicle?) 
     and vehicle.last.feed == feed
     and vehicle.last.point == @network.plane.point(report.lat, report.lon)
     and vehicle.keeps_stay(before?.stay, @network)
+    and vehicle.keeps_sightings(before?.sightings, @network)
     and vehicle.drives_on(before, @network)
 }
 
@@ -65,7 +66,7 @@ pub fn Fleet.accept(edit self, report: Report, feed: Size, now: Moment) {
     }
   }
 
-  @vehicles[report.plate] = Vehicle.new(@network, fix, @vehicles.get(report.plate)?.stay)
+  @vehicles[report.plate] = Vehicle.new(@network, fix, @vehicles.get(report.plate))
 }
 
 fn could_follow(last: Fix, next: Fix) -> Bool {

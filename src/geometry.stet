@@ -100,15 +100,13 @@ pub fn Road.extend_to(edit self, to: Point) {
   @bounds = @bounds.including(to)
 }
 
-// A quick test, which is false only if the point is off the road.
-pub fn Road.is_near(self, point: Point) -> Bool { @bounds.is_near(point) }
-
 // Returns how many metres along the road a point is, for each time that the road comes by it, in
 // order. It's empty if the point is off the road.
 pub fn Road.places(self, point: Point) -> List<Metres> {
   claim never panics
   claim terminates
 
+  if not @bounds.is_near(point) { return [] }
   var kept = List<Pass>()
   for pass in @passes(point) {
     if edit kept.last() is some(last) and pass.along - last.along <= bend_metres {

@@ -132,6 +132,27 @@ pub fn Network.find_stop(self, id: Str) -> Size? {
   @stops_by_id.get(id)
 }
 
+// A point's places along each route whose road it's on.
+pub type Places = Map<Size, List<Metres>>
+
+pub spec fn Network.has_places(self, point: Point, places: Places) -> Bool {
+  (every index, along in places {
+    along.size > 0 and @routes.get(index) is some(route) and along == route.road.places(point)
+  }) and every index, route in @routes { places.has(index) or route.road.places(point).is_empty() }
+}
+
+pub fn Network.places(self, point: Point) -> Places {
+  claim @has_places(point, result)
+
+  var places = Places()
+  for index, route in @routes {
+    along = route.road.places(point)
+    if not along.is_empty() { places[index] = along }
+  }
+
+  places
+}
+
 // Returns the nearest stop that's within so many metres of a point.
 pub fn Network.stop_near(self, point: Point, metres: Metres) -> Size? {
   nearest = try @stops.find_min_by(stop => point.metres_to(stop.point))

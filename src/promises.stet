@@ -7,6 +7,7 @@ import ./keeper { State }
 import ./network { Network, Route }
 import ./reports { Plate, Report }
 import ./stays
+import ./tracks { Mark }
 import ./vehicles
 import ./witnesses { Witness }
 
@@ -208,7 +209,17 @@ pub fn other_feeds_bring_back_no_stop(
 
   plate = first.report.plate
   state.accept(first.report, first.feed, first.at)
-  for heard in later { state.accept(heard.report, heard.feed, heard.at) }
+  spec mark = Mark {
+    metres: first.places(state.fleet.network, route)[0],
+    witness: Witness { feed: first.feed, time: first.report.time },
+  }
+
+  for heard in later {
+    invariant state.fleet.vehicles.get(plate) is some(vehicle)
+      and vehicle.sightings.has(route, mark)
+
+    state.accept(heard.report, heard.feed, heard.at)
+  }
 
   picture = state.picture(request.stop_id, request.at, request.lifetime)
   proof_only(not is_listed(picture, plate, service))

@@ -38,14 +38,20 @@ pub spec fn Run.drives_on(
 
 // Returns a run for each place on the route where the minibus may be now, in order. The legs that
 // it has just finished are added to `times`.
-pub fn follow(runs: [Run], route: Route, move: Move, edit times: List<LegTime>) -> List<Run> {
+pub fn follow(
+  runs: [Run],
+  route: Route,
+  places: [Metres],
+  move: Move,
+  edit times: List<LegTime>,
+) -> List<Run> {
+  proved require places == route.road.places(move.to)
   claim result.size == route.road.places(move.to).size
   claim every run in result { run.has_reached(route, move.to, move.witness.feed) }
   claim every run in result {
     if run.track.is_under_way { run.drives_on(runs, route, move.to, move.witness) }
   }
 
-  places = route.road.places(move.to)
   var followed = List<Run>()
   followed.reserve(places.size)
   for metres in places {

@@ -3,8 +3,9 @@ part proofs/vehicles
 
 import ./geometry { Metres, Point }
 import ./halts { Halt }
-import ./network { Network, Route }
+import ./network { Network, Places, Route }
 import ./runs { Move, Run }
+import ./sightings { Sightings }
 import ./stays { Stay }
 import ./stopwatch { LegTime }
 import ./travel_times { Lap }
@@ -64,6 +65,7 @@ pub type Vehicle {
   pub readonly activity: Activity = :moving,
   halt: Halt = Halt.new(),
   pub readonly stay: Stay?,
+  pub readonly sightings: Sightings,
   sign: Sign? = none,
   // There's an entry for each route whose road the minibus is on.
   runs: Map<Size, List<Run>> = Map(),
@@ -82,6 +84,10 @@ pub spec fn Vehicle.keeps_stay(self, earlier: Stay?, network: Network) -> Bool {
   stays.follows(@stay, earlier, network, @last.point, witness)
     and stays.remembers(@stay, earlier, witness)
     and if @stay is not none { @activity is not :moving }
+}
+
+pub spec fn Vehicle.keeps_sightings(self, earlier: Sightings?, network: Network) -> Bool {
+  @sightings.follow(earlier, network, @last.point, Witness { feed: @last.feed, time: @last.time })
 }
 
 // Whether its runs and its matches agree with its last position.
@@ -136,17 +142,23 @@ spec fn drive_on(
   }
 }
 
-// A minibus that's matched afresh keeps its stay, since a silence or a jump doesn't show it
-// leaving.
-pub fn Vehicle.new(network: Network, fix: Fix, stay: Stay? = none) -> Vehicle {
+// A minibus that's matched afresh keeps its stay and its sightings, since a silence or a jump
+// doesn't show it leaving a terminus or coming back to a stop.
+pub fn Vehicle.new(network: Network, fix: Fix, earlier: read Vehicle? = none) -> Vehicle {
   claim result.last == fix
-  claim if stays.is_in(stay, network) { result.belongs_to(network) }
+  claim if stays.is_in(earlier?.stay, network) { result.belongs_to(network) }
   claim result.activity is :loading(_) | :parked or result.matches.is_empty()
-  claim result.keeps_stay(stay, network)
+  claim result.keeps_stay(earlier?.stay, network)
+  claim result.keeps_sightings(earlier?.sightings, network)
   claim result.is_placed(network)
   claim result.drives_on(none, network)
 
-  var vehicle = Vehicle { last: fix, stay }
+  var vehicle = Vehicle {
+    last: fix,
+    stay: earlier?.stay,
+    sightings: earlier?.sightings else Sightings.new(),
+  }
+
   _ = vehicle.observe(network, fix)
   vehicle
 }
@@ -156,20 +168,28 @@ pub fn Vehicle.observe(edit self, network: Network, fix: Fix) -> List<Lap> {
   claim @last == fix
   claim if (old self).belongs_to(network) { @belongs_to(network) }
   claim @keeps_stay(old @stay, network)
+  claim @keeps_sightings(old @sightings, network)
   claim @is_placed(network)
   claim @drives_on(old self, network)
 
+  places = network.places(fix.point)
   @read_sign(fix)
   @stay = stays.next(@stay, network, fix.point, fix.witness())
+  @sightings.observe(network, fix.point, places, fix.witness())
   @halt.observe(fix.point, fix.witness())
 
   // Standing at a terminus ends a trip, so the way in says nothing about the way out.
   if @stay is not none and @halt.length() >= standing_after { @runs.clear() }
 
-  laps = @follow_routes(network, fix)
+  laps = @follow_routes(network, fix, places)
   @last = fix
   @classify(network)
   laps
+}
+
+// How far it has come along a route that it's matched to, by any feed's account.
+pub fn Vehicle.reached(self, found: Match) -> Metres {
+  max(found.progress, @sightings.furthest(found.route))
 }
 
 fn Vehicle.classify(edit self, network: Network) {
@@ -202,18 +222,18 @@ fn Vehicle.may_serve(self, route: Route) -> Bool {
   if @sign is some(sign) { sign.name == route.name } else { true }
 }
 
-fn Vehicle.follow_routes(edit self, network: Network, fix: Fix) -> List<Lap> {
+fn Vehicle.follow_routes(edit self, network: Network, fix: Fix, places: Places) -> List<Lap> {
+  proved require network.has_places(fix.point, places)
   claim are_placed(@runs, network, fix)
   claim drive_on(@runs, old self, network, fix)
 
   took = if @activity.is_driving() { fix.time - @last.time } else { none }
   move = Move { to: fix.point, witness: fix.witness(), reach: @last.reach_to(fix), took }
   var followed = Map<Size, List<Run>>(), laps = List<Lap>()
-  for index, route in network.routes {
-    if not route.road.is_near(fix.point) { continue }
+  for index, along in places {
     var times = List<LegTime>()
-    on_route = runs.follow(@runs.get(index) else [], route, move, edit times)
-    if not on_route.is_empty() { followed[index] = on_route }
+    followed[index] =
+      runs.follow(@runs.get(index) else [], network.routes[index], along, move, edit times)
     for time in times {
       laps.push(Lap { route: index, leg: time.leg, took: time.took, finished: fix.time })
     }
