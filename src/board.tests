@@ -117,6 +117,21 @@ test "a stop comes back once the feed that saw it passed says otherwise, or afte
   expect statuses(fleet, "market", now).is_empty() != is_listed
 }
 
+test "a route that a feed named before it fell silent isn't promised for ever" {
+  var fleet = Fleet.new(town.new())
+  fleet.accept(reports.Report { ..report("KDA1", 0, 300), route: "46" }, 0, second(0))
+  fleet.hear_feeds(List.filled_by(21, n => (60 + n * 60, 400 + n * 100, 0, Size(1))))
+  expect statuses(fleet, "estate", 1260) == []
+  fleet.hear_feeds([(1320, 2500, 200, 1)])
+  expect statuses(fleet, "school", 1320) is [:coming(_)]
+}
+
+test "a minibus that crawls away isn't left waiting where a silent feed last saw it" {
+  var fleet = after([700, 990, 990, 990])
+  fleet.hear_feeds(List.filled_by(40, n => (10 + n * 10, 1000 + n * 18, 0, Size(1))))
+  expect statuses(fleet, "fork", 400) is [:coming(_)]
+}
+
 fn has_countdown(fleet: Fleet, at_second: Int) -> Bool {
   fleet.network.stops.any(stop => statuses(fleet, stop.id, at_second) is [:coming(_)])
 }
