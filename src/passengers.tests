@@ -3,6 +3,7 @@
 import random
 import ./board { Arrival }
 import ./fleet { Fleet }
+import ./reports
 import ./town { report, second }
 
 // The main road's stops are the town's first four.
@@ -91,4 +92,52 @@ test "in steady traffic, with GPS error and short halts, ranges narrow and hold"
 
   expect kept * 100 >= made * 90
   expect first_widths[0] >= 9 and first_widths[7] <= 6
+}
+
+// A feed has a minibus standing somewhere for a while, perhaps on a named route, and falls silent.
+type Midway = Int where 300 <= it <= 2000
+type Minutes = Int where 0 <= it <= 70
+type Named = unnamed | to_estate | to_school | unheard_of
+type LastWords { east: Midway, minutes: Minutes, route: Named }
+
+table Named.text(self) -> Text? {
+  :unnamed    => none
+  :to_estate  => "46"
+  :to_school  => "111"
+  :unheard_of => "7"
+}
+
+// Another takes over, with a tracker that may be ahead, and the minibus drives on.
+type Lead = Int where 0 <= it <= 300
+type Speed = Int where 1 <= it <= 12
+
+test "what a feed said before it fell silent stops counting" (
+  last: LastWords,
+  lead: Lead,
+  speed: Speed,
+) {
+  var fleet = Fleet.new(town.new()), never_heard_it = Fleet.new(town.new())
+  for now in -last.minutes * 60..=0 by 30 {
+    fleet.accept(
+      reports.Report { ..report("KDA1", now, last.east), route: last.route.text() },
+      0,
+      second(now),
+    )
+  }
+
+  for now in 10..=400 by 10 {
+    east = last.east + lead + speed * now
+    if east > 2700 { break }
+    fleet.accept(report("KDA1", now, east), 1, second(now))
+    never_heard_it.accept(report("KDA1", now, east), 1, second(now))
+    if now < 150 { continue }
+    for stop in 0..5 {
+      expect rows(fleet, stop, now) == rows(never_heard_it, stop, now)
+    }
+  }
+}
+
+// The ranges are left out, since they depend on which legs were timed.
+fn rows(fleet: Fleet, stop: Size, at_second: Int) -> List<(List<board.Service>, Bool)> {
+  shown(fleet, stop, at_second).map(arrival => (arrival.routes, arrival.status.value is :coming(_)))
 }
