@@ -51,13 +51,13 @@ Matching
 - On a shared road, the route that it has followed for longest wins. Any within 300 m of that are
   listed too, and it's then shown only at the stops that they all have ahead.
 - If a feed names a route, the minibus is shown only on routes of that name, until a feed names
-  another or that feed leaves it out.
+  another, that feed leaves it out, or 90 s pass without its being named again.
 - A minibus that turns back is shown at the stops behind it once it matches a route going that way.
 
 Standing
 - A minibus that stays within 40 m for a minute is standing. It's `waiting` if a stop is within 60 m,
   and otherwise `held_up`. After an hour it's parked, and isn't shown. Feeds needn't agree on where
-  it stands.
+  it stands, but a place stops counting 90 s after the minibus was last seen there.
 - It has left a terminus once each feed that had it there in the last 90 s, and at least one, has
   twice put it over 100 m outside every loading area, with no nearer report in between. Being
   matched afresh isn't leaving, but after 5 minutes' silence a minibus is forgotten.

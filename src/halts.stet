@@ -26,7 +26,7 @@ pub fn Halt.length(self) -> Duration { @longest()?.stayed else 0s }
 pub fn Halt.observe(edit self, point: Point, witness: Witness) {
   is_known_feed = @spots.any(spot => spot.witness.feed == witness.feed)
   if is_known_feed and not @spots.any(spot => spot.is_near(point)) { @spots.clear() }
-  @spots.retain(spot => spot.witness.feed != witness.feed or spot.is_near(point))
+  @spots.retain(spot => spot.is_near(point) or spot.last_seen().overrules(witness))
   for edit spot in @spots {
     if spot.is_near(point) { spot.stayed = witness.time - spot.witness.time }
   }
@@ -36,5 +36,7 @@ pub fn Halt.observe(edit self, point: Point, witness: Witness) {
     @spots.push(Spot { point, witness })
   }
 }
+
+fn Spot.last_seen(self) -> Witness { Witness { ..@witness, time: @witness.time + @stayed } }
 
 fn Spot.is_near(self, point: Point) -> Bool { point.is_within(halt_metres, @point) }

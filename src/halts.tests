@@ -28,6 +28,11 @@ test "a minibus that's handed from one feed to another isn't standing" {
   expect length_after([(0, 0, 0), (60, 600, 1), (65, 630, 1)]) == 5s
 }
 
+test "a silent feed's place counts for 90 s" {
+  (second, length) = each((150, 60s), (151, 0s))
+  expect length_after([(0, 0, 0), (60, 0, 0), (second, 600, 1)]) == length
+}
+
 test "GPS error doesn't end a halt that began just before the minibus pulled up" {
   expect length_after([(0, 0, 0), (20, 30, 0), (100, 35, 0), (110, 45, 0)]) == 90s
 }

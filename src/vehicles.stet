@@ -56,7 +56,7 @@ const parked_after = 1h
 const stop_metres = 60
 
 // The route name that a feed gave.
-data Sign { name: Text, feed: Size }
+data Sign { name: Text, witness: Witness }
 
 pub type Vehicle {
   pub readonly last: Fix,
@@ -209,11 +209,11 @@ fn Vehicle.classify(edit self, network: Network) {
   }
 }
 
-// A feed that never names routes doesn't erase what another feed has said.
+// A feed that never names routes doesn't erase what another feed has said, while that stands.
 fn Vehicle.read_sign(edit self, fix: Fix) {
   if fix.route is some(name) {
-    @sign = Sign { name, feed: fix.feed }
-  } else if @sign?.feed == fix.feed {
+    @sign = Sign { name, witness: fix.witness() }
+  } else if @sign is some(sign) and not sign.witness.overrules(fix.witness()) {
     @sign = none
   }
 }

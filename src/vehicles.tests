@@ -53,6 +53,15 @@ test "a feed's route name narrows the match, until that feed drops it" {
   expect trip.routes() == []
 }
 
+test "a route name lapses 90 s after it was last given" {
+  var trip = Trip.new(500)
+  trip.report(600, route: "111")
+  for step in 1..=9 { trip.report(600 + step * 100, feed: 1) }
+  expect trip.routes() == [to_school]
+  trip.report(1600, feed: 1)
+  expect trip.routes() == [outbound, to_school]
+}
+
 test "a minibus that turns back leaves its route, and then joins the way home" {
   var trip = Trip.new(1000)
   trip.drive_to(1800)
