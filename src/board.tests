@@ -110,6 +110,12 @@ test "a tracker that lags doesn't bring back a stop that was passed before a det
   expect statuses(fleet, "fork", 26) is [:coming(_)]
 }
 
+test "a tracker that lags doesn't undo a turn when the minibus leaves the road" {
+  var fleet = after([1500, 1800, 1700])
+  fleet.hear_feeds([(10, 1700, 100, 0), (11, 1680, 0, 1), (21, 1790, 0, 1)])
+  expect statuses(fleet, "fork", 21) == []
+}
+
 test "a stop comes back once the feed that saw it passed says otherwise, or after 90 s" {
   (now, feed, is_listed) = each((40, 0, true), (90, 1, false), (91, 1, true))
   var fleet = after([750, 1050])
