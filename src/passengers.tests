@@ -141,3 +141,31 @@ test "what a feed said before it fell silent stops counting" (
 fn rows(fleet: Fleet, stop: Size, at_second: Int) -> List<(List<board.Service>, Bool)> {
   shown(fleet, stop, at_second).map(arrival => (arrival.routes, arrival.status.value is :coming(_)))
 }
+
+// After a turn, a second feed may put the minibus anywhere, and the first on a side street.
+type Afterward = second_feed(Start) | side_street
+type Afterwards = List<Afterward> where it.size <= 18
+
+test "for 90 s, no other feed undoes a turn" (turn: Midway, afterwards: Afterwards) {
+  var fleet = Fleet.new(town.new())
+  for (now, east) in [(-20, turn - 200), (-10, turn), (0, turn - 80)] {
+    fleet.accept(report("KDA1", now, east), 0, second(now))
+  }
+
+  for index, afterward in afterwards {
+    now = (index + 1) * 5
+    (seen, feed) = match afterward {
+      :second_feed(east) => (report("KDA1", now, east), Size(1))
+      :side_street =>
+        (reports.Report { ..report("KDA1", now, turn), lat: town.degrees(-100) }, Size(0))
+    }
+
+    fleet.accept(seen, feed, second(now))
+    for stop in 0..5 {
+      for arrival in shown(fleet, stop, now) {
+        expect arrival.status.value is :loading(_)
+          or arrival.routes.all(route => route.to == "Town")
+      }
+    }
+  }
+}
