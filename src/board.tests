@@ -116,6 +116,18 @@ test "a tracker that lags doesn't undo a turn when the minibus leaves the road" 
   expect statuses(fleet, "fork", 21) == []
 }
 
+test "after a detour, a turn stands until its feed sees the minibus drive forward, or for 90 s" {
+  (now, feed, is_listed) = each((40, 0, true), (88, 1, false), (89, 1, true))
+  var fleet = after([1500, 1800, 1700])
+  fleet.hear_feeds([
+    (10, 1700, 100, 0),
+    (30, 1700, 0, feed),
+    (now, 1800, 0, feed),
+    (now + 2, 1820, 0, 1),
+  ])
+  expect statuses(fleet, "fork", now + 2).is_empty() != is_listed
+}
+
 test "a stop comes back once the feed that saw it passed says otherwise, or after 90 s" {
   (now, feed, is_listed) = each((40, 0, true), (90, 1, false), (91, 1, true))
   var fleet = after([750, 1050])

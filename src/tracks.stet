@@ -51,6 +51,15 @@ pub fn Track.metres_from(self, mark: Mark) -> Int {
   (mark.metres - (@trails.get(mark.witness.feed)?.furthest else @progress)).abs()
 }
 
+pub fn Track.has_turned_at(self, witness: Witness) -> Bool {
+  @trails.get(witness.feed)?.turn == witness
+}
+
+// Whether this feed has seen the minibus drive forward since it joined the route or last turned.
+pub fn Track.has_advanced(self, feed: Size) -> Bool {
+  @trails.get(feed) is some(trail) and trail.furthest - trail.start >= proof_metres
+}
+
 // Whether a mark shows that the minibus may have turned: it's 75 m behind the furthest that its own
 // feed has seen, or it's 225 m behind any feed's and its own isn't known to lag.
 pub spec fn Track.is_reversed_by(self, mark: Mark) -> Bool {

@@ -9,6 +9,7 @@ import ./sightings { Sightings }
 import ./stays { Stay }
 import ./stopwatch { LegTime }
 import ./travel_times { Lap }
+import ./turns { Turns }
 import ./witnesses { Witness }
 
 // A report, placed on the map.
@@ -66,6 +67,7 @@ pub type Vehicle {
   halt: Halt = Halt.new(),
   pub readonly stay: Stay?,
   pub readonly sightings: Sightings,
+  turns: Turns,
   sign: Sign? = none,
   // There's an entry for each route whose road the minibus is on.
   runs: Map<Size, List<Run>> = Map(),
@@ -142,8 +144,8 @@ spec fn drive_on(
   }
 }
 
-// A minibus that's matched afresh keeps its stay and its sightings, since a silence or a jump
-// doesn't show it leaving a terminus or coming back to a stop.
+// A minibus that's matched afresh keeps its stay, its sightings and its turns, since a silence or a
+// jump doesn't show it leaving a terminus or coming back.
 pub fn Vehicle.new(network: Network, fix: Fix, earlier: read Vehicle? = none) -> Vehicle {
   claim result.last == fix
   claim if stays.is_in(earlier?.stay, network) { result.belongs_to(network) }
@@ -157,6 +159,7 @@ pub fn Vehicle.new(network: Network, fix: Fix, earlier: read Vehicle? = none) ->
     last: fix,
     stay: earlier?.stay,
     sightings: earlier?.sightings else Sightings.new(),
+    turns: earlier?.turns else Turns.new(),
   }
 
   _ = vehicle.observe(network, fix)
@@ -182,6 +185,7 @@ pub fn Vehicle.observe(edit self, network: Network, fix: Fix) -> List<Lap> {
   if @stay is not none and @halt.length() >= standing_after { @runs.clear() }
 
   laps = @follow_routes(network, fix, places)
+  @turns.observe(@runs, fix.witness())
   @last = fix
   @classify(network)
   laps
@@ -250,11 +254,12 @@ fn Vehicle.routes_under_way(self, network: Network) -> List<Match> {
   proved require every route, _ in @runs { route < network.routes.size }
   claim every found in result { @is_under_way(found) }
 
+  turned_on = @turns.against(@last.witness())
   var candidates = List<Candidate>()
   for route, on_route in @runs {
     invariant every candidate in candidates { @is_under_way(candidate.found) }
 
-    if not @may_serve(network.routes[route]) { continue }
+    if turned_on.has(route) or not @may_serve(network.routes[route]) { continue }
     for Run { track, .. } in on_route {
       if not track.is_under_way { continue }
       found = Match { route, progress: track.progress }
