@@ -13,9 +13,19 @@ SPEC.md is a short brief, so these were decided here. Each is the owner's to cha
   since it can't be told from one that's about to load. One that's stuck there for a minute is taken
   to be loading.
 - **Should a tracker that's far behind be believed?** Its first report 225 m back can't be told from
-  a turn, so it hides the minibus until a later report shows it going forward. Trackers that are
-  over 500 m apart can look like a jump, and the minibus may then not be shown, or be shown where
-  the one that lags puts it.
+  a turn, so it hides the minibus, or shows it `loading`, until a later report shows it going
+  forward. With trackers over 500 m apart, as when one is stuck or sends 0, 0, the minibus may be
+  hidden for the whole trip, or shown too far off. Ranking the feeds would settle it.
+- **How bad are the trackers' wild positions?** Two in a row from one feed give a loading minibus a
+  countdown. One that's 100 m along the road looks like a turn, so a minibus that's standing is
+  listed for the other direction until it moves. Waiting for more reports would delay real turns.
+- **Do trackers go quiet when the engine is off?** A minibus that reports less often than every 3
+  minutes is never parked, so at a terminus it's `loading` all night. After 5 minutes' silence, one
+  that's queuing just outside the loading area is no longer known to be loading.
+- **Is one feed always a little behind another?** Its reports are then all ignored, and with them
+  its route names. Where two take turns, a turn can be noticed one report late.
+- **Might a feed send `route` as a number, or make up plates?** The first has its reports skipped.
+  There's no limit on the second, and each plate holds about 1 KB for 5 minutes.
 
 ## Rules that must always hold
 1. A minibus appears only once on a display, however many feeds report it.
@@ -40,8 +50,8 @@ Matching
   more than 75 m off the road, or falls back 75 m. Trackers disagree, so each feed's positions
   are compared only with its own, and the minibus is as far along as any feed has put it. After a
   turn, that leaves out the feeds that have been silent for 90 s.
-- A feed that has put a minibus beyond a stop keeps it off that stop's display for 90 s, unless it
-  puts it back itself. That outlasts a detour, and being matched afresh.
+- A minibus that one feed has put beyond a stop is off that stop's display for 90 s, unless the same
+  feed puts it back. That outlasts a detour, and being matched afresh.
 - The first time that a feed puts it 225 m behind that, it may have turned, so it loses the route
   until a feed shows it going forward.
 - Once a feed has seen it turn, it isn't matched to that route again until that feed has seen it

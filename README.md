@@ -51,21 +51,21 @@ every network and whatever came before. src/promises.stet states the first five.
 by a report that's newer than the minibus's last.
 - **Loading.** Once a minibus is reported in a loading area, it has no countdown until one feed has
   twice put it over 100 m outside, with no nearer report in between. For 90 s after a feed has it
-  loading, no other feed can give it one.
+  there, no other feed can give it one.
 - **Passing.** A minibus that's reported beyond a stop, or off the road, isn't listed there for that
   route, unless it's in the loading area where the route begins. For 90 s, no other feed can
-  bring it back.
+  bring it back to a stop that it was reported beyond.
 - **Turning back.** If two reports in a row from one feed go 75 m back along a route, the minibus
-  isn't listed for that route, except as `loading`. A smaller slip doesn't bring back a stop that
-  the first report had passed.
+  then isn't listed for that route, except as `loading`. A smaller slip doesn't bring back a stop
+  that the first report had passed.
 - **Turning back slowly.** It can't stay on a display, except as `loading`, all the while that one
   feed's reports fall back 75 m, whatever other feeds say. That's proved for a stretch of road that
-  the route uses once, and a route whose name and destination no other has.
+  the route uses once.
 - **Silence.** A minibus isn't listed once its newest report is over 90 s old.
 - No plate is listed twice, and a plate is read as its letters and digits, in capitals.
 - A minibus is listed exactly when its last report is at most 90 s old (or 15 s ahead), it isn't
-  parked, it's matched, and the stop is still ahead on each route that it's matched to. It has a
-  countdown exactly when it's also classed as moving.
+  parked, it's matched, and on each route that it's matched to, the stop is ahead of all the
+  feeds' remembered positions. It has a countdown exactly when it's also classed as moving.
 - A report changes no other minibus's position or routes, and is lost only if its own has one that's
   at least as new.
 - A picture expires at the time it's made plus the lifetime that it's given.
@@ -74,7 +74,9 @@ by a report that's newer than the minibus's last.
 Where the proofs stop:
 - They take on trust how a latitude and longitude become a point, and where that lies along a road.
 - They don't show that a minibus ever gets matched, or to the right route, or that standing is told
-  from moving.
+  from moving, or that a feed's position stops being remembered after 90 s.
+- Turning back slowly, and the 90 s after passing, are proved for a route whose name and destination
+  no other has. Where a route uses a road twice, "beyond" means on both passes.
 - A minibus that's silent for 5 minutes is forgotten, and with it that it was loading. It's proved
   not to be forgotten sooner.
 - They begin at a report that has been read, and end before `--rows` and the JSON that's sent.
@@ -82,7 +84,7 @@ Where the proofs stop:
 ## What's only tested
 All that the proofs stop at, and everything else: reading reports, that a lagging tracker doesn't
 make a minibus flicker or undo a turn, learning travel times, the ranges, refreshes, reconnecting,
-and that a broken feed or a stuck display holds up no other. It has all been tried on simulated
+and that a broken feed or a stuck or noisy display holds up no other. It has all been tried on simulated
 traffic, and not on real traces.
 
 Every index and sum in the program's own code is proved safe, except that a feed's count of skipped
@@ -92,4 +94,4 @@ options and writing JSON.
 src/passengers.tests and src/traffic.tests check the displays against where minibuses really are,
 the second with GPS error, a tracker that lags by up to 30 s, and a route that uses a road twice.
 src/main.tests runs the whole program on a simulated network, and test/city.py runs the built one
-with 10,000 minibuses, 300 routes and 800 displays.
+with 10,000 minibuses, 300 routes and 800 displays. test/flood.py floods it from displays.
