@@ -84,8 +84,8 @@ Where the proofs stop:
 ## What's only tested
 All that the proofs stop at, and everything else: reading reports, that a lagging tracker doesn't
 make a minibus flicker or undo a turn, learning travel times, the ranges, refreshes, reconnecting,
-and that a broken feed or a stuck or noisy display holds up no other. It has all been tried on simulated
-traffic, and not on real traces.
+and that a broken feed or a stuck or noisy display holds up no other. It has all been tried on
+simulated traffic, and not on real traces.
 
 Every index and sum in the program's own code is proved safe, except that a feed's count of skipped
 lines is checked at run time to fit in 64 bits. The proof doesn't cover the libraries for sockets,

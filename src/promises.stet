@@ -338,6 +338,8 @@ pub fn turning_back_slowly_removes(
     proof if has_stayed and state.fleet.has_taken(heard.report, heard.feed, earlier) {
       vehicle = state.fleet.vehicles[plate]
       vehicles.still_has_reached(earlier, vehicle, network, route, metres, first.feed)
+
+      // It's still listed, so this report can't be the one that fell back.
       prove not is_back
     }
   }

@@ -92,10 +92,6 @@ fn Sightings.add(edit self, network: Network, point: Point, places: Places, witn
   }
 
   for index, along in places {
-    invariant every route: Size, mark: Mark {
-      if (old self).has(route, mark) { @has(route, mark) }
-    }
-
     invariant every done, at in places {
       _rest.has(done)
         or network.routes[done].is_at_terminus(point)
