@@ -1,32 +1,5 @@
 # Notes
 
-## Open questions
-SPEC.md is a short brief, so these were decided here. Each is the owner's to change.
-
-- **What do the real feeds and displays speak?** The brief names no protocol. Both use lines of JSON
-  over plain TCP, with no sign-in, so they belong on a private network or in a tunnel.
-- **Does every feed give the number plate?** It's the only thing by which two feeds' reports are
-  known to be of one minibus.
-- **Are the distances and times right for Nairobi?** They're estimates, and haven't been tried on
-  real traces.
-- **Should a minibus that only drives through a terminus keep its countdown?** It loses it there,
-  since it can't be told from one that's about to load. One that's stuck there for a minute is taken
-  to be loading.
-- **Should a tracker that's far behind be believed?** Its first report 225 m back can't be told from
-  a turn, so it hides the minibus, or shows it `loading`, until a later report shows it going
-  forward. With trackers over 500 m apart, as when one is stuck or sends 0, 0, the minibus may be
-  hidden for the whole trip, or shown too far off. Ranking the feeds would settle it.
-- **How bad are the trackers' wild positions?** Two in a row from one feed give a loading minibus a
-  countdown. One that's 100 m along the road looks like a turn, so a minibus that's standing is
-  listed for the other direction until it moves. Waiting for more reports would delay real turns.
-- **Do trackers go quiet when the engine is off?** A minibus that reports less often than every 3
-  minutes is never parked, so at a terminus it's `loading` all night. After 5 minutes' silence, one
-  that's queuing just outside the loading area is no longer known to be loading.
-- **Is one feed always a little behind another?** Its reports are then all ignored, and with them
-  its route names. Where two take turns, a turn can be noticed one report late.
-- **Might a feed send `route` as a number, or make up plates?** The first has its reports skipped.
-  There's no limit on the second, and each plate holds about 1 KB for 5 minutes.
-
 ## Rules that must always hold
 1. A minibus appears only once on a display, however many feeds report it.
 2. A minibus that's still loading at the terminus never gets a countdown.

@@ -45,6 +45,17 @@ of JSON at once and at each refresh. Each replaces the last, and the display has
 
 Arrivals come nearest first. NOTES.md has the exact distances and times.
 
+## Limits
+- Feeds and displays use plain TCP with no sign-in, so they belong on a private network.
+- The plate is the only thing by which two reports are known to be of one minibus.
+- The distances and times are estimates, and stand until there are real traces.
+- A countdown starts a report or two after a minibus is clear of a terminus, even one that it only
+  drove through, and up to 90 s later if a feed that had it there goes silent.
+- Feeds aren't ranked. A tracker that's far behind may hide a minibus briefly, and a turn may be
+  noticed one report late.
+- Trackers that are over 500 m apart, or stuck, can hide a minibus or show it in the wrong place.
+- Wild positions that look like a departure or a turn are taken for one.
+
 ## What's proved
 These lead from the reports that the keeper takes in to the picture that it makes for a stop, for
 every network and whatever came before. src/promises.stet states the first five. "Reported" means
