@@ -1,0 +1,66 @@
+// What real feeds do, from the lines that they send to the rows on a display.
+import ./board
+import ./fleet { Fleet }
+import ./reports
+import ./town { degrees, second }
+
+const feed_a = 0
+const feed_b = 1
+
+// A line for a minibus on the main road, whose `route` is JSON. Town itself is at 0, 0.
+fn line(at_second: Int, east: Int, route: Str = "null") -> Text {
+  position = "\"lat\":0,\"lon\":{degrees(east)}"
+  "\{\"plate\":\"KDA1\",\"time\":\"{second(at_second)}\",{position},\"route\":{route}}"
+}
+
+fn without_fix(at_second: Int) -> Text { line(at_second, 0) }
+
+// Where a minibus is that drives at 10 m/s, from 400 m.
+fn drive(at_second: Int) -> Int { 400 + at_second * 10 }
+
+fn Fleet.hear(edit self, feed: Size, now: Int, text: Str) {
+  @forget_silent(second(now))
+  report = reports.parse(text, second(now)) catch _ { return }
+  @accept(report, feed, second(now))
+}
+
+// Returns the minibus's row at a stop, such as "near Town on 46, 111", or "" if it has none.
+fn Fleet.row(self, stop_id: Str, now: Int) -> Text {
+  stop = @network.find_stop(stop_id) else panic("the town has no such stop")
+  rows = board.picture(self, stop, second(now), 30s).arrivals.map(arrival => {
+    status: Text = match arrival.status.value {
+      :coming(_) => "coming"
+      :loading(place) => "loading at {place.at}"
+      :near(place) => "near {place.at}"
+      :waiting(place) => "waiting at {place.at}"
+      :held_up => "held up"
+    }
+
+    "{status} on {arrival.routes.map(route => route.name).join(", ")}"
+  })
+
+  rows.join("; ")
+}
+
+test "a second feed that has no fix doesn't hide a minibus" {
+  var fleet = Fleet.new(town.new())
+  for now in 0..=150 by 5 {
+    if now % 10 == 0 {
+      fleet.hear(feed_a, now, line(now, drive(now)))
+    } else {
+      fleet.hear(feed_b, now, without_fix(now))
+    }
+
+    expect fleet.row("fork", now) == if now < 10 { "" } else { "coming on 46, 111" }
+  }
+}
+
+test "a tracker that loses its fix neither hides a minibus nor keeps it fresh" {
+  var fleet = Fleet.new(town.new())
+  for now in 0..=110 by 10 {
+    fleet.hear(feed_a, now, if now <= 20 { line(now, drive(now)) } else { without_fix(now) })
+    if now >= 10 { expect fleet.row("fork", now) == "coming on 46, 111" }
+  }
+
+  expect fleet.row("fork", 111) == ""
+}
