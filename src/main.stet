@@ -13,6 +13,9 @@ import ./feeds
 import ./keeper { Keeper }
 import ./network { Network, RoutePlan, StopPlan }
 
+// Only reports change the displays, and a tracker that has no fix gives the keeper none.
+claim before Keeper.accept(report, _, _) { report.lat != 0.0 or report.lon != 0.0 }
+
 // Follows minibuses by their operators' feeds, and tells each stop's display what's coming.
 data Options {
   network: cli.File,

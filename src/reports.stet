@@ -59,6 +59,7 @@ pub fn is_fresh(time: Moment, now: Moment) -> Bool { now - max_age <= time <= no
 
 pub fn parse(line: [u8], now: Moment) -> Report {
   claim if succeeds { now - 90s <= result.time <= now + 15s }
+  claim if succeeds { result.lat != 0.0 or result.lon != 0.0 }
 
   Line { plate, time, lat, lon, route } = json.decode<Line>(line) catch e {
     fail BadReport.malformed(e)
