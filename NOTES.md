@@ -7,13 +7,14 @@
 4. A minibus that has stopped reporting is gone at the next refresh.
 5. Every message expires by itself, and a display that reconnects gets only the current picture.
 6. A broken feed or a stuck display doesn't hold up the others.
+7. A report of latitude 0, longitude 0 changes nothing on any display.
 
 ## Other rules
 Reports
 - Plates are compared, and shown, in capitals with only their letters and digits.
 - Of all the feeds' reports of a minibus, the newest counts, and a late or repeated one is ignored.
-- A line that's malformed, over 64 KB, over 90 s old or over 15 s ahead is skipped. Each feed logs
-  that at most once a minute.
+- A line that's malformed, over 64 KB, over 90 s old, over 15 s ahead or at exactly 0, 0 is skipped
+  whole. Each feed logs that at most once a minute.
 - A feed that's down is tried again forever, at first within 1 s and at last within 30 s.
 - After 3 minutes' silence, or a jump of over 250 m plus 40 m for each second, a minibus is matched
   afresh. Between two feeds' positions, it's 500 m plus 40 m for each second.

@@ -73,6 +73,7 @@ by a report that's newer than the minibus's last.
   feed's reports fall back 75 m, whatever other feeds say. That's proved for a stretch of road that
   the route uses once.
 - **Silence.** A minibus isn't listed once its newest report is over 90 s old.
+- A report of latitude 0, longitude 0 never reaches the keeper.
 - No plate is listed twice, and a plate is read as its letters and digits, in capitals.
 - A minibus is listed exactly when its last report is at most 90 s old (or 15 s ahead), it isn't
   parked, it's matched, and on each route that it's matched to, the stop is ahead of all the

@@ -28,7 +28,7 @@ fn with_keeper(options: [Str] = [], scene: fn()) {
 // Sends text from a feed. `patience` is how long to wait for the program to connect.
 fn send(feed: Str, text: Str, patience: Duration = 10ms) { _ = write(feed, text, patience) }
 
-// A feed's line for a minibus that's on the main road now.
+// A feed's line for a minibus that's on the main road now. Town itself is at 0, 0.
 fn line(plate: Str, east: Int) -> Text {
   now = Moment.from_ms(checkpoint().at)
   "\{\"plate\":\"{plate}\",\"time\":\"{now}\",\"lat\":0,\"lon\":{town.degrees(east)}}\n"
@@ -119,7 +119,7 @@ test "a minibus that two feeds report loads, comes and passes, once" {
   with_keeper(() => {
     _ = pictures("display", "market\n")
     for (places, expected) in [
-      ([0, 20], "KDA123A loading"),
+      ([10, 20], "KDA123A loading"),
       ([250, 300], "KDA123A not moving"),
       ([400, 450], "KDA123A coming"),
     ] {
@@ -180,7 +180,7 @@ test "--rows keeps the nearest" {
 test "bad lines are skipped, with one complaint a minute" {
   with_keeper(() => {
     since = checkpoint()
-    send("metro", "not json\n" + line("KDA1", 0).replace("2027", "2028"))
+    send("metro", "not json\n" + line("KDA1", 10).replace("2027", "2028"))
     send("metro", "x".repeat(70_000) + "\n", 1s)
     drive("metro", "KDA1", [500, 700])
     expect glance("market") == ["KDA1 coming"]
@@ -192,9 +192,18 @@ test "bad lines are skipped, with one complaint a minute" {
   })
 }
 
+test "a report of 0, 0 is skipped, and logged" {
+  with_keeper(() => {
+    since = checkpoint()
+    drive("metro", "KDA1", [500, 0, 700, 0])
+    expect glance("market") == ["KDA1 coming"]
+    expect since.was_logged("skipped a line (1 so far): its position is 0, 0")
+  })
+}
+
 test "a feed that drops in mid-line is reconnected, and the other carries on" {
   with_keeper(() => {
-    send("metro", line("KDA1", 0)[..20])
+    send("metro", line("KDA1", 10)[..20])
     close("metro")
     drive("citi", "KDB2", [300, 500])
     expect glance("market") == ["KDB2 coming"]
@@ -245,7 +254,7 @@ test "feeds and displays that act at once see each minibus once" {
 
 test "a display that stops reading is dropped, and holds up no other" {
   with_keeper(["--refresh", "1s"], () => {
-    send("metro", List.filled_by(200, n => line("KDA{n}", 0)).join(""), 1s)
+    send("metro", List.filled_by(200, n => line("KDA{n}", 10)).join(""), 1s)
     _ = pictures("stuck", "market\n")
     _ = pictures("display", "market\n")
     for _ in 0..8 {

@@ -36,13 +36,14 @@ pub data Report {
 
 data Line is Json { plate: Text, time: Moment, lat: Latitude, lon: Longitude, route: Text? }
 
-pub type BadReport = malformed(json.Error) | no_plate | too_old | from_the_future
+pub type BadReport = malformed(json.Error) | no_plate | no_fix | too_old | from_the_future
 
 pub BadReport is Shown {
   fn text(self) -> LogLine {
     match self {
       :malformed(e) => "{e}"
       :no_plate => "the plate has no letters or digits"
+      :no_fix => "its position is 0, 0, so the tracker has no fix"
       :too_old => "it's over {max_age} old"
       :from_the_future => "it's dated over {max_lead} ahead"
     }
@@ -68,6 +69,8 @@ pub fn parse(line: [u8], now: Moment) -> Report {
   if not is_fresh(time, now) {
     fail if time < now { BadReport.too_old } else { BadReport.from_the_future }
   }
+
+  if lat == 0.0 and lon == 0.0 { fail BadReport.no_fix }
 
   Report {
     plate: normalize_plate(plate) else fail BadReport.no_plate,

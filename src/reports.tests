@@ -33,3 +33,10 @@ test "a damaged report is refused" {
   expect parse(sample.replace("-1.5", each("91", "1e999", "null")), nine()) fails :malformed(_)
   expect parse(sample[..each(0..sample.size)], nine()) fails :malformed(_)
 }
+
+test "a report of 0, 0 is refused however it's written, and one coordinate of 0 is fine" {
+  zero = each("0", "0.000", "-0.0", "0e3")
+  expect parse(sample.replace("-1.5", zero).replace("36.75", each(zero, "0")), nine()) fails :no_fix
+  expect parse(sample.replace(each("-1.5", "36.75"), zero), nine()) succeeds
+  expect parse(sample.replace("-1.5", zero).replace("36.75", "1e-9"), nine()) succeeds
+}
