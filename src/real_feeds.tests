@@ -64,3 +64,28 @@ test "a tracker that loses its fix neither hides a minibus nor keeps it fresh" {
 
   expect fleet.row("fork", 111) == ""
 }
+
+test "a minibus that reports every 4 or 10 minutes is parked after an hour" {
+  var fleet = Fleet.new(town.new())
+  for now in 0..=4200 by each(240, 600) {
+    fleet.hear(feed_a, now, line(now, 20))
+    expect fleet.row("market", now) == if now < 3600 { "loading at Town on 46, 111" } else { "" }
+  }
+
+  fleet.hear(feed_a, 4210, line(4210, 80))
+  expect fleet.row("market", 4210) == "loading at Town on 46, 111"
+}
+
+// Each entry is a second and a place, which feed A reports at once.
+fn after(entries: [(Int, Int)]) -> Fleet {
+  var fleet = Fleet.new(town.new())
+  for (now, east) in entries { fleet.hear(feed_a, now, line(now, east)) }
+  fleet
+}
+
+test "a minibus that queues just outside the area is still loading after 10 minutes' silence" {
+  var fleet = after([(0, 100), (10, 130)])
+  expect fleet.row("market", 600) == ""
+  fleet.hear(feed_a, 610, line(610, 130))
+  expect fleet.row("market", 610) == "loading at Town on 46, 111"
+}
