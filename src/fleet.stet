@@ -77,7 +77,7 @@ fn could_follow(last: Fix, next: Fix) -> Bool {
 // This only frees memory. A stale minibus is off the displays long before.
 pub fn Fleet.forget_silent(edit self, now: Moment) {
   claim every plate, vehicle in old @vehicles {
-    if now - 5m <= vehicle.last.time <= now + 5m { identical(@vehicles.get(plate), vehicle) }
+    if now - 35m <= vehicle.last.time <= now + 35m { identical(@vehicles.get(plate), vehicle) }
   }
 
   @vehicles.retain((_, vehicle) => (now - vehicle.last.time).abs() <= forget_after)

@@ -89,3 +89,23 @@ test "a minibus that queues just outside the area is still loading after 10 minu
   fleet.hear(feed_a, 610, line(610, 130))
   expect fleet.row("market", 610) == "loading at Town on 46, 111"
 }
+
+// After a silence of up to 35 minutes, either feed reports, with up to 40 m of GPS error.
+type Minutes = Int where 1 <= it <= 35
+type Drift = Int where 0 <= it <= 40
+type Feed = Int where 0 <= it <= 1
+type Silence { minutes: Minutes, drift: Drift, feed: Feed }
+type QueuePlace = Int where 1 <= it <= 180
+
+test "however seldom a standing minibus reports, it's loading for just an hour" (
+  east: QueuePlace,
+  silences: List<Silence>,
+) {
+  var fleet = after([(-10, -100), (0, east)]), now = 0
+  for Silence { minutes, drift, feed } in silences {
+    expect fleet.row("market", now + 91) == ""
+    now += minutes * 60
+    fleet.hear(feed, now, line(now, east + drift))
+    expect fleet.row("market", now) == if now < 3600 { "loading at Town on 46, 111" } else { "" }
+  }
+}
