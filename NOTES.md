@@ -42,9 +42,12 @@ Standing
 - A minibus that stays within 40 m for a minute is standing. It's `waiting` if a stop is within 60 m,
   and otherwise `held_up`. After an hour it's parked, and isn't shown. Feeds needn't agree on where
   it stands, but a place stops counting 90 s after the minibus was last seen there.
+- A minibus is remembered for 35 minutes from its newest report's time, and forgotten within a
+  minute of that. If it reports after over 3 minutes' silence, within 40 m of its last position or
+  of where it was standing, it has stood there throughout, which counts toward the hour.
 - It has left a terminus once each feed that had it there in the last 90 s, and at least one, has
   twice put it over 100 m outside every loading area, with no nearer report in between. Being
-  matched afresh isn't leaving, but after 5 minutes' silence a minibus is forgotten.
+  matched afresh isn't leaving.
 
 Ranges
 - A leg's range runs from 15% under the quickest to 15% over the slowest of its last 8 trips within

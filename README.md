@@ -89,7 +89,7 @@ Where the proofs stop:
   from moving, or that a feed's position stops being remembered after 90 s.
 - Turning back slowly, and the 90 s after passing, are proved for a route whose name and destination
   no other has. Where a route uses a road twice, "beyond" means on both passes.
-- A minibus that's silent for 5 minutes is forgotten, and with it that it was loading. It's proved
+- A minibus that's silent for 35 minutes is forgotten, and with it that it was loading. It's proved
   not to be forgotten sooner.
 - They begin at a report that has been read, and end before `--rows` and the JSON that's sent.
 

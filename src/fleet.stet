@@ -4,11 +4,8 @@ import ./reports { Plate, Report }
 import ./travel_times { TravelTimes }
 import ./vehicles { Fix, Vehicle }
 
-// After a longer silence, there's no telling what a minibus did in between.
-const longest_gap = 3m
-
-// A silent minibus is kept until no report that's still fresh could continue its trip.
-const forget_after = 5m
+// A tracker may report seldom while the engine is off, and its minibus is still loading or parked.
+const forget_after = 35m
 
 pub type Fleet {
   pub readonly network: Network,
@@ -70,11 +67,12 @@ pub fn Fleet.accept(edit self, report: Report, feed: Size, now: Moment) {
 }
 
 fn could_follow(last: Fix, next: Fix) -> Bool {
-  0s < next.time - last.time <= longest_gap
+  next.time > last.time
+    and not last.is_long_before(next)
     and next.point.is_within(last.reach_to(next), last.point)
 }
 
-// This only frees memory. A stale minibus is off the displays long before.
+// A stale minibus is off the displays long before it's forgotten.
 pub fn Fleet.forget_silent(edit self, now: Moment) {
   claim every plate, vehicle in old @vehicles {
     if now - 35m <= vehicle.last.time <= now + 35m { identical(@vehicles.get(plate), vehicle) }

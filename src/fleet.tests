@@ -41,9 +41,9 @@ test "reports still count after the clock is set back" {
 
 test "silent minibuses are forgotten" {
   var fleet = after([(0, 500, 0)])
-  fleet.forget_silent(second(300))
+  fleet.forget_silent(second(2100))
   expect fleet.vehicles.size == 1
-  fleet.forget_silent(second(301))
+  fleet.forget_silent(second(2101))
   expect fleet.vehicles.is_empty()
 }
 

@@ -37,6 +37,12 @@ pub fn Halt.observe(edit self, point: Point, witness: Witness) {
   }
 }
 
+// Returns the halt that's to observe the next position after a silence. A minibus that's near where
+// it was last seen has stood there throughout, even if that's out of reach of its spots.
+pub fn Halt.after_silence(self, last_seen: Spot, next: Point) -> Halt {
+  if @spots.any(spot => spot.is_near(next)) { self } else { Halt { spots: [last_seen] } }
+}
+
 fn Spot.last_seen(self) -> Witness { Witness { ..@witness, time: @witness.time + @stayed } }
 
 fn Spot.is_near(self, point: Point) -> Bool { point.is_within(halt_metres, @point) }

@@ -90,6 +90,11 @@ test "a minibus that queues just outside the area is still loading after 10 minu
   expect fleet.row("market", 610) == "loading at Town on 46, 111"
 }
 
+test "a silence counts toward the hour if it ends within 40 m of the last report" {
+  (east, row) = each((90, ""), (91, "loading at Town on 46, 111"))
+  expect after([(-10, 20), (0, 50), (2100, east), (3600, east)]).row("market", 3600) == row
+}
+
 // After a silence of up to 35 minutes, either feed reports, with up to 40 m of GPS error.
 type Minutes = Int where 1 <= it <= 35
 type Drift = Int where 0 <= it <= 40

@@ -2,7 +2,7 @@
 part proofs/vehicles
 
 import ./geometry { Metres, Point }
-import ./halts { Halt }
+import ./halts { Halt, Spot }
 import ./network { Network, Places, Route }
 import ./runs { Move, Run }
 import ./sightings { Sightings }
@@ -27,6 +27,11 @@ pub fn Fix.reach_to(self, next: Fix) -> Int {
   error = if next.feed == @feed { error_metres } else { 2 * error_metres }
   (next.time - @time).seconds() * top_metres_per_second + error
 }
+
+// After a longer silence, there's no telling which way a minibus has driven.
+const longest_gap = 3m
+
+pub fn Fix.is_long_before(self, next: Fix) -> Bool { next.time - @time > longest_gap }
 
 // A route that the minibus may be serving, and how many metres along it the minibus has come.
 pub data Match { route: Size, progress: Metres }
@@ -145,7 +150,7 @@ spec fn drive_on(
 }
 
 // A minibus that's matched afresh keeps its stay, its sightings and its turns, since a silence or a
-// jump doesn't show it leaving a terminus or coming back.
+// jump doesn't show it leaving a terminus or coming back. Its halt can outlast a silence too.
 pub fn Vehicle.new(network: Network, fix: Fix, earlier: read Vehicle? = none) -> Vehicle {
   claim result.last == fix
   claim if stays.is_in(earlier?.stay, network) { result.belongs_to(network) }
@@ -160,6 +165,11 @@ pub fn Vehicle.new(network: Network, fix: Fix, earlier: read Vehicle? = none) ->
     stay: earlier?.stay,
     sightings: earlier?.sightings else Sightings.new(),
     turns: earlier?.turns else Turns.new(),
+  }
+
+  if earlier is some(known) and known.last.is_long_before(fix) {
+    last_seen = Spot { point: known.last.point, witness: known.last.witness() }
+    vehicle.halt = known.halt.after_silence(last_seen, fix.point)
   }
 
   _ = vehicle.observe(network, fix)
