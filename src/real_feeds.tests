@@ -114,3 +114,8 @@ test "however seldom a standing minibus reports, it's loading for just an hour" 
     expect fleet.row("market", now) == if now < 3600 { "loading at Town on 46, 111" } else { "" }
   }
 }
+
+test "a minibus that's next heard of just outside the far terminus isn't loading at the first" {
+  now = each(200, 1200)
+  expect after([(0, 20), (now, 2850)]).row("estate", now) == ""
+}
