@@ -119,3 +119,20 @@ test "a minibus that's next heard of just outside the far terminus isn't loading
   now = each(200, 1200)
   expect after([(0, 20), (now, 2850)]).row("estate", now) == ""
 }
+
+type Later = Int where 91 <= it <= 2100
+type ClearOfTown = Int where 221 <= it <= 3000
+type ByEstate = Int where 2780 <= it <= 3000
+
+test "after a silence, a minibus loads only where it's been seen in the area" (
+  now: Later,
+  on_the_way: ClearOfTown,
+  east: ByEstate,
+) {
+  fleet = after([(0, 20), (now, on_the_way), (now + 10, east)])
+  for stop in town.stops() {
+    row = fleet.row(stop.id, now + 10)
+    expect not row.contains("Town") and not row.contains("coming")
+    expect not row.contains("loading") or max(on_the_way, east) >= 2880
+  }
+}
