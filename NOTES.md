@@ -48,6 +48,8 @@ Standing
 - It has left a terminus once each feed that had it there in the last 90 s, and at least one, has
   twice put it over 100 m outside every loading area, with no nearer report in between. Being
   matched afresh isn't leaving.
+- If it's next seen just outside another terminus, over 90 s later, it's `near` that one once it's
+  matched. It's `loading` there only if it enters the area.
 
 Ranges
 - A leg's range runs from 15% under the quickest to 15% over the slowest of its last 8 trips within

@@ -1,11 +1,12 @@
 // Decides when a minibus has left a terminus.
 import ./geometry { Point }
-import ./network { Network }
+import ./network { Network, Route }
 import ./witnesses { Witness }
 
 // A visit to a terminus.
 pub data Stay {
   stop: Size,
+  was_inside: Bool = true,        // whether it has been seen in that stop's loading area
   seen_here: List<Witness> = [],  // when each feed last had it by the terminus, while that stands
   seen_away: List<Size> = [],     // the feeds that have put it further out since any had it there
 }
@@ -31,9 +32,11 @@ pub spec fn is_creeping(network: Network, point: Point) -> Bool {
 pub fn is_by_terminus(network: Network, point: Point) -> Bool {
   claim result == is_creeping(network, point)
 
-  network.routes.any(route => {
-    point.is_within(route.terminus.terminus_metres + clearance_metres, route.terminus.point)
-  })
+  network.routes.any(route => is_by_start(route, point))
+}
+
+fn is_by_start(route: Route, point: Point) -> Bool {
+  point.is_within(route.terminus.terminus_metres + clearance_metres, route.terminus.point)
 }
 
 // Whether a minibus is still staying after a position, if it has to be.
@@ -68,12 +71,19 @@ pub fn next(stay: Stay?, network: Network, point: Point, witness: Witness) -> St
   claim follows(result, stay, network, point, witness)
   claim remembers(result, stay, witness)
 
-  stop = try (network.terminus_at(point) else stay?.stop)
-  var visit = stay else Stay { stop }
+  inside = network.terminus_at(point)
+  var visit = stay else Stay { stop: try inside }
 
   // A feed that lags still shows the minibus on its way in, so each has to see it leave for itself.
   others = visit.seen_here.filter(seen => seen.overrules(witness))
-  if is_by_terminus(network, point) { return Stay { stop, seen_here: others + [witness] } }
+  if inside is some(stop) { return Stay { stop, seen_here: others + [witness] } }
+  if is_by_terminus(network, point) {
+    if not visit.seen_here.any(seen => seen.stands_at(witness.time)) {
+      visit.move_to(network, point)
+    }
+
+    return Stay { ..visit, seen_here: others + [witness], seen_away: [] }
+  }
 
   // That takes two positions, since one may be a GPS error, which other feeds may pass on too.
   if not visit.seen_away.has(witness.feed) {
@@ -82,4 +92,15 @@ pub fn next(stay: Stay?, network: Network, point: Point, witness: Witness) -> St
   }
 
   if others.is_empty() { none } else { Stay { ..visit, seen_here: others } }
+}
+
+// A minibus that hasn't been seen at its terminus lately may have driven to another.
+fn Stay.move_to(edit self, network: Network, point: Point) {
+  if network.routes.any(route => route.calls[0].stop == @stop and is_by_start(route, point)) {
+    return
+  }
+
+  other = network.routes.first_where(route => is_by_start(route, point)) else return
+  @stop = other.calls[0].stop
+  @was_inside = false
 }

@@ -287,7 +287,7 @@ fn Vehicle.routes_under_way(self, network: Network) -> List<Match> {
 }
 
 // Returns the routes that begin where the minibus is staying. Inside a loading area, it hasn't
-// passed any stop. Just outside, it has to be on the route's road.
+// passed any stop. Just outside, it has to have been inside, and be on the route's road.
 fn Vehicle.routes_loading(self, network: Network, stay: Stay) -> List<Match> {
   claim every found in result { @is_loading_for(found, network) }
 
@@ -297,7 +297,9 @@ fn Vehicle.routes_loading(self, network: Network, stay: Stay) -> List<Match> {
     if not @may_serve(route) { continue }
     if route.is_at_terminus(@last.point) {
       matches.push(Match { route: index, progress: 0 })
-    } else if route.calls[0].stop == stay.stop and @runs.get(index) is some([run, ..]) {
+    } else if stay.was_inside
+        and route.calls[0].stop == stay.stop
+        and @runs.get(index) is some([run, ..]) {
       matches.push(Match { route: index, progress: run.track.progress })
     }
   }
