@@ -136,3 +136,16 @@ test "after a silence, a minibus loads only where it's been seen in the area" (
     expect not row.contains("loading") or max(on_the_way, east) >= 2880
   }
 }
+
+test "a feed that's 2 s behind another still names the route, for 90 s" {
+  var fleet = after([(0, 400), (10, 500)])
+  for now in 20..=150 by 10 {
+    if now <= 30 {
+      fleet.hear(feed_b, now - 9, line(now - 12, drive(now - 12), `"111"`))
+    }
+
+    fleet.hear(feed_a, now, line(now, drive(now)))
+    expect fleet.row("school", now) == if now <= 100 { "coming on 111" } else { "" }
+    expect fleet.row("fork", now) == if now <= 100 { "coming on 111" } else { "coming on 46, 111" }
+  }
+}
