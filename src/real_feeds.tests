@@ -149,3 +149,50 @@ test "a feed that's 2 s behind another still names the route, for 90 s" {
     expect fleet.row("fork", now) == if now <= 100 { "coming on 111" } else { "coming on 46, 111" }
   }
 }
+
+table Name  | json: Str | routes: Str {
+  unnamed   | "null"    | "46, 111"
+  to_estate | `"46"`    | "46"
+  to_school | `"111"`   | "111"
+}
+
+// What a feed said, and the second that it's dated.
+data Word { feed: Size, dated: Int, name: Name }
+
+// A slow model of which name holds at a report's time, given all the words in the order heard.
+fn name_at(time: Int, words: [Word]) -> Name {
+  var best: Word? = none
+  for index, word in words {
+    is_outdated = words[..index].any(other => other.feed == word.feed and other.dated >= word.dated)
+      or words.any(other => other.feed == word.feed and other.dated > word.dated)
+    if is_outdated or word.name == :unnamed or time - word.dated > 90 { continue }
+    if best is some(rival) and rival.dated >= word.dated { continue }
+    best = word
+  }
+
+  best?.name else :unnamed
+}
+
+// Times are in steps of 15 s, so that they often tie.
+type Steps = Int where 0 <= it <= 3
+type Delay = Int where -1 <= it <= 6
+type OneOfThree = Int where 0 <= it <= 2
+type Saying { feed: OneOfThree, name: Name, wait: Steps, delay: Delay, if_late: ClearOfTown }
+type Sayings = List<Saying> where it.size <= 24
+
+test "in whatever order feeds are heard, their names count and late positions don't" (
+  sayings: Sayings,
+) {
+  var fleet = after([(-10, 400), (0, 500)]), now = 0, newest = 0
+  var words: List<Word> = [Word { feed: feed_a, dated: 0, name: :unnamed }]
+  for Saying { feed, name, wait, delay, if_late } in sayings {
+    now = min(now + wait * 15, newest + 90)
+    dated = now - delay * 15
+    words.push(Word { feed, dated, name })
+    is_late = dated <= newest
+    fleet.hear(feed, now, line(dated, if is_late { if_late } else { 500 + dated }, name.json))
+    if is_late { continue }
+    newest = dated
+    expect fleet.row("fork", now) == "coming on {name_at(dated, words).routes}"
+  }
+}
