@@ -8,11 +8,13 @@
 5. Every message expires by itself, and a display that reconnects gets only the current picture.
 6. A broken feed or a stuck display doesn't hold up the others.
 7. A report of latitude 0, longitude 0 changes nothing on any display.
+8. A late report never moves a minibus, keeps it fresh, or brings it back to a stop that it has
+   passed.
 
 ## Other rules
 Reports
 - Plates are compared, and shown, in capitals with only their letters and digits.
-- Of all the feeds' reports of a minibus, the newest counts, and a late or repeated one is ignored.
+- Of all the feeds' positions for a minibus, the newest counts, and a late or repeated one is ignored.
 - A line that's malformed, over 64 KB, over 90 s old, over 15 s ahead or at exactly 0, 0 is skipped
   whole. Each feed logs that at most once a minute.
 - A feed that's down is tried again forever, at first within 1 s and at last within 30 s.
@@ -34,9 +36,16 @@ Matching
   unmatched for a report or two as it comes out of a dead end.
 - On a shared road, the route that it has followed for longest wins. Any within 300 m of that are
   listed too, and it's then shown only at the stops that they all have ahead.
-- If a feed names a route, the minibus is shown only on routes of that name, until a feed names
-  another, that feed leaves it out, or 90 s pass without its being named again.
 - A minibus that turns back is shown at the stops behind it once it matches a route going that way.
+
+Route names
+- If a feed names a route, the minibus is shown only on routes of that name.
+- A feed's word is the name, or lack of one, in its own newest report, even if another feed has a
+  report as new or newer. Being matched afresh doesn't end it.
+- Of the feeds' names, the latest-dated wins, and on a tie, the first heard. If that feed then leaves
+  its name out, the next one wins.
+- A name lapses 90 s after its own report's time. That, and a late report's word, show at the
+  minibus's next newer report.
 
 Standing
 - A minibus that stays within 40 m for a minute is standing. It's `waiting` if a stop is within 60 m,

@@ -58,7 +58,7 @@ Arrivals come nearest first. NOTES.md has the exact distances and times.
 
 ## What's proved
 These lead from the reports that the keeper takes in to the picture that it makes for a stop, for
-every network and whatever came before. src/promises.stet states the first five. "Reported" means
+every network and whatever came before. src/promises.stet states the first six. "Reported" means
 by a report that's newer than the minibus's last.
 - **Loading.** Once a minibus is reported in a loading area, it has no countdown until one feed has
   twice put it over 100 m outside, with no nearer report in between. For 90 s after a feed has it
@@ -73,6 +73,9 @@ by a report that's newer than the minibus's last.
   feed's reports fall back 75 m, whatever other feeds say. That's proved for a stretch of road that
   the route uses once.
 - **Silence.** A minibus isn't listed once its newest report is over 90 s old.
+- **Late reports.** One that's no newer than its minibus's last, while that's fresh, changes nothing
+  but the route names that are remembered. By itself it puts no minibus on a display, keeps none
+  there longer and takes none off. What its name does at the next report is only tested.
 - A report of latitude 0, longitude 0 never reaches the keeper.
 - No plate is listed twice, and a plate is read as its letters and digits, in capitals.
 - A minibus is listed exactly when its last report is at most 90 s old (or 15 s ahead), it isn't

@@ -23,6 +23,13 @@ pub spec fn Fleet.is_news(self, report: Report) -> Bool {
   if @vehicles.get(report.plate) is some(known) { report.time > known.last.time }
 }
 
+// Whether a report is no newer than one of its minibus that's still fresh.
+pub spec fn Fleet.is_late(self, report: Report, now: Moment) -> Bool {
+  @vehicles.get(report.plate) is some(known)
+    and report.time <= known.last.time
+    and now - 90s <= known.last.time <= now + 15s
+}
+
 pub fn Fleet.new(take network: Network) -> Fleet { Fleet { network } }
 
 // A report affects only its own minibus, which moves on to it unless it's late.
@@ -31,8 +38,14 @@ pub spec fn Fleet.has_accepted(self, report: Report, feed: Size, before: Fleet) 
     and (every other: Plate {
       other == report.plate or identical(@vehicles.get(other), before.vehicles.get(other))
     })
-    and ((not before.is_news(report) and identical(@vehicles, before.vehicles))
+    and ((not before.is_news(report) and @has_left_in_place(report.plate, before))
       or @has_taken(report, feed, before.vehicles.get(report.plate)))
+}
+
+pub spec fn Fleet.has_left_in_place(self, plate: Plate, before: Fleet) -> Bool {
+  @vehicles.get(plate) is some(vehicle)
+    and before.vehicles.get(plate) is some(earlier)
+    and vehicle.differs_only_in_signs(earlier)
 }
 
 // Whether the report's minibus has moved on to it, from the state that it had before.
@@ -46,17 +59,21 @@ pub spec fn Fleet.has_taken(self, report: Report, feed: Size, before: Vehicle?) 
     and vehicle.drives_on(before, @network)
 }
 
-// Takes in a report from the feed with this number. Of all the feeds' reports, the newest counts.
+// Takes in a report from the feed with this number. Of all the feeds' positions, the newest counts.
 pub fn Fleet.accept(edit self, report: Report, feed: Size, now: Moment) {
   // A report is never lost, unless the minibus has one that's at least as new.
   claim @vehicles.get(report.plate) is some(vehicle) and vehicle.last.time >= report.time
   claim @has_accepted(report, feed, old self)
+  claim if (old self).is_late(report, now) { @has_left_in_place(report.plate, old self) }
 
   point = @network.plane.point(report.lat, report.lon)
   fix = Fix { time: report.time, point, feed, route: report.route }
   if edit @vehicles.get(report.plate) is some(vehicle) {
     // The last fix can be newer and yet not fresh, if this machine's clock has been set back.
-    if fix.time <= vehicle.last.time and reports.is_fresh(vehicle.last.time, now) { return }
+    if fix.time <= vehicle.last.time and reports.is_fresh(vehicle.last.time, now) {
+      return vehicle.read_sign(fix)
+    }
+
     if could_follow(vehicle.last, fix) {
       for lap in vehicle.observe(@network, fix) { @times.record(lap) }
       return

@@ -15,6 +15,7 @@ pub fn State.new(take network: Network) -> State { State { fleet: Fleet.new(netw
 
 pub fn State.accept(edit self, report: Report, feed: Size, now: Moment) {
   claim @fleet.has_accepted(report, feed, old @fleet)
+  claim if (old @fleet).is_late(report, now) { @fleet.has_left_in_place(report.plate, old @fleet) }
 
   @fleet.accept(report, feed, now)
 }

@@ -376,3 +376,24 @@ pub fn silence_removes(
     }
   )
 }
+
+spec fn has_row(picture: Picture?, plate: Plate) -> Bool {
+  picture is some(shown) and shown.arrivals.any(listed => listed.plate == plate)
+}
+
+// Whatever a late report says, it puts no minibus on a display and takes none off, at any time
+// before the next report. So it neither keeps one fresh nor brings back a stop.
+pub fn a_late_report_changes_no_listing(
+  take state: State,
+  heard: Heard,
+  plate: Plate,
+  request: Request,
+) -> ProofOnly<Bool> {
+  proved require state.fleet.is_late(heard.report, heard.at)
+  claim result
+
+  before = state.picture(request.stop_id, request.at, request.lifetime)
+  state.accept(heard.report, heard.feed, heard.at)
+  after = state.picture(request.stop_id, request.at, request.lifetime)
+  proof_only(has_row(after, plate) == has_row(before, plate))
+}

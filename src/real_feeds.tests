@@ -150,6 +150,21 @@ test "a feed that's 2 s behind another still names the route, for 90 s" {
   }
 }
 
+test "a name outlasts a jump, but not the clock's being set back" {
+  (named_at, row) = each((-5, "coming on 111"), (600, "coming on 46, 111"))
+  var fleet = after([(named_at, 400)])
+  fleet.hear(feed_b, named_at, line(named_at, 400, `"111"`))
+  for now in [0, 10] { fleet.hear(feed_a, now, line(now, 1500 + now * 10)) }
+  expect fleet.row("fork", 10) == row
+}
+
+test "a late report's name doesn't bring back a stop that has been passed" {
+  var fleet = after([(0, 900), (10, 1010)])
+  fleet.hear(feed_b, 11, line(8, 980, `"111"`))
+  fleet.hear(feed_a, 20, line(20, 990))
+  expect fleet.row("market", 20) == "" and fleet.row("school", 20) == "coming on 111"
+}
+
 table Name  | json: Str | routes: Str {
   unnamed   | "null"    | "46, 111"
   to_estate | `"46"`    | "46"

@@ -6,6 +6,7 @@ import ./halts { Halt, Spot }
 import ./network { Network, Places, Route }
 import ./runs { Move, Run }
 import ./sightings { Sightings }
+import ./signs { Signs }
 import ./stays { Stay }
 import ./stopwatch { LegTime }
 import ./travel_times { Lap }
@@ -61,9 +62,6 @@ const parked_after = 1h
 // A minibus that stands this close to a stop is waiting at it.
 const stop_metres = 60
 
-// The route name that a feed gave.
-data Sign { name: Text, witness: Witness }
-
 pub type Vehicle {
   pub readonly last: Fix,
   // It's empty until the minibus is matched, and has several routes while they can't be told apart.
@@ -73,7 +71,7 @@ pub type Vehicle {
   pub readonly stay: Stay?,
   pub readonly sightings: Sightings,
   turns: Turns,
-  sign: Sign? = none,
+  signs: Signs,
   // There's an entry for each route whose road the minibus is on.
   runs: Map<Size, List<Run>> = Map(),
 }
@@ -149,8 +147,9 @@ spec fn drive_on(
   }
 }
 
-// A minibus that's matched afresh keeps its stay, its sightings and its turns, since a silence or a
-// jump doesn't show it leaving a terminus or coming back. Its halt can outlast a silence too.
+// A minibus that's matched afresh keeps its stay, sightings, turns and signs, since a silence or a
+// jump doesn't show it leaving a terminus, coming back or changing its route. Its halt can outlast
+// a silence too.
 pub fn Vehicle.new(network: Network, fix: Fix, earlier: read Vehicle? = none) -> Vehicle {
   claim result.last == fix
   claim if stays.is_in(earlier?.stay, network) { result.belongs_to(network) }
@@ -165,6 +164,7 @@ pub fn Vehicle.new(network: Network, fix: Fix, earlier: read Vehicle? = none) ->
     stay: earlier?.stay,
     sightings: earlier?.sightings else Sightings.new(),
     turns: earlier?.turns else Turns.new(),
+    signs: earlier?.signs else Signs.new(),
   }
 
   if earlier is some(known) and known.last.is_long_before(fix) {
@@ -186,6 +186,7 @@ pub fn Vehicle.observe(edit self, network: Network, fix: Fix) -> List<Lap> {
   claim @drives_on(old self, network)
 
   places = network.places(fix.point)
+  @signs.lapse(fix.time)
   @read_sign(fix)
   @stay = stays.next(@stay, network, fix.point, fix.witness())
   @sightings.observe(network, fix.point, places, fix.witness())
@@ -223,18 +224,18 @@ fn Vehicle.classify(edit self, network: Network) {
   }
 }
 
-// A feed that never names routes doesn't erase what another feed has said, while that stands.
-fn Vehicle.read_sign(edit self, fix: Fix) {
-  if fix.route is some(name) {
-    @sign = Sign { name, witness: fix.witness() }
-  } else if @sign is some(sign) and not sign.witness.overrules(fix.witness()) {
-    @sign = none
-  }
+// Takes in just a fix's route name, which shows once the next fix has been observed.
+pub fn Vehicle.read_sign(edit self, fix: Fix) {
+  claim @differs_only_in_signs(old self)
+
+  @signs.hear(fix.route, fix.witness())
 }
 
-fn Vehicle.may_serve(self, route: Route) -> Bool {
-  if @sign is some(sign) { sign.name == route.name } else { true }
+pub spec fn Vehicle.differs_only_in_signs(self, earlier: Vehicle) -> Bool {
+  identical(self, Vehicle { ..earlier, signs: @signs })
 }
+
+fn may_serve(name: Str?, route: Route) -> Bool { name is none or name == route.name }
 
 fn Vehicle.follow_routes(edit self, network: Network, fix: Fix, places: Places) -> List<Lap> {
   proved require network.has_places(fix.point, places)
@@ -264,12 +265,13 @@ fn Vehicle.routes_under_way(self, network: Network) -> List<Match> {
   proved require every route, _ in @runs { route < network.routes.size }
   claim every found in result { @is_under_way(found) }
 
+  name = @signs.name()
   turned_on = @turns.against(@last.witness())
   var candidates = List<Candidate>()
   for route, on_route in @runs {
     invariant every candidate in candidates { @is_under_way(candidate.found) }
 
-    if turned_on.has(route) or not @may_serve(network.routes[route]) { continue }
+    if turned_on.has(route) or not may_serve(name, network.routes[route]) { continue }
     for Run { track, .. } in on_route {
       if not track.is_under_way { continue }
       found = Match { route, progress: track.progress }
@@ -292,9 +294,10 @@ fn Vehicle.routes_loading(self, network: Network, stay: Stay) -> List<Match> {
   claim every found in result { @is_loading_for(found, network) }
 
   if not stays.is_by_terminus(network, @last.point) { return [] }
+  name = @signs.name()
   var matches = List<Match>()
   for index, route in network.routes {
-    if not @may_serve(route) { continue }
+    if not may_serve(name, route) { continue }
     if route.is_at_terminus(@last.point) {
       matches.push(Match { route: index, progress: 0 })
     } else if stay.was_inside
