@@ -211,3 +211,14 @@ test "in whatever order feeds are heard, their names count and late positions do
     expect fleet.row("fork", now) == "coming on {name_at(dated, words).routes}"
   }
 }
+
+test "a route can be a whole number, and no other" {
+  (route, row) = each(("111", "coming on 111"), ("1.5", ""))
+  var fleet = Fleet.new(town.new())
+  for now in 0..=150 by 10 {
+    fleet.hear(feed_a, now, line(now, drive(now), route))
+    if now >= 10 {
+      expect fleet.row("school", now) == row and fleet.row("fork", now) == row
+    }
+  }
+}
