@@ -40,3 +40,13 @@ test "a report of 0, 0 is refused however it's written, and one coordinate of 0 
   expect parse(sample.replace(each("-1.5", "36.75"), zero), nine()) succeeds
   expect parse(sample.replace("-1.5", zero).replace("36.75", "1e-9"), nine()) succeeds
 }
+
+fn with_route(route: Str) -> Text { sample.replace("}", ",\"route\": {route} }") }
+
+test "a route of digits alone, however many, is read as those digits" (first: u64, more: List<u8>) {
+  digits = "{first}" + if first == 0 { "" } else { more.map(n => "{n}").join("") }
+  expect parse(with_route(digits), nine()) == Report { ..parse(sample, nine()), route: digits }
+  for other in ["-{digits}", "{digits}.0", "{digits}e0", "0{digits}", "[{digits}]", "true"] {
+    expect parse(with_route(other), nine()) fails :malformed(_)
+  }
+}
