@@ -34,7 +34,7 @@ pub data Report {
   route: Text? = none,  // the route that the operator says it's serving
 }
 
-data Line is Json { plate: Text, time: Moment, lat: Latitude, lon: Longitude, route: Text? }
+data Line is Json { plate: Text, time: Moment, lat: Latitude, lon: Longitude, route: json.Tree? }
 
 pub type BadReport = malformed(json.Error) | no_plate | no_fix | too_old | from_the_future
 
@@ -77,6 +77,16 @@ pub fn parse(line: [u8], now: Moment) -> Report {
     time,
     lat,
     lon,
-    route: if route is some(name) and not name.is_blank() { name.trim() } else { none },
+    route: route_name(route),
+  }
+}
+
+fn route_name(route: json.Tree?) -> Text? {
+  match try route {
+    :null => none
+    :text(name) => if name.is_blank() { none } else { name.trim() }
+    :number(number) if number.source.bytes.all(c => c.is_digit()) => number.source
+    else =>
+      fail BadReport.malformed(json.Error { path: "route", reason: "must be a string or digits" })
   }
 }
