@@ -1,6 +1,7 @@
 // What real feeds do, from the lines that they send to the rows on a display.
 import ./board
 import ./fleet { Fleet }
+import ./network { Network }
 import ./reports
 import ./town { degrees, second }
 
@@ -221,4 +222,33 @@ test "a route can be a whole number, and no other" {
       expect fleet.row("school", now) == row and fleet.row("fork", now) == row
     }
   }
+}
+
+// The town, with route 7 from Fork to School along 111's road.
+fn with_route_7() -> Network {
+  var seven = town.route("7", ["fork", "school"])
+  seven.path.insert(1, :bend(0.0, degrees(2500)))
+  Network.new(town.stops(), town.routes() + [seven])
+}
+
+// Where a minibus is that drives at 10 m/s from 1,500 m, and stands at Fork until 170 s.
+fn through_fork(now: Int) -> Int { min(1500 + now * 10, 2000) + max(now - 170, 0) * 10 }
+
+// Feed A reports that minibus every 10 s, up to this second.
+fn through_fork_until(end: Int, route: Str = `"46"`) -> Fleet {
+  var fleet = Fleet.new(with_route_7())
+  for now in 0..=end by 10 { fleet.hear(feed_a, now, line(now, through_fork(now), route)) }
+  fleet
+}
+
+test "a named minibus keeps its route while it stands at another route's terminus" {
+  for now in 40..=210 {
+    expected = if now < 210 { "near Fork on 46" } else { "coming on 46" }
+    expect through_fork_until(now).row("estate", now) == expected
+  }
+}
+
+test "a minibus that stands at a terminus loads there, if it has that route's name or none" {
+  fleet = through_fork_until(110, each("null", `"7"`))
+  expect fleet.row("school", 110) == "loading at Fork on 7" and fleet.row("estate", 110) == ""
 }
