@@ -252,3 +252,35 @@ test "a minibus that stands at a terminus loads there, if it has that route's na
   fleet = through_fork_until(110, each("null", `"7"`))
   expect fleet.row("school", 110) == "loading at Fork on 7" and fleet.row("estate", 110) == ""
 }
+
+// A minibus drives up to 150 m in 10 s, and then stands.
+type Hop = Int where 0 <= it <= 150
+type Pause = Int where 0 <= it <= 4
+type Hops = List<(Hop, Pause)> where it.size <= 8
+type Behind = Int where 0 <= it <= 400
+
+test "another route's terminus takes a named minibus off no display" (hops: Hops, behind: Behind?) {
+  var fleets = [Fleet.new(with_route_7()), Fleet.new(town.new())]
+  var places: List<Int> = [1500, 1700] + List.filled(8, 1890)
+  for (metres, minutes) in hops {
+    places += List.filled(1 + minutes * 6, min(places[places.size - 1] + metres, 2700))
+  }
+
+  for step, east in places {
+    now = step * 10
+    for edit fleet in fleets {
+      fleet.hear(feed_a, now, line(now, east, `"46"`))
+
+      // A second tracker joins in once the minibus is standing, and reports more often.
+      if step >= 9 and behind is some(metres) {
+        for later in [now + 3, now + 6] { fleet.hear(feed_b, later, line(later, east - metres)) }
+      }
+    }
+
+    for stop in town.stops() {
+      (row, usual) = (fleets[0].row(stop.id, now + 6), fleets[1].row(stop.id, now + 6))
+      expect row.is_empty() == usual.is_empty()
+      if 1880 <= east <= 2220 { expect row == "" or row == "near Fork on 46" }
+    }
+  }
+}
