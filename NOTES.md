@@ -54,6 +54,9 @@ Standing
 - A minibus is remembered for 35 minutes from its newest report's time, and forgotten within a
   minute of that. If it reports after over 3 minutes' silence, within 40 m of its last position or
   of where it was standing, it has stood there throughout, which counts toward the hour.
+- Standing at a terminus ends a trip, and the minibus is then loading for the routes that begin
+  there. But one that's matched to the route that a feed names keeps it, as `near`, while it's over
+  100 m outside the loading area of every route of that name, and until it's parked.
 - It has left a terminus once each feed that had it there in the last 90 s, and at least one, has
   twice put it over 100 m outside every loading area, with no nearer report in between. Being
   matched afresh isn't leaving.
@@ -63,7 +66,8 @@ Standing
 Ranges
 - A leg's range runs from 15% under the quickest to 15% over the slowest of its last 8 trips within
   45 minutes. With fewer than 3, it also covers 40 km/h to 10 km/h.
-- Time in traffic counts toward a trip. Time that's spent `loading` or `waiting` doesn't.
+- Time in traffic counts toward a trip. Time that's spent `loading` or `waiting` doesn't, and nor
+  does standing at another route's terminus.
 - The late end has 45 s added for a halt, the early end has the report's age taken off, and both are
   rounded outward.
 - Nothing is saved. After a restart, minibuses are matched and times are learned again.

@@ -40,7 +40,7 @@ of JSON at once and at each refresh. Each replaces the last, and the display has
 |-|-|-|
 | `coming` | moving along the route | `min_minutes` and `max_minutes`, from `issued_at` |
 | `loading` | filling up at its terminus | `at`, the stop's name |
-| `near` | driving by, into or out of a terminus, where it may yet stop to load | `at` |
+| `near` | driving by, into or out of a terminus, or standing at another route's | `at` |
 | `waiting` | standing at a stop along the way | `at` |
 | `held_up` | standing between stops | |
 

@@ -253,6 +253,35 @@ test "a minibus that stands at a terminus loads there, if it has that route's na
   expect fleet.row("school", 110) == "loading at Fork on 7" and fleet.row("estate", 110) == ""
 }
 
+test "turning, going stale or losing its name removes a through minibus" {
+  var fleet = through_fork_until(170)
+  expect fleet.row("estate", 260) == "near Fork on 46" and fleet.row("estate", 261) == ""
+  fleet.hear(feed_a, 180, each(line(180, 1925, `"46"`), line(180, 2000)))
+  expect fleet.row("estate", 180) == ""
+}
+
+test "parking ends a through minibus's trip" {
+  var fleet = through_fork_until(50)
+  for now in 110..=3650 by 60 {
+    fleet.hear(feed_a, now, line(now, 2000, `"46"`))
+    expect fleet.row("estate", now) == if now < 3650 { "near Fork on 46" } else { "" }
+  }
+
+  fleet.hear(feed_a, 3660, line(3660, 2050, `"46"`))
+  expect fleet.row("estate", 3660) == ""
+}
+
+test "standing within 100 m of its own name's loading area ends a trip" {
+  (east, row) = each((2779, "near Yard on 46"), (2780, ""))
+  stops = town.stops() + [town.stop("yard", "Yard", 2700)]
+  var fleet = Fleet.new(Network.new(stops, town.routes() + [town.route("7", ["yard", "school"])]))
+  for (now, place) in [(0, 2500), (30, east), (90, east)] {
+    fleet.hear(feed_a, now, line(now, place, `"46"`))
+  }
+
+  expect fleet.row("estate", 90) == row
+}
+
 // A minibus drives up to 150 m in 10 s, and then stands.
 type Hop = Int where 0 <= it <= 150
 type Pause = Int where 0 <= it <= 4

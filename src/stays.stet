@@ -35,7 +35,7 @@ pub fn is_by_terminus(network: Network, point: Point) -> Bool {
   network.routes.any(route => is_by_start(route, point))
 }
 
-fn is_by_start(route: Route, point: Point) -> Bool {
+pub fn is_by_start(route: Route, point: Point) -> Bool {
   point.is_within(route.terminus.terminus_metres + clearance_metres, route.terminus.point)
 }
 

@@ -35,6 +35,8 @@ pub type Track {
   pub readonly progress: Metres,
   // Whether the minibus has been seen to drive forward since it joined the route or last turned.
   pub readonly is_under_way: Bool = false,
+  // The same, but it stays true while a feed that's far behind casts doubt on that.
+  pub readonly has_set_off: Bool = false,
   trails: Map<Size, Trail>,  // by feed
 }
   claim @start <= @progress
@@ -105,6 +107,7 @@ pub fn Track.advance(edit self, mark: Mark) -> Bool {
     @is_under_way = false
   } else if has_advanced and not @has_turn_against(witness) {
     @is_under_way = true
+    @has_set_off = true
   }
 
   trail.latest = witness
@@ -127,6 +130,7 @@ fn Track.restart(edit self, mark: Mark) {
   @trails[mark.witness.feed] = Trail { ..Trail.new(mark), turn: mark.witness }
   @start = @progress
   @is_under_way = false
+  @has_set_off = false
 }
 
 // After a turn, a feed that lags still shows the minibus going forward for a while.

@@ -44,7 +44,7 @@ const match_margin_metres = 300
 pub type Activity =
   | moving
   | loading(Size)  // at the terminus of its route
-  | near(Size)     // driving by a terminus, where it may yet stop to load
+  | near(Size)     // passing through a terminus, where it may yet stop to load
   | waiting(Size)  // standing at a stop along the way, for passengers
   | held_up        // standing between stops
   | parked
@@ -185,6 +185,7 @@ pub fn Vehicle.observe(edit self, network: Network, fix: Fix) -> List<Lap> {
   claim @is_placed(network)
   claim @drives_on(old self, network)
 
+  was_driving = @activity.is_driving() and not @stands_at_terminus()
   places = network.places(fix.point)
   @signs.lapse(fix.time)
   @read_sign(fix)
@@ -193,13 +194,29 @@ pub fn Vehicle.observe(edit self, network: Network, fix: Fix) -> List<Lap> {
   @halt.observe(fix.point, fix.witness())
 
   // Standing at a terminus ends a trip, so the way in says nothing about the way out.
-  if @stay is not none and @halt.length() >= standing_after { @runs.clear() }
+  if @stands_at_terminus() and not @is_passing_through(network, fix.point) { @runs.clear() }
 
-  laps = @follow_routes(network, fix, places)
+  laps = @follow_routes(network, fix, places, was_driving)
   @turns.observe(@runs, fix.witness())
   @last = fix
   @classify(network)
   laps
+}
+
+fn Vehicle.stands_at_terminus(self) -> Bool {
+  @stay is not none and @halt.length() >= standing_after
+}
+
+// Whether it's on a trip along a route that a feed names, and no route of that name begins here.
+fn Vehicle.is_passing_through(self, network: Network, point: Point) -> Bool {
+  name = @signs.name() else return false
+  if @halt.length() >= parked_after { return false }
+  is_on_trip = @runs.any((index, on_route) => {
+    network.routes.get(index)?.name == name and on_route.any(run => run.track.has_set_off)
+  })
+
+  is_on_trip
+    and not network.routes.any(route => route.name == name and stays.is_by_start(route, point))
 }
 
 // How far it has come along a route that it's matched to, by any feed's account.
@@ -237,12 +254,18 @@ pub spec fn Vehicle.differs_only_in_signs(self, earlier: Vehicle) -> Bool {
 
 fn may_serve(name: Str?, route: Route) -> Bool { name is none or name == route.name }
 
-fn Vehicle.follow_routes(edit self, network: Network, fix: Fix, places: Places) -> List<Lap> {
+fn Vehicle.follow_routes(
+  edit self,
+  network: Network,
+  fix: Fix,
+  places: Places,
+  was_driving: Bool,
+) -> List<Lap> {
   proved require network.has_places(fix.point, places)
   claim are_placed(@runs, network, fix)
   claim drive_on(@runs, old self, network, fix)
 
-  took = if @activity.is_driving() { fix.time - @last.time } else { none }
+  took = if was_driving { fix.time - @last.time } else { none }
   move = Move { to: fix.point, witness: fix.witness(), reach: @last.reach_to(fix), took }
   var followed = Map<Size, List<Run>>(), laps = List<Lap>()
   for index, along in places {

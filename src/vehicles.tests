@@ -237,6 +237,16 @@ test "loading isn't timed, a wait counts for its first minute, and a jam counts 
   expect trip.leg_times(inbound) == []
 }
 
+test "a through minibus's stand at a terminus is timed like a wait" {
+  shuttle = town.route("7", ["market", "school"])
+  var trip = Trip.new(700, 0, Network.new(town.stops(), town.routes() + [shuttle]))
+  for east in 800..=2000 by 100 {
+    for _ in 0..if east == 1000 { 60 } else { 1 } { trip.report(east, route: "46") }
+  }
+
+  expect trip.leg_times(outbound) == [(1, 150s * 10 / 9)]
+}
+
 test "the time before a turn isn't part of a lap" {
   var trip = Trip.new(1000)
   trip.drive_to(1800)
