@@ -313,3 +313,12 @@ test "another route's terminus takes a named minibus off no display" (hops: Hops
     }
   }
 }
+
+test "a feed's plates beyond 50,000 are skipped, and nothing else is" {
+  var fleet = Fleet.new(town.new())
+  for n in 0..=50_000 {
+    fleet.accept(town.report("KDA{n}", 0, 20), feed_a, second(0))
+  }
+
+  expect fleet.vehicles.size == 50_000 and not fleet.vehicles.has("KDA50000")
+}
