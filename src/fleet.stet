@@ -18,6 +18,13 @@ pub type Fleet {
   // A minibus that was last seen at a terminus is staying there, and so doesn't count as moving.
   claim every _, vehicle in @vehicles { vehicle.keeps_stay(none, @network) }
 
+  // No feed can fill the memory with minibuses.
+  claim every feed: Size { first_reported_by(feed, @vehicles) <= 50_000 }
+
+spec fn first_reported_by(feed: Size, known: Map<Plate, Vehicle>) -> Int {
+  known.values().count(vehicle => vehicle.first_feed == feed)
+}
+
 // Whether a report is newer than what's known of its minibus.
 pub spec fn Fleet.is_news(self, report: Report) -> Bool {
   if @vehicles.get(report.plate) is some(known) { report.time > known.last.time }
@@ -53,6 +60,7 @@ pub spec fn Fleet.has_taken(self, report: Report, feed: Size, before: Vehicle?) 
   vehicle = @vehicles.get(report.plate) else return false
   vehicle.last.time == report.time
     and vehicle.last.feed == feed
+    and vehicle.first_feed == (before?.first_feed else feed)
     and vehicle.last.point == @network.plane.point(report.lat, report.lon)
     and vehicle.keeps_stay(before?.stay, @network)
     and vehicle.keeps_sightings(before?.sightings, @network)

@@ -63,6 +63,7 @@ const parked_after = 1h
 const stop_metres = 60
 
 pub type Vehicle {
+  pub readonly first_feed: Size,  // the feed that first reported it
   pub readonly last: Fix,
   // It's empty until the minibus is matched, and has several routes while they can't be told apart.
   pub readonly matches: List<Match> = [],
@@ -151,7 +152,7 @@ spec fn drive_on(
 // jump doesn't show it leaving a terminus, coming back or changing its route. Its halt can outlast
 // a silence too.
 pub fn Vehicle.new(network: Network, fix: Fix, earlier: read Vehicle? = none) -> Vehicle {
-  claim result.last == fix
+  claim result.last == fix and result.first_feed == (earlier?.first_feed else fix.feed)
   claim if stays.is_in(earlier?.stay, network) { result.belongs_to(network) }
   claim result.activity is :loading(_) | :parked or result.matches.is_empty()
   claim result.keeps_stay(earlier?.stay, network)
@@ -160,6 +161,7 @@ pub fn Vehicle.new(network: Network, fix: Fix, earlier: read Vehicle? = none) ->
   claim result.drives_on(none, network)
 
   var vehicle = Vehicle {
+    first_feed: earlier?.first_feed else fix.feed,
     last: fix,
     stay: earlier?.stay,
     sightings: earlier?.sightings else Sightings.new(),
