@@ -10,6 +10,7 @@
 7. A report of latitude 0, longitude 0 changes nothing on any display.
 8. A late report never moves a minibus, keeps it fresh, or brings it back to a stop that it has
    passed.
+9. A feed that makes up plates never costs another feed a minibus.
 
 ## Other rules
 Reports
@@ -17,6 +18,9 @@ Reports
 - Of all the feeds' positions for a minibus, the newest counts, and a late or repeated one is ignored.
 - A line that's malformed, over 64 KB, over 90 s old, over 15 s ahead or at exactly 0, 0 is skipped
   whole. Each feed logs that at most once a minute.
+- At most 50,000 of the remembered minibuses may have been first reported by any one feed. Its
+  further new plates are skipped, and logged likewise, until some are forgotten. A minibus counts
+  against that feed even once only others report it.
 - A feed that's down is tried again forever, at first within 1 s and at last within 30 s.
 - After 3 minutes' silence, or a jump of over 250 m plus 40 m for each second, a minibus is matched
   afresh. Between two feeds' positions, it's 500 m plus 40 m for each second.

@@ -59,8 +59,8 @@ Arrivals come nearest first. NOTES.md has the exact distances and times.
 
 ## What's proved
 These lead from the reports that the keeper takes in to the picture that it makes for a stop, for
-every network and whatever came before. src/promises.stet states the first six. "Reported" means
-by a report that's newer than the minibus's last.
+every network and whatever came before. src/promises.stet states the first seven. "Reported" means
+by a report that's newer than the minibus's last, and isn't of a new plate from a feed at its limit.
 - **Loading.** Once a minibus is reported in a loading area, it has no countdown until one feed has
   twice put it over 100 m outside, with no nearer report in between. For 90 s after a feed has it
   there, no other feed can give it one.
@@ -77,13 +77,16 @@ by a report that's newer than the minibus's last.
 - **Late reports.** One that's no newer than its minibus's last, while that's fresh, changes nothing
   but the route names that are remembered. By itself it puts no minibus on a display, keeps none
   there longer and takes none off. What its name does at the next report is only tested.
+- **Made-up plates.** However many other plates the other feeds report, a minibus stays in the
+  pictures that it's in, and its own feed's next report of it is taken, even if that's its first.
+- At most 50,000 of the remembered minibuses were first reported by any one feed.
 - A report of latitude 0, longitude 0 never reaches the keeper.
 - No plate is listed twice, and a plate is read as its letters and digits, in capitals.
 - A minibus is listed exactly when its last report is at most 90 s old (or 15 s ahead), it isn't
   parked, it's matched, and on each route that it's matched to, the stop is ahead of all the
   feeds' remembered positions. It has a countdown exactly when it's also classed as moving.
 - A report changes no other minibus's position or routes, and is lost only if its own has one that's
-  at least as new.
+  at least as new, or its plate is new and its feed already has those 50,000.
 - A picture expires at the time it's made plus the lifetime that it's given.
 - Taking in a report, making a picture and forgetting silent minibuses can't panic.
 
@@ -110,4 +113,5 @@ options and writing JSON.
 src/passengers.tests and src/traffic.tests check the displays against where minibuses really are,
 the second with GPS error, a tracker that lags by up to 30 s, and a route that uses a road twice.
 src/main.tests runs the whole program on a simulated network, and test/city.py runs the built one
-with 10,000 minibuses, 300 routes and 800 displays. test/flood.py floods it from displays.
+with 10,000 minibuses, 300 routes and 800 displays. test/flood.py floods it from displays, and
+test/plates.py with 300,000 made-up plates.

@@ -64,7 +64,7 @@ fn Feed.handle(edit self, line: [u8]) {
   if not line.trim().is_empty() {
     now = Clock.now()
     report = reports.parse(line, now) catch e { return @skip_line("{e}") }
-    Keeper.accept(report, @number, now)
+    Keeper.accept(report, @number, now) catch e { return @skip_line("{e}") }
   }
 
   @retries.reset()

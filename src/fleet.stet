@@ -7,10 +7,21 @@ import ./vehicles { Fix, Vehicle }
 // A tracker may report seldom while the engine is off, and its minibus is still loading or parked.
 const forget_after = 35m
 
+const max_plates_per_feed = 50_000
+
+pub type TooManyPlates {}
+
+pub TooManyPlates is Shown {
+  fn text(self) -> LogLine {
+    "its plate is new, and this feed already has {max_plates_per_feed}"
+  }
+}
+
 pub type Fleet {
   pub readonly network: Network,
   pub readonly vehicles: Map<Plate, Vehicle> = Map(),
   pub readonly times: TravelTimes = TravelTimes.new(),
+  plates_by_feed: Map<Size, Int> = Map(),
 }
   claim every _, vehicle in @vehicles { vehicle.belongs_to(@network) }
   claim every _, vehicle in @vehicles { vehicle.is_placed(@network) }
@@ -20,14 +31,22 @@ pub type Fleet {
 
   // No feed can fill the memory with minibuses.
   claim every feed: Size { first_reported_by(feed, @vehicles) <= 50_000 }
+  claim every feed: Size {
+    (@plates_by_feed.get(feed) else 0) == first_reported_by(feed, @vehicles)
+  }
 
 spec fn first_reported_by(feed: Size, known: Map<Plate, Vehicle>) -> Int {
   known.values().count(vehicle => vehicle.first_feed == feed)
 }
 
-// Whether a report is newer than what's known of its minibus.
-pub spec fn Fleet.is_news(self, report: Report) -> Bool {
-  if @vehicles.get(report.plate) is some(known) { report.time > known.last.time }
+pub spec fn Fleet.has_room_for(self, plate: Plate, feed: Size) -> Bool {
+  @vehicles.has(plate) or first_reported_by(feed, @vehicles) < 50_000
+}
+
+// Whether a report is newer than what's known of its minibus, and there's room for that minibus.
+pub spec fn Fleet.is_news(self, report: Report, feed: Size) -> Bool {
+  @has_room_for(report.plate, feed)
+    and if @vehicles.get(report.plate) is some(known) { report.time > known.last.time }
 }
 
 // Whether a report is no newer than one of its minibus that's still fresh.
@@ -39,14 +58,18 @@ pub spec fn Fleet.is_late(self, report: Report, now: Moment) -> Bool {
 
 pub fn Fleet.new(take network: Network) -> Fleet { Fleet { network } }
 
-// A report affects only its own minibus, which moves on to it unless it's late.
+// A report affects only its own minibus, which moves on to it unless it's late or has no room.
 pub spec fn Fleet.has_accepted(self, report: Report, feed: Size, before: Fleet) -> Bool {
   identical(@network, before.network)
     and (every other: Plate {
       other == report.plate or identical(@vehicles.get(other), before.vehicles.get(other))
     })
-    and ((not before.is_news(report) and @has_left_in_place(report.plate, before))
-      or @has_taken(report, feed, before.vehicles.get(report.plate)))
+    and if before.has_room_for(report.plate, feed) {
+      (not before.is_news(report, feed) and @has_left_in_place(report.plate, before))
+        or @has_taken(report, feed, before.vehicles.get(report.plate))
+    } else {
+      identical(self, before)
+    }
 }
 
 pub spec fn Fleet.has_left_in_place(self, plate: Plate, before: Fleet) -> Bool {
@@ -69,8 +92,12 @@ pub spec fn Fleet.has_taken(self, report: Report, feed: Size, before: Vehicle?) 
 
 // Takes in a report from the feed with this number. Of all the feeds' positions, the newest counts.
 pub fn Fleet.accept(edit self, report: Report, feed: Size, now: Moment) {
-  // A report is never lost, unless the minibus has one that's at least as new.
-  claim @vehicles.get(report.plate) is some(vehicle) and vehicle.last.time >= report.time
+  // A report is never lost, unless the minibus has one that's at least as new, or there's no room.
+  claim succeeds == (old self).has_room_for(report.plate, feed)
+  claim if succeeds {
+    @vehicles.get(report.plate) is some(vehicle) and vehicle.last.time >= report.time
+  }
+
   claim @has_accepted(report, feed, old self)
   claim if (old self).is_late(report, now) { @has_left_in_place(report.plate, old self) }
 
@@ -86,6 +113,10 @@ pub fn Fleet.accept(edit self, report: Report, feed: Size, now: Moment) {
       for lap in vehicle.observe(@network, fix) { @times.record(lap) }
       return
     }
+  } else {
+    edit plates = @plates_by_feed.get_or_insert(feed, 0)
+    if plates >= max_plates_per_feed { fail TooManyPlates {} }
+    plates += 1
   }
 
   @vehicles[report.plate] = Vehicle.new(@network, fix, @vehicles.get(report.plate))
@@ -103,5 +134,16 @@ pub fn Fleet.forget_silent(edit self, now: Moment) {
     if now - 35m <= vehicle.last.time <= now + 35m { identical(@vehicles.get(plate), vehicle) }
   }
 
+  claim every _, vehicle in @vehicles { now - vehicle.last.time <= 35m }
+
   @vehicles.retain((_, vehicle) => (now - vehicle.last.time).abs() <= forget_after)
+  @plates_by_feed = count_by_feed(@vehicles)
+}
+
+fn count_by_feed(known: Map<Plate, Vehicle>) -> Map<Size, Int> {
+  claim every feed: Size { (result.get(feed) else 0) == first_reported_by(feed, known) }
+
+  var counts = Map<Size, Int>()
+  for _, vehicle in known { counts.increment(vehicle.first_feed) }
+  counts
 }

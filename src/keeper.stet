@@ -3,7 +3,7 @@
 must not panic  // A panic here would end the process, and with it every display's updates.
 
 import ./board { Picture }
-import ./fleet { Fleet }
+import ./fleet { Fleet, TooManyPlates }
 import ./network { Network }
 import ./reports { Plate, Report }
 
@@ -13,7 +13,7 @@ pub type State { pub readonly fleet: Fleet }
 
 pub fn State.new(take network: Network) -> State { State { fleet: Fleet.new(network) } }
 
-pub fn State.accept(edit self, report: Report, feed: Size, now: Moment) {
+pub fn State.accept(edit self, report: Report, feed: Size, now: Moment) fails TooManyPlates {
   claim @fleet.has_accepted(report, feed, old @fleet)
   claim if (old @fleet).is_late(report, now) { @fleet.has_left_in_place(report.plate, old @fleet) }
 

@@ -17,6 +17,11 @@ pub data Heard { report: Report, feed: Size, at: Moment }
 // What a display asks for.
 pub data Request { stop_id: Text, at: Moment, lifetime: Duration }
 
+// A feed skips a report that there's no room for, and carries on.
+fn hear(edit state: State, heard: Heard) {
+  state.accept(heard.report, heard.feed, heard.at) catch _ {}
+}
+
 spec fn Heard.point(self, network: Network) -> Point {
   network.plane.point(@report.lat, @report.lon)
 }
@@ -40,7 +45,7 @@ pub fn creeping_gets_no_countdown(
   later: [Heard],
   request: Request,
 ) -> ProofOnly<Bool> {
-  proved require state.fleet.is_news(first.report)
+  proved require state.fleet.is_news(first.report, first.feed)
   proved require state.fleet.network.is_in_loading_area(first.point(state.fleet.network))
   proved require every heard in later {
     if heard.report.plate == first.report.plate {
@@ -51,11 +56,11 @@ pub fn creeping_gets_no_countdown(
   claim result
 
   plate = first.report.plate
-  state.accept(first.report, first.feed, first.at)
+  hear(edit state, first)
   for heard in later {
     invariant state.fleet.vehicles.get(plate) is some(vehicle) and vehicle.stay is not none
 
-    state.accept(heard.report, heard.feed, heard.at)
+    hear(edit state, heard)
   }
 
   picture = state.picture(request.stop_id, request.at, request.lifetime)
@@ -70,12 +75,12 @@ pub fn wild_positions_get_no_countdown(
   later: [Heard],
   request: Request,
 ) -> ProofOnly<Bool> {
-  proved require state.fleet.is_news(first.report)
+  proved require state.fleet.is_news(first.report, first.feed)
   proved require state.fleet.network.is_in_loading_area(first.point(state.fleet.network))
   claim result
 
   plate = first.report.plate
-  state.accept(first.report, first.feed, first.at)
+  hear(edit state, first)
   spec var wild_feeds = List<Size>()
   spec var may_have_left = false
   for heard in later {
@@ -83,8 +88,8 @@ pub fn wild_positions_get_no_countdown(
       or (state.fleet.vehicles.get(plate)?.stay is some(stay)
         and every feed in stay.seen_away { wild_feeds.has(feed) })
 
-    spec is_news = state.fleet.is_news(heard.report)
-    state.accept(heard.report, heard.feed, heard.at)
+    spec is_news = state.fleet.is_news(heard.report, heard.feed)
+    hear(edit state, heard)
     if heard.report.plate != plate { continue }
 
     point = state.fleet.network.plane.point(heard.report.lat, heard.report.lon)
@@ -119,19 +124,19 @@ pub fn other_feeds_give_no_countdown(
   later: [Heard],
   request: Request,
 ) -> ProofOnly<Bool> {
-  proved require state.fleet.is_news(first.report), are_from_other_feeds(later, first)
+  proved require state.fleet.is_news(first.report, first.feed), are_from_other_feeds(later, first)
   proved require state.fleet.network.is_in_loading_area(first.point(state.fleet.network))
     or (state.fleet.vehicles.get(first.report.plate)?.stay is not none
       and stays.is_creeping(state.fleet.network, first.point(state.fleet.network)))
   claim result
 
   plate = first.report.plate
-  state.accept(first.report, first.feed, first.at)
+  hear(edit state, first)
   for heard in later {
     invariant state.fleet.vehicles.get(plate)?.stay is some(stay)
       and stay.seen_here.has(Witness { feed: first.feed, time: first.report.time })
 
-    state.accept(heard.report, heard.feed, heard.at)
+    hear(edit state, heard)
   }
 
   picture = state.picture(request.stop_id, request.at, request.lifetime)
@@ -163,7 +168,7 @@ pub fn passing_removes(
   service: Service,
   request: Request,
 ) -> ProofOnly<Bool> {
-  proved require state.fleet.is_news(heard.report)
+  proved require state.fleet.is_news(heard.report, heard.feed)
   proved require every route in state.fleet.network.routes {
     point = heard.point(state.fleet.network)
     if service.names(route) {
@@ -175,9 +180,17 @@ pub fn passing_removes(
 
   claim result
 
-  state.accept(heard.report, heard.feed, heard.at)
+  hear(edit state, heard)
   picture = state.picture(request.stop_id, request.at, request.lifetime)
   proof vehicles.matches_are_placed(state.fleet.vehicles[heard.report.plate], state.fleet.network)
+
+  // This step keeps the search short.
+  prove every found in state.fleet.vehicles[heard.report.plate].matches {
+    if state.fleet.network.routes.get(found.route) is some(route) and service.names(route) {
+      not is_ahead(state.fleet.network, route, request.stop_id, found.progress)
+    }
+  }
+
   proof_only(not is_listed(picture, heard.report.plate, service))
 }
 
@@ -196,7 +209,7 @@ pub fn other_feeds_bring_back_no_stop(
     if service.names(other) { index == route }
   }
 
-  proved require state.fleet.is_news(first.report)
+  proved require state.fleet.is_news(first.report, first.feed)
   proved require first.is_beyond(state.fleet.network, route, request.stop_id)
   proved require every heard in later {
     if heard.report.plate == first.report.plate {
@@ -208,7 +221,7 @@ pub fn other_feeds_bring_back_no_stop(
   claim result
 
   plate = first.report.plate
-  state.accept(first.report, first.feed, first.at)
+  hear(edit state, first)
   spec mark = Mark {
     metres: first.places(state.fleet.network, route)[0],
     witness: Witness { feed: first.feed, time: first.report.time },
@@ -218,7 +231,7 @@ pub fn other_feeds_bring_back_no_stop(
     invariant state.fleet.vehicles.get(plate) is some(vehicle)
       and vehicle.sightings.has(route, mark)
 
-    state.accept(heard.report, heard.feed, heard.at)
+    hear(edit state, heard)
   }
 
   picture = state.picture(request.stop_id, request.at, request.lifetime)
@@ -257,7 +270,8 @@ pub fn turning_back_removes(
   service: Service,
   request: Request,
 ) -> ProofOnly<Bool> {
-  proved require state.fleet.is_news(first.report) and second.report.time > first.report.time
+  proved require state.fleet.is_news(first.report, first.feed)
+    and second.report.time > first.report.time
   proved require second.report.plate == first.report.plate and second.feed == first.feed
   proved require every route in state.fleet.network.routes {
     network = state.fleet.network
@@ -268,9 +282,9 @@ pub fn turning_back_removes(
 
   claim result
 
-  state.accept(first.report, first.feed, first.at)
+  hear(edit state, first)
   spec earlier = state.fleet.vehicles[first.report.plate]
-  state.accept(second.report, second.feed, second.at)
+  hear(edit state, second)
   spec vehicle = state.fleet.vehicles[first.report.plate]
   picture = state.picture(request.stop_id, request.at, request.lifetime)
   proof if is_on_its_way(picture, first.report.plate, service) {
@@ -302,7 +316,7 @@ pub fn turning_back_slowly_removes(
     if service.names(other) { index == route }
   }
 
-  proved require state.fleet.is_news(first.report)
+  proved require state.fleet.is_news(first.report, first.feed)
   proved require every place in first.places(state.fleet.network, route) { place >= metres }
   proved require every heard in later {
     if heard.report.plate == first.report.plate {
@@ -314,7 +328,7 @@ pub fn turning_back_slowly_removes(
 
   spec network = state.fleet.network
   plate = first.report.plate
-  state.accept(first.report, first.feed, first.at)
+  hear(edit state, first)
   proof vehicles.has_reached_its_place(state.fleet.vehicles[plate], network, route, metres)
   spec var has_stayed = true
   spec var has_fallen_back = false
@@ -324,7 +338,7 @@ pub fn turning_back_slowly_removes(
     }
 
     spec before = state.fleet
-    state.accept(heard.report, heard.feed, heard.at)
+    hear(edit state, heard)
     picture = state.picture(request.stop_id, request.at, request.lifetime)
     spec has_stayed = has_stayed and is_on_its_way(picture, plate, service)
     if heard.report.plate != plate { continue }
@@ -332,7 +346,7 @@ pub fn turning_back_slowly_removes(
     point = state.fleet.network.plane.point(heard.report.lat, heard.report.lon)
     places = state.fleet.network.routes[route].road.places(point)
     spec is_back = heard.feed == first.feed and every place in places { place <= metres - 75 }
-    spec has_fallen_back = has_fallen_back or (is_back and before.is_news(heard.report))
+    spec has_fallen_back = has_fallen_back or (is_back and before.is_news(heard.report, heard.feed))
 
     spec earlier = before.vehicles[plate]
     proof if has_stayed and state.fleet.has_taken(heard.report, heard.feed, earlier) {
@@ -366,7 +380,7 @@ pub fn silence_removes(
   for heard in later {
     invariant if state.fleet.vehicles.get(plate) is some(known) { known.last.time <= newest }
 
-    state.accept(heard.report, heard.feed, heard.at)
+    hear(edit state, heard)
   }
 
   picture = state.picture(request.stop_id, request.at, request.lifetime)
@@ -393,7 +407,41 @@ pub fn a_late_report_changes_no_listing(
   claim result
 
   before = state.picture(request.stop_id, request.at, request.lifetime)
-  state.accept(heard.report, heard.feed, heard.at)
+  hear(edit state, heard)
   after = state.picture(request.stop_id, request.at, request.lifetime)
   proof_only(has_row(after, plate) == has_row(before, plate))
+}
+
+// However many plates other feeds make up, a minibus stays on the displays that it's on, and its
+// own feed's report of it is still taken, even if that's its first.
+pub fn made_up_plates_cost_no_minibus(
+  take state: State,
+  made_up: [Heard],
+  real: Heard,
+  request: Request,
+) -> ProofOnly<Bool> {
+  proved require state.fleet.is_news(real.report, real.feed)
+  proved require every heard in made_up {
+    heard.feed != real.feed and heard.report.plate != real.report.plate
+  }
+
+  claim result
+
+  plate = real.report.plate
+  spec start = state.fleet
+  before = state.picture(request.stop_id, request.at, request.lifetime)
+  for heard in made_up {
+    invariant identical(state.fleet.network, start.network)
+    invariant identical(state.fleet.vehicles.get(plate), start.vehicles.get(plate))
+    invariant state.fleet.has_room_for(plate, real.feed)
+
+    hear(edit state, heard)
+  }
+
+  after = state.picture(request.stop_id, request.at, request.lifetime)
+  hear(edit state, real)
+  proof_only(
+    has_row(after, plate) == has_row(before, plate)
+      and state.fleet.has_taken(real.report, real.feed, start.vehicles.get(plate))
+  )
 }

@@ -1,6 +1,6 @@
 // What real feeds do, from the lines that they send to the rows on a display.
 import ./board
-import ./fleet { Fleet }
+import ./fleet { Fleet, TooManyPlates }
 import ./network { Network }
 import ./reports
 import ./town { degrees, second }
@@ -314,11 +314,30 @@ test "another route's terminus takes a named minibus off no display" (hops: Hops
   }
 }
 
+fn Fleet.hear_plate(edit self, feed: Size, number: Int, now: Int, east: Int = 20) {
+  @accept(town.report("KDA{number}", now, east), feed, second(now))
+}
+
 test "a feed's plates beyond 50,000 are skipped, and nothing else is" {
   var fleet = Fleet.new(town.new())
-  for n in 0..=50_000 {
-    fleet.accept(town.report("KDA{n}", 0, 20), feed_a, second(0))
-  }
-
+  for number in 0..50_000 { fleet.hear_plate(feed_a, number, 0) }
+  expect fleet.hear_plate(feed_a, 50_000, 0) fails TooManyPlates {}
   expect fleet.vehicles.size == 50_000 and not fleet.vehicles.has("KDA50000")
+
+  fleet.hear_plate(feed_a, 0, 10)
+  fleet.hear_plate(feed_b, 50_000, 0)
+  fleet.hear_plate(feed_a, 50_000, 10)
+  expect fleet.row("market", 100) == "loading at Town on 46, 111; loading at Town on 46, 111"
+}
+
+test "a plate counts against the feed that first reported it, until it's forgotten" {
+  var fleet = Fleet.new(town.new())
+  for number in 0..50_000 { fleet.hear_plate(feed_a, number, min(number, 1)) }
+  fleet.hear_plate(feed_b, 1, 600, east: 1500)
+  fleet.forget_silent(second(2100))
+  expect fleet.hear_plate(feed_a, 50_000, 2100) fails TooManyPlates {}
+
+  fleet.forget_silent(second(2101))
+  expect fleet.hear_plate(feed_a, 50_000, 2101) succeeds
+  expect fleet.hear_plate(feed_a, 50_001, 2101) fails TooManyPlates {}
 }
