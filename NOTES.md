@@ -1,5 +1,12 @@
 # Notes
 
+## Open questions
+- **Should plates and route names have a longest length?** Only a line's 64 KB limits them. 50,000
+  ordinary plates take about 45 MB, but 50,000 of the longest would take over 3 GB.
+- **Does rule 9 cover a display's rows?** A made-up minibus on a real road can't be told from a real
+  one, so it's listed. With `--rows`, nearer ones then push out real ones, and without it, 50,000
+  make a message of 5 MB.
+
 ## Rules that must always hold
 1. A minibus appears only once on a display, however many feeds report it.
 2. A minibus that's still loading at the terminus never gets a countdown.
@@ -15,7 +22,7 @@
 ## Other rules
 Reports
 - Plates are compared, and shown, in capitals with only their letters and digits.
-- Of all the feeds' positions for a minibus, the newest counts, and a late or repeated one is ignored.
+- Of all the feeds' positions for a minibus, the newest counts. A late or repeated one is ignored.
 - A line that's malformed, over 64 KB, over 90 s old, over 15 s ahead or at exactly 0, 0 is skipped
   whole. Each feed logs that at most once a minute.
 - At most 50,000 of the remembered minibuses may have been first reported by any one feed. Its

@@ -78,7 +78,8 @@ by a report that's newer than the minibus's last, and isn't of a new plate from 
   but the route names that are remembered. By itself it puts no minibus on a display, keeps none
   there longer and takes none off. What its name does at the next report is only tested.
 - **Made-up plates.** However many other plates the other feeds report, a minibus stays in the
-  pictures that it's in, and its own feed's next report of it is taken, even if that's its first.
+  pictures that it's in, and its own feed's next report of it is taken just as it would have been,
+  even if that's its first.
 - At most 50,000 of the remembered minibuses were first reported by any one feed.
 - A report of latitude 0, longitude 0 never reaches the keeper.
 - No plate is listed twice, and a plate is read as its letters and digits, in capitals.
@@ -102,9 +103,10 @@ Where the proofs stop:
 
 ## What's only tested
 All that the proofs stop at, and everything else: reading reports, that a lagging tracker doesn't
-make a minibus flicker or undo a turn, learning travel times, the ranges, refreshes, reconnecting,
-and that a broken feed or a stuck or noisy display holds up no other. It has all been tried on
-simulated traffic, and not on real traces.
+make a minibus flicker or undo a turn, which route name counts, that a silence counts toward
+parking, that a through minibus keeps its route, learning travel times, the ranges, refreshes,
+reconnecting, and that a broken feed or a stuck or noisy display holds up no other. It has all been
+tried on simulated traffic, and not on real traces.
 
 Every index and sum in the program's own code is proved safe, except that a feed's count of skipped
 lines is checked at run time to fit in 64 bits. The proof doesn't cover the libraries for sockets,
@@ -112,6 +114,7 @@ options and writing JSON.
 
 src/passengers.tests and src/traffic.tests check the displays against where minibuses really are,
 the second with GPS error, a tracker that lags by up to 30 s, and a route that uses a road twice.
+src/real_feeds.tests tries trackers that lose their fix, go quiet or run late.
 src/main.tests runs the whole program on a simulated network, and test/city.py runs the built one
 with 10,000 minibuses, 300 routes and 800 displays. test/flood.py floods it from displays, and
 test/plates.py with 300,000 made-up plates.
