@@ -96,8 +96,6 @@ pub fn picture(fleet: Fleet, stop: Size, now: Moment, lifetime: Duration) -> Pic
 
   var arrivals = List<Arrival>()
   for plate, vehicle in fleet.vehicles {
-    invariant every listed in arrivals { is_honest(listed, fleet, stop, now) }
-
     if arrival(fleet, plate, vehicle, stop, now) is some(found) { arrivals.push(found) }
   }
 

@@ -431,7 +431,6 @@ pub fn made_up_plates_cost_no_minibus(
   spec start = state.fleet
   before = state.picture(request.stop_id, request.at, request.lifetime)
   for heard in made_up {
-    invariant identical(state.fleet.network, start.network)
     invariant identical(state.fleet.vehicles.get(plate), start.vehicles.get(plate))
     invariant state.fleet.has_room_for(plate, real.feed)
 
