@@ -57,6 +57,8 @@ Route names
   its name out, the next one wins.
 - A name lapses 90 s after its own report's time. That, and a late report's word, show at the
   minibus's next newer report.
+- Stops are passed route by route. A name, late or not, can list a minibus at a stop that it has
+  driven by only if that's still ahead on the named route, or is the terminus that it's loading at.
 
 Standing
 - A minibus that stays within 40 m for a minute is standing. It's `waiting` if a stop is within 60 m,

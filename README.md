@@ -78,8 +78,8 @@ by a report that's newer than the minibus's last, and isn't of a new plate from 
   but the route names that are remembered. By itself it puts no minibus on a display, keeps none
   there longer and takes none off. What its name does at the next report is only tested.
 - **Made-up plates.** However many other plates the other feeds report, a minibus stays in the
-  pictures that it's in, and its own feed's next report of it is taken just as it would have been,
-  even if that's its first.
+  pictures that it's in, and its own feed's newer report of it is still taken. So is a first report,
+  if that feed isn't at its own limit.
 - At most 50,000 of the remembered minibuses were first reported by any one feed.
 - A report of latitude 0, longitude 0 never reaches the keeper.
 - No plate is listed twice, and a plate is read as its letters and digits, in capitals.
