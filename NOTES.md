@@ -1,11 +1,9 @@
 # Notes
 
 ## Open questions
-- **Should plates and route names have a longest length?** Only a line's 64 KB limits them. 50,000
-  ordinary plates take about 45 MB, but 50,000 of the longest would take over 3 GB.
-- **Does rule 9 cover a display's rows?** A made-up minibus on a real road can't be told from a real
-  one, so it's listed. With `--rows`, nearer ones then push out real ones, and without it, 50,000
-  make a message of 5 MB.
+- **Should reaching a stop on one route clear a turn on another?** Outcomes are kept call by call, so
+  rule 11's "latest outcome" is taken to be the one at that call. A minibus that turned short of Fork
+  on route 111, and has since reached Fork on route 46, still counts in 111's warning there.
 
 ## Rules that must always hold
 1. A minibus appears only once on a display, however many feeds report it.
@@ -17,7 +15,13 @@
 7. A report of latitude 0, longitude 0 changes nothing on any display.
 8. A late report never moves a minibus, keeps it fresh, or brings it back to a stop that it has
    passed.
-9. A feed that makes up plates never costs another feed a minibus.
+9. A feed that makes up plates never costs another feed a minibus. That doesn't cover a display's
+   rows or warnings.
+10. No minibus counts twice in one warning, however many feeds report it or trips it makes, so one
+    alone never causes a warning.
+11. A warning never rests on a turn that the listed minibus has left over 100 m behind, or on a
+    minibus whose latest outcome was to reach my stop.
+12. A warning never adds, hides or reorders a minibus, or changes its status or countdown.
 
 ## Other rules
 Reports
@@ -25,6 +29,8 @@ Reports
 - Of all the feeds' positions for a minibus, the newest counts. A late or repeated one is ignored.
 - A line that's malformed, over 64 KB, over 90 s old, over 15 s ahead or at exactly 0, 0 is skipped
   whole. Each feed logs that at most once a minute.
+- A line is malformed if its plate has over 32 letters and digits, or its route name, even one
+  that's a number, has over 200 bytes after trimming.
 - At most 50,000 of the remembered minibuses may have been first reported by any one feed. Its
   further new plates are skipped, and logged likewise, until some are forgotten. A minibus counts
   against that feed even once only others report it.
@@ -84,6 +90,32 @@ Ranges
 - The late end has 45 s added for a halt, the early end has the report's age taken off, and both are
   rounded outward.
 - Nothing is saved. After a restart, minibuses are matched and times are learned again.
+
+Reaching a stop, and turning short (distances are along the route)
+- A minibus that's already matched to a route, and not `loading`, reaches a stop at the report that
+  brings it within 120 m, or for the last stop, within that stop's `terminus_metres` plus 100 m. One
+  that's first matched nearer than that has no outcome there.
+- If a minibus that isn't `loading` loses all its routes at one report, the furthest that it has
+  come by then is the turn's place. So driving to the very end of a route is no turn.
+- The turn counts, on each of those routes, once two reports in a row from one feed put it on that
+  road at least 300 m behind the furthest that this feed had it. A late report isn't one of them.
+- A feed that lags can still raise its own furthest after the route is lost, but only as far as the
+  turn's place. Where the road comes by twice, a report is on the pass that's nearest to that place.
+- The second report has to be within 5 minutes of losing the route, and earlier than one that
+  matches the minibus to that route again, even as `loading`, or matches it afresh.
+- A turn counts nowhere if its place is within `terminus_metres` plus 100 m of either end of any of
+  those routes, or on a stretch that any of them uses twice, which includes the tip of a dead end.
+- Silence, or leaving the road for good, counts neither way.
+
+Warnings
+- Each call of each route remembers outcomes: a minibus reached it, or turned short of it. A turn is
+  an outcome for every stop that isn't reached by its place.
+- A plate's new outcome replaces its old one at that call. The 10 that were settled last are kept,
+  in the order that their reports were heard, each for an hour from its report's own time.
+- A row's warning comes from its minibus's next call at the stop, without the turns that it's over
+  100 m beyond, by any feed's account. It takes two turns. The minibus's own earlier outcome counts.
+- A row with several routes takes the warning with the most turns, and on a tie, that of the first
+  route in the network.
 
 The network
 - A route that's longer than the equator is refused.
