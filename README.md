@@ -23,8 +23,9 @@ lists its stops and the road's bends, to within 75 m. Its first stop is its term
 area reaches 120 m, or that stop's `terminus_metres`.
 
 **A feed** is a TCP server that sends a report on each line. `route` is optional, and is a string or
-a number of digits alone, such as `111`. A feed that's silent for a minute is reconnected, so an
-idle one should send blank lines.
+a number of digits alone, such as `111`. A line is skipped if its plate has over 32 letters and
+digits, or its route over 200 bytes. A feed that's silent for a minute is reconnected, so an idle
+one should send blank lines.
 
     {"plate":"KDA 123A","time":"2027-01-08T09:00:00+03:00","lat":-1.288,"lon":36.815,"route":"46"}
 

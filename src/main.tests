@@ -201,6 +201,15 @@ test "a report of 0, 0 is skipped, and logged" {
   })
 }
 
+test "a plate of 32 letters is listed, and one of 33 is skipped and logged" {
+  with_keeper(() => {
+    since = checkpoint()
+    for plate in ["A ".repeat(32), "B".repeat(33)] { drive("metro", plate, [20]) }
+    expect glance("market") == ["{"A".repeat(32)} loading"]
+    expect since.was_logged("skipped a line (1 so far): the plate has over 32 letters and digits")
+  })
+}
+
 test "a feed that drops in mid-line is reconnected, and the other carries on" {
   with_keeper(() => {
     send("metro", line("KDA1", 10)[..20])

@@ -224,6 +224,12 @@ test "a route can be a whole number, and no other" {
   }
 }
 
+test "a line with a route name of 201 bytes might as well never have come" {
+  var fleet = after([(0, 400), (10, 500)])
+  fleet.hear(feed_a, 20, line(20, 1100, "\"{"x".repeat(201)}\""))
+  expect fleet.row("market", 100) == "coming on 46, 111" and fleet.row("market", 101) == ""
+}
+
 // The town, with route 7 from Fork to School along 111's road.
 fn with_route_7() -> Network {
   var seven = town.route("7", ["fork", "school"])

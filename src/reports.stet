@@ -36,13 +36,22 @@ pub data Report {
 
 data Line is Json { plate: Text, time: Moment, lat: Latitude, lon: Longitude, route: json.Tree? }
 
-pub type BadReport = malformed(json.Error) | no_plate | no_fix | too_old | from_the_future
+pub type BadReport =
+  | malformed(json.Error)
+  | no_plate
+  | long_plate
+  | long_route
+  | no_fix
+  | too_old
+  | from_the_future
 
 pub BadReport is Shown {
   fn text(self) -> LogLine {
     match self {
       :malformed(e) => "{e}"
       :no_plate => "the plate has no letters or digits"
+      :long_plate => "the plate has over {max_plate_size} letters and digits"
+      :long_route => "the route name has over {max_route_bytes} bytes"
       :no_fix => "its position is 0, 0, so the tracker has no fix"
       :too_old => "it's over {max_age} old"
       :from_the_future => "it's dated over {max_lead} ahead"
@@ -58,9 +67,15 @@ const max_lead = 15s
 
 pub fn is_fresh(time: Moment, now: Moment) -> Bool { now - max_age <= time <= now + max_lead }
 
+const max_plate_size = 32
+const max_route_bytes = 200
+
 pub fn parse(line: [u8], now: Moment) -> Report {
   claim if succeeds { now - 90s <= result.time <= now + 15s }
   claim if succeeds { result.lat != 0.0 or result.lon != 0.0 }
+  claim if succeeds {
+    result.plate.size <= 32 and (result.route?.size else 0) <= 200
+  }
 
   Line { plate, time, lat, lon, route } = json.decode<Line>(line) catch e {
     fail BadReport.malformed(e)
@@ -72,13 +87,17 @@ pub fn parse(line: [u8], now: Moment) -> Report {
 
   if lat == 0.0 and lon == 0.0 { fail BadReport.no_fix }
 
-  Report {
+  report = Report {
     plate: normalize_plate(plate) else fail BadReport.no_plate,
     time,
     lat,
     lon,
     route: route_name(route),
   }
+
+  if report.plate.size > max_plate_size { fail BadReport.long_plate }
+  if report.route is some(name) and name.size > max_route_bytes { fail BadReport.long_route }
+  report
 }
 
 fn route_name(route: json.Tree?) -> Text? {

@@ -43,10 +43,33 @@ test "a report of 0, 0 is refused however it's written, and one coordinate of 0 
 
 fn with_route(route: Str) -> Text { sample.replace("}", ",\"route\": {route} }") }
 
-test "a route of digits alone, however many, is read as those digits" (first: u64, more: List<u8>) {
+test "a route of digits alone, up to 200, is read as those digits" (first: u64, more: List<u8>) {
   digits = "{first}" + if first == 0 { "" } else { more.map(n => "{n}").join("") }
-  expect parse(with_route(digits), nine()) == Report { ..parse(sample, nine()), route: digits }
+  if digits.size <= 200 {
+    expect parse(with_route(digits), nine()) == Report { ..parse(sample, nine()), route: digits }
+  } else {
+    expect parse(with_route(digits), nine()) fails :long_route
+  }
+
   for other in ["-{digits}", "{digits}.0", "{digits}e0", "0{digits}", "[{digits}]", "true"] {
     expect parse(with_route(other), nine()) fails :malformed(_)
   }
+}
+
+test "a plate can have 32 letters and digits, however it's spaced" {
+  written = each("k", "7", "K ", "k - ")
+  expect parse(sample.replace("kda 123a", written.repeat(32)), nine()).plate.size == 32
+  expect parse(sample.replace("kda 123a", written.repeat(33)), nine()) fails :long_plate
+}
+
+test "a route name can have 200 bytes after trimming" {
+  name = each("x".repeat(200), "é".repeat(100), "1".repeat(200))
+  expect parse(with_route("\"  {name} \""), nine()).route == name
+  expect parse(with_route("\"{name}1\""), nine()) fails :long_route
+}
+
+test "a route that's a number can have 200 digits, and a blank one any length" {
+  expect parse(with_route("1".repeat(200)), nine()).route == "1".repeat(200)
+  expect parse(with_route("1".repeat(201)), nine()) fails :long_route
+  expect parse(with_route("\"{" ".repeat(201)}\""), nine()).route is none
 }
