@@ -26,7 +26,7 @@ pub data Arrival {
 pub data Service { name: Text, to: Text }
 
 pub spec fn Service.names(self, route: Route) -> Bool {
-  @name == route.name and @to == route.destination
+  @name == route.name and @to == route.destination.name
 }
 
 // Only a minibus that's moving has a countdown.
@@ -132,7 +132,7 @@ fn arrival(fleet: Fleet, plate: Plate, vehicle: Vehicle, stop: Size, now: Moment
   var routes = List<Service>(), metres = Int.max_value()
   for found in vehicle.matches {
     route = network.routes[found.route]
-    routes.push_unique(Service { name: route.name, to: route.destination })
+    routes.push_unique(Service { name: route.name, to: route.destination.name })
     metres = min(metres, call_at(network, vehicle, found, stop) - found.progress)
   }
 

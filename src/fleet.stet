@@ -110,7 +110,7 @@ pub fn Fleet.accept(edit self, report: Report, feed: Size, now: Moment) {
     }
 
     if could_follow(vehicle.last, fix) {
-      for lap in vehicle.observe(@network, fix) { @times.record(lap) }
+      for lap in vehicle.observe(@network, fix).laps { @times.record(lap) }
       return
     }
   } else {

@@ -57,7 +57,7 @@ fn are_in_order(calls: [Call]) -> Bool {
 }
 
 // Leg n of a route runs from call n to call n + 1.
-pub data Route { name: Text, destination: Text, terminus: Stop, road: Road, calls: List<Call> }
+pub data Route { name: Text, terminus: Stop, destination: Stop, road: Road, calls: List<Call> }
   where calls.size > 0 and are_in_order(calls)
 
 pub fn Route.is_at_terminus(self, point: Point) -> Bool {
@@ -68,6 +68,18 @@ pub fn Route.is_at_terminus(self, point: Point) -> Bool {
 // `progress` metres. It's none if the minibus has passed the stop, or the route doesn't go there.
 pub fn Route.next_call(self, stop: Size, progress: Metres) -> Metres? {
   @calls.first_where(call => call.stop == stop and call.at >= progress)?.at
+}
+
+// A minibus often pulls up short of a stop, and may end its trip this far outside the last one's
+// loading area.
+const reach_metres = 120
+const end_margin_metres = 100
+
+// Whether a minibus that has come `progress` metres has reached one of the route's calls.
+pub fn Route.is_reached(self, call: Call, progress: Metres) -> Bool {
+  is_last = call.at == @road.length
+  within = if is_last { @destination.terminus_metres + end_margin_metres } else { reach_metres }
+  progress >= call.at - within
 }
 
 // Other modules refer to a stop or a route by its index here.
@@ -116,8 +128,8 @@ fn Network.add_route(edit self, plan: RoutePlan) {
     }
   }
 
-  destination = @stops[@stop_on(plan, last)].name
-  @routes.push(Route { name: plan.name, destination, terminus, road, calls })
+  destination = @stops[@stop_on(plan, last)]
+  @routes.push(Route { name: plan.name, terminus, destination, road, calls })
 }
 
 fn Network.stop_on(self, plan: RoutePlan, id: Str) -> Size {

@@ -3,7 +3,7 @@ import ./town
 test "a route's calls are measured along its bends" {
   route = town.new().routes[town.to_school]
   expect route.calls.map(call => call.at) == [0, 1000, 2000, 3000]
-  expect route.destination == "School"
+  expect route.destination.name == "School"
 }
 
 test "a call is ahead until the minibus is beyond it" {

@@ -48,6 +48,8 @@ pub fn Track.new(mark: Mark) -> Track {
 
 pub fn Track.metres_followed(self) -> Metres { @progress - @start }
 
+pub fn Track.covers(self, metres: Metres) -> Bool { @start <= metres <= @progress }
+
 // How far a mark is from where its own feed had the minibus, or failing that, any feed.
 pub fn Track.metres_from(self, mark: Mark) -> Int {
   (mark.metres - (@trails.get(mark.witness.feed)?.furthest else @progress)).abs()

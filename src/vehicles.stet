@@ -3,6 +3,7 @@ part proofs/vehicles
 
 import ./geometry { Metres, Point }
 import ./halts { Halt, Spot }
+import ./journeys { Journey, Outcome }
 import ./network { Network, Places, Route }
 import ./runs { Move, Run }
 import ./sightings { Sightings }
@@ -178,8 +179,11 @@ pub fn Vehicle.new(network: Network, fix: Fix, earlier: read Vehicle? = none) ->
   vehicle
 }
 
-// Takes in the next fix, which mustn't be older than the last, and returns the laps that it ends.
-pub fn Vehicle.observe(edit self, network: Network, fix: Fix) -> List<Lap> {
+// The laps that a fix ends, and the outcomes that it settles.
+pub data Findings { laps: List<Lap>, outcomes: List<Outcome> }
+
+// Takes in the next fix, which mustn't be older than the last.
+pub fn Vehicle.observe(edit self, network: Network, fix: Fix) -> Findings {
   claim @last == fix
   claim if (old self).belongs_to(network) { @belongs_to(network) }
   claim @keeps_stay(old @stay, network)
@@ -188,6 +192,7 @@ pub fn Vehicle.observe(edit self, network: Network, fix: Fix) -> List<Lap> {
   claim @drives_on(old self, network)
 
   was_driving = @activity.is_driving() and not @stands_at_terminus()
+  journeys = @journeys()
   places = network.places(fix.point)
   @signs.lapse(fix.time)
   @read_sign(fix)
@@ -202,7 +207,30 @@ pub fn Vehicle.observe(edit self, network: Network, fix: Fix) -> List<Lap> {
   @turns.observe(@runs, fix.witness())
   @last = fix
   @classify(network)
-  laps
+  Findings { laps, outcomes: @settle(network, journeys) }
+}
+
+fn Vehicle.journeys(self) -> List<Journey> {
+  if @activity is :loading(_) { return [] }
+  var journeys = List<Journey>()
+  for Match { route, progress } in @matches {
+    for Run { track, .. } in @runs_on(route) {
+      if track.is_under_way and track.progress == progress {
+        journeys.push(Journey { route, track })
+      }
+    }
+  }
+
+  journeys
+}
+
+fn Vehicle.runs_on(self, route: Size) -> [Run] { @runs.get(route) else [] }
+
+// Returns what the last fix settles, given the journeys that the minibus was on before it.
+fn Vehicle.settle(self, network: Network, journeys: [Journey]) -> List<Outcome> {
+  journeys.flat_map(
+    journey => journey.arrivals(network.routes[journey.route], @runs_on(journey.route))
+  )
 }
 
 fn Vehicle.stands_at_terminus(self) -> Bool {
@@ -272,8 +300,7 @@ fn Vehicle.follow_routes(
   var followed = Map<Size, List<Run>>(), laps = List<Lap>()
   for index, along in places {
     var times = List<LegTime>()
-    followed[index] =
-      runs.follow(@runs.get(index) else [], network.routes[index], along, move, edit times)
+    followed[index] = runs.follow(@runs_on(index), network.routes[index], along, move, edit times)
     for time in times {
       laps.push(Lap { route: index, leg: time.leg, took: time.took, finished: fix.time })
     }

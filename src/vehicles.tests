@@ -1,7 +1,7 @@
 import ./town { inbound, outbound, to_school }
 
 // One minibus in the town, which reports every 10 s.
-type Trip { network: Network, vehicle: Vehicle, laps: List<Lap> = [] }
+type Trip { network: Network, vehicle: Vehicle, laps: List<Lap> = [], outcomes: List<Outcome> = [] }
 
 fn Trip.new(east: Int, north: Int = 0, network: Network = town.new()) -> Trip {
   fix = Fix { time: Moment.epoch(), point: Point { east, north }, feed: 0 }
@@ -10,7 +10,9 @@ fn Trip.new(east: Int, north: Int = 0, network: Network = town.new()) -> Trip {
 
 fn Trip.report(edit self, east: Int, north: Int = 0, feed: Size = 0, route: Text? = none) {
   fix = Fix { time: @vehicle.last.time + 10s, point: Point { east, north }, feed, route }
-  @laps += @vehicle.observe(@network, fix)
+  findings = @vehicle.observe(@network, fix)
+  @laps += findings.laps
+  @outcomes += findings.outcomes
 }
 
 // Drives along the main road, at 100 m a report.
@@ -334,4 +336,53 @@ test "one position on a parallel street isn't a leap to the way home" {
   trip.drive_to(1000)
   trip.report(1100, 150)
   expect trip.progress() == [] and trip.laps == []
+}
+
+// The calls on a route that the minibus has reached, by their distances.
+fn Trip.reached(self, route: Size) -> List<Int> {
+  @outcomes.filter(outcome => outcome.route == route).map(outcome => outcome.call)
+}
+
+test "a stop is reached from 120 m, once, on each route that's matched" {
+  var trip = Trip.new(500)
+  trip.drive_to(879)
+  expect trip.outcomes == []
+  for east in [880, 860, 900, 1500] {
+    trip.report(east)
+    expect trip.reached(each(outbound, to_school)) == [1000] and trip.reached(inbound) == []
+  }
+}
+
+test "the last stop is reached from 100 m outside its own loading area" {
+  var stops = town.stops()
+  stops[3].terminus_metres = 400
+  var trip = Trip.new(2100, 0, Network.new(stops, town.routes()))
+  trip.drive_to(2499)
+  expect trip.outcomes == []
+  trip.report(2500)
+  expect trip.reached(outbound) == [3000] and trip.reached(to_school) == []
+}
+
+test "the report that finishes a route reaches its last stop" {
+  var trip = Trip.new(2500)
+  for east in [2700, 3000] { trip.report(east) }
+  expect trip.routes() == [inbound] and trip.reached(outbound) == [3000]
+}
+
+test "a minibus that isn't matched yet, or is loading, reaches nothing" {
+  var trip = Trip.new(800)
+  trip.drive_to(1500)
+  expect trip.outcomes == []
+
+  stops = town.stops() + [town.stop("gate", "Gate", 300)]
+  trip = Trip.new(150, 0, Network.new(stops, [town.route("9", ["town", "gate", "market"])]))
+  for east in [100, 190] { trip.report(east) }
+  expect trip.vehicle.activity == :loading(town_stop) and trip.outcomes == []
+}
+
+test "on a road that's used twice, only this pass's call is reached" {
+  (east, call) = each((500, 1000), (1500, 5000))
+  var trip = loop_trip(east)
+  trip.drive_to(1000)
+  expect trip.reached(0) == [call]
 }
