@@ -119,6 +119,25 @@ pub fn Road.places(self, point: Point) -> List<Metres> {
   kept.map(pass => pass.along)
 }
 
+// Whether the road comes by its own point at this distance another time. The two passes are one
+// place at the tip of a dead end, so that's told by the way out's being beside the way in.
+pub fn Road.is_used_twice_at(self, metres: Metres) -> Bool {
+  beyond_tip = bend_metres + 1
+  way_in = @point_at(max(metres - beyond_tip, 0))
+  @places(@point_at(metres)).size > 1
+    or @places(way_in).any(way_out => metres < way_out <= metres + 2 * beyond_tip)
+}
+
+fn Road.point_at(self, metres: Metres) -> Point {
+  segment =
+    @segments.first_where(piece => 0 <= metres - piece.start < piece.length) else return @end
+  Segment { from, to, start, length } = segment
+  Point {
+    east: from.east + (to.east - from.east) * (metres - start) / length,
+    north: from.north + (to.north - from.north) * (metres - start) / length,
+  }
+}
+
 // Lists, in order, each place where the road stops approaching the point and starts to recede.
 fn Road.passes(self, point: Point) -> List<Pass> {
   var passes = List<Pass>(), is_approaching = true

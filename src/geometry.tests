@@ -41,6 +41,20 @@ test "a road that doubles back comes by twice, except at its tip" {
   expect road.places(at(950, 5)) == [950]
 }
 
+test "all of a dead end is used twice, including its tip, and the road beyond it isn't" {
+  depth = each(200, 1000)
+  road = road_through([at(0, 0), at(1000, 0), at(1000, depth), at(1000, 0), at(2000, 0)])
+  for metres in 0..=road.length {
+    if 1000 <= metres <= 1000 + 2 * depth { expect road.is_used_twice_at(metres) }
+    if metres < 925 or metres > 1075 + 2 * depth { expect not road.is_used_twice_at(metres) }
+  }
+}
+
+test "a road's corners aren't used twice" {
+  road = road_through([at(0, 0), at(500, 0), at(900, 300), at(600, 700), at(600, 1000)])
+  for metres in 0..=road.length { expect not road.is_used_twice_at(metres) }
+}
+
 type Near = Int where -300 <= it <= 300
 
 test "a road's own points are on it" (first: (Near, Near), others: List<(Near, Near)>) {
