@@ -70,8 +70,8 @@ pub fn Route.next_call(self, stop: Size, progress: Metres) -> Metres? {
   @calls.first_where(call => call.stop == stop and call.at >= progress)?.at
 }
 
-// A minibus often pulls up short of a stop, and may end its trip this far outside the last one's
-// loading area.
+// A minibus often pulls up short of a stop, and a trip may begin or end a little outside a loading
+// area.
 const reach_metres = 120
 const end_margin_metres = 100
 
@@ -80,6 +80,11 @@ pub fn Route.is_reached(self, call: Call, progress: Metres) -> Bool {
   is_last = call.at == @road.length
   within = if is_last { @destination.terminus_metres + end_margin_metres } else { reach_metres }
   progress >= call.at - within
+}
+
+pub fn Route.is_by_an_end(self, progress: Metres) -> Bool {
+  progress <= @terminus.terminus_metres + end_margin_metres
+    or progress >= @road.length - (@destination.terminus_metres + end_margin_metres)
 }
 
 // Other modules refer to a stop or a route by its index here.

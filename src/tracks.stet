@@ -50,6 +50,11 @@ pub fn Track.metres_followed(self) -> Metres { @progress - @start }
 
 pub fn Track.covers(self, metres: Metres) -> Bool { @start <= metres <= @progress }
 
+// Returns each feed's number, and the furthest that it has put the minibus.
+pub fn Track.furthest_by_feed(self) -> List<(Size, Metres)> {
+  @trails.map((feed, trail) => (feed, trail.furthest))
+}
+
 // How far a mark is from where its own feed had the minibus, or failing that, any feed.
 pub fn Track.metres_from(self, mark: Mark) -> Int {
   (mark.metres - (@trails.get(mark.witness.feed)?.furthest else @progress)).abs()

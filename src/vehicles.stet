@@ -5,6 +5,7 @@ import ./geometry { Metres, Point }
 import ./halts { Halt, Spot }
 import ./journeys { Journey, Outcome }
 import ./network { Network, Places, Route }
+import ./retreats { Retreats }
 import ./runs { Move, Run }
 import ./sightings { Sightings }
 import ./signs { Signs }
@@ -74,6 +75,7 @@ pub type Vehicle {
   pub readonly sightings: Sightings,
   turns: Turns,
   signs: Signs,
+  retreats: Retreats = Retreats.new(),
   // There's an entry for each route whose road the minibus is on.
   runs: Map<Size, List<Run>> = Map(),
 }
@@ -207,16 +209,16 @@ pub fn Vehicle.observe(edit self, network: Network, fix: Fix) -> Findings {
   @turns.observe(@runs, fix.witness())
   @last = fix
   @classify(network)
-  Findings { laps, outcomes: @settle(network, journeys) }
+  Findings { laps, outcomes: @settle(network, places, journeys) }
 }
 
 fn Vehicle.journeys(self) -> List<Journey> {
   if @activity is :loading(_) { return [] }
   var journeys = List<Journey>()
-  for Match { route, progress } in @matches {
-    for Run { track, .. } in @runs_on(route) {
-      if track.is_under_way and track.progress == progress {
-        journeys.push(Journey { route, track })
+  for found in @matches {
+    for Run { track, .. } in @runs_on(found.route) {
+      if track.is_under_way and track.progress == found.progress {
+        journeys.push(Journey { route: found.route, track, furthest: @reached(found) })
       }
     }
   }
@@ -227,10 +229,21 @@ fn Vehicle.journeys(self) -> List<Journey> {
 fn Vehicle.runs_on(self, route: Size) -> [Run] { @runs.get(route) else [] }
 
 // Returns what the last fix settles, given the journeys that the minibus was on before it.
-fn Vehicle.settle(self, network: Network, journeys: [Journey]) -> List<Outcome> {
-  journeys.flat_map(
-    journey => journey.arrivals(network.routes[journey.route], @runs_on(journey.route))
-  )
+fn Vehicle.settle(
+  edit self,
+  network: Network,
+  places: Places,
+  take journeys: List<Journey>,
+) -> List<Outcome> {
+  var outcomes = List<Outcome>()
+  for edit journey in journeys {
+    outcomes += journey.drive_on(network.routes[journey.route], @runs_on(journey.route))
+  }
+
+  keeps_a_route = journeys.any(journey => @matches.any(found => found.route == journey.route))
+  if not keeps_a_route { @retreats.begin(network, journeys, @last.time) }
+  for found in @matches { @retreats.call_off(found.route) }
+  outcomes + @retreats.observe(network, places, @last.witness())
 }
 
 fn Vehicle.stands_at_terminus(self) -> Bool {

@@ -340,7 +340,9 @@ test "one position on a parallel street isn't a leap to the way home" {
 
 // The calls on a route that the minibus has reached, by their distances.
 fn Trip.reached(self, route: Size) -> List<Int> {
-  @outcomes.filter(outcome => outcome.route == route).map(outcome => outcome.call)
+  @outcomes
+    .filter(outcome => outcome.route == route and outcome.turned_at is none)
+    .map(outcome => outcome.call)
 }
 
 test "a stop is reached from 120 m, once, on each route that's matched" {
@@ -385,4 +387,141 @@ test "on a road that's used twice, only this pass's call is reached" {
   var trip = loop_trip(east)
   trip.drive_to(1000)
   expect trip.reached(0) == [call]
+}
+
+// The calls on a route that the minibus has turned short of, each with the turn's place.
+fn Trip.turns(self, route: Size = outbound) -> List<(Int, Int)> {
+  @outcomes.filter_map(outcome => if outcome.route == route {
+    (Int(outcome.call), Int(try outcome.turned_at))
+  } else {
+    none
+  })
+}
+
+// A minibus that has driven 300 m east to this place.
+fn driven_to(east: Int, network: Network = town.new()) -> Trip {
+  var trip = Trip.new(east - 300, 0, network)
+  trip.drive_to(east)
+  trip
+}
+
+test "a turn counts once, on each route, at the second report that's 300 m back" {
+  var trip = driven_to(1500)
+  for east in [1400, 1201, 1200] { trip.report(east) }
+  expect trip.turns() == []
+  for east in [1200, 1100, 1000] {
+    trip.report(east)
+    expect trip.turns(each(outbound, to_school)) == [(2000, 1500), (3000, 1500)]
+  }
+}
+
+test "the report that loses the route can be the first of the two" {
+  var trip = driven_to(2100)
+  for east in [1800, 1700] { trip.report(east) }
+  expect trip.turns() == [(3000, 2100)]
+}
+
+test "a turn is an outcome only for the stops that weren't reached" {
+  (place, calls) = each((1879, 2), (1880, 1))
+  var trip = driven_to(place)
+  trip.drive_to(1000)
+  expect trip.turns().size == calls
+}
+
+test "the two reports have to be from one feed, and in a row" {
+  (east, north, feed, counts) = each((1190, 0, 1, true), (1210, 0, 0, false), (1200, 100, 0, false))
+  var trip = driven_to(1500)
+  trip.report(1500, feed: 1)
+  trip.report(1200)
+  trip.report(east, north, feed)
+  expect trip.turns() == []
+  trip.report(1180)
+  expect trip.turns().is_empty() != counts
+}
+
+test "a feed that lags is compared only with itself" {
+  var trip = driven_to(1800)
+  trip.report(1800, 200)
+  for east in [1400, 1410, 1420, 1121, 1120] { trip.report(east, feed: 1) }
+  expect trip.turns() == []
+  trip.report(1110, feed: 1)
+  expect trip.turns() == [(2000, 1800), (3000, 1800)]
+}
+
+test "a feed that lags can show the turn, once the first has fallen silent" {
+  var trip = driven_to(1800)
+  trip.report(1600, feed: 1)
+  trip.report(1700)
+  for east in [1700, 1800, 1700, 1600, 1500, 1400] { trip.report(east, feed: 1) }
+  expect trip.turns() == [(2000, 1800), (3000, 1800)]
+}
+
+test "a turn has to count within 5 minutes of losing the route" {
+  (time, counts) = each((280s, true), (290s, false))
+  var trip = driven_to(1500)
+  trip.report(1400)
+  trip.stand(time)
+  for east in [1200, 1100] { trip.report(east) }
+  expect trip.turns().is_empty() != counts
+}
+
+test "being matched again calls a turn off, even at the second report" {
+  var trip = driven_to(1800)
+  for east in [1300, 1400, 1400, 1400] { trip.report(east) }
+  expect trip.turns() == []
+}
+
+test "losing only some of its routes is no turn, and one that was lost earlier has none" {
+  var trip = driven_to(2400)
+  trip.drive_to(2700)
+  trip.drive_to(1500)
+  expect trip.turns(outbound) == [(3000, 2700)] and trip.turns(to_school) == []
+}
+
+test "a turn by either end of a route counts nowhere" {
+  var stops = town.stops()
+  stops[town_stop].terminus_metres = 700
+  (place, counts) = each((800, false), (801, true), (2779, true), (2780, false))
+  var trip = driven_to(place, Network.new(stops, town.routes()))
+  trip.drive_to(place - 400)
+  expect trip.turns().is_empty() != counts
+}
+
+test "a turn by the end of one of its routes counts on none of them" {
+  short = town.route("7", ["town", "market", "fork"])
+  (place, counts) = each((1779, true), (1780, false))
+  var trip = driven_to(place, Network.new(town.stops(), town.routes() + [short]))
+  trip.drive_to(1000)
+  expect trip.turns().is_empty() != counts
+}
+
+test "a long last step to the end of the route, and straight back, is no turn" {
+  var trip = Trip.new(2500)
+  for east in [2700, 3000] { trip.report(east) }
+  trip.drive_to(2000)
+  expect trip.turns() == [] and trip.reached(outbound) == [3000]
+}
+
+test "a turn on a stretch that one of its routes uses twice counts on none of them" {
+  (place, counts) = each((1500, false), (2400, true))
+  var trip = driven_to(place, Network.new(town.stops(), town.routes() + [town.loop_route()]))
+  trip.drive_to(place - 400)
+  expect trip.turns().is_empty() != counts and trip.turns(3).is_empty() != counts
+}
+
+test "a short cut from a loop to the way home is no turn" {
+  var trip = Trip.new(2000, 500, Network.new(town.stops(), [town.loop_route()]))
+  for (east, north) in [(2000, 400), (2000, 300), (1850, 150), (1700, 0), (1690, 0), (1680, 0)] {
+    trip.report(east, north)
+  }
+
+  expect trip.turns(0) == []
+}
+
+test "a detour, and coming back from further on, isn't a turn where it left the road" {
+  var trip = driven_to(1200)
+  for east in [1400, 1800, 2200] { trip.report(east, -200) }
+  trip.report(2400)
+  trip.drive_to(1500)
+  expect trip.turns() == []
 }

@@ -1,0 +1,86 @@
+// Decides whether a minibus that has lost all its routes is turning short. A detour, a wild
+// position or a tracker that lags loses them too, so one feed has to see it well on its way back.
+import ./geometry { Metres }
+import ./journeys { Journey, Outcome }
+import ./network { Network, Places, Route }
+import ./witnesses { Witness }
+
+const retreat_metres = 300
+const retreat_within = 5m
+
+// What one feed has seen, and whether its last report had the minibus `retreat_metres` behind that.
+data Account { furthest: Metres, is_behind: Bool = false }
+
+// A turn that doesn't count yet.
+data Retreat {
+  route: Size,
+  place: Metres,
+  lost_at: Moment,
+  accounts: Map<Size, Account>,  // by feed
+}
+
+pub type Retreats { open: List<Retreat> = [] }
+
+pub fn Retreats.new() -> Retreats { Retreats {} }
+
+// Takes in all the journeys that a minibus was on, when it has lost them at once.
+pub fn Retreats.begin(edit self, network: Network, lost: [Journey], time: Moment) {
+  if lost.any(journey => is_usual_turn(network.routes[journey.route], journey.furthest)) { return }
+  for Journey { route, furthest, track, .. } in lost {
+    var accounts = Map<Size, Account>()
+    for (feed, metres) in track.furthest_by_feed() { accounts[feed] = Account { furthest: metres } }
+    @open.push(Retreat { route, place: furthest, lost_at: time, accounts })
+  }
+}
+
+// Whether a minibus that keeps to its route may be seen to go back from here.
+fn is_usual_turn(route: Route, place: Metres) -> Bool {
+  route.is_by_an_end(place) or route.road.is_used_twice_at(place)
+}
+
+// The minibus is matched to this route, so it isn't turning short on it.
+pub fn Retreats.call_off(edit self, route: Size) { @open.retain(retreat => retreat.route != route) }
+
+// Takes in the next position, and returns the outcomes of the turns that it makes count.
+pub fn Retreats.observe(
+  edit self,
+  network: Network,
+  places: Places,
+  witness: Witness,
+) -> List<Outcome> {
+  var outcomes = List<Outcome>()
+  for waiting in replace(edit @open, []) {
+    if witness.time - waiting.lost_at > retreat_within { continue }
+    var retreat = copy waiting
+    if retreat.is_confirmed_by(witness.feed, places.get(retreat.route) else []) {
+      outcomes += retreat.outcomes(network.routes[retreat.route])
+    } else {
+      @open.push(retreat)
+    }
+  }
+
+  outcomes
+}
+
+// Takes in a report's places on the route, and returns whether it's its feed's second in a row
+// that's far behind.
+fn Retreat.is_confirmed_by(edit self, feed: Size, along: [Metres]) -> Bool {
+  nearest = along.min_by(metres => (metres - @place).abs())
+
+  // A feed that lags has yet to show the minibus coming up to the turn. But one that finds it
+  // further on, after a detour, says nothing about a turn here.
+  edit account = @accounts.get_or_insert(feed, Account { furthest: 0 })
+  if nearest is some(metres) {
+    account.furthest = max(account.furthest, min(metres, @place))
+  }
+
+  was_behind = account.is_behind
+  account.is_behind = nearest is some(metres) and account.furthest - metres >= retreat_metres
+  was_behind and account.is_behind
+}
+
+fn Retreat.outcomes(self, route: Route) -> List<Outcome> {
+  route.calls
+    .filter(call => not route.is_reached(call, @place))
+    .map(call => Outcome { route: @route, call: call.at, turned_at: @place })
+}
