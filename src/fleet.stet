@@ -3,6 +3,7 @@ import ./network { Network }
 import ./reports { Plate, Report }
 import ./travel_times { TravelTimes }
 import ./vehicles { Fix, Vehicle }
+import ./warnings { History }
 
 // A tracker may report seldom while the engine is off, and its minibus is still loading or parked.
 const forget_after = 35m
@@ -21,6 +22,7 @@ pub type Fleet {
   pub readonly network: Network,
   pub readonly vehicles: Map<Plate, Vehicle> = Map(),
   pub readonly times: TravelTimes = TravelTimes.new(),
+  pub readonly history: History = History.new(),
   plates_by_feed: Map<Size, Int> = Map(),
 }
   claim every _, vehicle in @vehicles { vehicle.belongs_to(@network) }
@@ -110,7 +112,9 @@ pub fn Fleet.accept(edit self, report: Report, feed: Size, now: Moment) {
     }
 
     if could_follow(vehicle.last, fix) {
-      for lap in vehicle.observe(@network, fix).laps { @times.record(lap) }
+      findings = vehicle.observe(@network, fix)
+      for lap in findings.laps { @times.record(lap) }
+      for outcome in findings.outcomes { @history.record(report.plate, outcome, report.time) }
       return
     }
   } else {

@@ -61,3 +61,32 @@ test "three trips teach a leg's time, and a trip that two feeds report is only o
 
   expect fleet.times.estimate(route, outbound, 1000, 2000, second(0)).longest == 230s
 }
+
+// Where the minibuses that are remembered at Estate turned, if they did.
+fn Fleet.turns(self) -> List<Int?> {
+  @history.at(outbound, 3000).map(entry => entry.turned_at.map(place => Int(place)))
+}
+
+test "an outcome is dated by its report, and outlasts its minibus" {
+  var fleet = after([(0, 1000, 0), (10, 1200, 0), (20, 900, 0)])
+  fleet.accept(report("KDA1", 30, 800), 0, second(100))
+  fleet.forget_silent(second(3000))
+  expect fleet.vehicles.is_empty() and fleet.turns() == [1200]
+  expect fleet.history.at(outbound, 3000)[0].settled == second(30)
+}
+
+test "being matched afresh calls a turn off, and is neither a turn nor an arrival" {
+  start: List<(Int, Int, Size)> = [(0, 1800, 0), (10, 2000, 0)]
+  expect after(start + [(20, 1700, 0), (200, 1600, 0)]).turns() == [2000]
+  expect after(start + [(20, 1700, 0), (201, 1600, 0), (210, 1500, 0)]).turns() == []
+  expect after(start + [(20, 1300, 0), (30, 1200, 0), (40, 1100, 0)]).turns() == []
+  expect after(start + [(191, 2900, 0)]).turns() == []
+}
+
+test "a late report isn't one of the two that show a turn, and doesn't come between them" {
+  var fleet = after([(0, 1800, 0), (10, 2000, 0), (20, 1700, 0)])
+  fleet.accept(report("KDA1", each(15, 20), each(1600, 2000)), 0, second(25))
+  expect fleet.turns() == []
+  fleet.accept(report("KDA1", 30, 1600), 0, second(30))
+  expect fleet.turns() == [2000]
+}
