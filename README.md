@@ -47,6 +47,26 @@ of JSON at once and at each refresh. Each replaces the last, and the display has
 
 Arrivals come nearest first. NOTES.md has the exact distances and times.
 
+**A warning** says that minibuses have lately been turning back before this stop. A row of any status
+can have one, and other rows have no such field. It changes nothing else in the message.
+
+    "may_turn":{"after":"Fork","turned":2,"of":3}
+
+Here 2 of 3 minibuses turned short of this stop, the earliest of them after Fork, and the other one
+got here. Each route's stops remember the last 10 minibuses for an hour, each by its latest outcome.
+A turn is left out of both numbers once the listed minibus is over 100 m beyond its place, and it
+takes two turns to warn. A turn counts once two reports in a row from one feed have the minibus
+300 m back along the road, within 5 minutes.
+
+These aren't learned:
+- A minibus that goes silent, or leaves the road for good, even if it goes home by another street.
+- A turn within `terminus_metres` plus 100 m of either end of a route, or on a stretch that a route
+  uses twice.
+- A turn after which it takes over 5 minutes to get 300 m back, such as by stopping to load, or in
+  which it jumps, is silent for over 3 minutes, or is matched to the route again.
+- Which crews turn, or at what time of day.
+- Anything from before a restart.
+
 ## Limits
 - Feeds and displays use plain TCP with no sign-in, so they belong on a private network.
 - The plate is the only thing by which two reports are known to be of one minibus.
@@ -57,6 +77,8 @@ Arrivals come nearest first. NOTES.md has the exact distances and times.
   noticed one report late.
 - Trackers that are over 500 m apart, or stuck, can hide a minibus or show it in the wrong place.
 - Wild positions that look like a departure or a turn are taken for one.
+- A made-up minibus on a real road is taken for a real one. It's listed, it can push real ones out of
+  `--rows`, and it can cause a warning or crowd one out.
 
 ## What's proved
 These lead from the reports that the keeper takes in to the picture that it makes for a stop, for

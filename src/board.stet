@@ -21,7 +21,11 @@ pub data Arrival {
   routes: List<Service>,  // several, if it could be serving any of them
   metres: Int,
   status: Flat<Status>,
+  may_turn: Warning?,
 }
+
+// Of the last `of` minibuses, `turned` turned back before this stop, the earliest after this other.
+pub data Warning { after: Text, turned: Int, of: Int }
 
 pub data Service { name: Text, to: Text }
 
@@ -136,7 +140,22 @@ fn arrival(fleet: Fleet, plate: Plate, vehicle: Vehicle, stop: Size, now: Moment
     metres = min(metres, call_at(network, vehicle, found, stop) - found.progress)
   }
 
-  Arrival { plate, routes, metres, status: Flat(status) }
+  may_turn = warning(fleet, vehicle, stop, now)
+  Arrival { plate, routes, metres, status: Flat(status), may_turn }
+}
+
+// Of its routes' warnings, this is the one with the most turns, or of those, the first route's.
+fn warning(fleet: Fleet, vehicle: Vehicle, stop: Size, now: Moment) -> Warning? {
+  proved require every found in vehicle.matches { has_ahead(fleet.network, vehicle, found, stop) }
+
+  tallies = vehicle.matches.filter_map(found => {
+    call = call_at(fleet.network, vehicle, found, stop)
+    (found.route, try fleet.history.warning(found.route, call, vehicle.reached(found), now))
+  })
+
+  (route, tally) = try tallies.min_by(((index, counted)) => (-counted.turned, index))
+  after = fleet.network.last_reached(route, tally.earliest)
+  Warning { after, turned: tally.turned, of: tally.of }
 }
 
 // A minibus that could be serving several routes is promised only to the stops on all of them.

@@ -95,7 +95,9 @@ pub type Network {
   stops_by_id: Map<Text, Size> = Map(),
 }
   claim every id, stop in @stops_by_id { stop < @stops.size and @stops[stop].id == id }
-  claim every route in @routes { route.calls[0].stop < @stops.size }
+  claim every route in @routes {
+    every call in route.calls { call.stop < @stops.size }
+  }
 
 pub fn Network.new(stops: [StopPlan], routes: [RoutePlan]) -> Network {
   centre = stops.first() else fail BadNetwork.no_stops
@@ -147,6 +149,15 @@ pub fn Network.find_stop(self, id: Str) -> Size? {
   claim if result is some(stop) { stop < @stops.size and @stops[stop].id == id }
 
   @stops_by_id.get(id)
+}
+
+// Returns the name of the last stop that a minibus has reached, or else of its terminus.
+pub fn Network.last_reached(self, index: Size, progress: Metres) -> Str {
+  require index < @routes.size
+
+  route = @routes[index]
+  call = route.calls.last_where(call => route.is_reached(call, progress)) else route.calls[0]
+  @stops[call.stop].name
 }
 
 // A point's places along each route whose road it's on.

@@ -1,0 +1,167 @@
+// Crews that turn short, from their reports to the warnings on a display.
+import json
+import ./board { Arrival, Picture, Warning }
+import ./fleet { Fleet }
+import ./network { Network }
+import ./reports { Plate, Report }
+import ./town { second }
+
+// A minibus reports from each of its places, 10 s apart.
+data Drive { plate: Plate, start: Int, places: List<Int>, name: Text? = "46", feed: Size = 0 }
+
+// It goes from 400 m to each of these places in turn, at 100 m a report.
+fn drive(plate: Plate, start: Int, ends: [Int]) -> Drive {
+  var places: List<Int> = [400], east = 400
+  for end in ends {
+    while east != end {
+      east += (end - east).clamp(-100, 100)
+      places.push(east)
+    }
+  }
+
+  Drive { plate, start, places }
+}
+
+fn a() -> Drive { drive("A", 0, [2000, 1500]) }
+fn b() -> Drive { drive("B", 100, [2000, 1500]) }
+fn c() -> Drive { drive("C", 200, [3000]) }
+fn x() -> Drive { drive("X", 1000, [2700]) }
+
+fn Drive.named(self, name: Text?) -> Drive { Drive { ..self, name } }
+
+type Morning { drives: List<Drive>, fleet: Fleet, next_second: Int = 0 }
+
+fn Morning.new(drives: [Drive], network: Network = town.new()) -> Morning {
+  Morning { drives: copy drives, fleet: Fleet.new(network) }
+}
+
+// Hears the reports up to a second, and returns what a stop shows then.
+fn Morning.picture(edit self, stop_id: Str, now: Int) -> Picture {
+  for at in @next_second..=now {
+    for Drive { plate, start, places, name, feed } in @drives {
+      if (at - start) % 10 != 0 { continue }
+      east = places.get((at - start) / 10) else continue
+      @fleet.accept(Report { ..town.report(plate, at, east), route: name }, feed, second(at))
+    }
+  }
+
+  @next_second = now + 1
+  stop = @fleet.network.find_stop(stop_id) else panic("the town has no such stop")
+  board.picture(@fleet, stop, second(now), 30s)
+}
+
+fn Morning.row(edit self, stop_id: Str, now: Int) -> Arrival? {
+  @picture(stop_id, now).arrivals.first_where(row => row.plate == "X")
+}
+
+fn Morning.warning(edit self, stop_id: Str, now: Int) -> Warning? {
+  (@row(stop_id, now) else panic("X isn't listed")).may_turn
+}
+
+fn warning(drives: [Drive], stop_id: Str = "estate", now: Int = 1010) -> Warning? {
+  var morning = Morning.new(drives)
+  morning.warning(stop_id, now)
+}
+
+fn after(stop: Str, turned: Int, of: Int) -> Warning { Warning { after: stop, turned, of } }
+
+test "two turns warn the stop beyond, until the minibus is past where they turned" {
+  var morning = Morning.new([a(), b(), c(), x()])
+  for now in 1010..=1230 {
+    row = morning.row("estate", now) else panic("X isn't listed")
+    expect row.status.value is :coming(_)
+    expect row.may_turn == if now < 1180 { after("Fork", 2, 3) } else { none }
+    expect morning.row("fork", now)?.may_turn is none
+  }
+}
+
+test "a warning is sent as may_turn, and other rows have no such field" {
+  var morning = Morning.new([a(), b(), c(), x()])
+  expect json.encode(morning.picture("estate", 1010))
+    .contains(`"may_turn":{"after":"Fork","turned":2,"of":3}`)
+  sent = json.encode(morning.picture("fork", 1010))
+  expect sent.contains("coming") and not sent.contains("may_turn")
+}
+
+test "a loading minibus has the warning as soon as the second turn counts" {
+  var morning = Morning.new([a(), b(), Drive { plate: "X", start: 0, places: List.filled(31, 20) }])
+  for now in [299, 300] {
+    expect morning.row("estate", now)?.status.value is some(:loading(_))
+    expect morning.warning("estate", now) == if now < 300 { none } else { after("Fork", 2, 2) }
+  }
+}
+
+test "one minibus isn't enough" {
+  expect warning([a(), Drive { ..a(), start: 500 }, x()]) is none
+  expect warning([a(), Drive { ..a(), start: 25, feed: 1 }, x()]) is none
+  expect warning([a(), b(), drive("A", 600, [3000]), x()]) is none
+}
+
+test "a turn counts though a second feed is 25 s behind" {
+  expect warning([a(), Drive { ..a(), start: 25, feed: 1 }, b(), x()]) == after("Fork", 2, 2)
+}
+
+test "a wild position, a silence and a turn by the end of the route aren't turning short" {
+  silent = drive("B", 100, [2000])
+  wild = Drive { ..silent, places: silent.places + [1650, 2200, 2300, 2400, 2500] }
+  expect warning([a(), each(wild, silent, drive("B", 100, [2800, 2300])), x()]) is none
+}
+
+test "the earliest turn names the stop, and counts only until it's left behind" {
+  var morning = Morning.new([a(), drive("B", 100, [1200, 700]), c(), x()])
+  for now in 1010..=1230 {
+    expect morning.warning("estate", now) == if now < 1100 { after("Market", 2, 3) } else { none }
+    expect morning.row("fork", now)?.may_turn is none
+  }
+}
+
+test "a turn before any stop is after the terminus" {
+  expect warning([a(), drive("B", 100, [800, 400]), x()]) == after("Town", 2, 2)
+}
+
+test "the ninth minibus to get through pushes out the first turn" {
+  others = List.filled_by(9, n => drive("C{n}", 200 + n * 10, [3000]))
+  expect warning(others[..8] + [a(), b(), x()]) == after("Fork", 2, 10)
+  expect warning(others + [a(), b(), x()]) is none
+}
+
+test "a turn is forgotten after an hour" {
+  drives = [a(), b(), Drive { ..x(), start: 3750 }]
+  expect warning(drives, "estate", 3800) == after("Fork", 2, 2)
+  expect warning(drives, "estate", 3801) is none
+}
+
+// X is for School, after two minibuses with no name have made this drive.
+fn school_warning(ends: [Int]) -> Warning? {
+  unnamed = [drive("A", 0, ends).named(none), drive("B", 100, ends).named(none)]
+  warning(unnamed + [x().named("111")], "school")
+}
+
+test "a turn on a shared road counts for each route, and one beyond it doesn't" {
+  expect school_warning([1200, 700]) == after("Market", 2, 2)
+  expect school_warning([3000, 1500]) is none
+}
+
+test "a row with two routes takes the warning with more turns, or else the first route's" {
+  on_46 = [drive("A", 0, [1200, 700]), drive("B", 0, [1200, 700])]
+  on_111 = List.filled_by(3, n => drive("C{n}", 0, [800, 400]).named("111"))
+  unnamed = x().named(none)
+  expect warning(on_111[..2] + [unnamed], "fork") == after("Town", 2, 2)
+  expect warning(on_46 + on_111[..2] + [unnamed], "fork") == after("Market", 2, 2)
+  expect warning(on_46 + on_111 + [unnamed], "fork") == after("Town", 3, 3)
+  expect warning([on_46[0], on_111[0], unnamed], "fork") is none
+}
+
+test "on a route that calls at a stop twice, the warning is for the next call" {
+  turning = ["A", "B"].map(plate => drive(plate, 0, [2400, 2000]))
+  drives = (turning + [x()]).map(each_drive => each_drive.named("9"))
+  var morning = Morning.new(drives, Network.new(town.stops(), [town.loop_route()]))
+  expect morning.warning("market", 1060) is none
+  expect morning.warning("market", 1070) == after("Fork", 2, 2)
+}
+
+test "a turn stays behind when a tracker that lags has the minibus before it" {
+  lagging = Drive { plate: "X", start: 1185, places: [1500, 1600, 1700], feed: 1 }
+  var morning = Morning.new([a(), b(), drive("X", 1000, [2200]), lagging])
+  expect morning.warning("estate", 1205) is none
+}
