@@ -1,3 +1,4 @@
+import ./board { Arrival }
 import ./town { outbound, report, second }
 
 // Each entry is a second, a place and a feed. A report arrives as soon as it's made.
@@ -89,4 +90,29 @@ test "a late report isn't one of the two that show a turn, and doesn't come betw
   expect fleet.turns() == []
   fleet.accept(report("KDA1", 30, 1600), 0, second(30))
   expect fleet.turns() == [2000]
+}
+
+type Number = Int where 1 <= it <= 3
+type Hop = Int where -300 <= it <= 300
+type Hops = List<(Number, Hop)> where it.size <= 60
+
+test "warnings add, hide, reorder and change no row" (hops: Hops) {
+  var fleet = Fleet.new(town.new()), places = [0, 20, 500, 900]
+  for plate in ["KDB1", "KDB2"] {
+    for step, east in [1500, 1700, 1400, 1300] {
+      fleet.accept(report(plate, step * 10 - 40, east), 0, second(step * 10 - 40))
+    }
+  }
+
+  for step, (number, hop) in hops {
+    now = second(step * 10)
+    places[number] += hop
+    fleet.accept(report("KDA{number}", step * 10, places[number]), 0, now)
+    unwarned = Fleet { ..fleet, history: History.new() }
+    for stop in 0..fleet.network.stops.size {
+      rows = board.picture(fleet, stop, now, 30s).arrivals
+      expect rows.map(row => Arrival { ..row, may_turn: none })
+        == board.picture(unwarned, stop, now, 30s).arrivals
+    }
+  }
 }

@@ -261,6 +261,28 @@ test "feeds and displays that act at once see each minibus once" {
   })
 }
 
+test "two turns that feeds report at once count once each" {
+  with_keeper(() => {
+    drive("metro", "KDA1", [1300, 1500, 1200])
+    drive("citi", "KDB2", [1300, 1500, 1200])
+    drive("metro", "KDC3", [20])
+    _ = simulate(
+      only: [],
+      () => tasks.all(
+        () => send("metro", line("KDA1", 1100) + line("KDB2", 1100)),
+        () => send("citi", line("KDB2", 1100)),
+        () => pictures("early", "fork\n"),
+      ),
+    )
+
+    // Citi's report was late if Metro's came first.
+    drive("citi", "KDB2", [1000])
+    [picture] = pictures("display", "fork\n") else panic("expected one picture")
+    expect picture.arrivals.map(row => row.may_turn)
+      == [board.Warning { after: "Market", turned: 2, of: 2 }]
+  })
+}
+
 test "a display that stops reading is dropped, and holds up no other" {
   with_keeper(["--refresh", "1s"], () => {
     send("metro", List.filled_by(200, n => line("KDA{n}", 10)).join(""), 1s)

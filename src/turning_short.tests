@@ -165,3 +165,96 @@ test "a turn stays behind when a tracker that lags has the minibus before it" {
   var morning = Morning.new([a(), b(), drive("X", 1000, [2200]), lagging])
   expect morning.warning("estate", 1205) is none
 }
+
+// A crew drives out to a place, and then turns back or goes silent. A second tracker may follow it,
+// some seconds behind and some metres out.
+type Crew = Int where 0 <= it <= 12
+type Hundreds = Int where 7 <= it <= 29
+type Lag = Int where 1 <= it <= 29
+type Offset = Int where -40 <= it <= 40
+type Rest = Int where 0 <= it <= 600
+type Shift { crew: Crew, out_to: Hundreds, turns: Bool, tracker: (Lag, Offset)?, rest: Rest }
+type Shifts = List<Shift> where it.size <= 20
+
+// What really came of a crew at a stop, and the second by which the ticket's rules can tell.
+data Fact { crew: Int, stop: Int, turned_at: Int?, second: Int }
+
+// Town, Market, Fork and Estate, and the places from which they're reached.
+const stop_names = ["Town", "Market", "Fork", "Estate"]
+const reached_from = [0, 880, 1880, 2780]
+
+fn Shift.facts(self, start: Int) -> List<Fact> {
+  place = @out_to * 100
+  var facts = List<Fact>()
+  for stop in 1..=3 {
+    if place >= reached_from[stop] {
+      steps = (reached_from[stop] - 400).ceil_div(100)
+      facts.push(Fact { crew: @crew, stop, turned_at: none, second: start + steps * 10 })
+    } else if @turns {
+      facts.push(Fact { crew: @crew, stop, turned_at: place, second: start + @out_to * 10 })
+    }
+  }
+
+  facts
+}
+
+// A slow model of the warning for a minibus at `east`, from all that has ever happened.
+fn true_warning(facts: [Fact], stop: Int, east: Int, now: Int) -> Warning? {
+  var latest = List<Fact>()
+  for _, fact in reverse facts {
+    if fact.stop == stop and latest.all(later => later.crew != fact.crew) { latest.push(fact) }
+  }
+
+  kept = latest.first_items(10).filter(fact => now - fact.second <= 3600)
+  places = kept.filter_map(fact => fact.turned_at).filter(place => east <= place + 100).sorted()
+  [earliest, _, ..] = places else return none
+  name = stop_names[reached_from.count(from => from <= earliest) - 1]
+  after(name, places.size, places.size + kept.count(fact => fact.turned_at is none))
+}
+
+fn check_shifts(shifts: [Shift]) {
+  var drives = List<Drive>(), facts = List<Fact>(), now = 0
+  for index, shift in shifts {
+    // A crew that goes out again soon takes long enough to be matched afresh.
+    if shifts[..index].last_items(2).any(earlier => earlier.crew == shift.crew) { now += 200 }
+    var trip = drive("K{shift.crew}", now, [shift.out_to * 100])
+    if shift.turns {
+      trip.places += List.filled_by(4, n => shift.out_to * 100 - (n + 1) * 120)
+    }
+
+    drives.push(trip)
+    if shift.tracker is some((lag, offset)) {
+      places = trip.places.map(east => east + offset)
+      drives.push(Drive { ..trip, start: now + lag, places, feed: 1 })
+    }
+
+    facts += shift.facts(now)
+    now += trip.places.size * 10 + 60 + shift.rest
+  }
+
+  // X drives the whole route, while Y loads for the way back, on which nobody has turned.
+  route = List.filled_by(24, n => 350 + n * 100)
+  drives.push(Drive { plate: "X", start: now, places: route })
+  drives.push(Drive { plate: "Y", start: now, places: List.filled(24, 3000) })
+  var morning = Morning.new(drives)
+  for step in 1..route.size {
+    (at, east) = (now + step * 10, route[step])
+    for stop, id in ["town", "market", "fork", "estate"] {
+      rows = morning.picture(id, at).arrivals
+      expect rows.first_where(row => row.plate == "Y")?.may_turn == none
+      if east < stop * 1000 {
+        expect morning.warning(id, at) == true_warning(facts, stop, east, at)
+      }
+    }
+  }
+}
+
+test "with a second tracker that lags, the warnings tell what crews really did" (shifts: Shifts) {
+  check_shifts(shifts)
+}
+
+test "the same holds on a morning that's busier than a stop remembers" (tracker: (Lag, Offset)?) {
+  check_shifts(List.filled_by(20, n => {
+    Shift { crew: n % 13, out_to: 7 + n * 7 % 23, turns: n % 5 != 0, tracker, rest: 0 }
+  }))
+}
