@@ -25,6 +25,8 @@ pub fn Retreats.new() -> Retreats { Retreats {} }
 
 // Takes in all the journeys that a minibus was on, when it has lost them at once.
 pub fn Retreats.begin(edit self, network: Network, lost: [Journey], time: Moment) {
+  proved require every journey in lost { journey.route < network.routes.size }
+
   if lost.any(journey => is_usual_turn(network.routes[journey.route], journey.furthest)) { return }
   for Journey { route, furthest, track, .. } in lost {
     var accounts = Map<Size, Account>()
@@ -48,6 +50,8 @@ pub fn Retreats.observe(
   places: Places,
   witness: Witness,
 ) -> List<Outcome> {
+  proved require every route, _ in places { route < network.routes.size }
+
   var outcomes = List<Outcome>()
   for waiting in replace(edit @open, []) {
     if witness.time - waiting.lost_at > retreat_within { continue }
@@ -65,6 +69,8 @@ pub fn Retreats.observe(
 // Takes in a report's places on the route, and returns whether it's its feed's second in a row
 // that's far behind.
 fn Retreat.is_confirmed_by(edit self, feed: Size, along: [Metres]) -> Bool {
+  claim if result { along.size > 0 }
+
   nearest = along.min_by(metres => (metres - @place).abs())
 
   // A feed that lags has yet to show the minibus coming up to the turn. But one that finds it

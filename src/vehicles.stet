@@ -186,6 +186,7 @@ pub data Findings { laps: List<Lap>, outcomes: List<Outcome> }
 
 // Takes in the next fix, which mustn't be older than the last.
 pub fn Vehicle.observe(edit self, network: Network, fix: Fix) -> Findings {
+  proved require every found in @matches { found.route < network.routes.size }
   claim @last == fix
   claim if (old self).belongs_to(network) { @belongs_to(network) }
   claim @keeps_stay(old @stay, network)
@@ -213,6 +214,10 @@ pub fn Vehicle.observe(edit self, network: Network, fix: Fix) -> Findings {
 }
 
 fn Vehicle.journeys(self) -> List<Journey> {
+  claim every journey in result {
+    any found in @matches { found.route == journey.route }
+  }
+
   if @activity is :loading(_) { return [] }
   var journeys = List<Journey>()
   for found in @matches {
@@ -235,6 +240,9 @@ fn Vehicle.settle(
   places: Places,
   take journeys: List<Journey>,
 ) -> List<Outcome> {
+  proved require every journey in journeys { journey.route < network.routes.size }
+  proved require every route, _ in places { route < network.routes.size }
+
   var outcomes = List<Outcome>()
   for edit journey in journeys {
     outcomes += journey.drive_on(network.routes[journey.route], @runs_on(journey.route))
