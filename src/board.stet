@@ -7,6 +7,7 @@ import ./network { Network, Route }
 import ./reports { Plate }
 import ./travel_times { Span }
 import ./vehicles { Match, Vehicle }
+import ./warnings { Entry, Tally }
 
 // One message to a display. It replaces all earlier ones, and is void after `expires_at`.
 pub data Picture is Json {
@@ -82,6 +83,45 @@ spec fn is_matched_to(service: Service, vehicle: Vehicle, network: Network) -> B
   }
 }
 
+// What's remembered at the minibus's next call at the stop, on one of its routes.
+spec fn remembered(fleet: Fleet, vehicle: Vehicle, found: Match, stop: Size) -> [Entry] {
+  route = fleet.network.routes.get(found.route) else return []
+  call = route.next_call(stop, vehicle.reached(found)) else return []
+  fleet.history.at(found.route, call)
+}
+
+spec fn turns_ahead(fleet: Fleet, vehicle: Vehicle, found: Match, stop: Size, now: Moment) -> Int {
+  remembered(fleet, vehicle, found, stop).count(entry => entry.warns(vehicle.reached(found), now))
+}
+
+// There's a warning exactly when one of the minibus's routes has two turns that it hasn't left
+// behind, and its numbers are those of a route that has the most.
+spec fn is_fair(
+  may_turn: Warning?,
+  matches: [Match],
+  fleet: Fleet,
+  vehicle: Vehicle,
+  stop: Size,
+  now: Moment,
+) -> Bool {
+  (every found in matches {
+    turns_ahead(fleet, vehicle, found, stop, now) <= (may_turn?.turned else 1)
+  })
+    and if may_turn is some(shown) {
+      shown.turned >= 2 and any found in matches {
+        shown.turned == turns_ahead(fleet, vehicle, found, stop, now)
+          and shown.of
+            == shown.turned
+              + remembered(fleet, vehicle, found, stop).count(entry => entry.reassures(now))
+      }
+    }
+}
+
+pub spec fn is_fairly_warned(listed: Arrival, fleet: Fleet, stop: Size, now: Moment) -> Bool {
+  fleet.vehicles.get(listed.plate) is some(vehicle)
+    and is_fair(listed.may_turn, vehicle.matches, fleet, vehicle, stop, now)
+}
+
 // Returns what the stop with this index should show now.
 pub fn picture(fleet: Fleet, stop: Size, now: Moment, lifetime: Duration) -> Picture {
   require stop < fleet.network.stops.size
@@ -92,6 +132,7 @@ pub fn picture(fleet: Fleet, stop: Size, now: Moment, lifetime: Duration) -> Pic
 
   // All that's listed is true, and no minibus that's due is left out.
   claim every listed in result.arrivals { is_honest(listed, fleet, stop, now) }
+  claim every listed in result.arrivals { is_fairly_warned(listed, fleet, stop, now) }
   claim every plate, vehicle in fleet.vehicles {
     if is_due(fleet.network, vehicle, stop, now) {
       result.arrivals.any(listed => listed.plate == plate)
@@ -120,6 +161,9 @@ fn arrival(fleet: Fleet, plate: Plate, vehicle: Vehicle, stop: Size, now: Moment
   }
 
   claim if result is some(listed) { describes(listed, vehicle, fleet.network) }
+  claim if result is some(listed) {
+    is_fair(listed.may_turn, vehicle.matches, fleet, vehicle, stop, now)
+  }
 
   network = fleet.network
   if not reports.is_fresh(vehicle.last.time, now) { return none }
@@ -147,15 +191,37 @@ fn arrival(fleet: Fleet, plate: Plate, vehicle: Vehicle, stop: Size, now: Moment
 // Of its routes' warnings, this is the one with the most turns, or of those, the first route's.
 fn warning(fleet: Fleet, vehicle: Vehicle, stop: Size, now: Moment) -> Warning? {
   proved require every found in vehicle.matches { has_ahead(fleet.network, vehicle, found, stop) }
+  claim is_fair(result, vehicle.matches, fleet, vehicle, stop, now)
 
-  tallies = vehicle.matches.filter_map(found => {
-    call = call_at(fleet.network, vehicle, found, stop)
-    (found.route, try fleet.history.warning(found.route, call, vehicle.reached(found), now))
-  })
+  var best: Warning? = none, best_route = 0
+  for at, found in vehicle.matches {
+    invariant is_fair(best, vehicle.matches[..at], fleet, vehicle, stop, now)
 
-  (route, tally) = try tallies.min_by(((index, counted)) => (-counted.turned, index))
-  after = fleet.network.last_reached(route, tally.earliest)
-  Warning { after, turned: tally.turned, of: tally.of }
+    Tally { turned, of, earliest } = tally(fleet, vehicle, found, stop, now) else continue
+    if best is some(rival)
+        and (turned < rival.turned or (turned == rival.turned and found.route >= best_route)) {
+      continue
+    }
+
+    best = Warning { after: fleet.network.last_reached(found.route, earliest), turned, of }
+    best_route = found.route
+  }
+
+  best
+}
+
+fn tally(fleet: Fleet, vehicle: Vehicle, found: Match, stop: Size, now: Moment) -> Tally? {
+  proved require has_ahead(fleet.network, vehicle, found, stop)
+  claim (result is not none) == (turns_ahead(fleet, vehicle, found, stop, now) >= 2)
+  claim if result is some(counted) {
+    counted.turned == turns_ahead(fleet, vehicle, found, stop, now)
+      and counted.of
+        == counted.turned
+          + remembered(fleet, vehicle, found, stop).count(entry => entry.reassures(now))
+  }
+
+  call = call_at(fleet.network, vehicle, found, stop)
+  fleet.history.warning(found.route, call, vehicle.reached(found), now)
 }
 
 // A minibus that could be serving several routes is promised only to the stops on all of them.

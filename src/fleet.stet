@@ -78,6 +78,7 @@ pub spec fn Fleet.has_left_in_place(self, plate: Plate, before: Fleet) -> Bool {
   @vehicles.get(plate) is some(vehicle)
     and before.vehicles.get(plate) is some(earlier)
     and vehicle.differs_only_in_signs(earlier)
+    and identical(@history, before.history)
 }
 
 // Whether the report's minibus has moved on to it, from the state that it had before.

@@ -33,6 +33,7 @@ pub fn State.picture(self, stop_id: Str, now: Moment, lifetime: Duration) -> Pic
   claim if result is some(shown) {
     @fleet.network.find_stop(stop_id) is some(stop)
       and every listed in shown.arrivals { board.is_honest(listed, @fleet, stop, now) }
+      and every listed in shown.arrivals { board.is_fairly_warned(listed, @fleet, stop, now) }
       and every plate, vehicle in @fleet.vehicles {
         if board.is_due(@fleet.network, vehicle, stop, now) {
           shown.arrivals.any(listed => listed.plate == plate)

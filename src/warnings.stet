@@ -22,6 +22,10 @@ pub data Tally { turned: Int, of: Int, earliest: Metres }
 
 // Each list is for a route and a call's distance along it, and ends with the entry settled last.
 pub type History { by_call: Map<(Size, Metres), List<Entry>> = Map() }
+  // No minibus is remembered twice at one call.
+  claim every _, entries in @by_call {
+    entries.size <= 10 and every plate: Plate { entries.count(entry => entry.plate == plate) <= 1 }
+  }
 
 pub fn History.new() -> History { History {} }
 
@@ -30,14 +34,49 @@ pub fn History.at(self, route: Size, call: Metres) -> [Entry] {
 }
 
 pub fn History.record(edit self, plate: Plate, outcome: Outcome, settled: Moment) {
+  // It replaces the plate's old outcome, and pushes out only the one that was settled first.
+  claim @at(outcome.route, outcome.call)
+    == (
+      (old self).at(outcome.route, outcome.call).filter(entry => entry.plate != plate)
+        + [Entry { plate, turned_at: outcome.turned_at, settled }]
+    ).last_items(10)
+  claim every route: Size, call: Metres {
+    (route == outcome.route and call == outcome.call)
+      or @at(route, call) == (old self).at(route, call)
+  }
+
   edit entries = @by_call.get_or_insert((outcome.route, outcome.call), [])
   entries.retain(entry => entry.plate != plate)
   entries.push(Entry { plate, turned_at: outcome.turned_at, settled })
   if entries.size > outcomes_kept { entries.remove(0) }
 }
 
+// Whether it's a turn of the last hour, and isn't over 100 m behind a minibus that has come this
+// far.
+pub spec fn Entry.warns(self, progress: Int, now: Moment) -> Bool {
+  now - 1h <= @settled <= now + 1h and @turned_at is some(place) and progress <= place + 100
+}
+
+pub spec fn Entry.reassures(self, now: Moment) -> Bool {
+  now - 1h <= @settled <= now + 1h and @turned_at is none
+}
+
 // Returns what a call should be warned of, for a minibus that has come `progress` metres.
 pub fn History.warning(self, route: Size, call: Metres, progress: Metres, now: Moment) -> Tally? {
+  spec known = @at(route, call)
+  claim (result is not none) == (known.count(entry => entry.warns(progress, now)) >= 2)
+  claim if result is some(tally) {
+    tally.turned == known.count(entry => entry.warns(progress, now))
+      and tally.of == tally.turned + known.count(entry => entry.reassures(now))
+  }
+
+  // One minibus alone never causes a warning.
+  claim every plate: Plate {
+    if result is not none {
+      known.any(entry => entry.plate != plate and entry.warns(progress, now))
+    }
+  }
+
   entries = @at(route, call)
   turned = entries.count(entry => entry.turn_ahead(progress, now) is not none)
   if turned < least_turns { return none }
