@@ -1,4 +1,5 @@
 // All the minibuses that the feeds have reported, and what their trips have taught.
+import ./geometry { Metres }
 import ./network { Network }
 import ./reports { Plate, Report }
 import ./travel_times { TravelTimes }
@@ -103,6 +104,13 @@ pub fn Fleet.accept(edit self, report: Report, feed: Size, now: Moment) {
 
   claim @has_accepted(report, feed, old self)
   claim if (old self).is_late(report, now) { @has_left_in_place(report.plate, old self) }
+
+  // Whichever feed it's from, its outcomes go under its own plate.
+  claim every route: Size, call: Metres {
+    every entry in @history.at(route, call) {
+      entry.plate == report.plate or (old @history).at(route, call).has(entry)
+    }
+  }
 
   point = @network.plane.point(report.lat, report.lon)
   fix = Fix { time: report.time, point, feed, route: report.route }
