@@ -4,6 +4,12 @@
 - **Should reaching a stop on one route clear a turn on another?** Outcomes are kept call by call, so
   rule 11's "latest outcome" is taken to be the one at that call. A minibus that turned short of Fork
   on route 111, and has since reached Fork on route 46, still counts in 111's warning there.
+- **Should a turn need a longer trip before it?** One wild position, 100 m or more backward, matches
+  a minibus to the way home. It then drives on, which counts as turning short on the way home. Two
+  such minibuses within an hour warn that route's stops, though nobody turned.
+- **Should entering the last stop's loading area count as reaching it?** Distances are along the
+  route, so a minibus that's last on the road over 220 m out, and next in a yard beside it, hasn't
+  reached the stop. If it drives back past that place within 5 minutes, it has turned short.
 
 ## Rules that must always hold
 1. A minibus appears only once on a display, however many feeds report it.

@@ -103,12 +103,20 @@ by a report that's newer than the minibus's last, and isn't of a new plate from 
 - **Made-up plates.** However many other plates the other feeds report, a minibus stays in the
   pictures that it's in, and its own feed's newer report of it is still taken. So is a first report,
   if that feed isn't at its own limit.
+- **Warnings.** A row has one exactly when, on one of its routes, its minibus's next call at the stop
+  remembers two turns of the last hour that it isn't over 100 m beyond. `turned` and `of` are the
+  counts of a route that has the most such turns.
+- **One minibus, one outcome.** A call remembers at most 10 outcomes, and no plate twice, so one
+  minibus alone causes no warning. A report's outcomes go under its own plate, and recording one
+  replaces that plate's old one at that call. Which outcomes a report settles is only tested.
 - At most 50,000 of the remembered minibuses were first reported by any one feed.
 - A report of latitude 0, longitude 0 never reaches the keeper.
+- A line that's accepted has at most 32 letters and digits in its plate, and 200 bytes in its route.
 - No plate is listed twice, and a plate is read as its letters and digits, in capitals.
 - A minibus is listed exactly when its last report is at most 90 s old (or 15 s ahead), it isn't
   parked, it's matched, and on each route that it's matched to, the stop is ahead of all the
-  feeds' remembered positions. It has a countdown exactly when it's also classed as moving.
+  feeds' remembered positions. It has a countdown exactly when it's also classed as moving. Warnings
+  have no part in either.
 - A report changes no other minibus's position or routes, and is lost only if its own has one that's
   at least as new, or its plate is new and its feed already has those 50,000.
 - A picture expires at the time it's made plus the lifetime that it's given.
@@ -127,9 +135,11 @@ Where the proofs stop:
 ## What's only tested
 All that the proofs stop at, and everything else: reading reports, that a lagging tracker doesn't
 make a minibus flicker or undo a turn, which route name counts, that a silence counts toward
-parking, that a through minibus keeps its route, learning travel times, the ranges, refreshes,
-reconnecting, and that a broken feed or a stuck or noisy display holds up no other. It has all been
-tried on simulated traffic, and not on real traces.
+parking, that a through minibus keeps its route, learning travel times, the ranges, noticing that a
+minibus has reached a stop or turned short, a warning's `after` and which route wins a tie, that a
+warning changes no row's order or minutes, refreshes, reconnecting, and that a broken feed or a stuck
+or noisy display holds up no other. It has all been tried on simulated traffic, and not on real
+traces.
 
 Every index and sum in the program's own code is proved safe, except that a feed's count of skipped
 lines is checked at run time to fit in 64 bits. The proof doesn't cover the libraries for sockets,
@@ -138,6 +148,7 @@ options and writing JSON.
 src/passengers.tests and src/traffic.tests check the displays against where minibuses really are,
 the second with GPS error, a tracker that lags by up to 30 s, and a route that uses a road twice.
 src/real_feeds.tests tries trackers that lose their fix, go quiet or run late.
+src/turning_short.tests checks the warnings against what crews really did.
 src/main.tests runs the whole program on a simulated network, and test/city.py runs the built one
-with 10,000 minibuses, 300 routes and 800 displays. test/flood.py floods it from displays, and
-test/plates.py with 300,000 made-up plates.
+with 10,000 minibuses, 300 routes and 800 displays. test/flood.py floods it from displays,
+test/plates.py with 300,000 made-up plates, and test/turns.py with 50,000 minibuses that turn short.
