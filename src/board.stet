@@ -98,17 +98,16 @@ spec fn turns_ahead(fleet: Fleet, vehicle: Vehicle, found: Match, stop: Size, no
 // behind, and its numbers are those of a route that has the most.
 spec fn is_fair(
   may_turn: Warning?,
-  matches: [Match],
   fleet: Fleet,
   vehicle: Vehicle,
   stop: Size,
   now: Moment,
 ) -> Bool {
-  (every found in matches {
+  (every found in vehicle.matches {
     turns_ahead(fleet, vehicle, found, stop, now) <= (may_turn?.turned else 1)
   })
     and if may_turn is some(shown) {
-      shown.turned >= 2 and any found in matches {
+      shown.turned >= 2 and any found in vehicle.matches {
         shown.turned == turns_ahead(fleet, vehicle, found, stop, now)
           and shown.of
             == shown.turned
@@ -119,7 +118,7 @@ spec fn is_fair(
 
 pub spec fn is_fairly_warned(listed: Arrival, fleet: Fleet, stop: Size, now: Moment) -> Bool {
   fleet.vehicles.get(listed.plate) is some(vehicle)
-    and is_fair(listed.may_turn, vehicle.matches, fleet, vehicle, stop, now)
+    and is_fair(listed.may_turn, fleet, vehicle, stop, now)
 }
 
 // Returns what the stop with this index should show now.
@@ -161,9 +160,7 @@ fn arrival(fleet: Fleet, plate: Plate, vehicle: Vehicle, stop: Size, now: Moment
   }
 
   claim if result is some(listed) { describes(listed, vehicle, fleet.network) }
-  claim if result is some(listed) {
-    is_fair(listed.may_turn, vehicle.matches, fleet, vehicle, stop, now)
-  }
+  claim if result is some(listed) { is_fair(listed.may_turn, fleet, vehicle, stop, now) }
 
   network = fleet.network
   if not reports.is_fresh(vehicle.last.time, now) { return none }
@@ -191,12 +188,10 @@ fn arrival(fleet: Fleet, plate: Plate, vehicle: Vehicle, stop: Size, now: Moment
 // Of its routes' warnings, this is the one with the most turns, or of those, the first route's.
 fn warning(fleet: Fleet, vehicle: Vehicle, stop: Size, now: Moment) -> Warning? {
   proved require every found in vehicle.matches { has_ahead(fleet.network, vehicle, found, stop) }
-  claim is_fair(result, vehicle.matches, fleet, vehicle, stop, now)
+  claim is_fair(result, fleet, vehicle, stop, now)
 
   var best: Warning? = none, best_route = 0
-  for at, found in vehicle.matches {
-    invariant is_fair(best, vehicle.matches[..at], fleet, vehicle, stop, now)
-
+  for found in vehicle.matches {
     Tally { turned, of, earliest } = tally(fleet, vehicle, found, stop, now) else continue
     if best is some(rival)
         and (turned < rival.turned or (turned == rival.turned and found.route >= best_route)) {
