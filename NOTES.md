@@ -1,9 +1,9 @@
 # Notes
 
 ## Open questions
-- **Should reaching a stop on one route clear a turn on another?** Outcomes are kept call by call, so
-  rule 11's "latest outcome" is taken to be the one at that call. A minibus that turned short of Fork
-  on route 111, and has since reached Fork on route 46, still counts in 111's warning there.
+- **Should reaching a stop on one route clear a turn on another?** Outcomes are kept call by call,
+  so rule 11's "latest outcome" is taken to be the one at that call. A minibus that turned short of
+  Fork on route 111, and has since reached Fork on route 46, still counts in 111's warning there.
 - **Should a turn need a longer trip before it?** One wild position, 100 m or more backward, matches
   a minibus to the way home. It then drives on, which counts as turning short on the way home. Two
   such minibuses within an hour warn that route's stops, though nobody turned.
@@ -65,17 +65,17 @@ Route names
 - If a feed names a route, the minibus is shown only on routes of that name.
 - A feed's word is the name, or lack of one, in its own newest report, even if another feed has a
   report as new or newer. Being matched afresh doesn't end it.
-- Of the feeds' names, the latest-dated wins, and on a tie, the first heard. If that feed then leaves
-  its name out, the next one wins.
+- Of the feeds' names, the latest-dated wins, and on a tie, the first heard. If that feed then
+  leaves its name out, the next one wins.
 - A name lapses 90 s after its own report's time. That, and a late report's word, show at the
   minibus's next newer report.
 - Stops are passed route by route. A name, late or not, can list a minibus at a stop that it has
   driven by only if that's still ahead on the named route, or is the terminus that it's loading at.
 
 Standing
-- A minibus that stays within 40 m for a minute is standing. It's `waiting` if a stop is within 60 m,
-  and otherwise `held_up`. After an hour it's parked, and isn't shown. Feeds needn't agree on where
-  it stands, but a place stops counting 90 s after the minibus was last seen there.
+- A minibus that stays within 40 m for a minute is standing. It's `waiting` if a stop is within 60
+  m, and otherwise `held_up`. After an hour it's parked, and isn't shown. Feeds needn't agree on
+  where it stands, but a place stops counting 90 s after the minibus was last seen there.
 - A minibus is remembered for 35 minutes from its newest report's time, and forgotten within a
   minute of that. If it reports after over 3 minutes' silence, within 40 m of its last position or
   of where it was standing, it has stood there throughout, which counts toward the hour.

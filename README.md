@@ -47,8 +47,8 @@ of JSON at once and at each refresh. Each replaces the last, and the display has
 
 Arrivals come nearest first. NOTES.md has the exact distances and times.
 
-**A warning** says that minibuses have lately been turning back before this stop. A row of any status
-can have one, and other rows have no such field. It changes nothing else in the message.
+**A warning** says that minibuses have lately been turning back before this stop. A row of any
+status can have one, and other rows have no such field. It changes nothing else in the message.
 
     "may_turn":{"after":"Fork","turned":2,"of":3}
 
@@ -77,8 +77,8 @@ These aren't learned:
   noticed one report late.
 - Trackers that are over 500 m apart, or stuck, can hide a minibus or show it in the wrong place.
 - Wild positions that look like a departure or a turn are taken for one.
-- A made-up minibus on a real road is taken for a real one. It's listed, it can push real ones out of
-  `--rows`, and it can cause a warning or crowd one out.
+- A made-up minibus on a real road is taken for a real one. Such minibuses are listed, can push real
+  ones out of `--rows`, and can cause a warning or crowd one out.
 
 ## What's proved
 These lead from the reports that the keeper takes in to the picture that it makes for a stop, for
@@ -103,9 +103,9 @@ by a report that's newer than the minibus's last, and isn't of a new plate from 
 - **Made-up plates.** However many other plates the other feeds report, a minibus stays in the
   pictures that it's in, and its own feed's newer report of it is still taken. So is a first report,
   if that feed isn't at its own limit.
-- **Warnings.** A row has one exactly when, on one of its routes, its minibus's next call at the stop
-  remembers two turns of the last hour that it isn't over 100 m beyond. `turned` and `of` are the
-  counts of a route that has the most such turns.
+- **Warnings.** A row has one exactly when, on one of its routes, its minibus's next call at the
+  stop remembers two turns of the last hour that it isn't over 100 m beyond. `turned` and `of` are
+  the counts of a route that has the most such turns.
 - **One minibus, one outcome.** A call remembers at most 10 outcomes, and no plate twice, so one
   minibus alone causes no warning. A report's outcomes go under its own plate, and recording one
   replaces that plate's old one at that call. Which outcomes a report settles is only tested.
@@ -137,9 +137,9 @@ All that the proofs stop at, and everything else: reading reports, that a laggin
 make a minibus flicker or undo a turn, which route name counts, that a silence counts toward
 parking, that a through minibus keeps its route, learning travel times, the ranges, noticing that a
 minibus has reached a stop or turned short, a warning's `after` and which route wins a tie, that a
-warning changes no row's order or minutes, refreshes, reconnecting, and that a broken feed or a stuck
-or noisy display holds up no other. It has all been tried on simulated traffic, and not on real
-traces.
+warning changes no row's order or minutes, refreshes, reconnecting, and that a broken feed or a
+stuck or noisy display holds up no other. It has all been tried on simulated traffic, and not on
+real traces.
 
 Every index and sum in the program's own code is proved safe, except that a feed's count of skipped
 lines is checked at run time to fit in 64 bits. The proof doesn't cover the libraries for sockets,

@@ -58,8 +58,8 @@ keeper = subprocess.Popen(
 )
 try:
     turning, loading = (server.accept()[0].makefile("wb") for server in servers)
-    for feed, lines in (turning, reports("T", [1300, 1500, 1200, 1100])), (loading, reports("L", [20])):
-        feed.writelines(lines)
+    for feed, letter, places in (turning, "T", [1300, 1500, 1200, 1100]), (loading, "L", [20]):
+        feed.writelines(reports(letter, places))
         feed.flush()
 
     wait_for_warning("fork", {"after": "market", "turned": 10, "of": 10})
