@@ -105,7 +105,8 @@ by a report that's newer than the minibus's last, and isn't of a new plate from 
   if that feed isn't at its own limit.
 - **Warnings.** A row has one exactly when, on one of its routes, its minibus's next call at the
   stop remembers two turns of the last hour that it isn't over 100 m beyond. `turned` and `of` are
-  the counts of a route that has the most such turns.
+  the counts of a route that has the most such turns. Which of two calls at one stop is the next is
+  only tested.
 - **One minibus, one outcome.** A call remembers at most 10 outcomes, and no plate twice, so one
   minibus alone causes no warning. A report's outcomes go under its own plate, and recording one
   replaces that plate's old one at that call. Which outcomes a report settles is only tested.
