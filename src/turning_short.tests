@@ -9,17 +9,22 @@ import ./town { second }
 // A minibus reports from each of its places, 10 s apart.
 data Drive { plate: Plate, start: Int, places: List<Int>, name: Text? = "46", feed: Size = 0 }
 
-// It goes from 400 m to each of these places in turn, at 100 m a report.
-fn drive(plate: Plate, start: Int, ends: [Int]) -> Drive {
-  var places: List<Int> = [400], east = 400
+// Returns the places from this one to each of those in turn, a step apart.
+fn path(from: Int, ends: [Int], step: Int = 100) -> List<Int> {
+  var places: List<Int> = [from], east = from
   for end in ends {
     while east != end {
-      east += (end - east).clamp(-100, 100)
+      east += (end - east).clamp(-step, step)
       places.push(east)
     }
   }
 
-  Drive { plate, start, places }
+  places
+}
+
+// It goes from 400 m to each of these places in turn, at 100 m a report.
+fn drive(plate: Plate, start: Int, ends: [Int]) -> Drive {
+  Drive { plate, start, places: path(400, ends) }
 }
 
 fn a() -> Drive { drive("A", 0, [2000, 1500]) }
@@ -164,6 +169,57 @@ test "a turn stays behind when a tracker that lags has the minibus before it" {
   lagging = Drive { plate: "X", start: 1185, places: [1500, 1600, 1700], feed: 1 }
   var morning = Morning.new([a(), b(), drive("X", 1000, [2200]), lagging])
   expect morning.warning("estate", 1205) is none
+}
+
+fn a_at(places: [Int]) -> Drive { Drive { ..a(), places: copy places } }
+
+// The same minibus's next reports.
+fn Drive.then(self, places: [Int]) -> Drive {
+  Drive { ..self, start: @start + 10 * @places.size, places: copy places }
+}
+
+// A makes these drives, and B does the same 100 s later.
+fn with_b(drives: [Drive]) -> List<Drive> {
+  drives + drives.map(first => Drive { ..first, plate: "B", start: first.start + 100 })
+}
+
+fn homeward_x() -> Drive { Drive { ..x(), places: path(2600, [300]) } }
+
+test "one wild position is no turn on the way home" {
+  driving = path(400, [2000]) + [1650] + path(2200, [3000])
+  standing = path(400, [1500]) + [1500; 6] + [1350] + [1500; 6] + path(1600, [3000])
+  var morning = Morning.new(with_b([a_at(each(driving, standing))]) + [homeward_x()])
+  row = morning.row(each("town", "market"), 1010) else panic("X isn't listed")
+  expect row.status.value is :coming(_) and row.may_turn is none
+}
+
+// Whether Estate warns X of two turns after Market. If not, it has no warning at all.
+fn warns(drives: [Drive]) -> Bool {
+  found = warning(with_b(drives) + [x()])
+  expect found is none or found == after("Market", 2, 2)
+  found is not none
+}
+
+test "a turn takes three advances" {
+  expect warns([a_at(path(1300, [1600, 1100]))])
+  expect not warns([a_at(path(1400, [1600, 1100]))])
+}
+
+test "an advance is measured from the last one" {
+  expect warns([a_at(path(1300, [1600], 50) + path(1500, [1100]))])
+  expect not warns([a_at(path(1300, [1600], 60) + path(1500, [1100]))])
+}
+
+test "the advances are counted again from a report that falls back" {
+  expect warns([a_at(path(400, [1000]) + [750] + path(1200, [1400, 900]))])
+  expect not warns([a_at(path(400, [1000]) + [750] + path(1200, [1300, 800]))])
+}
+
+test "each feed counts its own advances" {
+  (sent, counts) = each((4, true), (3, false))
+  places = path(1100, [1600, 1100])
+  first = a_at(places[..sent])
+  expect warns([first, Drive { ..first.then(places[sent..]), feed: 1 }]) == counts
 }
 
 // A crew drives out to a place, and then turns back or goes silent. A second tracker may follow it,
