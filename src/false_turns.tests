@@ -1,0 +1,131 @@
+// Looks for turns that no minibus made, on every route, after every report.
+import ./fleet { Fleet }
+import ./reports { Report }
+import ./town { degrees, inbound, outbound, second }
+
+// One minibus's reports, as the keeper takes them in.
+type Watch { fleet: Fleet = Fleet.new(town.new()), name: Text? = "46" }
+
+// Returns the routes on which this report makes a turn count.
+fn Watch.hear(edit self, at: Int, feed: Size, east: Int, north: Int = 0) -> List<Size> {
+  report = Report { ..town.report("A", at, east), lat: degrees(north), route: @name }
+  @fleet.accept(report, feed, second(at))
+  var turned_on = List<Size>()
+  for index, route in @fleet.network.routes {
+    entries = @fleet.history.at(index, route.road.length)
+    if entries.any(entry => entry.turned_at is not none and entry.settled == second(at)) {
+      turned_on.push(index)
+    }
+  }
+
+  turned_on
+}
+
+// A crew drives route 46 from end to end. Its steps, 10 s apart, repeat until it gets there.
+type Step = Int where 0 <= it <= 200
+type Steps = List<Step> where it.size <= 8
+type Lag = Int where 1 <= it <= 29
+type Crew { is_homeward: Bool, steps: Steps, second_tracker: Lag? }
+
+// Returns where it really is at each report, in metres east.
+fn Crew.places(self) -> List<Int> {
+  steps = @steps + [100]
+  var driven: List<Int> = [0]
+  while driven[driven.size - 1] < 3000 {
+    driven.push(min(driven[driven.size - 1] + steps[driven.size % steps.size], 3000))
+  }
+
+  if @is_homeward { driven.map(metres => 3000 - metres) } else { driven }
+}
+
+// How far out one position is. If there's a second tracker, it may pass that position on.
+type Error = Int where -700 <= it <= 700
+type Wild { east: Error, north: Error?, is_passed_on: Bool }
+
+// Returns the routes on which a turn ever counts, when the position at this index is wild.
+fn Crew.turns(self, wild: Wild, wild_at: Int) -> List<Size> {
+  places = @places()
+  lags: List<Int?> = [0, @second_tracker]
+  var watch = Watch {}, turned_on = List<Size>()
+  for at in 0..places.size * 10 + 30 {
+    for feed, tracker in lags {
+      lag = tracker else continue
+      if (at - lag) % 10 != 0 { continue }
+      east = places.get((at - lag) / 10) else continue
+      turned_on += if at - lag == wild_at * 10 and (feed == 0 or wild.is_passed_on) {
+        watch.hear(at, feed, east + wild.east, wild.north else 0)
+      } else {
+        watch.hear(at, feed, east)
+      }
+    }
+  }
+
+  turned_on
+}
+
+test "one wild position is no turn, unless it's 300 m ahead on the route that's being driven" (
+  crew: Crew,
+  wild: Wild,
+  wild_at: u8,
+) {
+  (driven, ahead) = if crew.is_homeward { (inbound, -wild.east) } else { (outbound, wild.east) }
+  for route in crew.turns(wild, wild_at % crew.places().size) {
+    expect route == driven and ahead >= 300
+  }
+}
+
+// A report of a minibus that's heading out, by one of three feeds.
+type Feed = Int where 0 <= it <= 2
+type Tens = Int where -9 <= it <= 12
+type Event = moves(Tens) | drives_on | is_late | is_off_road | is_back_after_silence
+type Events = List<(Feed, Event)> where it.size <= 12
+
+// A slow model. It has each feed's positions since the counts last started again.
+fn has_three_advances(positions: [List<Int>]) -> Bool {
+  positions.any(own => {
+    var advances = List<Int>()
+    for east in own {
+      if advances.last() is some(last) and east < last + 100 { continue }
+      advances.push(east)
+    }
+
+    advances.size > 3  // The first position isn't an advance.
+  })
+}
+
+test "a turn counts exactly when one feed has seen three advances" (
+  events: Events,
+  has_one_feed: Bool,
+) {
+  var watch = Watch {}, at = 0, east = 1300, last_feed = 0
+  var positions = List.filled(3, List<Int>()), furthest = [0; 3]
+  for (drawn, event) in events {
+    feed = if has_one_feed { 0 } else { drawn }
+    if event is :is_late {
+      if at > 0 { _ = watch.hear(at, feed, east - 200) }
+      continue
+    }
+
+    at += if event is :is_back_after_silence { 181 } else { 5 }
+    east += if event is :moves(tens) { tens * 10 } else { 100 }
+    _ = watch.hear(at, feed, east, if event is :is_off_road { -100 } else { 0 })
+    if event is :is_off_road | :is_back_after_silence {
+      positions = List.filled(3, List<Int>())
+      furthest = [0; 3]
+    } else if east <= furthest[feed] - 75 {
+      positions = List.filled(3, List<Int>())
+      furthest[feed] = east
+    }
+
+    if event is :is_off_road { continue }
+    positions[feed].push(east)
+    furthest[feed] = max(furthest[feed], east)
+    last_feed = feed
+  }
+
+  // Only a minibus that's matched has a route to lose.
+  if watch.fleet.vehicles.get("A")?.matches.any(found => found.route == outbound) != true { return }
+  _ = watch.hear(at + 5, last_feed, east - 300)
+  turned_on = watch.hear(at + 10, last_feed, east - 400)
+  expect turned_on.has(outbound) == has_three_advances(positions)
+}
