@@ -4,9 +4,6 @@
 - **Should reaching a stop on one route clear a turn on another?** Outcomes are kept call by call,
   so rule 11's "latest outcome" is taken to be the one at that call. A minibus that turned short of
   Fork on route 111, and has since reached Fork on route 46, still counts in 111's warning there.
-- **Should a turn need a longer trip before it?** One wild position, 100 m or more backward, matches
-  a minibus to the way home. It then drives on, which counts as turning short on the way home. Two
-  such minibuses within an hour warn that route's stops, though nobody turned.
 - **Should entering the last stop's loading area count as reaching it?** Distances are along the
   route, so a minibus that's last on the road over 220 m out, and next in a yard beside it, hasn't
   reached the stop. If it drives back past that place within 5 minutes, it has turned short.
@@ -28,6 +25,8 @@
 11. A warning never rests on a turn that the listed minibus has left over 100 m behind, or on a
     minibus whose latest outcome was to reach my stop.
 12. A warning never adds, hides or reorders a minibus, or changes its status or countdown.
+13. One wild position never makes a minibus count as turning short on a route that it wasn't
+    driving, such as the way home.
 
 ## Other rules
 Reports
@@ -103,14 +102,23 @@ Reaching a stop, and turning short (distances are along the route)
   that's first matched nearer than that has no outcome there.
 - If a minibus that isn't `loading` loses all its routes at one report, the furthest that it has
   come by then is the turn's place. So driving to the very end of a route is no turn.
-- The turn counts, on each of those routes, once two reports in a row from one feed put it on that
-  road at least 300 m behind the furthest that this feed had it. A late report isn't one of them.
+- It can count only on those routes along which one feed had seen three advances, before the report
+  that lost them. An advance is a report that's at least 100 m further along than that feed's last
+  advance, or else its first position. A late report plays no part.
+- All the feeds' counts on a route start again when the minibus falls back 75 m along it by any
+  feed's account, leaves its road, ends a trip or is matched afresh. That report is its feed's first
+  position, if it's on the road, and each other feed's is its next.
+- Where a route uses a road twice, each pass has its own counts. A short cut that skips more of the
+  route than the minibus could have driven is leaving its road.
+- The turn counts, on each such route, once two reports in a row from one feed put it on that road
+  at least 300 m behind the furthest that this feed had it. A late report isn't one of them.
 - A feed that lags can still raise its own furthest after the route is lost, but only as far as the
   turn's place. Where the road comes by twice, a report is on the pass that's nearest to that place.
 - The second report has to be within 5 minutes of losing the route, and earlier than one that
   matches the minibus to that route again, even as `loading`, or matches it afresh.
 - A turn counts nowhere if its place is within `terminus_metres` plus 100 m of either end of any of
-  those routes, or on a stretch that any of them uses twice, which includes the tip of a dead end.
+  the routes that were lost, whatever their advances, or on a stretch that any of them uses twice,
+  which includes the tip of a dead end.
 - Silence, or leaving the road for good, counts neither way.
 
 Warnings

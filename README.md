@@ -55,11 +55,13 @@ status can have one, and other rows have no such field. It changes nothing else 
 Here 2 of 3 minibuses turned short of this stop, the earliest of them after Fork, and the other one
 got here. Each route's stops remember the last 10 minibuses for an hour, each by its latest outcome.
 A turn is left out of both numbers once the listed minibus is over 100 m beyond its place, and it
-takes two turns to warn. A turn counts once two reports in a row from one feed have the minibus
-300 m back along the road, within 5 minutes.
+takes two turns to warn. A turn counts if one feed had seen the minibus make three advances of 100 m
+along the route, and two reports in a row from one feed then have it 300 m back, within 5 minutes.
 
 These aren't learned:
 - A minibus that goes silent, or leaves the road for good, even if it goes home by another street.
+- A real turn after fewer than three advances. They're counted again whenever the minibus falls back
+  75 m, leaves the road, ends a trip, jumps or is silent for over 3 minutes.
 - A turn within `terminus_metres` plus 100 m of either end of a route, or on a stretch that a route
   uses twice.
 - A turn after which it takes over 5 minutes to get 300 m back, such as by stopping to load, or in
@@ -76,7 +78,10 @@ These aren't learned:
 - Feeds aren't ranked. A tracker that's far behind may hide a minibus briefly, and a turn may be
   noticed one report late.
 - Trackers that are over 500 m apart, or stuck, can hide a minibus or show it in the wrong place.
-- Wild positions that look like a departure or a turn are taken for one.
+- Wild positions that look like a departure are taken for one. One that looks like a turn can
+  briefly hide a minibus, or list it as going the other way.
+- Positions alone can't always tell a wild one from a turn. Several wild positions, or one that's
+  300 m or more ahead, can still be taken for turning short.
 - A made-up minibus on a real road is taken for a real one. Such minibuses are listed, can push real
   ones out of `--rows`, and can cause a warning or crowd one out.
 

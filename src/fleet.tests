@@ -68,8 +68,13 @@ fn Fleet.turns(self) -> List<Int?> {
   @history.at(outbound, 3000).map(entry => entry.turned_at.map(place => Int(place)))
 }
 
+// Three advances, which end at this place at 10 s.
+fn driven_to(east: Int) -> List<(Int, Int, Size)> {
+  [(-20, east - 300, 0), (-10, east - 200, 0), (0, east - 100, 0), (10, east, 0)]
+}
+
 test "an outcome is dated by its report, and outlasts its minibus" {
-  var fleet = after([(0, 1000, 0), (10, 1200, 0), (20, 900, 0)])
+  var fleet = after(driven_to(1200) + [(20, 900, 0)])
   fleet.accept(report("KDA1", 30, 800), 0, second(100))
   fleet.forget_silent(second(3000))
   expect fleet.vehicles.is_empty() and fleet.turns() == [1200]
@@ -77,7 +82,7 @@ test "an outcome is dated by its report, and outlasts its minibus" {
 }
 
 test "being matched afresh calls a turn off, and is neither a turn nor an arrival" {
-  start: List<(Int, Int, Size)> = [(0, 1800, 0), (10, 2000, 0)]
+  start = driven_to(2000)
   expect after(start + [(20, 1700, 0), (200, 1600, 0)]).turns() == [2000]
   expect after(start + [(20, 1700, 0), (201, 1600, 0), (210, 1500, 0)]).turns() == []
   expect after(start + [(20, 1300, 0), (30, 1200, 0), (40, 1100, 0)]).turns() == []
@@ -85,7 +90,7 @@ test "being matched afresh calls a turn off, and is neither a turn nor an arriva
 }
 
 test "a late report isn't one of the two that show a turn, and doesn't come between them" {
-  var fleet = after([(0, 1800, 0), (10, 2000, 0), (20, 1700, 0)])
+  var fleet = after(driven_to(2000) + [(20, 1700, 0)])
   fleet.accept(report("KDA1", each(15, 20), each(1600, 2000)), 0, second(25))
   expect fleet.turns() == []
   fleet.accept(report("KDA1", 30, 1600), 0, second(30))

@@ -263,8 +263,8 @@ test "feeds and displays that act at once see each minibus once" {
 
 test "two turns that feeds report at once count once each" {
   with_keeper(() => {
-    drive("metro", "KDA1", [1300, 1500, 1200])
-    drive("citi", "KDB2", [1300, 1500, 1200])
+    drive("metro", "KDA1", [1200, 1300, 1400, 1500, 1200])
+    drive("citi", "KDB2", [1200, 1300, 1400, 1500, 1200])
     drive("metro", "KDC3", [20])
     _ = simulate(
       only: [],

@@ -29,6 +29,7 @@ pub fn Retreats.begin(edit self, network: Network, lost: [Journey], time: Moment
 
   if lost.any(journey => is_usual_turn(network.routes[journey.route], journey.furthest)) { return }
   for Journey { route, furthest, track, .. } in lost {
+    if not track.is_established() { continue }
     var accounts = Map<Size, Account>()
     for (feed, metres) in track.furthest_by_feed() { accounts[feed] = Account { furthest: metres } }
     @open.push(Retreat { route, place: furthest, lost_at: time, accounts })

@@ -15,6 +15,18 @@ const turn_metres = 75
 // When a feed is first this far behind the others, either the minibus has turned or that feed lags.
 const doubt_metres = 225
 
+// An advance takes a minibus this far beyond its last. One wild position can make an advance, and
+// so match the minibus to a route, but it can't make three.
+const advance_metres = 100
+const least_advances = 3
+
+// How many advances a feed has seen, and the place of the last, or else of its first position.
+data Advances { count: Size = 0, last: Metres } where count * advance_metres <= last
+
+fn Advances.after(self, metres: Metres) -> Advances {
+  if metres - @last >= advance_metres { Advances { count: @count + 1, last: metres } } else { self }
+}
+
 // What one feed has seen. Two trackers on one minibus can disagree by hundreds of metres, so its
 // direction is judged by comparing each with itself.
 data Trail {
@@ -23,10 +35,12 @@ data Trail {
   latest: Witness,
   is_lagging: Bool = false,
   turn: Witness? = none,  // when it saw the minibus turn, until it sees it drive forward again
+  advances: Advances?,    // none from another feed's turn until its own next position
 }
 
 fn Trail.new(mark: Mark) -> Trail {
-  Trail { start: mark.metres, furthest: mark.metres, latest: mark.witness }
+  Mark { metres, witness } = mark
+  Trail { start: metres, furthest: metres, latest: witness, advances: Advances { last: metres } }
 }
 
 pub type Track {
@@ -67,6 +81,12 @@ pub fn Track.has_turned_at(self, witness: Witness) -> Bool {
 // Whether this feed has seen the minibus drive forward since it joined the route or last turned.
 pub fn Track.has_advanced(self, feed: Size) -> Bool {
   @trails.get(feed) is some(trail) and trail.furthest - trail.start >= proof_metres
+}
+
+// Whether one feed has seen enough advances, since the minibus joined the route or last turned, to
+// be sure that it's driving this way.
+pub fn Track.is_established(self) -> Bool {
+  @trails.any((_, trail) => trail.advances is some(seen) and seen.count >= least_advances)
 }
 
 // Whether a mark shows that the minibus may have turned: it's 75 m behind the furthest that its own
@@ -118,6 +138,7 @@ pub fn Track.advance(edit self, mark: Mark) -> Bool {
   }
 
   trail.latest = witness
+  trail.advances = trail.advances?.after(metres) else Advances { last: metres }
   trail.furthest = max(trail.furthest, metres)
   @progress = max(@progress, metres)
   @trails[witness.feed] = trail
@@ -131,6 +152,7 @@ fn Track.restart(edit self, mark: Mark) {
   @progress = mark.metres
   for _, edit trail in @trails {
     trail.start = trail.furthest
+    trail.advances = none
     @progress = max(@progress, trail.furthest)
   }
 

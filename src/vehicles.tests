@@ -478,6 +478,44 @@ test "losing only some of its routes is no turn, and one that was lost earlier h
   expect trip.turns(outbound) == [(3000, 2700)] and trip.turns(to_school) == []
 }
 
+test "where several routes are lost at once, each needs its own three advances" {
+  later = Network.new(town.stops(), town.routes() + [town.route("7", ["market", "estate"])])
+  (joins_at, counts) = each((1100, false), (1000, true))
+  var trip = Trip.new(900, 0, later)
+  trip.report(joins_at)
+  trip.drive_to(1300)
+  expect trip.routes() == [outbound, to_school, 3]
+  for _ in 0..2 { trip.report(1000) }
+  expect trip.turns() == [(2000, 1300), (3000, 1300)]
+  expect trip.turns(3).is_empty() != counts
+}
+
+test "the report that loses the route isn't one of the three advances" {
+  var trip = Trip.new(1300)
+  trip.drive_to(1500)
+  trip.report(1600, route: "unheard of")
+  trip.drive_to(1100)
+  expect trip.turns() == []
+}
+
+test "the advances are counted again once a trip has ended" {
+  shuttle = town.route("7", ["market", "school"])
+  var trip = driven_to(1000, Network.new(town.stops(), town.routes() + [shuttle]))
+  (time, counts) = each((50s, true), (1m, false))
+  trip.stand(time)
+  trip.drive_to(1250)
+  trip.drive_to(800)
+  expect trip.turns().has((2000, 1250)) == counts
+}
+
+test "a tracker that's far behind doesn't start the advances again" {
+  var trip = driven_to(1700)
+  trip.report(1400, feed: 1)
+  trip.report(1800)
+  trip.drive_to(1400)
+  expect trip.turns() == [(2000, 1800), (3000, 1800)]
+}
+
 test "a turn by either end of a route counts nowhere" {
   var stops = town.stops()
   stops[town_stop].terminus_metres = 700
@@ -496,8 +534,8 @@ test "a turn by the end of one of its routes counts on none of them" {
 }
 
 test "a long last step to the end of the route, and straight back, is no turn" {
-  var trip = Trip.new(2500)
-  for east in [2700, 3000] { trip.report(east) }
+  var trip = driven_to(2700)
+  trip.report(3000)
   trip.drive_to(2000)
   expect trip.turns() == [] and trip.reached(outbound) == [3000]
 }
@@ -510,7 +548,8 @@ test "a turn on a stretch that one of its routes uses twice counts on none of th
 }
 
 test "a short cut from a loop to the way home is no turn" {
-  var trip = Trip.new(2000, 500, Network.new(town.stops(), [town.loop_route()]))
+  var trip = Trip.new(2100, 500, Network.new(town.stops(), [town.loop_route()]))
+  trip.report(2000, 500)
   for (east, north) in [(2000, 400), (2000, 300), (1850, 150), (1700, 0), (1690, 0), (1680, 0)] {
     trip.report(east, north)
   }

@@ -58,7 +58,8 @@ keeper = subprocess.Popen(
 )
 try:
     turning, loading = (server.accept()[0].makefile("wb") for server in servers)
-    for feed, letter, places in (turning, "T", [1300, 1500, 1200, 1100]), (loading, "L", [20]):
+    out_and_back = [1200, 1300, 1400, 1500, 1200, 1100]
+    for feed, letter, places in (turning, "T", out_and_back), (loading, "L", [20]):
         feed.writelines(reports(letter, places))
         feed.flush()
 
