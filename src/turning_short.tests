@@ -7,7 +7,14 @@ import ./reports { Plate, Report }
 import ./town { second }
 
 // A minibus reports from each of its places, 10 s apart.
-data Drive { plate: Plate, start: Int, places: List<Int>, name: Text? = "46", feed: Size = 0 }
+data Drive {
+  plate: Plate,
+  start: Int,
+  places: List<Int>,
+  north: Int = 0,
+  name: Text? = "46",
+  feed: Size = 0,
+}
 
 // Returns the places from this one to each of those in turn, a step apart.
 fn path(from: Int, ends: [Int], step: Int = 100) -> List<Int> {
@@ -43,10 +50,11 @@ fn Morning.new(drives: [Drive], network: Network = town.new()) -> Morning {
 // Hears the reports up to a second, and returns what a stop shows then.
 fn Morning.picture(edit self, stop_id: Str, now: Int) -> Picture {
   for at in @next_second..=now {
-    for Drive { plate, start, places, name, feed } in @drives {
+    for Drive { plate, start, places, north, name, feed } in @drives {
       if (at - start) % 10 != 0 { continue }
       east = places.get((at - start) / 10) else continue
-      @fleet.accept(Report { ..town.report(plate, at, east), route: name }, feed, second(at))
+      report = Report { ..town.report(plate, at, east), lat: town.degrees(north), route: name }
+      @fleet.accept(report, feed, second(at))
     }
   }
 
@@ -174,8 +182,8 @@ test "a turn stays behind when a tracker that lags has the minibus before it" {
 fn a_at(places: [Int]) -> Drive { Drive { ..a(), places: copy places } }
 
 // The same minibus's next reports.
-fn Drive.then(self, places: [Int]) -> Drive {
-  Drive { ..self, start: @start + 10 * @places.size, places: copy places }
+fn Drive.then(self, places: [Int], north: Int = 0) -> Drive {
+  Drive { ..self, start: @start + 10 * @places.size, places: copy places, north }
 }
 
 // A makes these drives, and B does the same 100 s later.
@@ -220,6 +228,13 @@ test "each feed counts its own advances" {
   places = path(1100, [1600, 1100])
   first = a_at(places[..sent])
   expect warns([first, Drive { ..first.then(places[sent..]), feed: 1 }]) == counts
+}
+
+test "a minibus that's seen in the last stop's yard didn't turn short" {
+  (north, expected) = each((100, none), (130, some(after("Fork", 2, 2))))
+  out = drive("A", 0, [2700])
+  yard = out.then([3000], north)
+  expect warning(with_b([out, yard, yard.then(path(2400, [2000]))]) + [x()]) == expected
 }
 
 // A crew drives out to a place, and then turns back or goes silent. A second tracker may follow it,
