@@ -1,5 +1,6 @@
 // Looks for turns that no minibus made, on every route, after every report.
 import ./fleet { Fleet }
+import ./network { Network }
 import ./reports { Report }
 import ./town { degrees, inbound, outbound, second }
 
@@ -128,4 +129,34 @@ test "a turn counts exactly when one feed has seen three advances" (
   _ = watch.hear(at + 5, last_feed, east - 300)
   turned_on = watch.hear(at + 10, last_feed, east - 400)
   expect turned_on.has(outbound) == has_three_advances(positions)
+}
+
+// A minibus leaves the road short of Estate, is seen once from near there, and drives home.
+type YardMetres = Int where 1 <= it <= 400
+type LastOnRoad = Int where 1500 <= it <= 2499
+type Across = Int where -400 <= it <= 400
+type Aside = Int where 76 <= it <= 400
+type Visit { left_at: LastOnRoad, by_side_street: Bool, east: Across, north: Aside, feed: Feed }
+
+test "a minibus that's seen in its last stop's loading area got there, whatever its size" (
+  terminus_metres: YardMetres,
+  visit: Visit,
+) {
+  var stops = town.stops()
+  stops[3].terminus_metres = terminus_metres
+  var watch = Watch { fleet: Fleet.new(Network.new(stops, town.routes())) }
+  for step in 0..=3 {
+    _ = watch.hear(step * 10, 0, visit.left_at - 300 + step * 100)
+  }
+
+  if visit.by_side_street { _ = watch.hear(40, 0, visit.left_at, -200) }
+  _ = watch.hear(100, visit.feed, 3000 + visit.east, visit.north)
+  _ = watch.hear(170, 0, visit.left_at - 300)
+  turned_on = watch.hear(180, 0, visit.left_at - 400)
+
+  got_there = visit.east.pow(2) + visit.north.pow(2) <= terminus_metres.pow(2)
+  expect turned_on == if got_there { [] } else { [outbound] }
+
+  // Being seen there isn't an outcome by itself.
+  expect watch.fleet.history.at(outbound, 3000).is_empty() == got_there
 }
