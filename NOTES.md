@@ -4,9 +4,6 @@
 - **Should reaching a stop on one route clear a turn on another?** Outcomes are kept call by call,
   so rule 11's "latest outcome" is taken to be the one at that call. A minibus that turned short of
   Fork on route 111, and has since reached Fork on route 46, still counts in 111's warning there.
-- **Should entering the last stop's loading area count as reaching it?** Distances are along the
-  route, so a minibus that's last on the road over 220 m out, and next in a yard beside it, hasn't
-  reached the stop. If it drives back past that place within 5 minutes, it has turned short.
 
 ## Rules that must always hold
 1. A minibus appears only once on a display, however many feeds report it.
@@ -119,6 +116,9 @@ Reaching a stop, and turning short (distances are along the route)
 - A turn counts nowhere if its place is within `terminus_metres` plus 100 m of either end of any of
   the routes that were lost, whatever their advances, or on a stretch that any of them uses twice,
   which includes the tip of a dead end.
+- A report within `terminus_metres` of a route's last stop, in a straight line, calls off a turn on
+  that route that doesn't count yet. That includes the report that loses the route, and the one that
+  would make the turn count, but not a late one. It adds no outcome by itself.
 - Silence, or leaving the road for good, counts neither way.
 
 Warnings

@@ -66,6 +66,8 @@ These aren't learned:
   uses twice.
 - A turn after which it takes over 5 minutes to get 300 m back, such as by stopping to load, or in
   which it jumps, is silent for over 3 minutes, or is matched to the route again.
+- A minibus that leaves the road and is then seen in its last stop's loading area. It didn't turn
+  short, but it isn't counted as getting there either.
 - Which crews turn, or at what time of day.
 - Anything from before a restart.
 

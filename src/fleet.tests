@@ -97,6 +97,13 @@ test "a late report isn't one of the two that show a turn, and doesn't come betw
   expect fleet.turns() == [2000]
 }
 
+test "a late report from the last stop calls off no turn, and nor does one after it has counted" {
+  var fleet = after(driven_to(2700) + [(20, 2400, 0), (each(15, 20), 3000, 1), (30, 2300, 0)])
+  expect fleet.turns() == [2700]
+  fleet.accept(report("KDA1", 50, 3000), 0, second(50))
+  expect fleet.turns() == [2700]
+}
+
 type Number = Int where 1 <= it <= 3
 type Hop = Int where -300 <= it <= 300
 type Hops = List<(Number, Hop)> where it.size <= 60

@@ -64,6 +64,10 @@ pub fn Route.is_at_terminus(self, point: Point) -> Bool {
   point.is_within(@terminus.terminus_metres, @terminus.point)
 }
 
+pub fn Route.is_at_destination(self, point: Point) -> Bool {
+  point.is_within(@destination.terminus_metres, @destination.point)
+}
+
 // Returns how far along the route its next call at a stop is, for a minibus that has come
 // `progress` metres. It's none if the minibus has passed the stop, or the route doesn't go there.
 pub fn Route.next_call(self, stop: Size, progress: Metres) -> Metres? {

@@ -1,6 +1,6 @@
 // Decides whether a minibus that has lost all its routes is turning short. A detour, a wild
 // position or a tracker that lags loses them too, so one feed has to see it well on its way back.
-import ./geometry { Metres }
+import ./geometry { Metres, Point }
 import ./journeys { Journey, Outcome }
 import ./network { Network, Places, Route }
 import ./witnesses { Witness }
@@ -48,6 +48,7 @@ pub fn Retreats.call_off(edit self, route: Size) { @open.retain(retreat => retre
 pub fn Retreats.observe(
   edit self,
   network: Network,
+  point: Point,
   places: Places,
   witness: Witness,
 ) -> List<Outcome> {
@@ -56,6 +57,9 @@ pub fn Retreats.observe(
   var outcomes = List<Outcome>()
   for waiting in replace(edit @open, []) {
     if witness.time - waiting.lost_at > retreat_within { continue }
+
+    // The last stop's loading area can be off the road, so getting there can look like leaving it.
+    if network.routes.get(waiting.route)?.is_at_destination(point) == true { continue }
     var retreat = copy waiting
     if retreat.is_confirmed_by(witness.feed, places.get(retreat.route) else []) {
       outcomes += retreat.outcomes(network.routes[retreat.route])

@@ -251,7 +251,7 @@ fn Vehicle.settle(
   keeps_a_route = journeys.any(journey => @matches.any(found => found.route == journey.route))
   if not keeps_a_route { @retreats.begin(network, journeys, @last.time) }
   for found in @matches { @retreats.call_off(found.route) }
-  outcomes + @retreats.observe(network, places, @last.witness())
+  outcomes + @retreats.observe(network, @last.point, places, @last.witness())
 }
 
 fn Vehicle.stands_at_terminus(self) -> Bool {

@@ -533,6 +533,23 @@ test "a turn by the end of one of its routes counts on none of them" {
   expect trip.turns().is_empty() != counts
 }
 
+test "a report at the last stop calls off a turn, on the road or off it, and on that route alone" {
+  var trip = driven_to(2400)
+  trip.report(2600, -200)
+  trip.report(2900, each(0, 66, -66))
+  for east in [2400, 2100, 2000] { trip.report(east) }
+  expect trip.turns(outbound) == [] and trip.reached(outbound) == []
+  expect trip.turns(to_school) == [(3000, 2400)]
+}
+
+test "a report at the last stop calls off a turn that it would have made count" {
+  circle = town.route("9", ["town", "fork", "school", "town"])
+  (east, counts) = each((120, false), (121, true))
+  var trip = driven_to(800, Network.new(town.stops(), [circle]))
+  for place in [500, east] { trip.report(place) }
+  expect trip.turns().is_empty() != counts
+}
+
 test "a long last step to the end of the route, and straight back, is no turn" {
   var trip = driven_to(2700)
   trip.report(3000)
