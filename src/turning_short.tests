@@ -237,6 +237,14 @@ test "a minibus that's seen in the last stop's yard didn't turn short" {
   expect warning(with_b([out, yard, yard.then(path(2400, [2000]))]) + [x()]) == expected
 }
 
+test "one wild position where two routes part is no turn on the one that isn't taken" {
+  (east, north) = each((2150, 0), (2500, -200), (2500, 150))
+  out = drive("A", 0, [2400]).named(none)
+  wild = out.then([east], north)
+  drives = with_b([out, wild, wild.then(path(2600, [3000, 1500]))])
+  expect warning(drives + [x().named("111")], "school") is none
+}
+
 // A crew drives out to a place, and then turns back or goes silent. A second tracker may follow it,
 // some seconds behind and some metres out.
 type Crew = Int where 0 <= it <= 12
