@@ -1,8 +1,9 @@
 // Looks for turns that no minibus made, on every route, after every report.
 import ./fleet { Fleet }
+import ./geometry { Point }
 import ./network { Network }
 import ./reports { Report }
-import ./town { degrees, inbound, outbound, second }
+import ./town { degrees, inbound, outbound, second, to_school }
 
 // One minibus's reports, as the keeper takes them in.
 type Watch { fleet: Fleet = Fleet.new(town.new()), name: Text? = "46" }
@@ -22,57 +23,77 @@ fn Watch.hear(edit self, at: Int, feed: Size, east: Int, north: Int = 0) -> List
   turned_on
 }
 
-// A crew drives route 46 from end to end. Its steps, 10 s apart, repeat until it gets there.
+// A crew drives from Town to the end of its route, and home again. Its steps, 10 s apart, repeat
+// until it gets there.
 type Step = Int where 0 <= it <= 200
 type Steps = List<Step> where it.size <= 8
 type Lag = Int where 1 <= it <= 29
-type Crew { is_homeward: Bool, steps: Steps, second_tracker: Lag? }
+type Crew { is_for_school: Bool, is_named: Bool, steps: Steps, second_tracker: Lag? }
 
-// Returns where it really is at each report, in metres east.
-fn Crew.places(self) -> List<Int> {
+// Returns where it really is at each report on the way out.
+fn Crew.way_out(self) -> List<Point> {
   steps = @steps + [100]
   var driven: List<Int> = [0]
   while driven[driven.size - 1] < 3000 {
     driven.push(min(driven[driven.size - 1] + steps[driven.size % steps.size], 3000))
   }
 
-  if @is_homeward { driven.map(metres => 3000 - metres) } else { driven }
+  driven.map(metres => {
+    east = if @is_for_school { min(metres, 2500) } else { metres }
+    Point { east, north: metres - east }
+  })
 }
 
-// How far out one position is. If there's a second tracker, it may pass that position on.
-type Error = Int where -700 <= it <= 700
-type Wild { east: Error, north: Error?, is_passed_on: Bool }
-
-// Returns the routes on which a turn ever counts, when the position at this index is wild.
-fn Crew.turns(self, wild: Wild, wild_at: Int) -> List<Size> {
-  places = @places()
+// Returns the routes on which a turn ever counts, when the position at `wild_at` is replaced.
+fn Crew.turns(self, points: [Point], wild_at: Int, wild: Point, is_passed_on: Bool) -> List<Size> {
   lags: List<Int?> = [0, @second_tracker]
-  var watch = Watch {}, turned_on = List<Size>()
-  for at in 0..places.size * 10 + 30 {
+  name: Text? = if not @is_named { none } else if @is_for_school { "111" } else { "46" }
+  var watch = Watch { name }, turned_on = List<Size>()
+  for at in 0..points.size * 10 + 30 {
     for feed, tracker in lags {
       lag = tracker else continue
       if (at - lag) % 10 != 0 { continue }
-      east = places.get((at - lag) / 10) else continue
-      turned_on += if at - lag == wild_at * 10 and (feed == 0 or wild.is_passed_on) {
-        watch.hear(at, feed, east + wild.east, wild.north else 0)
-      } else {
-        watch.hear(at, feed, east)
-      }
+      real = points.get((at - lag) / 10) else continue
+      point = if at - lag == wild_at * 10 and (feed == 0 or is_passed_on) { wild } else { real }
+      turned_on += watch.hear(at, feed, point.east, point.north)
     }
   }
 
   turned_on
 }
 
-test "one wild position is no turn, unless it's 300 m ahead on the route that's being driven" (
+// How far out one position is. If there's a second tracker, it may pass that position on.
+type Error = Int where -700 <= it <= 700
+type Wild { east: Error, north: Error?, is_passed_on: Bool }
+
+fn is_far_ahead(route: Size, wild: Point, real: Point) -> Bool {
+  road = town.new().routes[route].road
+  road.places(wild) is [seen] and road.places(real) is [place] and seen - place >= 300
+}
+
+fn check_crew(crew: Crew, wild: Wild, wild_at: Int) {
+  out = crew.way_out()
+  points = out + out.reversed()
+  real = points[wild_at]
+  seen = Point { east: real.east + wild.east, north: real.north + (wild.north else 0) }
+  driven: List<Size> = if wild_at < out.size { [outbound, to_school] } else { [inbound] }
+  excused = driven.filter(route => is_far_ahead(route, seen, real))
+  expect crew.turns(points, wild_at, seen, wild.is_passed_on).all(route => excused.has(route))
+}
+
+test "one wild position is no turn, unless it's 300 m ahead on a road that's being driven" (
   crew: Crew,
   wild: Wild,
-  wild_at: u8,
+  wild_at: u16,
 ) {
-  (driven, ahead) = if crew.is_homeward { (inbound, -wild.east) } else { (outbound, wild.east) }
-  for route in crew.turns(wild, wild_at % crew.places().size) {
-    expect route == driven and ahead >= 300
-  }
+  check_crew(crew, wild, wild_at % (2 * crew.way_out().size))
+}
+
+type Early = Int where 0 <= it <= 3
+
+test "the same holds just before two routes part" (crew: Crew, wild: Wild, early: Early) {
+  parting = crew.way_out().count(point => point.east + point.north <= 2575)
+  check_crew(crew, wild, parting - early)
 }
 
 // A report of a minibus that's heading out, by one of three feeds.
