@@ -119,6 +119,9 @@ Reaching a stop, and turning short (distances are along the route)
 - A report within `terminus_metres` of a route's last stop, in a straight line, calls off a turn on
   that route that doesn't count yet. That includes the report that loses the route, and the one that
   would make the turn count, but not a late one. It adds no outcome by itself.
+- A turn that doesn't count yet is also called off by a report that's off that route's road, and on
+  another branch's. A branch is any route that the minibus had been matched to since the previous
+  time that it had lost them all. Rule 13 needs this where two routes part.
 - Silence, or leaving the road for good, counts neither way.
 
 Warnings

@@ -96,6 +96,17 @@ test "the same holds just before two routes part" (crew: Crew, wild: Wild, early
   check_crew(crew, wild, parting - early)
 }
 
+test "a minibus that's never matched to its branch again hasn't turned on the other" {
+  crew = Crew {
+    is_for_school: true,
+    is_named: false,
+    steps: [191, 197, 94, 94],
+    second_tracker: none,
+  }
+
+  check_crew(crew, Wild { east: 76, north: none, is_passed_on: false }, 20)
+}
+
 // A report of a minibus that's heading out, by one of three feeds.
 type Feed = Int where 0 <= it <= 2
 type Tens = Int where -9 <= it <= 12

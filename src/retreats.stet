@@ -17,22 +17,32 @@ data Retreat {
   place: Metres,
   lost_at: Moment,
   accounts: Map<Size, Account>,  // by feed
+  branches: List<Size>,          // all the routes that the minibus had been matched to
 }
 
-pub type Retreats { open: List<Retreat> = [] }
+pub type Retreats {
+  open: List<Retreat> = [],
+  routes: List<Size> = [],  // all that the minibus has been matched to, since it last lost them all
+}
 
 pub fn Retreats.new() -> Retreats { Retreats {} }
+
+// Takes in the journeys that a minibus was on before its latest position.
+pub fn Retreats.follow(edit self, journeys: [Journey]) {
+  for journey in journeys { @routes.push_unique(journey.route) }
+}
 
 // Takes in all the journeys that a minibus was on, when it has lost them at once.
 pub fn Retreats.begin(edit self, network: Network, lost: [Journey], time: Moment) {
   proved require every journey in lost { journey.route < network.routes.size }
 
+  branches = replace(edit @routes, [])
   if lost.any(journey => is_usual_turn(network.routes[journey.route], journey.furthest)) { return }
   for Journey { route, furthest, track, .. } in lost {
     if not track.is_established() { continue }
     var accounts = Map<Size, Account>()
     for (feed, metres) in track.furthest_by_feed() { accounts[feed] = Account { furthest: metres } }
-    @open.push(Retreat { route, place: furthest, lost_at: time, accounts })
+    @open.push(Retreat { route, place: furthest, lost_at: time, accounts, branches })
   }
 }
 
@@ -60,6 +70,7 @@ pub fn Retreats.observe(
 
     // The last stop's loading area can be off the road, so getting there can look like leaving it.
     if network.routes.get(waiting.route)?.is_at_destination(point) == true { continue }
+    if waiting.has_branched_off(places) { continue }
     var retreat = copy waiting
     if retreat.is_confirmed_by(witness.feed, places.get(retreat.route) else []) {
       outcomes += retreat.outcomes(network.routes[retreat.route])
@@ -69,6 +80,12 @@ pub fn Retreats.observe(
   }
 
   outcomes
+}
+
+// A wild position can lose this route just as the minibus takes another branch. Its way home from
+// there would then look like a turn here.
+fn Retreat.has_branched_off(self, places: Places) -> Bool {
+  not places.has(@route) and @branches.any(route => places.has(route))
 }
 
 // Takes in a report's places on the route, and returns whether it's its feed's second in a row

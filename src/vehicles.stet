@@ -248,6 +248,7 @@ fn Vehicle.settle(
     outcomes += journey.drive_on(network.routes[journey.route], @runs_on(journey.route))
   }
 
+  @retreats.follow(journeys)
   keeps_a_route = journeys.any(journey => @matches.any(found => found.route == journey.route))
   if not keeps_a_route { @retreats.begin(network, journeys, @last.time) }
   for found in @matches { @retreats.call_off(found.route) }

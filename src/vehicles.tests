@@ -534,12 +534,15 @@ test "a turn by the end of one of its routes counts on none of them" {
 }
 
 test "a report at the last stop calls off a turn, on the road or off it, and on that route alone" {
+  (north, is_on_road) = each((0, true), (76, false))
   var trip = driven_to(2400)
   trip.report(2600, -200)
-  trip.report(2900, each(0, 66, -66))
+  trip.report(2920, north)
   for east in [2400, 2100, 2000] { trip.report(east) }
   expect trip.turns(outbound) == [] and trip.reached(outbound) == []
-  expect trip.turns(to_school) == [(3000, 2400)]
+
+  // On route 46's own road, it has also taken another branch than route 111.
+  expect trip.turns(to_school) == if is_on_road { [] } else { [(3000, 2400)] }
 }
 
 test "a report at the last stop calls off a turn that it would have made count" {
@@ -548,6 +551,28 @@ test "a report at the last stop calls off a turn that it would have made count" 
   var trip = driven_to(800, Network.new(town.stops(), [circle]))
   for place in [500, east] { trip.report(place) }
   expect trip.turns().is_empty() != counts
+}
+
+test "a turn still counts if the minibus is off the road on a route that it wasn't matched to" {
+  street = town.route("7", ["school", "market"])
+  var trip = driven_to(1800, Network.new(town.stops(), town.routes() + [street]))
+  for (east, north) in [(1750, 250), (1600, 200), (1450, 150)] { trip.report(east, north) }
+  expect trip.routes() == [3]
+  for east in [1400, 1300] { trip.report(east) }
+  expect trip.turns() == [(2000, 1800), (3000, 1800)]
+}
+
+test "a turn still counts if one of its routes goes home along the same road" {
+  var trip = driven_to(2200, Network.new(town.stops(), town.routes() + [town.loop_route()]))
+  trip.drive_to(1800)
+  expect trip.turns() == [(3000, 2200)]
+}
+
+test "after a wild position where two routes part, a real turn counts only on its own" {
+  var trip = driven_to(2400)
+  for east in [2150, 2576, 2676, 2776] { trip.report(east) }
+  trip.drive_to(1500)
+  expect trip.turns(outbound) == [(3000, 2776)] and trip.turns(to_school) == []
 }
 
 test "a long last step to the end of the route, and straight back, is no turn" {
