@@ -1,9 +1,14 @@
 # Notes
 
 ## Open questions
-- **Should reaching a stop on one route clear a turn on another?** Outcomes are kept call by call,
-  so rule 11's "latest outcome" is taken to be the one at that call. A minibus that turned short of
-  Fork on route 111, and has since reached Fork on route 46, still counts in 111's warning there.
+- **Is it right that being seen on another branch calls off a turn?** Three advances alone don't
+  keep rule 13. A minibus with no name that has a wild position just before routes 46 and 111 part,
+  and then drives to Estate and home, would have turned short on 111. So that rule was added below.
+  Its cost is a real turn that uses the other branch's road on the way back, which isn't learned.
+- **Should a turn count on a shared road when no feed names the route?** The minibus is taken to be
+  driving every route that it's matched to, in rule 13 too. So a wild position that's 300 m ahead
+  there can count on all of them. And one that goes from there straight to Estate's yard, off the
+  road, has its turn on 46 called off, but not that on 111.
 
 ## Rules that must always hold
 1. A minibus appears only once on a display, however many feeds report it.
@@ -20,7 +25,8 @@
 10. No minibus counts twice in one warning, however many feeds report it or trips it makes, so one
     alone never causes a warning.
 11. A warning never rests on a turn that the listed minibus has left over 100 m behind, or on a
-    minibus whose latest outcome was to reach my stop.
+    minibus whose latest outcome at that call was to reach my stop. Outcomes are kept call by call,
+    so reaching Fork on route 46 doesn't clear a turn short of Fork on route 111.
 12. A warning never adds, hides or reorders a minibus, or changes its status or countdown.
 13. One wild position never makes a minibus count as turning short on a route that it wasn't
     driving, such as the way home.

@@ -165,6 +165,13 @@ test "a row with two routes takes the warning with more turns, or else the first
   expect warning([on_46[0], on_111[0], unnamed], "fork") is none
 }
 
+test "reaching a stop on one route doesn't clear a turn short of it on another" {
+  turning = with_b([drive("A", 0, [1200, 700]).named("111")])
+  again = with_b([drive("A", 500, [3000])])
+  expect warning(turning + again + [x().named("111")], "fork") == after("Market", 2, 2)
+  expect warning(turning + again + [x()], "fork") is none
+}
+
 test "on a route that calls at a stop twice, the warning is for the next call" {
   turning = ["A", "B"].map(plate => drive(plate, 0, [2400, 2000]))
   drives = (turning + [x()]).map(each_drive => each_drive.named("9"))
