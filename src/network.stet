@@ -49,6 +49,12 @@ pub BadNetwork is Shown {
 
 pub data Stop { id: Text, name: Text, point: Point, terminus_metres: Radius }
 
+pub spec fn Stop.has_in_area(self, point: Point) -> Bool {
+  east = point.east - @point.east
+  north = point.north - @point.north
+  east * east + north * north <= @terminus_metres * @terminus_metres
+}
+
 // A route calls at the network's stop of this index, `at` metres from its terminus.
 pub data Call { stop: Size, at: Metres }
 

@@ -27,6 +27,14 @@ pub type Retreats {
 
 pub fn Retreats.new() -> Retreats { Retreats {} }
 
+pub spec fn Retreats.are_in(self, network: Network) -> Bool {
+  every retreat in @open { retreat.route < network.routes.size }
+}
+
+pub spec fn Retreats.is_open_on(self, route: Size) -> Bool {
+  any retreat in @open { retreat.route == route }
+}
+
 // Takes in the journeys that a minibus was on before its latest position.
 pub fn Retreats.follow(edit self, journeys: [Journey]) {
   for journey in journeys { @routes.push_unique(journey.route) }
@@ -35,6 +43,7 @@ pub fn Retreats.follow(edit self, journeys: [Journey]) {
 // Takes in all the journeys that a minibus was on, when it has lost them at once.
 pub fn Retreats.begin(edit self, network: Network, lost: [Journey], time: Moment) {
   proved require every journey in lost { journey.route < network.routes.size }
+  claim if (old self).are_in(network) { @are_in(network) }
 
   branches = replace(edit @routes, [])
   if lost.any(journey => is_usual_turn(network.routes[journey.route], journey.furthest)) { return }
@@ -62,18 +71,27 @@ pub fn Retreats.observe(
   places: Places,
   witness: Witness,
 ) -> List<Outcome> {
-  proved require every route, _ in places { route < network.routes.size }
+  proved require @are_in(network)
+  claim @are_in(network)
+
+  // In a route's last stop's loading area, no turn on it counts, or is left to count later.
+  claim every index, route in network.routes {
+    if route.destination.has_in_area(point) {
+      not @is_open_on(index) and every outcome in result { outcome.route != index }
+    }
+  }
 
   var outcomes = List<Outcome>()
   for waiting in replace(edit @open, []) {
+    route = network.routes[waiting.route]
     if witness.time - waiting.lost_at > retreat_within { continue }
 
     // The last stop's loading area can be off the road, so getting there can look like leaving it.
-    if network.routes.get(waiting.route)?.is_at_destination(point) == true { continue }
+    if route.is_at_destination(point) { continue }
     if waiting.has_branched_off(places) { continue }
     var retreat = copy waiting
     if retreat.is_confirmed_by(witness.feed, places.get(retreat.route) else []) {
-      outcomes += retreat.outcomes(network.routes[retreat.route])
+      outcomes += retreat.outcomes(route)
     } else {
       @open.push(retreat)
     }
@@ -91,8 +109,6 @@ fn Retreat.has_branched_off(self, places: Places) -> Bool {
 // Takes in a report's places on the route, and returns whether it's its feed's second in a row
 // that's far behind.
 fn Retreat.is_confirmed_by(edit self, feed: Size, along: [Metres]) -> Bool {
-  claim if result { along.size > 0 }
-
   nearest = along.min_by(metres => (metres - @place).abs())
 
   // A feed that lags has yet to show the minibus coming up to the turn. But one that finds it

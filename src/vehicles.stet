@@ -84,6 +84,7 @@ pub type Vehicle {
 pub spec fn Vehicle.belongs_to(self, network: Network) -> Bool {
   (every found in @matches { found.route < network.routes.size })
     and stays.is_in(@stay, network)
+    and @retreats.are_in(network)
     and if @activity is :loading(stop) | :near(stop) | :waiting(stop) { stop < network.stops.size }
 }
 
@@ -151,6 +152,16 @@ spec fn drive_on(
   }
 }
 
+// Whether it has no turn, counted or still open, on a route whose last stop it's at.
+spec fn Vehicle.spares_arrivals(self, outcomes: [Outcome], network: Network) -> Bool {
+  every index, route in network.routes {
+    if route.destination.has_in_area(@last.point) {
+      not @retreats.is_open_on(index)
+        and every outcome in outcomes { outcome.route != index or outcome.turned_at is none }
+    }
+  }
+}
+
 // A minibus that's matched afresh keeps its stay, sightings, turns and signs, since a silence or a
 // jump doesn't show it leaving a terminus, coming back or changing its route. Its halt can outlast
 // a silence too.
@@ -187,12 +198,14 @@ pub data Findings { laps: List<Lap>, outcomes: List<Outcome> }
 // Takes in the next fix, which mustn't be older than the last.
 pub fn Vehicle.observe(edit self, network: Network, fix: Fix) -> Findings {
   proved require every found in @matches { found.route < network.routes.size }
+  proved require @retreats.are_in(network)
   claim @last == fix
   claim if (old self).belongs_to(network) { @belongs_to(network) }
   claim @keeps_stay(old @stay, network)
   claim @keeps_sightings(old @sightings, network)
   claim @is_placed(network)
   claim @drives_on(old self, network)
+  claim @spares_arrivals(result.outcomes, network)
 
   was_driving = @activity.is_driving() and not @stands_at_terminus()
   journeys = @journeys()
@@ -241,7 +254,9 @@ fn Vehicle.settle(
   take journeys: List<Journey>,
 ) -> List<Outcome> {
   proved require every journey in journeys { journey.route < network.routes.size }
-  proved require every route, _ in places { route < network.routes.size }
+  proved require @retreats.are_in(network)
+  claim @retreats.are_in(network)
+  claim @spares_arrivals(result, network)
 
   var outcomes = List<Outcome>()
   for edit journey in journeys {
