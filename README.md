@@ -118,7 +118,14 @@ by a report that's newer than the minibus's last, and isn't of a new plate from 
   only tested.
 - **One minibus, one outcome.** A call remembers at most 10 outcomes, and no plate twice, so one
   minibus alone causes no warning. A report's outcomes go under its own plate, and recording one
-  replaces that plate's old one at that call. Which outcomes a report settles is only tested.
+  replaces that plate's old one at that call. Which outcomes a report settles is only tested,
+  apart from the next two.
+- **Advances.** A turn can begin only on a route that had enough advances before that report. Places
+  along a route that only stand still or go backward, in each feed, and one more that's anywhere,
+  never make enough. That's proved of the count by itself, from its start. That it takes exactly
+  three, when it starts again, and wild positions on whole trips are only tested.
+- **The last stop's yard.** When a minibus is reported in the loading area of a route's last stop,
+  no turn on that route counts then, or is left to count later.
 - At most 50,000 of the remembered minibuses were first reported by any one feed.
 - A report of latitude 0, longitude 0 never reaches the keeper.
 - A line that's accepted has at most 32 letters and digits in its plate, and 200 bytes in its route.
@@ -146,10 +153,10 @@ Where the proofs stop:
 All that the proofs stop at, and everything else: reading reports, that a lagging tracker doesn't
 make a minibus flicker or undo a turn, which route name counts, that a silence counts toward
 parking, that a through minibus keeps its route, learning travel times, the ranges, noticing that a
-minibus has reached a stop or turned short, a warning's `after` and which route wins a tie, that a
-warning changes no row's order or minutes, refreshes, reconnecting, and that a broken feed or a
-stuck or noisy display holds up no other. It has all been tried on simulated traffic, and not on
-real traces.
+minibus has reached a stop, turned short or taken another branch, a warning's `after` and which
+route wins a tie, that a warning changes no row's order or minutes, refreshes, reconnecting, and
+that a broken feed or a stuck or noisy display holds up no other. It has all been tried on simulated
+traffic, and not on real traces.
 
 Every index and sum in the program's own code is proved safe, except that a feed's count of skipped
 lines is checked at run time to fit in 64 bits. The proof doesn't cover the libraries for sockets,
@@ -158,7 +165,8 @@ options and writing JSON.
 src/passengers.tests and src/traffic.tests check the displays against where minibuses really are,
 the second with GPS error, a tracker that lags by up to 30 s, and a route that uses a road twice.
 src/real_feeds.tests tries trackers that lose their fix, go quiet or run late.
-src/turning_short.tests checks the warnings against what crews really did.
+src/turning_short.tests checks the warnings against what crews really did, and src/false_turns.tests
+looks for turns that nobody made, with a wild position or a yard beside the road.
 src/main.tests runs the whole program on a simulated network, and test/city.py runs the built one
 with 10,000 minibuses, 300 routes and 800 displays. test/flood.py floods it from displays,
 test/plates.py with 300,000 made-up plates, and test/turns.py with 50,000 minibuses that turn short.

@@ -44,6 +44,11 @@ pub fn Retreats.follow(edit self, journeys: [Journey]) {
 pub fn Retreats.begin(edit self, network: Network, lost: [Journey], time: Moment) {
   proved require every journey in lost { journey.route < network.routes.size }
   claim if (old self).are_in(network) { @are_in(network) }
+  claim every route: Size {
+    if @is_open_on(route) and not (old self).is_open_on(route) {
+      any journey in lost { journey.route == route and journey.track.is_established() }
+    }
+  }
 
   branches = replace(edit @routes, [])
   if lost.any(journey => is_usual_turn(network.routes[journey.route], journey.furthest)) { return }
@@ -73,6 +78,10 @@ pub fn Retreats.observe(
 ) -> List<Outcome> {
   proved require @are_in(network)
   claim @are_in(network)
+  claim every outcome in result { (old self).is_open_on(outcome.route) }
+  claim every route: Size {
+    if @is_open_on(route) { (old self).is_open_on(route) }
+  }
 
   // In a route's last stop's loading area, no turn on it counts, or is left to count later.
   claim every index, route in network.routes {

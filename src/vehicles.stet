@@ -152,13 +152,22 @@ spec fn drive_on(
   }
 }
 
-// Whether it has no turn, counted or still open, on a route whose last stop it's at.
+// Whether it has a turn on a route, which is either still open or among these outcomes.
+spec fn Vehicle.has_turn(self, route: Size, outcomes: [Outcome]) -> Bool {
+  @retreats.is_open_on(route)
+    or any outcome in outcomes { outcome.route == route and outcome.turned_at is not none }
+}
+
+// Whether a turn is already open on a route, or it has made the advances that a new one needs.
+spec fn Vehicle.may_turn_on(self, route: Size) -> Bool {
+  @retreats.is_open_on(route)
+    or (@runs.get(route) is some(on_route) and any run in on_route { run.track.is_established() })
+}
+
+// Whether it has no turn on any route whose last stop it's at.
 spec fn Vehicle.spares_arrivals(self, outcomes: [Outcome], network: Network) -> Bool {
   every index, route in network.routes {
-    if route.destination.has_in_area(@last.point) {
-      not @retreats.is_open_on(index)
-        and every outcome in outcomes { outcome.route != index or outcome.turned_at is none }
-    }
+    if route.destination.has_in_area(@last.point) { not @has_turn(index, outcomes) }
   }
 }
 
@@ -206,6 +215,9 @@ pub fn Vehicle.observe(edit self, network: Network, fix: Fix) -> Findings {
   claim @is_placed(network)
   claim @drives_on(old self, network)
   claim @spares_arrivals(result.outcomes, network)
+  claim every route: Size {
+    if @has_turn(route, result.outcomes) { (old self).may_turn_on(route) }
+  }
 
   was_driving = @activity.is_driving() and not @stands_at_terminus()
   journeys = @journeys()
@@ -229,6 +241,10 @@ pub fn Vehicle.observe(edit self, network: Network, fix: Fix) -> Findings {
 fn Vehicle.journeys(self) -> List<Journey> {
   claim every journey in result {
     any found in @matches { found.route == journey.route }
+  }
+
+  claim every journey in result {
+    if journey.track.is_established() { @may_turn_on(journey.route) }
   }
 
   if @activity is :loading(_) { return [] }
@@ -257,16 +273,36 @@ fn Vehicle.settle(
   proved require @retreats.are_in(network)
   claim @retreats.are_in(network)
   claim @spares_arrivals(result, network)
+  claim every route: Size {
+    if @has_turn(route, result) {
+      (old @retreats).is_open_on(route)
+        or any journey in old journeys { journey.route == route and journey.track.is_established() }
+    }
+  }
 
   var outcomes = List<Outcome>()
   for edit journey in journeys {
+    invariant every outcome in outcomes { outcome.turned_at is none }
+
     outcomes += journey.drive_on(network.routes[journey.route], @runs_on(journey.route))
+  }
+
+  prove every at, journey in journeys {
+    journey.route == (old journeys)[at].route and identical(journey.track, (old journeys)[at].track)
   }
 
   @retreats.follow(journeys)
   keeps_a_route = journeys.any(journey => @matches.any(found => found.route == journey.route))
   if not keeps_a_route { @retreats.begin(network, journeys, @last.time) }
-  for found in @matches { @retreats.call_off(found.route) }
+  spec begun = @retreats
+  for found in @matches {
+    invariant every route: Size {
+      if @retreats.is_open_on(route) { begun.is_open_on(route) }
+    }
+
+    @retreats.call_off(found.route)
+  }
+
   outcomes + @retreats.observe(network, @last.point, places, @last.witness())
 }
 
