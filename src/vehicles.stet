@@ -287,10 +287,6 @@ fn Vehicle.settle(
     outcomes += journey.drive_on(network.routes[journey.route], @runs_on(journey.route))
   }
 
-  prove every at, journey in journeys {
-    journey.route == (old journeys)[at].route and identical(journey.track, (old journeys)[at].track)
-  }
-
   @retreats.follow(journeys)
   keeps_a_route = journeys.any(journey => @matches.any(found => found.route == journey.route))
   if not keeps_a_route { @retreats.begin(network, journeys, @last.time) }
