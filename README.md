@@ -68,8 +68,8 @@ These aren't learned:
   which it jumps, is silent for over 3 minutes, or is matched to the route again.
 - A minibus that leaves the road and is then seen in its last stop's loading area. It didn't turn
   short, but it isn't counted as getting there either.
-- A turn after which it's first seen off that route's road, on another that it had been matched to.
-  It's taken to have been serving that one.
+- A turn on one route if, before that counts, the minibus is seen off its road and on another route
+  that it had been matched to. It's taken to have been serving the other.
 - Which crews turn, or at what time of day.
 - Anything from before a restart.
 
