@@ -1,19 +1,17 @@
 # Notes
 
 ## Open questions
-- **Is it right that being seen on another branch calls off a turn?** Three advances alone don't
-  keep rule 13. A minibus with no name that has a wild position just before routes 46 and 111 part,
-  and then drives to Estate and home, would have turned short on 111. So that rule was added below.
-  Its cost is a real turn that uses the other branch's road on the way back, which isn't learned.
-- **Should a turn count on a shared road when no feed names the route?** The minibus is taken to be
-  driving every route that it's matched to, in rule 13 too. So a wild position that's 300 m ahead
-  there can count on all of them. And one that goes from there straight to Estate's yard, off the
-  road, has its turn on 46 called off, but not that on 111.
+- **When has a `waiting` minibus passed its stop?** It can still be `waiting` by one feed's account
+  when another has it well down the road, or on a later pass that doesn't call there. Rule 3 is kept
+  for those, by the distances under "At its own stop".
+- **Should it be shown beyond the point if only some of its routes end at that stop?** It isn't,
+  since it may be taking nobody on.
 
 ## Rules that must always hold
 1. A minibus appears only once on a display, however many feeds report it.
 2. A minibus that's still loading at the terminus never gets a countdown.
-3. A minibus that has passed my stop, or has turned back, is gone at the next refresh.
+3. A minibus that has passed my stop, or has turned back, is gone at the next refresh. One that has
+   pulled up at my stop, and is `waiting` a little beyond its point, hasn't passed it.
 4. A minibus that has stopped reporting is gone at the next refresh.
 5. Every message expires by itself, and a display that reconnects gets only the current picture.
 6. A broken feed or a stuck display doesn't hold up the others.
@@ -29,7 +27,9 @@
     so reaching Fork on route 46 doesn't clear a turn short of Fork on route 111.
 12. A warning never adds, hides or reorders a minibus, or changes its status or countdown.
 13. One wild position never makes a minibus count as turning short on a route that it wasn't
-    driving, such as the way home.
+    driving, such as the way home. With no route name, it's driving all that it's matched to.
+14. A minibus that's waiting at my stop never has two rows there, or a countdown.
+15. Showing a minibus at the stop that it's waiting at changes no other stop's display.
 
 ## Other rules
 Reports
@@ -52,7 +52,7 @@ Matching
   are compared only with its own, and the minibus is as far along as any feed has put it. After a
   turn, that leaves out the feeds that have been silent for 90 s.
 - A minibus that one feed has put beyond a stop is off that stop's display for 90 s, unless the same
-  feed puts it back. That outlasts a detour, and being matched afresh.
+  feed puts it back, or it has pulled up there. That outlasts a detour, and being matched afresh.
 - The first time that a feed puts it 225 m behind that, it may have turned, so it loses the route
   until a feed shows it going forward.
 - Once a feed has seen it turn, it isn't matched to that route again until that feed has seen it
@@ -60,7 +60,8 @@ Matching
 - Where a route uses a road twice, the minibus's direction decides which pass it's on. It can be
   unmatched for a report or two as it comes out of a dead end.
 - On a shared road, the route that it has followed for longest wins. Any within 300 m of that are
-  listed too, and it's then shown only at the stops that they all have ahead.
+  listed too, and it's then shown only at the stops that they all have ahead, or where it has
+  pulled up.
 - A minibus that turns back is shown at the stops behind it once it matches a route going that way.
 
 Route names
@@ -72,7 +73,7 @@ Route names
 - A name lapses 90 s after its own report's time. That, and a late report's word, show at the
   minibus's next newer report.
 - Stops are passed route by route. A name, late or not, can list a minibus at a stop that it has
-  driven by only if that's still ahead on the named route, or is the terminus that it's loading at.
+  driven by only if that's still ahead on the named route, or is where it's loading or waiting.
 
 Standing
 - A minibus that stays within 40 m for a minute is standing. It's `waiting` if a stop is within 60
@@ -89,6 +90,19 @@ Standing
   matched afresh isn't leaving.
 - If it's next seen just outside another terminus, over 90 s later, it's `near` that one once it's
   matched. It's `loading` there only if it enters the area.
+
+At its own stop (distances are along the route)
+- A matched minibus that's `waiting` at a stop is on that stop's display, if each of its routes
+  calls there. Once it has come as far as the point, on any of them and by any feed's account,
+  `metres` is 0 and there's no `may_turn`.
+- It has passed the stop, though it's `waiting`, while any feed's latest position of the last 90 s
+  is over 100 m beyond the point. That's the 60 m of `waiting` and the 40 m of standing. Where the
+  road comes by twice, that position is taken to be on the first pass.
+- It has also passed once it has come 135 m beyond. Short of that it can back up to the stop, by
+  less than the 75 m that would be a turn.
+- Where a route calls at the stop twice, it's standing at the nearer call, or on a tie, the first.
+  On a pass that doesn't call there, it's listed only for a call that's still ahead.
+- If the call is the last on any of its routes, it's listed only while they all have the stop ahead.
 
 Ranges
 - A leg's range runs from 15% under the quickest to 15% over the slowest of its last 8 trips within
@@ -137,6 +151,7 @@ Warnings
   in the order that their reports were heard, each for an hour from its report's own time.
 - A row's warning comes from its minibus's next call at the stop, without the turns that it's over
   100 m beyond, by any feed's account. It takes two turns. The minibus's own earlier outcome counts.
+  One that's waiting at or beyond the stop's point has none, even if it calls there again.
 - A row with several routes takes the warning with the most turns, and on a tie, that of the first
   route in the network.
 
