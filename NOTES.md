@@ -95,11 +95,11 @@ At its own stop (distances are along the route)
 - A matched minibus that's `waiting` at a stop is on that stop's display, if each of its routes
   calls there. Once it has come as far as the point, on any of them and by any feed's account,
   `metres` is 0 and there's no `may_turn`.
-- It has passed the stop, though it's `waiting`, while any feed's latest position of the last 90 s
-  is over 100 m beyond the point. That's the 60 m of `waiting` and the 40 m of standing. Where the
-  road comes by twice, that position is taken to be on the first pass.
-- It has also passed once it has come 135 m beyond. Short of that it can back up to the stop, by
-  less than the 75 m that would be a turn.
+- It has passed the stop, though it's `waiting`, once any feed has put it over 100 m beyond the
+  point. That's the 60 m of `waiting` and the 40 m of standing.
+- If it came less than 135 m beyond, it can back up without that being a turn. It's then listed
+  while the furthest of the feeds' latest positions of the last 90 s is within 100 m of the point.
+  Where the road comes by twice, that's only on the first pass.
 - Where a route calls at the stop twice, it's standing at the nearer call, or on a tie, the first.
   On a pass that doesn't call there, it's listed only for a call that's still ahead.
 - If the call is the last on any of its routes, it's listed only while they all have the stop ahead.

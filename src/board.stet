@@ -5,6 +5,7 @@ import ./fleet { Fleet }
 import ./geometry { Metres }
 import ./network { Network, Route }
 import ./reports { Plate }
+import ./stages
 import ./travel_times { Span }
 import ./vehicles { Match, Vehicle }
 import ./warnings { Entry, Tally }
@@ -42,13 +43,14 @@ pub Status is Json { tag = :member("status") }
 pub data Countdown { min_minutes: Int, max_minutes: Int }
 pub data Place { at: Text }
 
-// A minibus belongs on a display if it's reporting and in service, and the stop is still ahead of
-// it on every route that it may be serving.
+// A minibus belongs on a display if it's reporting and in service, and it's standing at the stop or
+// has it still ahead on every route that it may be serving.
 pub spec fn is_due(network: Network, vehicle: Vehicle, stop: Size, now: Moment) -> Bool {
   now - 90s <= vehicle.last.time <= now + 15s
     and vehicle.activity is not :parked
     and vehicle.matches.size > 0
-    and every found in vehicle.matches { has_ahead(network, vehicle, found, stop) }
+    and (stages.stands_at(network, vehicle, stop)
+      or every found in vehicle.matches { has_ahead(network, vehicle, found, stop) })
 }
 
 spec fn has_ahead(network: Network, vehicle: Vehicle, found: Match, stop: Size) -> Bool {
@@ -67,6 +69,14 @@ pub spec fn is_honest(listed: Arrival, fleet: Fleet, stop: Size, now: Moment) ->
   is_due(fleet.network, vehicle, stop, now)
     and (listed.status.value is :coming(_)) == may_count_down
     and describes(listed, vehicle, fleet.network)
+    and if stages.stands_at(fleet.network, vehicle, stop) { is_here(listed, fleet.network, stop) }
+}
+
+// The row says that the minibus is waiting at this very stop, with no way left to go.
+spec fn is_here(listed: Arrival, network: Network, stop: Size) -> Bool {
+  listed.metres == 0
+    and listed.status.value is :waiting(place)
+    and network.stops.get(stop)?.name == place.at
 }
 
 // The row names at least one route, names only those that the minibus is matched to, and says
@@ -116,9 +126,11 @@ spec fn is_fair(
     }
 }
 
+// A minibus that's standing at the stop can't turn short of it.
 pub spec fn is_fairly_warned(listed: Arrival, fleet: Fleet, stop: Size, now: Moment) -> Bool {
-  fleet.vehicles.get(listed.plate) is some(vehicle)
-    and is_fair(listed.may_turn, fleet, vehicle, stop, now)
+  vehicle = fleet.vehicles.get(listed.plate) else return false
+  if stages.stands_at(fleet.network, vehicle, stop) { return listed.may_turn is none }
+  is_fair(listed.may_turn, fleet, vehicle, stop, now)
 }
 
 // Returns what the stop with this index should show now.
@@ -160,11 +172,18 @@ fn arrival(fleet: Fleet, plate: Plate, vehicle: Vehicle, stop: Size, now: Moment
   }
 
   claim if result is some(listed) { describes(listed, vehicle, fleet.network) }
-  claim if result is some(listed) { is_fair(listed.may_turn, fleet, vehicle, stop, now) }
+  claim if result is some(listed) {
+    if stages.stands_at(fleet.network, vehicle, stop) {
+      is_here(listed, fleet.network, stop) and listed.may_turn is none
+    } else {
+      is_fair(listed.may_turn, fleet, vehicle, stop, now)
+    }
+  }
 
   network = fleet.network
   if not reports.is_fresh(vehicle.last.time, now) { return none }
-  if not is_bound_for(network, vehicle, stop) { return none }
+  has_pulled_up = stages.has_pulled_up(network, vehicle, stop)
+  if not has_pulled_up and not is_bound_for(network, vehicle, stop) { return none }
   status: Status = match vehicle.activity {
     :moving => :coming(countdown(time_to(fleet, vehicle, stop, now), now - vehicle.last.time))
     :loading(at) => :loading(Place { at: network.stops[at].name })
@@ -178,10 +197,11 @@ fn arrival(fleet: Fleet, plate: Plate, vehicle: Vehicle, stop: Size, now: Moment
   for found in vehicle.matches {
     route = network.routes[found.route]
     routes.push_unique(Service { name: route.name, to: route.destination.name })
-    metres = min(metres, call_at(network, vehicle, found, stop) - found.progress)
+    to_go = if has_pulled_up { 0 } else { call_at(network, vehicle, found, stop) - found.progress }
+    metres = min(metres, to_go)
   }
 
-  may_turn = warning(fleet, vehicle, stop, now)
+  may_turn = if has_pulled_up { none } else { warning(fleet, vehicle, stop, now) }
   Arrival { plate, routes, metres, status: Flat(status), may_turn }
 }
 

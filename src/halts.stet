@@ -3,7 +3,7 @@ import ./geometry { Point }
 import ./witnesses { Witness }
 
 // A minibus hasn't moved on while it stays within this distance.
-const halt_metres = 40
+pub const halt_metres = 40
 
 // Where a feed put the minibus, and how long it has been seen to stay near there.
 pub data Spot { point: Point, witness: Witness, stayed: Duration = 0s }

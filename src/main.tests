@@ -177,6 +177,14 @@ test "--rows keeps the nearest" {
   })
 }
 
+test "a minibus that's waiting beyond the stop's point counts toward --rows" {
+  with_keeper(["--rows", "1"], () => {
+    drive("metro", "KDA1", [820, 920] + List.filled(13, 1020))
+    drive("metro", "KDB2", [200, 300])
+    expect glance("market") == ["KDA1 not moving"]
+  })
+}
+
 test "bad lines are skipped, with one complaint a minute" {
   with_keeper(() => {
     since = checkpoint()

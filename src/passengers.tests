@@ -55,8 +55,13 @@ test "whatever a minibus does, no display misleads" (start: Start, moves: List<(
       if arrival.status.value is :loading(_) { continue }
       expect not (is_at_terminus and arrival.status.value is :coming(_))
       heading = if arrival.routes[0].to == "Town" { -1 } else { 1 }
-      expect (stop_east - east) * heading >= 0  // It hasn't passed the stop.
-      expect move.metres * heading > -100       // It isn't driving the other way.
+      is_waiting_here = arrival.status.value is :waiting(place)
+        and place.at == town.stops()[stop].name
+        and arrival.metres == 0
+
+      // It hasn't passed the stop. It can wait 60 m beyond, and then creep 40 m.
+      expect (east - stop_east) * heading <= if is_waiting_here { 100 } else { 0 }
+      expect move.metres * heading > -100  // It isn't driving the other way.
     }
   }
 }

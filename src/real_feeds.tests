@@ -294,7 +294,10 @@ type Pause = Int where 0 <= it <= 4
 type Hops = List<(Hop, Pause)> where it.size <= 8
 type Behind = Int where 0 <= it <= 400
 
-test "another route's terminus takes a named minibus off no display" (hops: Hops, behind: Behind?) {
+test "another route's terminus takes a named minibus off no display ahead" (
+  hops: Hops,
+  behind: Behind?,
+) {
   var fleets = [Fleet.new(with_route_7()), Fleet.new(town.new())]
   var places: List<Int> = [1500, 1700] + List.filled(8, 1890)
   for (metres, minutes) in hops {
@@ -314,7 +317,10 @@ test "another route's terminus takes a named minibus off no display" (hops: Hops
 
     for stop in town.stops() {
       (row, usual) = (fleets[0].row(stop.id, now + 6), fleets[1].row(stop.id, now + 6))
-      expect row.is_empty() == usual.is_empty()
+
+      // Beyond a stop's point, a minibus is listed only as `waiting`, which it isn't at a terminus.
+      is_beyond_point = stop.id == "fork" and east > 2000 and usual == "waiting at Fork on 46"
+      expect row.is_empty() == (usual.is_empty() or is_beyond_point)
       if 1880 <= east <= 2220 { expect row == "" or row == "near Fork on 46" }
     }
   }

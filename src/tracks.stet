@@ -10,7 +10,7 @@ const proof_metres = 100
 
 // Falling back this far is a turn, and not GPS error. It's less than `proof_metres`, so that a
 // minibus has left one direction before it can be seen in the other.
-const turn_metres = 75
+pub const turn_metres = 75
 
 // When a feed is first this far behind the others, either the minibus has turned or that feed lags.
 const doubt_metres = 225

@@ -136,6 +136,10 @@ fn Minibus.check(edit self, layout: Layout, stop_place: Int, shown: [Arrival], n
   // after a turn, the second tracker's last position can be from a minute before the turn.
   (most_short, most_ahead) = (90, if driven < 800 { 650 } else { 170 })
   if -most_short <= (stop_place - place) * heading <= most_ahead { return }
+
+  // It can wait 60 m beyond the stop, and then creep 40 m, or 20 m more with GPS error.
+  is_waiting_here = listed is [here] and here.status.value is :waiting(_) and here.metres == 0
+  if is_waiting_here and 0 < (place - stop_place) * heading <= 120 { return }
   to_go = layout.metres_to(stop_place, place, heading)
 
   // It hasn't passed the stop, and isn't going the other way.
@@ -229,4 +233,11 @@ test "a tracker that lags neither takes a minibus back nor puts off its match" (
 
 test "a slow tracker that lags doesn't put off a countdown for long" (seed: u64) {
   check_traffic(:two_way, [driver(0, [], (4, 15), 25)], seed)
+}
+
+test "a minibus that waits at the far end of a stage is gone once it has driven off" (
+  layout: Layout,
+  seed: u64,
+) {
+  check_traffic(layout, [driver(155, [:drive(90), :stand(101)], (3, 4), 10)], seed)
 }

@@ -62,7 +62,7 @@ const standing_after = 1m
 const parked_after = 1h
 
 // A minibus that stands this close to a stop is waiting at it.
-const stop_metres = 60
+pub const stop_metres = 60
 
 pub type Vehicle {
   pub readonly first_feed: Size,  // the feed that first reported it
