@@ -1,5 +1,6 @@
 // Minibuses that pull up at a stop, from their reports to that stop's own display.
 import format
+import random
 import ./board { Arrival, Place, Service }
 import ./fleet { Fleet }
 import ./reports { Plate, Report }
@@ -134,4 +135,76 @@ test "a tracker that's stuck at the stop doesn't bring back a minibus that has d
   drives = [pulls_up(east, until: 60), Drive { places: List.filled(15, 1020), start: 65, feed: 1 }]
   expect rows(drives, "fork", now) is [row] and row.status == waiting(0).status
   expect rows(drives, now: now) == if is_listed { [waiting(0)] } else { [] }
+}
+
+test "it has no warning at the point, even if others turned short of its next call there" {
+  turning = Drive { places: [2000, 2100, 2200, 2300, 2400, 2100, 2090], name: "9" }
+  drives = ["B", "C"].map(plate => Drive { ..turning, plate }) + [pulls_up(1020).named("9")]
+  network = town_with([town.loop_route()])
+  expect rows(drives, now: 110, network: network) is [row]
+    and row.metres == 3980
+    and row.may_turn is some(board.Warning { turned: 2, .. })
+  expect rows(drives, network: network) == [waiting(0, [("9", "Town")])]
+}
+
+test "each of its routes has to call at the stop" {
+  network = town_with(town.routes() + [town.route("7", ["town", "fork"])])
+  expect rows([pulls_up(1020).named(none)], network: network) == []
+  expect rows([pulls_up(1020)], network: network) == [waiting(0)]
+}
+
+test "it isn't listed beyond a last stop, even if only one of its routes ends there" {
+  short = town.route("7", ["town", "market"])
+  network = town_with(each([short], [short, town.routes()[town.outbound]]))
+  expect rows([pulls_up(1020).named(none)], network: network) == []
+  expect rows([pulls_up(980).named(none)], network: network).map(row => row.metres) == [20]
+}
+
+test "where a route ends at a stop that it called at before, it's listed only at the first call" {
+  var plan = town.loop_route()
+  _ = plan.path.pop()
+  network = town_with([plan])
+  expect rows([pulls_up(1020).named("9")], network: network) == [waiting(0, [("9", "Market")])]
+  expect rows([pulls_up(980, heading: -1).named("9")], network: network) == []
+}
+
+test "on a pass that doesn't call at the stop, it's listed only for a call that's ahead" {
+  var (out_only, home_only) = (town.loop_route(), town.loop_route())
+  out_only.path.remove(7)
+  home_only.path.remove(1)
+  expect rows([pulls_up(980, heading: -1).named("9")], network: town_with([out_only])) == []
+  expect rows([pulls_up(1020).named("9")], network: town_with([home_only]))
+    == [waiting(3980, [("9", "Town")])]
+}
+
+// How far beyond Market's point it really stands, and the most that its GPS is out by.
+type Offset = Int where -45 <= it <= 45
+type Error = Int where 0 <= it <= 14
+
+test "with GPS error, a minibus that has stood for a minute is listed until it drives off" (
+  offset: Offset,
+  error: Error,
+  is_homeward: Bool,
+  is_looped: Bool,
+  seed: u64,
+) {
+  var rng = random.new(seed)
+  heading = if is_homeward { -1 } else { 1 }
+  east = 1000 + heading * offset
+  truth = pulls_up(east, until: 200, heading: heading).then([east + heading * 100])
+  drive = Drive {
+    places: truth.places.map(real => real - error + rng.below(2 * error + 1)),
+    name: none,
+  }
+
+  network = if is_looped { town_with([town.loop_route()]) } else { town.new() }
+  for now in 120..=200 by 10 {
+    expect rows([drive], "market", now, network) is [row]
+      and row.status == waiting(0).status
+      and (row.metres - max(-offset, 0)).abs() <= error
+  }
+
+  // Only the loop comes by again, and only after the way out.
+  expect rows([drive], "market", 210, network).map(row => row.metres > 3800)
+    == if is_looped and not is_homeward { [true] } else { [] }
 }
