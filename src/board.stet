@@ -137,6 +137,7 @@ pub spec fn is_fairly_warned(listed: Arrival, fleet: Fleet, stop: Size, now: Mom
 pub fn picture(fleet: Fleet, stop: Size, now: Moment, lifetime: Duration) -> Picture {
   require stop < fleet.network.stops.size
   claim result.issued_at == now and result.expires_at == now + lifetime
+  claim result.stop == fleet.network.stops[stop].name
 
   // No minibus is listed twice.
   claim every plate: Plate { result.arrivals.count(listed => listed.plate == plate) <= 1 }
@@ -193,16 +194,36 @@ fn arrival(fleet: Fleet, plate: Plate, vehicle: Vehicle, stop: Size, now: Moment
     :parked => return none
   }
 
-  var routes = List<Service>(), metres = Int.max_value()
+  routes = services(network, vehicle)
+  metres = if has_pulled_up { 0 } else { metres_to(network, vehicle, stop) }
+  may_turn = if has_pulled_up { none } else { warning(fleet, vehicle, stop, now) }
+  Arrival { plate, routes, metres, status: Flat(status), may_turn }
+}
+
+fn services(network: Network, vehicle: Vehicle) -> List<Service> {
+  proved require vehicle.belongs_to(network)
+  claim result.is_empty() == vehicle.matches.is_empty()
+  claim every service in result { is_matched_to(service, vehicle, network) }
+
+  var routes = List<Service>()
   for found in vehicle.matches {
     route = network.routes[found.route]
     routes.push_unique(Service { name: route.name, to: route.destination.name })
-    to_go = if has_pulled_up { 0 } else { call_at(network, vehicle, found, stop) - found.progress }
-    metres = min(metres, to_go)
   }
 
-  may_turn = if has_pulled_up { none } else { warning(fleet, vehicle, stop, now) }
-  Arrival { plate, routes, metres, status: Flat(status), may_turn }
+  routes
+}
+
+// The distance to the stop, by the shortest of the minibus's routes.
+fn metres_to(network: Network, vehicle: Vehicle, stop: Size) -> Int {
+  proved require every found in vehicle.matches { has_ahead(network, vehicle, found, stop) }
+
+  var metres = Int.max_value()
+  for found in vehicle.matches {
+    metres = min(metres, call_at(network, vehicle, found, stop) - found.progress)
+  }
+
+  metres
 }
 
 // Of its routes' warnings, this is the one with the most turns, or of those, the first route's.

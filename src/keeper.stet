@@ -32,6 +32,7 @@ pub fn State.picture(self, stop_id: Str, now: Moment, lifetime: Duration) -> Pic
 
   claim if result is some(shown) {
     @fleet.network.find_stop(stop_id) is some(stop)
+      and shown.stop == @fleet.network.stops[stop].name
       and every listed in shown.arrivals { board.is_honest(listed, @fleet, stop, now) }
       and every listed in shown.arrivals { board.is_fairly_warned(listed, @fleet, stop, now) }
       and every plate, vehicle in @fleet.vehicles {

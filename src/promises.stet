@@ -6,6 +6,7 @@ import ./geometry { Metres, Point }
 import ./keeper { State }
 import ./network { Network, Route }
 import ./reports { Plate, Report }
+import ./stages
 import ./stays
 import ./tracks { Mark }
 import ./vehicles
@@ -19,6 +20,8 @@ pub data Request { stop_id: Text, at: Moment, lifetime: Duration }
 
 // A feed skips a report that there's no room for, and carries on.
 fn hear(edit state: State, heard: Heard) {
+  claim state.fleet.has_accepted(heard.report, heard.feed, old state.fleet)
+
   state.accept(heard.report, heard.feed, heard.at) catch _ {}
 }
 
@@ -161,7 +164,61 @@ spec fn is_ahead(network: Network, route: Route, stop_id: Text, metres: Int) -> 
   }
 }
 
-// A minibus that's reported beyond a stop, or off the road, isn't listed there for that route.
+// Whether the minibus's row says that it's waiting at this very stop, with no way left to go.
+spec fn is_waiting_here(picture: Picture?, plate: Plate) -> Bool {
+  picture is some(shown) and any listed in shown.arrivals {
+    listed.plate == plate
+      and listed.metres == 0
+      and listed.status.value is :waiting(place)
+      and place.at == shown.stop
+  }
+}
+
+// What a row for a route says of the minibus's place on it.
+proof fn is_listed_near(
+  state: State,
+  picture: Picture?,
+  plate: Plate,
+  service: Service,
+  request: Request,
+) {
+  require picture == state.picture(request.stop_id, request.at, request.lifetime)
+  require is_listed(picture, plate, service)
+  claim state.fleet.vehicles.get(plate) is some(vehicle) and any found in vehicle.matches {
+    network = state.fleet.network
+    sighted = vehicle.sightings.furthest(found.route)
+    network.routes.get(found.route) is some(route)
+      and service.names(route)
+      and (is_ahead(network, route, request.stop_id, max(found.progress, sighted))
+        or (is_waiting_here(picture, plate)
+          and is_ahead(network, route, request.stop_id, max(found.progress - 134, sighted - 100))))
+  }
+
+  if state.fleet.network.find_stop(request.stop_id) is some(stop) {
+    stages.stands_near(state.fleet.network, state.fleet.vehicles[plate], stop)
+  }
+}
+
+// Whether a report is off the service's roads, or more than so many metres beyond the stop.
+spec fn Heard.is_clear_of(
+  self,
+  network: Network,
+  service: Service,
+  stop_id: Text,
+  beyond: Int,
+) -> Bool {
+  every route in network.routes {
+    point = @point(network)
+    if service.names(route) {
+      not route.is_at_terminus(point) and every metres in route.road.places(point) {
+        not is_ahead(network, route, stop_id, metres - beyond)
+      }
+    }
+  }
+}
+
+// A minibus that's reported beyond a stop, or off the road, isn't listed there for that route,
+// unless it's at most 100 m beyond and is shown as waiting there.
 pub fn passing_removes(
   take state: State,
   heard: Heard,
@@ -169,15 +226,7 @@ pub fn passing_removes(
   request: Request,
 ) -> ProofOnly<Bool> {
   proved require state.fleet.is_news(heard.report, heard.feed)
-  proved require every route in state.fleet.network.routes {
-    point = heard.point(state.fleet.network)
-    if service.names(route) {
-      not route.is_at_terminus(point) and every metres in route.road.places(point) {
-        not is_ahead(state.fleet.network, route, request.stop_id, metres)
-      }
-    }
-  }
-
+  proved require heard.is_clear_of(state.fleet.network, service, request.stop_id, 0)
   claim result
 
   hear(edit state, heard)
@@ -191,11 +240,20 @@ pub fn passing_removes(
     }
   }
 
-  proof_only(not is_listed(picture, heard.report.plate, service))
+  proof if is_listed(picture, heard.report.plate, service) {
+    is_listed_near(state, picture, heard.report.plate, service, request)
+  }
+
+  spec may_wait = not heard.is_clear_of(state.fleet.network, service, request.stop_id, 100)
+  proof_only(
+    not is_listed(picture, heard.report.plate, service)
+      or (may_wait and is_waiting_here(picture, heard.report.plate))
+  )
 }
 
 // Once a feed has put a minibus beyond a stop, nothing that other feeds say in the next 90 s brings
-// it back there, even if it leaves the road meanwhile.
+// it back there, even if it leaves the road meanwhile. If that was at most 100 m beyond, it may be
+// shown as waiting there.
 pub fn other_feeds_bring_back_no_stop(
   take state: State,
   route: Size,
@@ -220,22 +278,35 @@ pub fn other_feeds_bring_back_no_stop(
 
   claim result
 
+  spec network = state.fleet.network
   plate = first.report.plate
   hear(edit state, first)
+  start = state.fleet.network.plane.point(first.report.lat, first.report.lon)
   spec mark = Mark {
-    metres: first.places(state.fleet.network, route)[0],
+    metres: network.routes[route].road.places(start)[0],
     witness: Witness { feed: first.feed, time: first.report.time },
   }
 
   for heard in later {
+    invariant identical(state.fleet.network, network)
     invariant state.fleet.vehicles.get(plate) is some(vehicle)
       and vehicle.sightings.has(route, mark)
 
     hear(edit state, heard)
+    point = state.fleet.network.plane.point(heard.report.lat, heard.report.lon)
+    prove point == heard.point(network)
   }
 
   picture = state.picture(request.stop_id, request.at, request.lifetime)
-  proof_only(not is_listed(picture, plate, service))
+  proof if is_listed(picture, plate, service) {
+    is_listed_near(state, picture, plate, service, request)
+    prove state.fleet.vehicles[plate].sightings.furthest(route) >= mark.metres
+  }
+
+  spec may_wait = is_ahead(network, network.routes[route], request.stop_id, mark.metres - 100)
+  proof_only(
+    not is_listed(picture, plate, service) or (may_wait and is_waiting_here(picture, plate))
+  )
 }
 
 spec fn Heard.is_beyond(self, network: Network, index: Size, stop_id: Text) -> Bool {
@@ -251,18 +322,30 @@ spec fn Heard.is_off(self, network: Network, index: Size) -> Bool {
   not route.is_at_terminus(@point(network)) and @places(network, index).is_empty()
 }
 
-// Whether a move is 75 m backward, or begins or ends beyond the stop. Where the road comes by
-// twice, that has to be so whichever passes are meant.
-spec fn leaves_stop(network: Network, route: Route, stop_id: Text, from: Point, to: Point) -> Bool {
-  every before in route.road.places(from) {
-    every after in route.road.places(to) {
-      after <= before - 75 or not is_ahead(network, route, stop_id, max(before, after))
+// Whether a move is 75 m backward, or begins or ends more than so many metres beyond the stop.
+// Where the road comes by twice, that has to be so whichever passes are meant.
+spec fn leaves_stop(
+  network: Network,
+  service: Service,
+  stop_id: Text,
+  from: Heard,
+  to: Heard,
+  beyond: Int,
+) -> Bool {
+  every route in network.routes {
+    if service.names(route) {
+      every before in route.road.places(from.point(network)) {
+        every after in route.road.places(to.point(network)) {
+          after <= before - 75 or not is_ahead(network, route, stop_id, max(before, after) - beyond)
+        }
+      }
     }
   }
 }
 
 // A minibus whose feed puts it 75 m back along a route is no longer on its way to any of that
-// route's stops. A smaller slip doesn't bring back a stop that it has passed.
+// route's stops. A smaller slip doesn't bring back a stop that it has passed, unless it was less
+// than 135 m beyond and is shown as waiting there.
 pub fn turning_back_removes(
   take state: State,
   first: Heard,
@@ -273,13 +356,7 @@ pub fn turning_back_removes(
   proved require state.fleet.is_news(first.report, first.feed)
     and second.report.time > first.report.time
   proved require second.report.plate == first.report.plate and second.feed == first.feed
-  proved require every route in state.fleet.network.routes {
-    network = state.fleet.network
-    if service.names(route) {
-      leaves_stop(network, route, request.stop_id, first.point(network), second.point(network))
-    }
-  }
-
+  proved require leaves_stop(state.fleet.network, service, request.stop_id, first, second, 0)
   claim result
 
   hear(edit state, first)
@@ -289,6 +366,7 @@ pub fn turning_back_removes(
   picture = state.picture(request.stop_id, request.at, request.lifetime)
   proof if is_on_its_way(picture, first.report.plate, service) {
     network = state.fleet.network
+    is_listed_near(state, picture, first.report.plate, service, request)
     vehicles.matches_drove_on(earlier, vehicle, network)
     prove every found in vehicle.matches {
       if network.routes.get(found.route) is some(route) and service.names(route) {
@@ -297,7 +375,11 @@ pub fn turning_back_removes(
     }
   }
 
-  proof_only(not is_on_its_way(picture, first.report.plate, service))
+  spec may_wait = not leaves_stop(state.fleet.network, service, request.stop_id, first, second, 134)
+  proof_only(
+    not is_on_its_way(picture, first.report.plate, service)
+      or (may_wait and is_waiting_here(picture, first.report.plate))
+  )
 }
 
 // However slowly a minibus comes back, and whatever other feeds say meanwhile, it can't stay on a
@@ -395,6 +477,37 @@ spec fn has_row(picture: Picture?, plate: Plate) -> Bool {
   picture is some(shown) and shown.arrivals.any(listed => listed.plate == plate)
 }
 
+// A minibus that's waiting at my stop has at most one row there, and no countdown. It does have a
+// row if it's fresh and matched, and has come at most 100 m beyond a call there on each of its
+// routes, none of which ends there.
+pub fn waiting_is_shown_once(
+  state: State,
+  plate: Plate,
+  stop: Size,
+  request: Request,
+) -> ProofOnly<Bool> {
+  proved require state.fleet.network.find_stop(request.stop_id) == stop
+  proved require state.fleet.vehicles.get(plate) is some(known) and known.activity == :waiting(stop)
+  claim result
+
+  spec vehicle = state.fleet.vehicles[plate]
+  spec is_boarding = request.at - 90s <= vehicle.last.time <= request.at
+    and vehicle.matches.size > 0
+    and stages.can_be_boarded(state.fleet.network, vehicle, stop)
+  proof if is_boarding {
+    stages.stands_or_is_short(state.fleet.network, vehicle, stop)
+    prove board.is_due(state.fleet.network, vehicle, stop, request.at)
+  }
+
+  picture = state.picture(request.stop_id, request.at, request.lifetime)
+  proof_only(
+    picture is some(shown)
+      and shown.arrivals.count(listed => listed.plate == plate) <= 1
+      and not has_countdown(picture, plate)
+      and if is_boarding { has_row(picture, plate) }
+  )
+}
+
 // Whatever a late report says, it puts no minibus on a display and takes none off, at any time
 // before the next report. So it neither keeps one fresh nor brings back a stop.
 pub fn a_late_report_changes_no_listing(
@@ -407,7 +520,13 @@ pub fn a_late_report_changes_no_listing(
   claim result
 
   before = state.picture(request.stop_id, request.at, request.lifetime)
+  spec earlier = state.fleet.vehicles[heard.report.plate]
   hear(edit state, heard)
+  proof if state.fleet.network.find_stop(request.stop_id) is some(stop) {
+    vehicle = state.fleet.vehicles[heard.report.plate]
+    stages.signs_play_no_part(state.fleet.network, vehicle, earlier, stop)
+  }
+
   after = state.picture(request.stop_id, request.at, request.lifetime)
   proof_only(has_row(after, plate) == has_row(before, plate))
 }

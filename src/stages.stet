@@ -1,5 +1,7 @@
 // Tells a minibus that has pulled up beyond a stop's point from one that has passed the stop. A
 // stage is a stretch of kerb, and crews pull up wherever there's room.
+part proofs/stages
+
 import ./geometry { Metres }
 import ./halts { halt_metres }
 import ./network { Call, Network, Route }
@@ -45,6 +47,7 @@ spec fn is_at_point(network: Network, vehicle: Vehicle, found: Match, stop: Size
 // The minibus is waiting at the stop, takes passengers there on every route that it may be serving,
 // and has come as far as the point on one of them.
 pub spec fn stands_at(network: Network, vehicle: Vehicle, stop: Size) -> Bool {
+  opaque
   vehicle.activity == :waiting(stop)
     and (every found in vehicle.matches { takes_passengers(network, vehicle, found, stop) })
     and any found in vehicle.matches { is_at_point(network, vehicle, found, stop) }
@@ -57,7 +60,11 @@ pub fn has_pulled_up(network: Network, vehicle: Vehicle, stop: Size) -> Bool {
 
   if vehicle.activity != :waiting(stop) { return false }
   var has_reached_point = false
-  for found in vehicle.matches {
+  for at, found in vehicle.matches {
+    invariant every done in vehicle.matches[..at] { takes_passengers(network, vehicle, done, stop) }
+    invariant has_reached_point
+      == any done in vehicle.matches[..at] { is_at_point(network, vehicle, done, stop) }
+
     route = network.routes[found.route]
     call = nearest_call(route, vehicle, found, stop) else return false
     if call == route.road.length { return false }  // Nobody boards at the last stop.
@@ -69,6 +76,15 @@ pub fn has_pulled_up(network: Network, vehicle: Vehicle, stop: Size) -> Bool {
 
 // Returns how far along the route its nearest call at a stop is, of those that it hasn't left.
 fn nearest_call(route: Route, vehicle: Vehicle, found: Match, stop: Size) -> Metres? {
+  claim every call in route.calls {
+    is_nearest(call, route, vehicle, found, stop) == (call.stop == stop and result == call.at)
+  }
+
+  claim (result is not none) == any call in route.calls { is_open(call, vehicle, found, stop) }
+  claim if result is some(at) {
+    any call in route.calls { call.stop == stop and call.at == at }
+  }
+
   reached = vehicle.reached(found)
   sighted = vehicle.sightings.furthest(found.route)
   open = route.calls.filter(call => call.stop == stop and not has_left(call.at, reached, sighted))
