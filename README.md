@@ -45,7 +45,9 @@ of JSON at once and at each refresh. Each replaces the last, and the display has
 | `waiting` | standing at a stop along the way | `at` |
 | `held_up` | standing between stops | |
 
-Arrivals come nearest first. NOTES.md has the exact distances and times.
+Arrivals come nearest first. A minibus that's `waiting` at a stop is on that stop's own display,
+even if it stands a little beyond the stop's point. Once it has come as far as the point, its
+`metres` is 0 and it has no warning. NOTES.md has the exact distances and times.
 
 **A warning** says that minibuses have lately been turning back before this stop. A row of any
 status can have one, and other rows have no such field. It changes nothing else in the message.
@@ -79,6 +81,10 @@ These aren't learned:
 - The distances and times are estimates, and stand until there are real traces.
 - A countdown starts a report or two after a minibus is clear of a terminus, even one that it only
   drove through, and up to 90 s later if a feed that had it there goes silent.
+- A minibus that pulls up beyond a stop's point may be missing from that stop in its first minute
+  there, since it isn't `waiting` yet. It stays missing if it isn't matched, if a feed has it over
+  100 m beyond, if it's nearer to another stop, or if it's by any route's terminus or at its own
+  last stop.
 - Feeds aren't ranked. A tracker that's far behind may hide a minibus briefly, and a turn may be
   noticed one report late.
 - Trackers that are over 500 m apart, or stuck, can hide a minibus or show it in the wrong place.
@@ -86,22 +92,29 @@ These aren't learned:
   briefly hide a minibus, or list it as going the other way.
 - Positions alone can't always tell a wild one from a turn. Several wild positions, or one that's
   300 m or more ahead, can still be taken for turning short.
+- With no route name, a turn may count on every route that the minibus is matched to. So can a wild
+  position on a shared road, and reaching one route's last stop calls off only that route's turn.
 - A made-up minibus on a real road is taken for a real one. Such minibuses are listed, can push real
   ones out of `--rows`, and can cause a warning or crowd one out.
 
 ## What's proved
 These lead from the reports that the keeper takes in to the picture that it makes for a stop, for
-every network and whatever came before. src/promises.stet states the first seven. "Reported" means
+every network and whatever came before. src/promises.stet states the first eight. "Reported" means
 by a report that's newer than the minibus's last, and isn't of a new plate from a feed at its limit.
 - **Loading.** Once a minibus is reported in a loading area, it has no countdown until one feed has
   twice put it over 100 m outside, with no nearer report in between. For 90 s after a feed has it
   there, no other feed can give it one.
 - **Passing.** A minibus that's reported beyond a stop, or off the road, isn't listed there for that
   route, unless it's in the loading area where the route begins. For 90 s, no other feed can
-  bring it back to a stop that it was reported beyond.
+  bring it back to a stop that it was reported beyond. The one exception to both is a report that's
+  at most 100 m beyond, after which it may be listed as `waiting` at that stop, with `metres` 0.
+- **Waiting at my stop.** A minibus that's classed as `waiting` there has at most one row there, and
+  no countdown. It has a row if it's fresh and matched, and each of its routes has a call there that
+  it hasn't come over 100 m beyond, and doesn't end there. If it has also come as far as the nearest
+  call, the row has `metres` 0 and no warning. Other rows' `metres` are only tested.
 - **Turning back.** If two reports in a row from one feed go 75 m back along a route, the minibus
   then isn't listed for that route, except as `loading`. A smaller slip doesn't bring back a stop
-  that the first report had passed.
+  that the first report had passed, except as `waiting` there, from less than 135 m beyond.
 - **Turning back slowly.** It can't stay on a display, except as `loading`, all the while that one
   feed's reports fall back 75 m, whatever other feeds say. That's proved for a stretch of road that
   the route uses once.
@@ -112,10 +125,10 @@ by a report that's newer than the minibus's last, and isn't of a new plate from 
 - **Made-up plates.** However many other plates the other feeds report, a minibus stays in the
   pictures that it's in, and its own feed's newer report of it is still taken. So is a first report,
   if that feed isn't at its own limit.
-- **Warnings.** A row has one exactly when, on one of its routes, its minibus's next call at the
-  stop remembers two turns of the last hour that it isn't over 100 m beyond. `turned` and `of` are
-  the counts of a route that has the most such turns. Which of two calls at one stop is the next is
-  only tested.
+- **Warnings.** Unless its minibus is waiting at or beyond this stop's point, a row has one exactly
+  when, on one of its routes, its next call at the stop remembers two turns of the last hour that it
+  isn't over 100 m beyond. `turned` and `of` are the counts of a route that has the most such turns.
+  Which of two calls at one stop is the next is only tested.
 - **One minibus, one outcome.** A call remembers at most 10 outcomes, and no plate twice, so one
   minibus alone causes no warning. A report's outcomes go under its own plate, and recording one
   replaces that plate's old one at that call. Which outcomes a report settles is only tested,
@@ -132,8 +145,9 @@ by a report that's newer than the minibus's last, and isn't of a new plate from 
 - No plate is listed twice, and a plate is read as its letters and digits, in capitals.
 - A minibus is listed exactly when its last report is at most 90 s old (or 15 s ahead), it isn't
   parked, it's matched, and on each route that it's matched to, the stop is ahead of all the
-  feeds' remembered positions. It has a countdown exactly when it's also classed as moving. Warnings
-  have no part in either.
+  feeds' remembered positions, or else it's `waiting` at that very stop, by the distances in
+  NOTES.md. It has a countdown exactly when it's also classed as moving. Warnings have no part in
+  either.
 - A report changes no other minibus's position or routes, and is lost only if its own has one that's
   at least as new, or its plate is new and its feed already has those 50,000.
 - A picture expires at the time it's made plus the lifetime that it's given.
@@ -167,6 +181,8 @@ the second with GPS error, a tracker that lags by up to 30 s, and a route that u
 src/real_feeds.tests tries trackers that lose their fix, go quiet or run late.
 src/turning_short.tests checks the warnings against what crews really did, and src/false_turns.tests
 looks for turns that nobody made, with a wild position or a yard beside the road.
+src/stages.tests has minibuses that pull up on either side of a stop's point, with GPS error.
 src/main.tests runs the whole program on a simulated network, and test/city.py runs the built one
 with 10,000 minibuses, 300 routes and 800 displays. test/flood.py floods it from displays,
-test/plates.py with 300,000 made-up plates, and test/turns.py with 50,000 minibuses that turn short.
+test/plates.py with 300,000 made-up plates, test/turns.py with 50,000 minibuses that turn short, and
+test/stages.py with 100,000 that wait at one stop.
