@@ -288,11 +288,12 @@ pub fn other_feeds_bring_back_no_stop(
   }
 
   for heard in later {
-    invariant identical(state.fleet.network, network)
     invariant state.fleet.vehicles.get(plate) is some(vehicle)
       and vehicle.sightings.has(route, mark)
 
     hear(edit state, heard)
+
+    // Making the call here shows that it returns, which keeps the search out of `hear`.
     point = state.fleet.network.plane.point(heard.report.lat, heard.report.lon)
     prove point == heard.point(network)
   }
@@ -300,7 +301,6 @@ pub fn other_feeds_bring_back_no_stop(
   picture = state.picture(request.stop_id, request.at, request.lifetime)
   proof if is_listed(picture, plate, service) {
     is_listed_near(state, picture, plate, service, request)
-    prove state.fleet.vehicles[plate].sightings.furthest(route) >= mark.metres
   }
 
   spec may_wait = is_ahead(network, network.routes[route], request.stop_id, mark.metres - 100)
@@ -496,7 +496,6 @@ pub fn waiting_is_shown_once(
     and stages.can_be_boarded(state.fleet.network, vehicle, stop)
   proof if is_boarding {
     stages.stands_or_is_short(state.fleet.network, vehicle, stop)
-    prove board.is_due(state.fleet.network, vehicle, stop, request.at)
   }
 
   picture = state.picture(request.stop_id, request.at, request.lifetime)

@@ -62,8 +62,6 @@ pub fn has_pulled_up(network: Network, vehicle: Vehicle, stop: Size) -> Bool {
   var has_reached_point = false
   for at, found in vehicle.matches {
     invariant every done in vehicle.matches[..at] { takes_passengers(network, vehicle, done, stop) }
-    invariant has_reached_point
-      == any done in vehicle.matches[..at] { is_at_point(network, vehicle, done, stop) }
 
     route = network.routes[found.route]
     call = nearest_call(route, vehicle, found, stop) else return false
