@@ -111,7 +111,7 @@ by a report that's newer than the minibus's last, and isn't of a new plate from 
 - **Waiting at my stop.** A minibus that's classed as `waiting` there has at most one row there, and
   no countdown. It has a row if it's fresh and matched, and each of its routes has a call there that
   it hasn't come over 100 m beyond, and doesn't end there. If it has also come as far as the nearest
-  call, the row has `metres` 0 and no warning. Other rows' `metres` are only tested.
+  call that it hasn't left, the row has `metres` 0 and no warning. Other `metres` are only tested.
 - **Turning back.** If two reports in a row from one feed go 75 m back along a route, the minibus
   then isn't listed for that route, except as `loading`. A smaller slip doesn't bring back a stop
   that the first report had passed, except as `waiting` there, from less than 135 m beyond.
