@@ -98,70 +98,74 @@ These aren't learned:
   ones out of `--rows`, and can cause a warning or crowd one out.
 
 ## What's proved
-These lead from the reports that the keeper takes in to the picture that it makes for a stop, for
-every network and whatever came before. src/promises.stet states the first eight. "Reported" means
-by a report that's newer than the minibus's last, and isn't of a new plate from a feed at its limit.
+These hold for every network, whatever came before. They begin at a report that has been read, and
+end at a stop's picture, before `--rows` and the JSON that's sent. src/promises.stet states the
+first eight. "Reported" leaves out late reports, and new plates from a feed that's at its limit.
+
+Most of them say when a minibus must be off a display. That one which is really on its way is
+listed, in the right place and direction, is only tested, and REVIEWS.md has cases where it isn't.
+
 - **Loading.** Once a minibus is reported in a loading area, it has no countdown until one feed has
   twice put it over 100 m outside, with no nearer report in between. For 90 s after a feed has it
   there, no other feed can give it one.
-- **Passing.** A minibus that's reported beyond a stop, or off the road, isn't listed there for that
-  route, unless it's in the loading area where the route begins. For 90 s, no other feed can
-  bring it back to a stop that it was reported beyond. The one exception to both is a report that's
-  at most 100 m beyond, after which it may be listed as `waiting` at that stop, with `metres` 0.
-- **Waiting at my stop.** A minibus that's classed as `waiting` there has at most one row there, and
-  no countdown. It has a row if it's fresh and matched, and each of its routes has a call there that
-  it hasn't come over 100 m beyond, and doesn't end there. If it has also come as far as the nearest
-  call that it hasn't left, the row has `metres` 0 and no warning. Other `metres` are only tested.
-- **Turning back.** If two reports in a row from one feed go 75 m back along a route, the minibus
-  then isn't listed for that route, except as `loading`. A smaller slip doesn't bring back a stop
-  that the first report had passed, except as `waiting` there, from less than 135 m beyond.
-- **Turning back slowly.** It can't stay on a display, except as `loading`, all the while that one
-  feed's reports fall back 75 m, whatever other feeds say. That's proved for a stretch of road that
-  the route uses once.
+- **Passing.** A report that's beyond a stop, or off the road, takes the minibus off that stop for
+  that route, unless it's in the route's own loading area. For 90 s after a report beyond the stop,
+  no other feed can bring it back. But if that was at most 100 m beyond, it may be listed as
+  `waiting` at that stop, with `metres` 0.
+- **Waiting at my stop.** A minibus that's `waiting` there never has two rows there, or a countdown.
+  It does have a row if it's reporting and matched, all its routes call there and go on, and the
+  keeper has it at most 100 m beyond the point. At or beyond the point, that row has `metres` 0 and
+  no warning.
+- **Turning back.** If a minibus's next report is from the same feed, and 75 m back along a route,
+  that takes it off the route's displays, except as `loading`. A smaller step back doesn't return it
+  to a stop that it had just passed, except as `waiting` there, from less than 135 m beyond.
+- **Turning back slowly.** If one feed's reports fall back 75 m in smaller steps, it's taken off for
+  that route at some point on the way, except as `loading`, whatever other feeds say. How long it
+  stays off after either kind of turn is only tested.
 - **Silence.** A minibus isn't listed once its newest report is over 90 s old.
-- **Late reports.** One that's no newer than its minibus's last, while that's fresh, changes nothing
-  but the route names that are remembered. By itself it puts no minibus on a display, keeps none
-  there longer and takes none off. What its name does at the next report is only tested.
+- **Late reports.** A report is late if its minibus has a fresh one that's at least as new. By itself
+  it moves no minibus, puts none on a display, keeps none there longer and takes none off. What its
+  route name does at the next report is only tested.
 - **Made-up plates.** However many other plates the other feeds report, a minibus stays in the
   pictures that it's in, and its own feed's newer report of it is still taken. So is a first report,
   if that feed isn't at its own limit.
-- **Warnings.** Unless its minibus is waiting at or beyond this stop's point, a row has one exactly
-  when, on one of its routes, its next call at the stop remembers two turns of the last hour that it
-  isn't over 100 m beyond. `turned` and `of` are the counts of a route that has the most such turns.
-  Which of two calls at one stop is the next is only tested.
-- **One minibus, one outcome.** A call remembers at most 10 outcomes, and no plate twice, so one
-  minibus alone causes no warning. A report's outcomes go under its own plate, and recording one
-  replaces that plate's old one at that call. Which outcomes a report settles is only tested,
-  apart from the next two.
-- **Advances.** A turn can begin only on a route that had enough advances before that report. Places
-  along a route that only stand still or go backward, in each feed, and one more that's anywhere,
-  never make enough. That's proved of the count by itself, from its start. That it takes exactly
-  three, when it starts again, and wild positions on whole trips are only tested.
-- **The last stop's yard.** When a minibus is reported in the loading area of a route's last stop,
-  no turn on that route counts then, or is left to count later.
-- At most 50,000 of the remembered minibuses were first reported by any one feed.
-- A report of latitude 0, longitude 0 never reaches the keeper.
-- A line that's accepted has at most 32 letters and digits in its plate, and 200 bytes in its route.
-- No plate is listed twice, and a plate is read as its letters and digits, in capitals.
-- A minibus is listed exactly when its last report is at most 90 s old (or 15 s ahead), it isn't
-  parked, it's matched, and on each route that it's matched to, the stop is ahead of all the
-  feeds' remembered positions, or else it's `waiting` at that very stop, by the distances in
-  NOTES.md. It has a countdown exactly when it's also classed as moving. Warnings have no part in
-  either.
-- A report changes no other minibus's position or routes, and is lost only if its own has one that's
-  at least as new, or its plate is new and its feed already has those 50,000.
-- A picture expires at the time it's made plus the lifetime that it's given.
+- **Who is listed.** No plate is listed twice. A minibus is listed exactly when its last report is at
+  most 90 s old (or 15 s ahead), it's matched and isn't parked, and the keeper has it either no
+  further on than the stop on all its routes, or pulled up there as NOTES.md says. It has a countdown
+  exactly when the keeper also takes it to be moving. Warnings have no part in either.
+- **Warnings.** A row has one exactly when, on one of its routes, the stop remembers at least two
+  turns of the last hour that the minibus isn't over 100 m beyond. `turned` and `of` are the counts
+  of a route that has the most. A minibus that's waiting at or beyond this stop's point has none.
+- **One minibus alone causes no warning.** At each stop, a route remembers what came of at most 10
+  minibuses, and a plate's new outcome replaces its old one.
+- **Advances.** A turn can begin only on a route along which the minibus has made enough advances.
+  From the start of the count, one wild position can't make enough for a minibus that's otherwise
+  standing or going the other way. That it takes exactly three, when the count starts again, and
+  wild positions on whole trips are only tested.
+- **The last stop's yard.** A report in the loading area of a route's last stop calls off any turn of
+  that minibus on that route that doesn't count yet.
+- **No report is lost,** unless its minibus has one that's at least as new, or its plate is new and
+  its feed is at its limit. A report changes no other minibus's position or routes.
+- **Limits on a feed.** At most 50,000 of the remembered minibuses were first reported by any one
+  feed. An accepted line has at most 32 letters and digits in its plate, in capitals, and 200 bytes
+  in its route, and isn't at latitude 0, longitude 0.
+- **Expiry.** A picture expires after the lifetime that it's given. That this is three refreshes is
+  only tested.
 - Taking in a report, making a picture and forgetting silent minibuses can't panic.
 
 Where the proofs stop:
 - They take on trust how a latitude and longitude become a point, and where that lies along a road.
-- They don't show that a minibus ever gets matched, or to the right route, or that standing is told
-  from moving, or that a feed's position stops being remembered after 90 s.
+- The keeper may have a minibus further along than it is. Nothing proved limits how far, or for how
+  long a silent feed's position counts.
+- They don't show that a minibus gets matched, or to the right route, that it has the right status,
+  or that its minutes are right, or any `metres` but the 0 above.
+- They don't show that the turns and arrivals that a stop remembers are what crews really did.
+- On a road that a route uses twice, turning back isn't proved, and "beyond" means on both passes.
+  Which of two calls at one stop a warning is for is only tested.
 - Turning back slowly, and the 90 s after passing, are proved for a route whose name and destination
-  no other has. Where a route uses a road twice, "beyond" means on both passes.
+  no other has.
 - A minibus that's silent for 35 minutes is forgotten, and with it that it was loading. It's proved
   not to be forgotten sooner.
-- They begin at a report that has been read, and end before `--rows` and the JSON that's sent.
 
 ## What's only tested
 All that the proofs stop at, and everything else: reading reports, that a lagging tracker doesn't
