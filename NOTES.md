@@ -1,12 +1,5 @@
 # Notes
 
-## Open questions
-- **When has a `waiting` minibus passed its stop?** It can still be `waiting` by one feed's account
-  when another has it well down the road, or on a later pass that doesn't call there. Rule 3 is kept
-  for those, by the distances under "At its own stop".
-- **Should it be shown beyond the point if only some of its routes end at that stop?** It isn't,
-  since it may be taking nobody on.
-
 ## Rules that must always hold
 1. A minibus appears only once on a display, however many feeds report it.
 2. A minibus that's still loading at the terminus never gets a countdown.
