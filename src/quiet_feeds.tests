@@ -49,3 +49,74 @@ test "a feed that had a standing minibus further on counts for just 90 s" {
   expect replay.row("market", 140) == "held up to Estate, 150 m"
   expect replay.row("fork", 600) == "held up to Estate, 1150 m"
 }
+
+// A minibus that keeps clear of the ends of the main road, or goes round the ring.
+type Layout = two_way | looped | ring
+type Hundreds = Int where 1 <= it <= 12
+type Action = drive(Hundreds) | turn_and_drive(Hundreds) | stand(Hundreds)
+type Actions = List<Action> where it.size <= 5
+
+// Returns where it really is, every 10 s.
+fn Layout.places(self, actions: [Action]) -> List<Int> {
+  var places = path(1000, [1200]), heading = 1
+  for action in actions + [:stand(10), :drive(3)] {
+    if action is :turn_and_drive(_) and self != :ring { heading *= -1 }
+    (:drive(reports) | :turn_and_drive(reports) | :stand(reports)) = action
+    for _ in 0..reports {
+      next = places[places.size - 1] + if action is :stand(_) { 0 } else { heading * 100 }
+      places.push(if self == :ring { next % 4000 } else { next.clamp(500, 1700) })
+    }
+  }
+
+  places
+}
+
+fn Layout.network(self) -> Network {
+  match self {
+    :two_way => town.new()
+    :looped => Network.new(town.stops(), [town.loop_route()]) catch e { panic("{e}") }
+    :ring => ring()
+  }
+}
+
+// The second feed either has a tracker of its own, which is so many metres out and reports 5 s
+// later, or passes on the first's reports. It's heard, or heard first, at the reports that it
+// picks.
+type Offset = Int where -300 <= it <= 300
+type Picks = List<Bool> where it.size <= 40
+type SecondFeed { offset: Offset?, picks: Picks }
+
+fn check_quiet_feed(layout: Layout, actions: [Action], second: SecondFeed) {
+  street = if layout == :ring { ring_road() } else { main_road() }
+  places = layout.places(actions)
+  steady = street.reports(places).map(seen => Seen { ..seen, name: none })
+  var picked = List<Seen>()
+  for index, is_picked in second.picks.first_items(places.size) {
+    if not is_picked { continue }
+    point = street.point(max(places[index] + (second.offset else 0), 0))
+    delay = if second.offset is none { 0 } else { 5 }
+    picked.push(Seen { second: index * 10 + delay, point, feed: 1, name: none })
+  }
+
+  quiet_from = picked.last()?.second else return
+  network = layout.network()
+  var (replay, never_heard_it) = (Replay.new(picked + steady, network), Replay.new(steady, network))
+  for index in (quiet_from + 90) / 10 + 1..places.size {
+    // If the second feed had it turning, it has to be seen to drive on before it's listed again.
+    since = places[quiet_from / 10 + 1..=index]
+    has_driven_on = since.any(place => place != places[index])
+    for stop in network.stops {
+      rows = replay.arrivals(stop.id, index * 10).map(row => (row.routes, row.metres))
+      usual = never_heard_it.arrivals(stop.id, index * 10).map(row => (row.routes, row.metres))
+      expect rows == usual or (rows.is_empty() and not has_driven_on)
+    }
+  }
+}
+
+test "after 90 s, a minibus is where it would be if a quiet feed had never been heard" (
+  layout: Layout,
+  actions: Actions,
+  second: SecondFeed,
+) {
+  check_quiet_feed(layout, actions, second)
+}

@@ -48,6 +48,7 @@ pub fn follow(
   proved require places == route.road.places(move.to)
   claim result.size == route.road.places(move.to).size
   claim every run in result { run.has_reached(route, move.to, move.witness.feed) }
+  claim every run in result { run.track.is_current_at(move.witness.time) }
   claim every run in result {
     if run.track.is_under_way { run.drives_on(runs, route, move.to, move.witness) }
   }

@@ -101,6 +101,11 @@ pub spec fn Track.has_reached(self, metres: Int, feed: Size) -> Bool {
   @progress >= metres and @trails.get(feed) is some(trail) and trail.furthest >= metres
 }
 
+// Whether it's no further along than it was put by a feed that's at most 90 s old at this time.
+pub spec fn Track.is_current_at(self, time: Moment) -> Bool {
+  any _, trail in @trails { trail.furthest >= @progress and time - trail.latest.time <= 90s }
+}
+
 // Whether this track is an earlier one after a mark that's no turn, with nothing forgotten.
 pub spec fn Track.drives_on(self, earlier: Track, mark: Mark) -> Bool {
   not earlier.is_reversed_by(mark)
@@ -117,6 +122,7 @@ pub fn Track.advance(edit self, mark: Mark) -> Bool {
   claim if result { @progress == max(old @progress, mark.metres) } else { not @is_under_way }
   claim if @is_under_way { @drives_on(old self, mark) }
   claim @has_reached(mark.metres, mark.witness.feed)
+  claim @is_current_at(mark.witness.time)
 
   Mark { metres, witness } = mark
   var trail = @trails.get(witness.feed) else Trail.new(mark)

@@ -111,7 +111,9 @@ spec fn are_placed(followed: Map<Size, List<Run>>, network: Network, fix: Fix) -
   every index, on_route in followed {
     network.routes.get(index) is some(route)
       and on_route.size == route.road.places(fix.point).size
-      and every run in on_route { run.has_reached(route, fix.point, fix.feed) }
+      and every run in on_route {
+        run.has_reached(route, fix.point, fix.feed) and run.track.is_current_at(fix.time)
+      }
   }
 }
 
