@@ -1,5 +1,10 @@
 # Notes
 
+## Open questions
+- **Does a turn still count once the only feed that saw it has gone quiet?** It does, for rule 3. That
+  feed has no say in how far along the minibus is, but the direction that it showed stands. So a
+  minibus that's standing stays unmatched until it drives on, even if the turn was a wild position.
+
 ## Rules that must always hold
 1. A minibus appears only once on a display, however many feeds report it.
 2. A minibus that's still loading at the terminus never gets a countdown.
@@ -23,6 +28,8 @@
     driving, such as the way home. With no route name, it's driving all that it's matched to.
 14. A minibus that's waiting at my stop never has two rows there, or a countdown.
 15. Showing a minibus at the stop that it's waiting at changes no other stop's display.
+16. A feed that went quiet over 90 s before a minibus's latest report never holds it in the wrong
+    place.
 
 ## Other rules
 Reports
@@ -42,12 +49,15 @@ Reports
 Matching
 - A minibus is matched once it has driven 100 m forward along a route. It loses the route if it goes
   more than 75 m off the road, or falls back 75 m. Trackers disagree, so each feed's positions
-  are compared only with its own, and the minibus is as far along as any feed has put it. After a
-  turn, that leaves out the feeds that have been silent for 90 s.
+  are compared only with its own, and the minibus is as far along as any feed has put it.
+- From the minibus's next report, "any feed" leaves out one whose last new position for it is over
+  90 s older than that. A late or repeated report isn't a new position. The minibus keeps its route,
+  and can come back to a stop that only that feed had it beyond.
 - A minibus that one feed has put beyond a stop is off that stop's display for 90 s, unless the same
   feed puts it back, or it has pulled up there. That outlasts a detour, and being matched afresh.
 - The first time that a feed puts it 225 m behind that, it may have turned, so it loses the route
-  until a feed shows it going forward.
+  until a feed shows it going forward. What this feed had shown before will do, once those that had
+  it that far ahead have gone quiet.
 - Once a feed has seen it turn, it isn't matched to that route again until that feed has seen it
   drive forward, or 90 s have passed.
 - Where a route uses a road twice, the minibus's direction decides which pass it's on. It can be

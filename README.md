@@ -87,6 +87,9 @@ These aren't learned:
   last stop.
 - Feeds aren't ranked. A tracker that's far behind may hide a minibus briefly, and a turn may be
   noticed one report late.
+- After a feed's last new position for a minibus, that minibus may be missing or misplaced for 90 s,
+  and until its next report. Two feeds that pass on one tracker can do this too, since only the first
+  copy of a report is a new position. A turn that the quiet feed saw stands until the minibus drives on.
 - Trackers that are over 500 m apart, or stuck, can hide a minibus or show it in the wrong place.
 - Wild positions that look like a departure are taken for one. One that looks like a turn can
   briefly hide a minibus, or list it as going the other way.
@@ -126,6 +129,8 @@ listed, in the right place and direction, is only tested, and REVIEWS.md has cas
 - **Late reports.** A report is late if its minibus has a fresh one that's at least as new. By itself
   it moves no minibus, puts none on a display, keeps none there longer and takes none off. What its
   route name does at the next report is only tested.
+- **Quiet feeds.** The keeper has a matched minibus no further along than a feed has put it whose
+  last new position is at most 90 s older than the minibus's latest report.
 - **Made-up plates.** However many other plates the other feeds report, a minibus stays in the
   pictures that it's in, and its own feed's newer report of it is still taken. So is a first report,
   if that feed isn't at its own limit.
@@ -155,8 +160,8 @@ listed, in the right place and direction, is only tested, and REVIEWS.md has cas
 
 Where the proofs stop:
 - They take on trust how a latitude and longitude become a point, and where that lies along a road.
-- The keeper may have a minibus further along than it is. Nothing proved limits how far, or for how
-  long a silent feed's position counts.
+- The keeper may have a minibus further along than it is. Nothing proved limits how far, if a feed
+  that's still reporting has put it there.
 - They don't show that a minibus gets matched, or to the right route, that it has the right status,
   or that its minutes are right, or any `metres` but the 0 above.
 - They don't show that the turns and arrivals that a stop remembers are what crews really did.
@@ -183,6 +188,7 @@ options and writing JSON.
 src/passengers.tests and src/traffic.tests check the displays against where minibuses really are,
 the second with GPS error, a tracker that lags by up to 30 s, and a route that uses a road twice.
 src/real_feeds.tests tries trackers that lose their fix, go quiet or run late.
+src/quiet_feeds.tests compares the displays with those of a keeper that never heard a quiet feed.
 src/turning_short.tests checks the warnings against what crews really did, and src/false_turns.tests
 looks for turns that nobody made, with a wild position or a yard beside the road.
 src/stages.tests has minibuses that pull up on either side of a stop's point, with GPS error.

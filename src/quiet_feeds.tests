@@ -19,6 +19,12 @@ test "nor does a feed that passes on the same tracker, and is first just once" {
   expect replay.row("town", 150) == "coming to Town, 1200 m"
 }
 
+test "nor does one that's first again just as the minibus halts, and sees the same turn late" {
+  steady = main_road().reports(path(500, [1600, 1400]) + List.filled(20, 1400))
+  var replay = Replay.new([4, 13].map(n => Seen { ..steady[n], feed: 1 }) + steady)
+  expect replay.row("market", 230) == "held up to Town, 400 m"
+}
+
 // It goes twice round a ring of 4 km.
 fn ring_road() -> Street {
   lap: List<(Int, Int)> = [(1000, 0), (1000, 1000), (0, 1000), (0, 0)]
@@ -48,6 +54,23 @@ test "a feed that had a standing minibus further on counts for just 90 s" {
   expect replay.row("market", 139) == ""
   expect replay.row("market", 140) == "held up to Estate, 150 m"
   expect replay.row("fork", 600) == "held up to Estate, 1150 m"
+}
+
+test "two slow trackers that take turns are each still compared with itself" {
+  first = main_road().reports([500, 1100, 1700], interval: 240)
+  second = main_road().reports([800, 1400, 1300], start: 120, interval: 240, feed: 1)
+  var replay = Replay.new(first + second)
+  expect replay.row("fork", 240) == "coming to Estate, 900 m"
+  expect replay.row("fork", 480) == "coming to Estate, 300 m"
+  expect replay.row("fork", 600) == ""
+}
+
+test "a feed that comes back to a road that's used twice isn't taken to be on its old pass" {
+  street = Street { corners: [(0, 0), (2500, 0), (2500, 500), (2000, 500), (2000, 0), (0, 0)] }
+  steady = street.reports(path(400, [4600])).map(seen => Seen { ..seen, name: none })
+  copies = [1, 41].map(n => Seen { ..steady[n], feed: 1 })
+  var replay = Replay.new(copies + steady, Layout.looped.network())
+  expect replay.row("market", 410) == "coming to Town, 500 m"
 }
 
 // A minibus that keeps clear of the ends of the main road, or goes round the ring.
@@ -102,13 +125,18 @@ fn check_quiet_feed(layout: Layout, actions: [Action], second: SecondFeed) {
   network = layout.network()
   var (replay, never_heard_it) = (Replay.new(picked + steady, network), Replay.new(steady, network))
   for index in (quiet_from + 90) / 10 + 1..places.size {
-    // If the second feed had it turning, it has to be seen to drive on before it's listed again.
-    since = places[quiet_from / 10 + 1..=index]
-    has_driven_on = since.any(place => place != places[index])
+    // Its direction may rest on what the second feed saw, until the first has seen it drive on.
+    has_driven_on = places[quiet_from / 10 + 1..index].any(place => place != places[index])
     for stop in network.stops {
       rows = replay.arrivals(stop.id, index * 10).map(row => (row.routes, row.metres))
       usual = never_heard_it.arrivals(stop.id, index * 10).map(row => (row.routes, row.metres))
-      expect rows == usual or (rows.is_empty() and not has_driven_on)
+      if has_driven_on { expect rows == usual }
+
+      // In Town's loading area, it's taken to be at the start of its route.
+      if layout != :looped and 120 < places[index] < 3880 and rows is [(_, metres)] {
+        ahead = stop.point.east + stop.point.north - places[index]
+        expect metres == if layout == :ring { ahead.floor_mod(4000) } else { ahead.abs() }
+      }
     }
   }
 }

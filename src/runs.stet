@@ -15,8 +15,12 @@ pub data Move {
 }
 
 // The minibus on one pass of the road.
-pub type Run { pub readonly track: Track, stopwatch: Stopwatch = Stopwatch.new() }
-  claim @stopwatch.metres <= @track.progress
+pub type Run {
+  pub readonly track: Track,
+  stopwatch: Stopwatch = Stopwatch.new(),
+  timed_to: Metres,  // The track falls back when a feed goes quiet, but no stretch is timed twice.
+}
+  claim @stopwatch.metres <= @timed_to
 
 // Whether the run has come at least as far as one of a point's places on the route.
 pub spec fn Run.has_reached(self, route: Route, point: Point, feed: Size) -> Bool {
@@ -62,7 +66,7 @@ pub fn follow(
       times += run.advance(route, mark, move.took)
       followed.push(run)
     } else {
-      followed.push(Run { track: Track.new(mark) })
+      followed.push(Run { track: Track.new(mark), timed_to: metres })
     }
   }
 
@@ -80,12 +84,17 @@ fn leading_to(runs: [Run], places: [Metres], mark: Mark, reach: Int) -> Size? {
 }
 
 fn Run.advance(edit self, route: Route, mark: Mark, took: Duration?) -> List<LegTime> {
-  from = @track.progress
-  if not @track.advance(mark) {
+  start = @track.start
+
+  // It's behind its start if a feed that has now gone quiet had it there from before a turn.
+  if not @track.advance(mark) or @track.progress < start {
     @stopwatch = Stopwatch.new()
+    @timed_to = @track.progress
     return []
   }
 
-  times = @stopwatch.run(route, Step { from, to: @track.progress, took })
+  step = Step { from: @timed_to, to: max(@timed_to, @track.progress), took }
+  @timed_to = step.to
+  times = @stopwatch.run(route, step)
   if @track.is_under_way { times } else { [] }
 }

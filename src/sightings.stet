@@ -13,6 +13,12 @@ pub spec fn Sightings.has(self, route: Size, mark: Mark) -> Bool {
   @by_route.get(route) is some(marks) and marks.has(mark)
 }
 
+pub spec fn Sightings.are_current_at(self, time: Moment) -> Bool {
+  every _, marks in @by_route {
+    every mark in marks { time - mark.witness.time <= 90s }
+  }
+}
+
 // How far along a route the minibus is known to have come.
 pub fn Sightings.furthest(self, route: Size) -> Metres {
   claim every mark: Mark {
@@ -61,6 +67,7 @@ pub fn Sightings.observe(
 ) {
   proved require network.has_places(point, places)
   claim @follow(old self, network, point, witness)
+  claim @are_current_at(witness.time)
 
   var next = Sightings.new()
   for index, marks in @by_route {
@@ -87,6 +94,7 @@ pub fn Sightings.observe(
 fn Sightings.add(edit self, network: Network, point: Point, places: Places, witness: Witness) {
   proved require network.has_places(point, places)
   claim @follow(none, network, point, witness)
+  claim if (old self).are_current_at(witness.time) { @are_current_at(witness.time) }
   claim every index: Size, mark: Mark {
     if (old self).has(index, mark) { @has(index, mark) }
   }

@@ -130,8 +130,17 @@ test "a minibus that overshoots is listed once it has backed up and waited" {
   expect rows([overshot], now: 130) == [waiting(0)]
 }
 
-test "a tracker that's stuck at the stop doesn't bring back a minibus that has driven on" {
-  (east, now, is_listed) = each((1134, 150, false), (1134, 200, true), (1135, 200, false))
+test "it can have backed up from less than 135 m beyond, if another tracker has it waiting" {
+  (east, is_listed) = each((1134, true), (1135, false))
+  overshot = pulls_up(east, until: 60).then(List.filled(14, 1065))
+  drives = [overshot, Drive { places: List.filled(15, 1040), start: 65, feed: 1 }]
+  expect rows(drives, "fork", 200) is [row] and row.status == waiting(0).status
+  expect rows(drives, now: 200) == if is_listed { [waiting(0)] } else { [] }
+}
+
+test "for 90 s, a tracker that's stuck at the stop doesn't bring back a minibus that has gone" {
+  east = each(1134, 1135)
+  (now, is_listed) = each((150, false), (200, true))
   drives = [pulls_up(east, until: 60), Drive { places: List.filled(15, 1020), start: 65, feed: 1 }]
   expect rows(drives, "fork", now) is [row] and row.status == waiting(0).status
   expect rows(drives, now: now) == if is_listed { [waiting(0)] } else { [] }

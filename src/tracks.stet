@@ -31,6 +31,7 @@ fn Advances.after(self, metres: Metres) -> Advances {
 // direction is judged by comparing each with itself.
 data Trail {
   start: Metres,
+  origin: Metres,  // its start, before any doubt moved that
   furthest: Metres,
   latest: Witness,
   is_lagging: Bool = false,
@@ -40,12 +41,19 @@ data Trail {
 
 fn Trail.new(mark: Mark) -> Trail {
   Mark { metres, witness } = mark
-  Trail { start: metres, furthest: metres, latest: witness, advances: Advances { last: metres } }
+  advances = Advances { last: metres }
+  Trail { start: metres, origin: metres, furthest: metres, latest: witness, advances }
+}
+
+// Whether it has a say in where the minibus is, at a new position from this witness.
+fn Trail.counts_at(self, witness: Witness) -> Bool {
+  @latest.feed == witness.feed or @latest.stands_at(witness.time)
 }
 
 pub type Track {
-  start: Metres,
-  // The furthest that the minibus has come. GPS error can't take it back before a stop.
+  pub readonly start: Metres,
+  // The furthest that the minibus has come, by the feeds that haven't gone quiet. GPS error can't
+  // take it back before a stop.
   pub readonly progress: Metres,
   // Whether the minibus has been seen to drive forward since it joined the route or last turned.
   pub readonly is_under_way: Bool = false,
@@ -54,6 +62,7 @@ pub type Track {
   trails: Map<Size, Trail>,  // by feed
 }
   claim @start <= @progress
+  claim every feed, trail in @trails { trail.latest.feed == feed }
 
 pub fn Track.new(mark: Mark) -> Track {
   trails = Map.of_pairs([(mark.witness.feed, Trail.new(mark))])
@@ -69,9 +78,13 @@ pub fn Track.furthest_by_feed(self) -> List<(Size, Metres)> {
   @trails.map((feed, trail) => (feed, trail.furthest))
 }
 
-// How far a mark is from where its own feed had the minibus, or failing that, any feed.
+// How far a mark is from where its own feed lately had the minibus, or failing that, any feed.
 pub fn Track.metres_from(self, mark: Mark) -> Int {
-  (mark.metres - (@trails.get(mark.witness.feed)?.furthest else @progress)).abs()
+  if @trails.get(mark.witness.feed) is some(own) and own.latest.stands_at(mark.witness.time) {
+    return (mark.metres - own.furthest).abs()
+  }
+
+  (mark.metres - @progress).abs()
 }
 
 pub fn Track.has_turned_at(self, witness: Witness) -> Bool {
@@ -90,28 +103,60 @@ pub fn Track.is_established(self) -> Bool {
 }
 
 // Whether a mark shows that the minibus may have turned: it's 75 m behind the furthest that its own
-// feed has seen, or it's 225 m behind any feed's and its own isn't known to lag.
+// feed has seen, or it's 225 m behind that of a feed of the last 90 s and its own isn't known to
+// lag.
 pub spec fn Track.is_reversed_by(self, mark: Mark) -> Bool {
-  trail = @trails.get(mark.witness.feed) else return mark.metres <= @progress - 225
-  mark.metres <= trail.furthest - 75 or (mark.metres <= @progress - 225 and not trail.is_lagging)
+  own = @trails.get(mark.witness.feed) else return @is_far_ahead_of(mark)
+  mark.metres <= own.furthest - 75 or (@is_far_ahead_of(mark) and not own.is_lagging)
 }
 
-// Whether the track remembers that this feed has put the minibus at least this far along.
+spec fn Track.is_far_ahead_of(self, mark: Mark) -> Bool {
+  any _, trail in @trails {
+    mark.witness.time - trail.latest.time <= 90s and mark.metres <= trail.furthest - 225
+  }
+}
+
+// Whether the track remembers that this feed has put the minibus at least this far along, and no
+// other has seen a turn since its last position.
+pub spec fn Track.remembers(self, metres: Int, feed: Size) -> Bool {
+  @trails.get(feed) is some(trail) and trail.furthest >= metres and trail.advances is not none
+}
+
+// Whether the minibus is at least this far along, on this feed's word.
 pub spec fn Track.has_reached(self, metres: Int, feed: Size) -> Bool {
-  @progress >= metres and @trails.get(feed) is some(trail) and trail.furthest >= metres
+  @progress >= metres and @remembers(metres, feed)
 }
 
 // Whether it's no further along than it was put by a feed that's at most 90 s old at this time.
 pub spec fn Track.is_current_at(self, time: Moment) -> Bool {
-  any _, trail in @trails { trail.furthest >= @progress and time - trail.latest.time <= 90s }
+  any _, trail in @trails {
+    trail.furthest >= @progress and time - trail.latest.time <= 90s
+  }
 }
 
-// Whether this track is an earlier one after a mark that's no turn, with nothing forgotten.
+// Whether it's exactly as far along as the furthest of a mark, what that mark's feed had seen
+// earlier, and what the feeds of the last 90 s had.
+spec fn Track.takes_furthest(self, earlier: Track, mark: Mark) -> Bool {
+  @progress >= mark.metres
+    and (every feed, trail in earlier.trails {
+      if has_say(feed, trail, mark) { @progress >= trail.furthest }
+    })
+    and (@progress == mark.metres or any feed, trail in earlier.trails {
+      has_say(feed, trail, mark) and @progress == trail.furthest
+    })
+}
+
+spec fn has_say(feed: Size, trail: Trail, mark: Mark) -> Bool {
+  feed == mark.witness.feed or mark.witness.time - trail.latest.time <= 90s
+}
+
+// Whether this track is an earlier one after a mark that's no turn, with nothing forgotten that was
+// seen since the last turn.
 pub spec fn Track.drives_on(self, earlier: Track, mark: Mark) -> Bool {
   not earlier.is_reversed_by(mark)
-    and @progress == max(earlier.progress, mark.metres)
+    and @takes_furthest(earlier, mark)
     and every feed, trail in earlier.trails {
-      @trails.get(feed) is some(later) and later.furthest >= trail.furthest
+      if trail.advances is not none { @remembers(trail.furthest, feed) }
     }
 }
 
@@ -119,12 +164,13 @@ pub spec fn Track.drives_on(self, earlier: Track, mark: Mark) -> Bool {
 // this returns false.
 pub fn Track.advance(edit self, mark: Mark) -> Bool {
   claim if (old self).is_reversed_by(mark) { not @is_under_way } else { result }
-  claim if result { @progress == max(old @progress, mark.metres) } else { not @is_under_way }
+  claim if result { @takes_furthest(old self, mark) } else { not @is_under_way }
   claim if @is_under_way { @drives_on(old self, mark) }
   claim @has_reached(mark.metres, mark.witness.feed)
   claim @is_current_at(mark.witness.time)
 
   Mark { metres, witness } = mark
+  @place_by_current_feeds(mark)
   var trail = @trails.get(witness.feed) else Trail.new(mark)
   if trail.furthest - metres >= turn_metres {
     @restart(mark)
@@ -146,9 +192,32 @@ pub fn Track.advance(edit self, mark: Mark) -> Bool {
   trail.latest = witness
   trail.advances = trail.advances?.after(metres) else Advances { last: metres }
   trail.furthest = max(trail.furthest, metres)
-  @progress = max(@progress, metres)
   @trails[witness.feed] = trail
   true
+}
+
+// Puts the minibus at the furthest of a mark and the trails that count. A quiet feed's trail is
+// kept to compare its next position with, unless it's from before a turn.
+fn Track.place_by_current_feeds(edit self, mark: Mark) {
+  claim @takes_furthest(old self, mark)
+
+  @trails.retain((_, trail) => trail.counts_at(mark.witness) or trail.advances is not none)
+  var furthest = mark.metres, origin: Metres? = none
+  for _, trail in @trails {
+    if not trail.counts_at(mark.witness) { continue }
+    furthest = max(furthest, trail.furthest)
+    origin = max(origin else 0, trail.origin)
+  }
+
+  if furthest < @progress {
+    // A feed isn't in doubt for being far behind one that has gone quiet.
+    for _, edit trail in @trails {
+      if furthest - trail.furthest < doubt_metres { trail.start = trail.origin }
+    }
+  }
+
+  @start = min(min(@start, origin else furthest), furthest)
+  @progress = furthest
 }
 
 // If each feed's marks only stand still or go backward along the route, apart from one that may be
@@ -189,10 +258,16 @@ spec fn stays_behind(marks: [Mark], from: Int, wild: Int, feed: Size, metres: In
 // The other feeds' furthest points stand until each sees the turn itself, since this may be old
 // news from a feed that lags.
 fn Track.restart(edit self, mark: Mark) {
+  // A feed that's first heard again after a turn is seeing that one, and not a new one.
+  is_new_turn = @trails.get(mark.witness.feed)?.advances is not none
   @trails.retain((_, trail) => trail.latest.overrules(mark.witness))
   @progress = mark.metres
   for _, edit trail in @trails {
-    trail.start = trail.furthest
+    if is_new_turn {
+      trail.start = trail.furthest
+      trail.origin = trail.furthest
+    }
+
     trail.advances = none
     @progress = max(@progress, trail.furthest)
   }

@@ -100,11 +100,13 @@ pub spec fn Vehicle.keeps_sightings(self, earlier: Sightings?, network: Network)
   @sightings.follow(earlier, network, @last.point, Witness { feed: @last.feed, time: @last.time })
 }
 
-// Whether its runs and its matches agree with its last position.
+// Whether its runs and its matches agree with its last position, and rest on no quiet feed's place.
 pub spec fn Vehicle.is_placed(self, network: Network) -> Bool {
-  are_placed(@runs, network, @last) and every found in @matches {
-    if @activity is :loading(_) { @is_loading_for(found, network) } else { @is_under_way(found) }
-  }
+  are_placed(@runs, network, @last)
+    and @sightings.are_current_at(@last.time)
+    and every found in @matches {
+      if @activity is :loading(_) { @is_loading_for(found, network) } else { @is_under_way(found) }
+    }
 }
 
 spec fn are_placed(followed: Map<Size, List<Run>>, network: Network, fix: Fix) -> Bool {

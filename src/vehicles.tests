@@ -264,6 +264,16 @@ test "the gap between two trackers isn't a lap" {
   expect trip.laps == []
 }
 
+test "a stretch isn't timed again when the feed that had it further on goes quiet" {
+  var trip = Trip.new(1000)
+  trip.drive_to(1900)
+  trip.report(2050, feed: 1)
+  for _ in 0..10 { trip.report(1900) }
+  expect trip.vehicle.matches[0].progress == 1900
+  trip.drive_to(2200)
+  expect trip.leg_times(outbound) == [(1, 90s + 10s * 2 / 3)]
+}
+
 fn loop_trip(east: Int) -> Trip {
   Trip.new(east, 0, Network.new(town.stops(), [town.loop_route()]))
 }

@@ -28,7 +28,7 @@ pub proof fn matches_drove_on(earlier: Vehicle, vehicle: Vehicle, network: Netwo
 // Whether a feed is remembered to have put the minibus at least this far along a route.
 pub spec fn Vehicle.has_reached(self, route: Size, metres: Int, feed: Size) -> Bool {
   if @runs.get(route) is some(on_route) {
-    every run in on_route { run.track.has_reached(metres, feed) }
+    every run in on_route { run.track.remembers(metres, feed) }
   }
 }
 
