@@ -56,7 +56,7 @@ pub fn Street.reports(
   })
 }
 
-pub type Replay { fleet: Fleet, to_come: List<Seen> }
+pub type Replay { pub readonly fleet: Fleet, to_come: List<Seen> }
 
 // Reports of the same second are heard in the order that they're given.
 pub fn Replay.new(reports: [Seen], network: Network = town.new()) -> Replay {

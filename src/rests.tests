@@ -1,5 +1,6 @@
 // Minibuses that stand between stops, and the ranges that are promised after them.
 import ./replays { Replay, Seen, main_road, path }
+import ./town
 
 // Four minibuses drive from Market to Fork in 100 s each. Returns Fork's range for the next, in
 // minutes, when that's at Market.
@@ -29,4 +30,45 @@ test "a minibus that was parked by the road spoils no range, matched or not" {
 test "a halt of 15 minutes is traffic, and a longer one isn't" {
   expect range_after(stands_from(2800)) == (1, 22)
   expect range_after(stands_from(2790)) == (1, 3)
+}
+
+// Three minibuses each halt between Market and Fork, where their reports may be far apart, and
+// wander by up to 40 m. Then they drive to one end of the main road.
+type Place = Int where 1110 <= it <= 1850
+type Minutes = Int where 1 <= it <= 35
+type Drift = Int where 0 <= it <= 40
+type Waits = List<(Minutes, Drift)> where it.size <= 30
+type Pause { place: Place, drives_up: Bool, waits: Waits, is_slow: Bool, goes_home: Bool }
+
+test "a leg is learned with a halt of up to 15 minutes, and never with a longer one" (
+  pause: Pause,
+) {
+  way_in = path(if pause.drives_up { pause.place % 100 + 800 } else { pause.place }, [pause.place])
+  var trip = main_road().reports(way_in, start: 10 - 10 * way_in.size), now = 0
+  for (minutes, drift) in pause.waits {
+    now += 60 * if pause.is_slow { minutes } else { minutes % 3 + 1 }
+    trip += main_road().reports([pause.place + drift], start: now)
+  }
+
+  (heading, end) = if pause.goes_home { (-1, 300) } else { (1, 2900) }
+  trip += main_road().reports(path(pause.place + heading * 100, [end]), start: now + 10)
+  var replay =
+    Replay.new(["A", "B", "C"].flat_map(plate => trip.map(seen => Seen { ..seen, plate })))
+  _ = replay.arrivals("fork", now + 300)
+
+  // With nothing learned, 1,000 m may take up to 6 minutes.
+  index = if pause.goes_home { town.inbound } else { town.outbound }
+  route = replay.fleet.network.routes[index]
+  longest = [1000, 2000].map(from => {
+    replay.fleet.times.estimate(route, index, from, from + 1000, town.second(now + 300)).longest
+  })
+
+  if now > 15 * 60 {
+    expect longest[0] == 6m
+  } else if pause.drives_up and not pause.is_slow and not pause.goes_home {
+    expect longest[0] > Duration.from_seconds(now) and longest[0] != 6m
+  }
+
+  // The next leg is learned as usual.
+  expect longest[1] < 3m or pause.goes_home
 }
