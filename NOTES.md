@@ -30,6 +30,7 @@
 15. Showing a minibus at the stop that it's waiting at changes no other stop's display.
 16. A feed that went quiet over 90 s before a minibus's latest report never holds it in the wrong
     place.
+17. A halt of over 15 minutes between stops is never learned as travel time.
 
 ## Other rules
 Reports
@@ -112,6 +113,8 @@ Ranges
   45 minutes. With fewer than 3, it also covers 40 km/h to 10 km/h.
 - Time in traffic counts toward a trip. Time that's spent `loading` or `waiting` doesn't, and nor
   does standing at another route's terminus.
+- If a minibus stands between stops for over 15 minutes, matched or not, and even if it's parked, its
+  trip over that leg isn't learned on any route. Its later legs are.
 - The late end has 45 s added for a halt, the early end has the report's age taken off, and both are
   rounded outward.
 - Nothing is saved. After a restart, minibuses are matched and times are learned again.

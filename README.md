@@ -85,6 +85,9 @@ These aren't learned:
   there, since it isn't `waiting` yet. It stays missing if it isn't matched, if a feed has it over
   100 m beyond, if it's nearer to another stop, or if it's by any route's terminus or at its own
   last stop.
+- Positions can't tell a rest from a jam. A halt of up to 15 minutes between stops is learned as
+  traffic, and widens that leg's ranges. After a longer one, the trip over that leg isn't learned.
+  Moving up by over 40 m, or a position that's as far out, begins a new halt.
 - Feeds aren't ranked. A tracker that's far behind may hide a minibus briefly, and a turn may be
   noticed one report late.
 - After a feed's last new position for a minibus, that minibus may be missing or misplaced for 90 s,
@@ -175,7 +178,8 @@ Where the proofs stop:
 ## What's only tested
 All that the proofs stop at, and everything else: reading reports, that a lagging tracker doesn't
 make a minibus flicker or undo a turn, which route name counts, that a silence counts toward
-parking, that a through minibus keeps its route, learning travel times, the ranges, noticing that a
+parking, that a through minibus keeps its route, learning travel times, that a long
+halt isn't learned, the ranges, noticing that a
 minibus has reached a stop, turned short or taken another branch, a warning's `after` and which
 route wins a tie, that a warning changes no row's order or minutes, refreshes, reconnecting, and
 that a broken feed or a stuck or noisy display holds up no other. It has all been tried on simulated

@@ -193,8 +193,18 @@ pub fn Network.places(self, point: Point) -> Places {
 
 // Returns the nearest stop that's within so many metres of a point.
 pub fn Network.stop_near(self, point: Point, metres: Metres) -> Size? {
-  nearest = try @stops.find_min_by(stop => point.metres_to(stop.point))
-  if point.is_within(metres, @stops[nearest].point) { nearest } else { none }
+  @stops_near(point, metres).min_by(stop => point.metres_to(@stops[stop].point))
+}
+
+fn Network.stops_near(self, point: Point, metres: Metres) -> List<Size> {
+  claim every stop in result { stop < @stops.size }
+
+  var near = List<Size>()
+  for index, stop in @stops {
+    if point.is_within(metres, stop.point) { near.push(index) }
+  }
+
+  near
 }
 
 pub spec fn Network.is_in_loading_area(self, point: Point) -> Bool {

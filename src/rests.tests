@@ -32,6 +32,17 @@ test "a halt of 15 minutes is traffic, and a longer one isn't" {
   expect range_after(stands_from(2790)) == (1, 3)
 }
 
+test "a longer wait at a stop leaves the leg to be learned" {
+  places = path(800, [1000]) + List.filled(each(100, 400), 1000) + path(1100, [2200])
+  var replay =
+    Replay.new(["A", "B", "C"].flat_map(plate => main_road().reports(places, plate: plate)))
+  now = places.size * 10
+  _ = replay.arrivals("fork", now)
+  route = replay.fleet.network.routes[town.outbound]
+  expect replay.fleet.times.estimate(route, town.outbound, 1000, 2000, town.second(now)).longest
+    < 4m
+}
+
 // Three minibuses each halt between Market and Fork, where their reports may be far apart, and
 // wander by up to 40 m. Then they drive to one end of the main road.
 type Place = Int where 1110 <= it <= 1850

@@ -10,8 +10,9 @@ import ./witnesses { Witness }
 pub data Move {
   to: Point,
   witness: Witness,
-  reach: Int,       // the most metres that it could have driven
-  took: Duration?,  // none if it was loading or waiting
+  reach: Int,        // the most metres that it could have driven
+  took: Duration?,   // none if it was loading or waiting
+  is_resting: Bool,  // whether it has stood here between stops for too long to be in traffic
 }
 
 // The minibus on one pass of the road.
@@ -61,13 +62,16 @@ pub fn follow(
   followed.reserve(places.size)
   for metres in places {
     mark = Mark { metres, witness: move.witness }
-    if leading_to(runs, places, mark, move.reach) is some(earlier) {
-      var run = copy runs[earlier]
-      times += run.advance(route, mark, move.took)
-      followed.push(run)
+    earlier = leading_to(runs, places, mark, move.reach)
+    var run = if earlier is some(index) {
+      copy runs[index]
     } else {
-      followed.push(Run { track: Track.new(mark), timed_to: metres })
+      Run { track: Track.new(mark), timed_to: metres }
     }
+
+    if earlier is not none { times += run.advance(route, mark, move.took) }
+    if move.is_resting { run.stopwatch.void_leg() }
+    followed.push(run)
   }
 
   followed

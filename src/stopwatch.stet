@@ -9,9 +9,16 @@ pub data Step { from: Metres, to: Metres, took: Duration? } where from <= to
 pub data LegTime { leg: Size, took: Duration }
 
 // The part of the current leg that has been timed so far.
-pub type Stopwatch { pub readonly metres: Metres = 0, elapsed: Duration = 0s }
+pub type Stopwatch {
+  pub readonly metres: Metres = 0,
+  elapsed: Duration = 0s,
+  is_void: Bool = false,
+}
 
 pub fn Stopwatch.new() -> Stopwatch { Stopwatch {} }
+
+// The current leg won't count, however much of it is timed.
+pub fn Stopwatch.void_leg(edit self) { @is_void = true }
 
 // Counts a step, and returns the legs that it finished. A leg counts if at least half of it was
 // timed, and the rest is taken to go at the same pace.
@@ -27,7 +34,7 @@ pub fn Stopwatch.run(edit self, route: Route, step: Step) -> List<LegTime> {
     at = line
 
     start = route.calls[leg].at
-    if @metres * 2 >= line - start {
+    if not @is_void and @metres * 2 >= line - start {
       finished.push(LegTime { leg, took: @elapsed * (route.calls[leg + 1].at - start) / @metres })
     }
 

@@ -61,6 +61,9 @@ table Activity.is_driving(self) -> Bool {
 const standing_after = 1m
 const parked_after = 1h
 
+// Positions can't tell a rest from a jam, so a longer halt between stops is taken for a rest.
+const longest_jam = 15m
+
 // A minibus that stands this close to a stop is waiting at it.
 pub const stop_metres = 60
 
@@ -336,12 +339,20 @@ fn Vehicle.classify(edit self, network: Network) {
   } else if @stay is some(stay) {
     @activity = if @matches.is_empty() { :loading(stay.stop) } else { :near(stay.stop) }
     if @matches.is_empty() { @matches = @routes_loading(network, stay) }
-  } else if @halt.longest() is some(spot) and spot.stayed >= standing_after {
-    stop = network.stop_near(spot.point, stop_metres)
-    @activity = if stop is some(found) { :waiting(found) } else { :held_up }
+  } else if @halt.length() >= standing_after {
+    @activity = if @stop_stood_at(network) is some(stop) { :waiting(stop) } else { :held_up }
   } else {
     @activity = :moving
   }
+}
+
+// Returns the stop that a standing minibus is at, if any.
+fn Vehicle.stop_stood_at(self, network: Network) -> Size? {
+  network.stop_near((try @halt.longest()).point, stop_metres)
+}
+
+fn Vehicle.is_resting(self, network: Network) -> Bool {
+  @halt.length() > longest_jam and @stay is none and @stop_stood_at(network) is none
 }
 
 // Takes in just a fix's route name, which shows once the next fix has been observed.
@@ -369,7 +380,14 @@ fn Vehicle.follow_routes(
   claim drive_on(@runs, old self, network, fix)
 
   took = if was_driving { fix.time - @last.time } else { none }
-  move = Move { to: fix.point, witness: fix.witness(), reach: @last.reach_to(fix), took }
+  move = Move {
+    to: fix.point,
+    witness: fix.witness(),
+    reach: @last.reach_to(fix),
+    took,
+    is_resting: @is_resting(network),
+  }
+
   var followed = Map<Size, List<Run>>(), laps = List<Lap>()
   for index, along in places {
     var times = List<LegTime>()
