@@ -1,4 +1,5 @@
 // Minibuses that serve a dead end, on a route that runs both ways.
+import random
 import ./network { Network, RoutePlan }
 import ./replays { Replay, Seen, Street, main_road, path }
 import ./town { degrees }
@@ -46,5 +47,50 @@ test "one that's first seen in the dead end may be going either way" {
   var replay = Replay.new(to_estate().reports(path(each(1700, 2500), [3020])), with_hospital())
   for now in 0..=140 by 10 {
     expect replay.row("market", now) == "" and replay.row("fork", now) == ""
+  }
+}
+
+// A minibus is first seen on the main road, and drives at a steady speed, with GPS error. A second
+// tracker may follow some seconds behind, or one position in the dead end may be off the road.
+type Depth = Int where 100 <= it <= 1200
+type Start = Int where 400 <= it <= 1400
+type Step = Int where 10 <= it <= 700
+type Error = Int where 0 <= it <= 14
+type Lag = Int where 1 <= it <= 29
+type Fault = sound | second_tracker(Lag) | leaves_road(u8)
+type Visit { depth: Depth, start: Start, step: Step, error: Error, fault: Fault }
+
+test "a dead end is served as it would be if the route ran only that way" (
+  visit: Visit,
+  is_homeward: Bool,
+  is_named: Bool,
+  seed: u64,
+) {
+  Visit { depth, start, step, error, fault } = visit
+  var rng = random.new(seed)
+  street = if is_homeward { to_town(depth) } else { to_estate(depth) }
+  places = path(start, [2700 + 2 * depth], step)
+  var reports = street.reports(places, interval: 30)
+  match fault {
+    :sound => {}
+    :second_tracker(lag) => reports += street.reports(places, start: lag, interval: 30, feed: 1)
+    :leaves_road(at) => if edit reports.get(at) is some(seen) and seen.point.north > 100 {
+      seen.point.east += 200
+    }
+  }
+
+  for edit seen in reports {
+    seen.point.east += rng.below(2 * error + 1) - error
+    seen.point.north += rng.below(2 * error + 1) - error
+    if not is_named { seen.name = none }
+  }
+
+  var both_ways = Replay.new(reports, with_hospital(plans(), depth))
+  var one_way =
+    Replay.new(reports, with_hospital([plans()[if is_homeward { 1 } else { 0 }]], depth))
+  for seen in reports.sorted_by(seen => seen.second) {
+    for stop in ["town", "market", "hospital", "fork", "estate"] {
+      expect both_ways.row(stop, seen.second) == one_way.row(stop, seen.second)
+    }
   }
 }
