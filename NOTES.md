@@ -63,6 +63,13 @@ Matching
   drive forward, or 90 s have passed.
 - Where a route uses a road twice, the minibus's direction decides which pass it's on. It can be
   unmatched for a report or two as it comes out of a dead end.
+- In a dead end, it keeps the direction that it came in with. If it came in as one route does, it
+  isn't matched to any that it entered by the way out, or to another direction of the same name that
+  it wasn't on the road of. That ends on a stretch that's used once, other than a loop at the far end
+  that both go round.
+- That outlasts one position outside, a jump or leaving the road, but a silence of over 3 minutes only if it ends within
+  40 m. After any other, as for one that's first seen in there or within 25 m of its mouth, either
+  direction can match.
 - On a shared road, the route that it has followed for longest wins. Any within 300 m of that are
   listed too, and it's then shown only at the stops that they all have ahead, or where it has
   pulled up.

@@ -85,6 +85,9 @@ These aren't learned:
   there, since it isn't `waiting` yet. It stays missing if it isn't matched, if a feed has it over
   100 m beyond, if it's nearer to another stop, or if it's by any route's terminus or at its own
   last stop.
+- A minibus that's first seen in a dead end that both directions serve, or that moves there during a
+  silence of over 3 minutes, is listed for both inside it, and at neither's later stops until it's out.
+  Wild positions as it turns in can give it the wrong direction until then.
 - Positions can't tell a rest from a jam. A halt of up to 15 minutes between stops is learned as
   traffic, and widens that leg's ranges. After a longer one, the trip over that leg isn't learned.
   Moving up by over 40 m, or a position that's as far out, begins a new halt.
@@ -178,7 +181,7 @@ Where the proofs stop:
 ## What's only tested
 All that the proofs stop at, and everything else: reading reports, that a lagging tracker doesn't
 make a minibus flicker or undo a turn, which route name counts, that a silence counts toward
-parking, that a through minibus keeps its route, learning travel times, that a long
+parking, that a through minibus keeps its route, and one in a dead end its direction, learning travel times, that a long
 halt isn't learned, the ranges, noticing that a
 minibus has reached a stop, turned short or taken another branch, a warning's `after` and which
 route wins a tie, that a warning changes no row's order or minutes, refreshes, reconnecting, and
@@ -193,6 +196,7 @@ src/passengers.tests and src/traffic.tests check the displays against where mini
 the second with GPS error, a tracker that lags by up to 30 s, and a route that uses a road twice.
 src/real_feeds.tests tries trackers that lose their fix, go quiet or run late.
 src/quiet_feeds.tests compares the displays with those of a keeper that never heard a quiet feed.
+src/dead_ends.tests compares them with those of a network whose route runs only one way.
 src/turning_short.tests checks the warnings against what crews really did, and src/false_turns.tests
 looks for turns that nobody made, with a wild position or a yard beside the road.
 src/stages.tests has minibuses that pull up on either side of a stop's point, with GPS error.

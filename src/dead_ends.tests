@@ -50,9 +50,68 @@ test "one that's first seen in the dead end may be going either way" {
   }
 }
 
+test "one that's first seen on the main road by its mouth isn't in it yet" {
+  reports = to_estate().reports(path(each(1424, 1425, 1474), [3000], each(30, 100, 300)))
+  var replay = Replay.new(reports, with_hospital())
+  expect replay.row("fork", reports.size * 10) == "coming to Estate, 1000 m"
+}
+
+test "one wild position on the far side doesn't change its direction" {
+  var reports = to_estate().reports(path(1020, [3020]))
+  reports[each(6..=17)].point = main_road().point(1650)
+  var replay = Replay.new(reports, with_hospital())
+  expect replay.row("fork", 200) == "coming to Estate, 980 m"
+}
+
+test "its direction outlasts a silence only if it has stood there throughout" {
+  (next, row) = each((2540, "coming to Estate, 1000 m"), (2541, ""))
+  way_out = to_estate().reports([next] + path(2600, [3000]), start: 600)
+  var replay = Replay.new(to_estate().reports(path(1000, [2500])) + way_out, with_hospital())
+  expect replay.row("fork", 650) == row
+}
+
+test "a minibus that turns round and comes in again has its new direction" {
+  back = to_town().reports(path(1100, [3000]), start: 300)
+  var replay = Replay.new(to_estate().reports(path(1020, [3920])) + back, with_hospital())
+  expect replay.row("market", 490) == "coming to Town, 1000 m" and replay.row("fork", 490) == ""
+}
+
+test "a name that only the other direction has still counts" {
+  var routes = plans()
+  routes[1].name = "47"
+  (name, market, fork) =
+    each((none, "", "coming to Estate, 980 m"), (some("47"), "coming to Town, 980 m", ""))
+  reports = to_estate().reports(path(1020, [3020])).map(seen => Seen { ..seen, name })
+  var replay = Replay.new(reports, with_hospital(routes))
+  expect replay.row("market", 200) == market and replay.row("fork", 200) == fork
+}
+
+test "it keeps its direction where the way home takes another street" {
+  var routes = plans()
+  routes[1].path.remove(5)
+  routes[1].path.insert(5, :bend(degrees(-500), degrees(1500)))
+  var replay = Replay.new(to_estate().reports(path(1020, [3020])), with_hospital(routes))
+  expect replay.row("fork", 200) == "coming to Estate, 980 m"
+}
+
+test "it keeps its direction round a loop at the far end" {
+  far_end: List<(Int, Int)> = [(1500, 700), (1800, 700), (1800, 1000), (1500, 1000)]
+  var routes = plans()
+  for edit plan in routes {
+    for (east, north) in far_end[..3].reversed() {
+      plan.path.insert(3, :bend(degrees(north), degrees(east)))
+    }
+  }
+
+  street = Street { corners: [(0, 0), (1500, 0)] + far_end + [(1500, 0), (3000, 0)] }
+  reports = street.reports(path(1300, [3900], each(100, 200, 300)))
+  var replay = Replay.new(reports, with_hospital(routes))
+  expect replay.row("fork", reports.size * 10) == "coming to Estate, 700 m"
+}
+
 // A minibus is first seen on the main road, and drives at a steady speed, with GPS error. A second
 // tracker may follow some seconds behind, or one position in the dead end may be off the road.
-type Depth = Int where 100 <= it <= 1200
+type Depth = Int where 20 <= it <= 1200
 type Start = Int where 400 <= it <= 1400
 type Step = Int where 10 <= it <= 700
 type Error = Int where 0 <= it <= 14

@@ -128,6 +128,18 @@ pub fn Road.is_used_twice_at(self, metres: Metres) -> Bool {
     or @places(way_in).any(way_out => metres < way_out <= metres + 2 * beyond_tip)
 }
 
+// The same, but however close together the passes are, as they are all through a short dead end.
+pub fn Road.doubles_back_at(self, metres: Metres) -> Bool {
+  @passes(@point_at(metres)).size > 1
+    or @passes(@point_at(max(metres - 10, 0))).any(way_out => way_out.along > metres)
+    or @is_used_twice_at(metres)
+}
+
+// Whether a point is plainly nearer to the road at this distance along it than at that other.
+pub fn Road.is_nearer_at(self, metres: Metres, other: Metres, point: Point) -> Bool {
+  point.metres_to(@point_at(metres)) < point.metres_to(@point_at(other)) - tie_metres
+}
+
 fn Road.point_at(self, metres: Metres) -> Point {
   segment =
     @segments.first_where(piece => 0 <= metres - piece.start < piece.length) else return @end

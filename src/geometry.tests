@@ -50,6 +50,15 @@ test "all of a dead end is used twice, including its tip, and the road beyond it
   }
 }
 
+test "a road doubles back all through a dead end, however short, and not beyond it" {
+  depth = each(20, 60, 100, 1000)
+  road = road_through([at(0, 0), at(1000, 0), at(1000, depth), at(1000, 0), at(2000, 0)])
+  for metres in 0..=road.length {
+    if 1000 <= metres <= 1000 + 2 * depth { expect road.doubles_back_at(metres) }
+    if metres < 925 or metres > 1075 + 2 * depth { expect not road.doubles_back_at(metres) }
+  }
+}
+
 test "a road's corners aren't used twice" {
   road = road_through([at(0, 0), at(500, 0), at(900, 300), at(600, 700), at(600, 1000)])
   for metres in 0..=road.length { expect not road.is_used_twice_at(metres) }

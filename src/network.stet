@@ -66,6 +66,9 @@ fn are_in_order(calls: [Call]) -> Bool {
 pub data Route { name: Text, terminus: Stop, destination: Stop, road: Road, calls: List<Call> }
   where calls.size > 0 and are_in_order(calls)
 
+// Whether a minibus may be serving it, given the name that the feeds give, if any.
+pub fn Route.goes_by(self, name: Str?) -> Bool { name is none or name == @name }
+
 pub fn Route.is_at_terminus(self, point: Point) -> Bool {
   point.is_within(@terminus.terminus_metres, @terminus.point)
 }

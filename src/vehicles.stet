@@ -1,6 +1,7 @@
 // Works out, from one minibus's positions, which routes it may be serving and what it's doing.
 part proofs/vehicles
 
+import ./dead_ends { DeadEnds }
 import ./geometry { Metres, Point }
 import ./halts { Halt, Spot }
 import ./journeys { Journey, Outcome }
@@ -35,6 +36,10 @@ pub fn Fix.reach_to(self, next: Fix) -> Int {
 const longest_gap = 3m
 
 pub fn Fix.is_long_before(self, next: Fix) -> Bool { next.time - @time > longest_gap }
+
+fn Fix.may_hide_a_trip_to(self, next: Fix) -> Bool {
+  @is_long_before(next) and not next.point.is_within(halts.halt_metres, @point)
+}
 
 // A route that the minibus may be serving, and how many metres along it the minibus has come.
 pub data Match { route: Size, progress: Metres }
@@ -79,6 +84,7 @@ pub type Vehicle {
   turns: Turns,
   signs: Signs,
   retreats: Retreats = Retreats.new(),
+  dead_ends: DeadEnds = DeadEnds.new(),
   // There's an entry for each route whose road the minibus is on.
   runs: Map<Size, List<Run>> = Map(),
 }
@@ -180,7 +186,7 @@ spec fn Vehicle.spares_arrivals(self, outcomes: [Outcome], network: Network) -> 
 
 // A minibus that's matched afresh keeps its stay, sightings, turns and signs, since a silence or a
 // jump doesn't show it leaving a terminus, coming back or changing its route. Its halt can outlast
-// a silence too.
+// a silence too, and so can the way that it came into a dead end.
 pub fn Vehicle.new(network: Network, fix: Fix, earlier: read Vehicle? = none) -> Vehicle {
   claim result.last == fix and result.first_feed == (earlier?.first_feed else fix.feed)
   claim if stays.is_in(earlier?.stay, network) { result.belongs_to(network) }
@@ -202,6 +208,10 @@ pub fn Vehicle.new(network: Network, fix: Fix, earlier: read Vehicle? = none) ->
   if earlier is some(known) and known.last.is_long_before(fix) {
     last_seen = Spot { point: known.last.point, witness: known.last.witness() }
     vehicle.halt = known.halt.after_silence(last_seen, fix.point)
+  }
+
+  if earlier is some(known) and not known.last.may_hide_a_trip_to(fix) {
+    vehicle.dead_ends = known.dead_ends
   }
 
   _ = vehicle.observe(network, fix)
@@ -240,6 +250,7 @@ pub fn Vehicle.observe(edit self, network: Network, fix: Fix) -> Findings {
 
   laps = @follow_routes(network, fix, places, was_driving)
   @turns.observe(@runs, fix.witness())
+  @dead_ends.observe(network, fix.point, places, @runs)
   @last = fix
   @classify(network)
   Findings { laps, outcomes: @settle(network, places, journeys) }
@@ -366,8 +377,6 @@ pub spec fn Vehicle.differs_only_in_signs(self, earlier: Vehicle) -> Bool {
   identical(self, Vehicle { ..earlier, signs: @signs })
 }
 
-fn may_serve(name: Str?, route: Route) -> Bool { name is none or name == route.name }
-
 fn Vehicle.follow_routes(
   edit self,
   network: Network,
@@ -409,12 +418,12 @@ fn Vehicle.routes_under_way(self, network: Network) -> List<Match> {
   claim every found in result { @is_under_way(found) }
 
   name = @signs.name()
-  turned_on = @turns.against(@last.witness())
+  ruled_out = @turns.against(@last.witness()) + @dead_ends.ruled_out(network, name)
   var candidates = List<Candidate>()
   for route, on_route in @runs {
     invariant every candidate in candidates { @is_under_way(candidate.found) }
 
-    if turned_on.has(route) or not may_serve(name, network.routes[route]) { continue }
+    if ruled_out.has(route) or not network.routes[route].goes_by(name) { continue }
     for Run { track, .. } in on_route {
       if not track.is_under_way { continue }
       found = Match { route, progress: track.progress }
@@ -440,7 +449,7 @@ fn Vehicle.routes_loading(self, network: Network, stay: Stay) -> List<Match> {
   name = @signs.name()
   var matches = List<Match>()
   for index, route in network.routes {
-    if not may_serve(name, route) { continue }
+    if not route.goes_by(name) { continue }
     if route.is_at_terminus(@last.point) {
       matches.push(Match { route: index, progress: 0 })
     } else if stay.was_inside
