@@ -35,3 +35,78 @@ test "at a terminus, it's loading, and then parked" {
   expect replay.row("fork", 590) == "loading at Town to Estate, 2000 m"
   expect replay.row("fork", 4190) == ""
 }
+
+// A minibus drives up, and then creeps about by Market. Each report is 10 or 30 s after the last.
+type Around = Int where 920 <= it <= 1080
+type Creep = Int where -25 <= it <= 25
+type Creeps = List<(Creep, Bool)> where it.size <= 24
+
+test "a standing minibus is waiting if its last minute's positions are all by the stop" (
+  first: Around,
+  creeps: Creeps,
+) {
+  var reports = main_road().reports(path(first - 300, [first]), start: -30)
+  var (now, east) = (0, Int(first))
+  for (metres, is_slow) in creeps {
+    now += if is_slow { 30 } else { 10 }
+    east += metres
+    reports += main_road().reports([east], start: now)
+  }
+
+  var replay = Replay.new(reports)
+  for index, seen in reports {
+    _ = replay.row("fork", seen.second)
+    activity = replay.fleet.vehicles["A"].activity
+    by_stop = reports[..=index].map(earlier => (earlier.point.east - 1000).abs() <= 60)
+    in_last_minute = reports[..=index].count(earlier => seen.second - earlier.second <= 60)
+    if by_stop.last_items(in_last_minute).all(is_by => is_by) { expect activity != :held_up }
+    if not by_stop.has(true) { expect activity is not :waiting(_) }
+  }
+}
+
+// Three trackers take any turns at reporting. Two are up to 100 m ahead of the first, and each
+// wanders up to 40 m from where it first had the minibus.
+type Offset = Int where 0 <= it <= 100
+type Drift = Int where -30 <= it <= 40
+type Tracker = Int where 0 <= it <= 2
+type Gap = Int where 1 <= it <= 180
+type Turn { tracker: Tracker, gap: Gap, drift: Drift }
+type Turns = List<Turn> where 1 <= it.size <= 8
+
+test "however its trackers take turns, a standing minibus is held up, and parked in an hour" (
+  offsets: (Offset, Offset),
+  turns: Turns,
+) {
+  places = [1400, 1400 + offsets.0, 1400 + offsets.1]
+  var reports = main_road().reports(path(1100, [1400]), start: -30), now = 0
+  var has_reported = [true, false, false]
+  while now < 3700 {
+    for Turn { tracker, gap, drift } in turns {
+      now += if now < 300 { gap } else { max(gap, 30) }
+      east = places[tracker] + if has_reported[tracker] { drift } else { 0 }
+      has_reported[tracker] = true
+      reports += main_road().reports([east], start: now, feed: tracker)
+    }
+  }
+
+  var replay = Replay.new(reports)
+  for seen in reports[4..] {
+    status = if seen.second < 60 { "coming" } else if seen.second < 3600 { "held" } else { "" }
+    expect replay.row("fork", seen.second).cut(' ').0 == status
+  }
+}
+
+// In shorter steps, each tracker would have it within 40 m of where the other did.
+type Crawl = Int where 82 <= it <= 300
+
+test "a minibus isn't standing if each slow tracker sees it move on" (metres: Crawl, gap: Gap) {
+  reports = List.filled_by(10, n => {
+    Seen { second: n * gap, point: main_road().point(1100 + n * metres / 2), feed: n % 2 }
+  })
+
+  var replay = Replay.new(reports)
+  for seen in reports[2..] {
+    _ = replay.row("fork", seen.second)
+    expect replay.fleet.vehicles["A"].activity == :moving
+  }
+}
