@@ -4,6 +4,9 @@
 - **Does a turn still count once the only feed that saw it has gone quiet?** It does, for rule 3. That
   feed has no say in how far along the minibus is, but the direction that it showed stands. So a
   minibus that's standing stays unmatched until it drives on, even if the turn was a wild position.
+- **Is a minibus standing as soon as a second tracker has it 45 m on from the first?** A minibus that
+  crawls at 1 m/s looks the same, and keeps its countdown. So standing can take up to 3½ minutes to
+  show, as "Standing" says.
 
 ## Rules that must always hold
 1. A minibus appears only once on a display, however many feeds report it.
@@ -87,9 +90,19 @@ Route names
   driven by only if that's still ahead on the named route, or is where it's loading or waiting.
 
 Standing
-- A minibus that stays within 40 m for a minute is standing. It's `waiting` if a stop is within 60
-  m, and otherwise `held_up`. After an hour it's parked, and isn't shown. Feeds needn't agree on
-  where it stands, but a place stops counting 90 s after the minibus was last seen there.
+- A minibus that stays within 40 m of a place for a minute is standing. After an hour it's parked,
+  and isn't shown. Feeds needn't agree on the place, but it stops counting 90 s after the minibus was
+  last seen there.
+- It's also standing while each tracker keeps it within 40 m of where that tracker had it, however
+  they take turns, if they're up to 100 m apart and aren't all silent for over 3 minutes. A tracker's
+  first position counts as keeping it there. So does its first since the halt began, once another
+  has seen the minibus stay.
+- That shows at a report whose own tracker has had it there for a minute, or once the halt has lasted
+  a minute for each 40 m between the trackers. Until then it may be creeping, and stays `coming`.
+- A standing minibus is `waiting` at the nearest stop within 60 m of the place that it has stayed at
+  for longest, if that's a minute and the place still counts. Failing that, it's `waiting` at the
+  nearest stop that's within 60 m of all its positions of the last minute, including one that's just
+  60 s old. Otherwise it's `held_up`.
 - A minibus is remembered for 35 minutes from its newest report's time, and forgotten within a
   minute of that. If it reports after over 3 minutes' silence, within 40 m of its last position or
   of where it was standing, it has stood there throughout, which counts toward the hour.

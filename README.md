@@ -180,8 +180,8 @@ Where the proofs stop:
 
 ## What's only tested
 All that the proofs stop at, and everything else: reading reports, that a lagging tracker doesn't
-make a minibus flicker or undo a turn, which route name counts, that a silence counts toward
-parking, that a through minibus keeps its route, and one in a dead end its direction, learning travel times, that a long
+make a minibus flicker or undo a turn, which route name counts, when a minibus is standing or
+waiting, that a silence counts toward parking, that a through minibus keeps its route, and one in a dead end its direction, learning travel times, that a long
 halt isn't learned, the ranges, noticing that a
 minibus has reached a stop, turned short or taken another branch, a warning's `after` and which
 route wins a tie, that a warning changes no row's order or minutes, refreshes, reconnecting, and
@@ -197,6 +197,8 @@ the second with GPS error, a tracker that lags by up to 30 s, and a route that u
 src/real_feeds.tests tries trackers that lose their fix, go quiet or run late.
 src/quiet_feeds.tests compares the displays with those of a keeper that never heard a quiet feed.
 src/dead_ends.tests compares them with those of a network whose route runs only one way.
+src/standing.tests has minibuses that creep about a stop, and trackers that take turns.
+src/rests.tests checks which halts are learned.
 src/turning_short.tests checks the warnings against what crews really did, and src/false_turns.tests
 looks for turns that nobody made, with a wild position or a yard beside the road.
 src/stages.tests has minibuses that pull up on either side of a stop's point, with GPS error.

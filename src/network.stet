@@ -199,7 +199,7 @@ pub fn Network.stop_near(self, point: Point, metres: Metres) -> Size? {
   @stops_near(point, metres).min_by(stop => point.metres_to(@stops[stop].point))
 }
 
-fn Network.stops_near(self, point: Point, metres: Metres) -> List<Size> {
+pub fn Network.stops_near(self, point: Point, metres: Metres) -> List<Size> {
   claim every stop in result { stop < @stops.size }
 
   var near = List<Size>()

@@ -1,5 +1,6 @@
 // Minibuses that stand still, and the status that they're shown with.
 import ./replays { Replay, Seen, main_road, path }
+import ./town
 
 fn pulls_up(way_in: [Int], east: Int) -> Replay {
   Replay.new(main_road().reports(way_in + List.filled(60, east)))
@@ -91,9 +92,37 @@ test "however its trackers take turns, a standing minibus is held up, and parked
 
   var replay = Replay.new(reports)
   for seen in reports[4..] {
+    // At first, a tracker that's ahead can't be told from a minibus that's creeping on.
+    is_known_tracker =
+      reports[3..].any(other => other.feed == seen.feed and other.second <= seen.second - 60)
+    if 60 <= seen.second < 210 and not is_known_tracker { continue }
     status = if seen.second < 60 { "coming" } else if seen.second < 3600 { "held" } else { "" }
     expect replay.row("fork", seen.second).cut(' ').0 == status
   }
+}
+
+test "a halt that two slow trackers report isn't learned once it's over 15 minutes" {
+  (last, minutes) = each((950, 18), (1070, 6))
+  halt = by_turns(1400, 1500).filter(seen => seen.second <= last)
+  way_in = main_road().reports(path(400, [1400]))
+  var replay = Replay.new(way_in + halt + main_road().reports(path(1600, [2100]), start: last + 10))
+  _ = replay.row("fork", last + 60)
+  route = replay.fleet.network.routes[town.outbound]
+  span = replay.fleet.times.estimate(route, town.outbound, 1000, 2000, town.second(last + 60))
+  expect span.longest.seconds() / 60 == minutes
+}
+
+test "a silence that ends where either tracker had it counts toward the hour" {
+  (east, feed, is_parked) = each((10, 0, true), (110, 1, true), (111, 1, false))
+  before = by_turns(10, 70).filter(seen => seen.second < 3000)
+  var replay = Replay.new(before + main_road().reports([east], start: 3710, feed: feed))
+  expect replay.row("fork", 3710).is_empty() == is_parked
+}
+
+test "a minibus that one slow tracker has at a stop and the other doesn't goes by the latest" {
+  var replay = Replay.new(main_road().reports(path(400, [900])) + by_turns(900, 980))
+  expect replay.row("fork", 470) == "waiting at Market to Estate, 1020 m"
+  expect replay.row("fork", 590) == "held up to Estate, 1100 m"
 }
 
 // In shorter steps, each tracker would have it within 40 m of where the other did.

@@ -3,8 +3,9 @@ part proofs/vehicles
 
 import ./dead_ends { DeadEnds }
 import ./geometry { Metres, Point }
-import ./halts { Halt, Spot }
+import ./halts { Halt, Spot, halt_metres, standing_after }
 import ./journeys { Journey, Outcome }
+import ./kerbs { Kerbs }
 import ./network { Network, Places, Route }
 import ./retreats { Retreats }
 import ./runs { Move, Run }
@@ -38,7 +39,7 @@ const longest_gap = 3m
 pub fn Fix.is_long_before(self, next: Fix) -> Bool { next.time - @time > longest_gap }
 
 fn Fix.may_hide_a_trip_to(self, next: Fix) -> Bool {
-  @is_long_before(next) and not next.point.is_within(halts.halt_metres, @point)
+  @is_long_before(next) and not next.point.is_within(halt_metres, @point)
 }
 
 // A route that the minibus may be serving, and how many metres along it the minibus has come.
@@ -62,8 +63,6 @@ table Activity.is_driving(self) -> Bool {
   :loading(_) or :waiting(_) or :parked => false
 }
 
-// A minibus is standing once it has stayed in one place for this long.
-const standing_after = 1m
 const parked_after = 1h
 
 // Positions can't tell a rest from a jam, so a longer halt between stops is taken for a rest.
@@ -79,6 +78,7 @@ pub type Vehicle {
   pub readonly matches: List<Match> = [],
   pub readonly activity: Activity = :moving,
   halt: Halt = Halt.new(),
+  kerbs: Kerbs = Kerbs.new(),
   pub readonly stay: Stay?,
   pub readonly sightings: Sightings,
   turns: Turns,
@@ -244,6 +244,7 @@ pub fn Vehicle.observe(edit self, network: Network, fix: Fix) -> Findings {
   @stay = stays.next(@stay, network, fix.point, fix.witness())
   @sightings.observe(network, fix.point, places, fix.witness())
   @halt.observe(fix.point, fix.witness())
+  @kerbs.observe(network.stops_near(fix.point, stop_metres), fix.time)
 
   // Standing at a terminus ends a trip, so the way in says nothing about the way out.
   if @stands_at_terminus() and not @is_passing_through(network, fix.point) { @runs.clear() }
@@ -351,19 +352,29 @@ fn Vehicle.classify(edit self, network: Network) {
     @activity = if @matches.is_empty() { :loading(stay.stop) } else { :near(stay.stop) }
     if @matches.is_empty() { @matches = @routes_loading(network, stay) }
   } else if @halt.length() >= standing_after {
-    @activity = if @stop_stood_at(network) is some(stop) { :waiting(stop) } else { :held_up }
+    stop = @stop_stood_at(network, @last)
+    @activity = if stop is some(found) { :waiting(found) } else { :held_up }
   } else {
     @activity = :moving
   }
 }
 
-// Returns the stop that a standing minibus is at, if any.
-fn Vehicle.stop_stood_at(self, network: Network) -> Size? {
-  network.stop_near((try @halt.longest()).point, stop_metres)
+// Returns the stop that a standing minibus is at, if any, as of its latest fix. Its halt may have
+// begun before it pulled up, so its last minute's positions will also do.
+fn Vehicle.stop_stood_at(self, network: Network, fix: Fix) -> Size? {
+  claim if result is some(stop) { stop < network.stops.size }
+
+  if @halt.longest() is some(spot) and spot.stayed >= standing_after {
+    if network.stop_near(spot.point, stop_metres) is some(stop) { return stop }
+  }
+
+  network.stops_near(fix.point, stop_metres)
+    .filter(stop => @kerbs.has_kept_to(stop, fix.time - standing_after))
+    .min_by(stop => fix.point.metres_to(network.stops[stop].point))
 }
 
-fn Vehicle.is_resting(self, network: Network) -> Bool {
-  @halt.length() > longest_jam and @stay is none and @stop_stood_at(network) is none
+fn Vehicle.is_resting(self, network: Network, fix: Fix) -> Bool {
+  @halt.length() > longest_jam and @stay is none and @stop_stood_at(network, fix) is none
 }
 
 // Takes in just a fix's route name, which shows once the next fix has been observed.
@@ -394,7 +405,7 @@ fn Vehicle.follow_routes(
     witness: fix.witness(),
     reach: @last.reach_to(fix),
     took,
-    is_resting: @is_resting(network),
+    is_resting: @is_resting(network, fix),
   }
 
   var followed = Map<Size, List<Run>>(), laps = List<Lap>()
