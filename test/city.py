@@ -113,4 +113,5 @@ async def main():
             server.close()
 
 
-asyncio.run(asyncio.wait_for(main(), PATIENCE))
+if __name__ == "__main__":
+    asyncio.run(asyncio.wait_for(main(), PATIENCE))
