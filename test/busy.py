@@ -28,10 +28,13 @@ class Load:
     name: str
     displays: int
     refresh: str
-    seconds: int = 10    # how long it lasts
-    interval: int = 4    # seconds between a minibus's reports
-    oldest: int = 9      # the most seconds that a position may be older than its picture
-    longest_wait: int = 8  # the most seconds between a display's pictures
+    crowd: int = 0          # A second feed has so many minibuses loading for every display's stop.
+    floods: bool = False    # That feed sends them over and over, as fast as it can.
+    is_noisy: bool = False  # The displays send input as fast as they can.
+    seconds: int = 9        # how long it lasts
+    interval: int = 4       # seconds between a minibus's reports
+    oldest: int = 9         # the most seconds that a position may be older than its picture
+    longest_wait: int = 8   # the most seconds between a display's pictures
 
 
 def report(plate, when, line, metres):
@@ -58,6 +61,23 @@ def drive(feed, start, interval):
         send((n % MINIBUSES, n * interval / MINIBUSES) for n in range(sent, due))
         sent = due
         time.sleep(0.02)
+
+
+def crowd(feed, load):
+    lines = "".join(report(f"KDB{n}", time.time(), 1, 0) for n in range(load.crowd)).encode()
+    feed.sendall(lines)
+    while load.floods:
+        feed.sendall(lines)
+
+
+def make_noise(displays):
+    noise = b"x" * (1 << 18)
+    waiting = selectors.DefaultSelector()
+    for connection in displays:
+        waiting.register(connection, selectors.EVENT_WRITE)
+    while True:
+        for key, _ in waiting.select():
+            key.fileobj.send(noise)
 
 
 def in_background(work, *arguments):
@@ -118,16 +138,18 @@ def copes_with(load):
         json.dump(network(), file)
 
     socket.setdefaulttimeout(PATIENCE)
-    server = socket.create_server(("127.0.0.1", PORT + 1))
+    servers = [socket.create_server(("127.0.0.1", PORT + n)) for n in (1, 2)]
     keeper = subprocess.Popen(
         [os.environ["PROGRAM"], "city.json", "--listen", f"127.0.0.1:{PORT}",
-         "--refresh", load.refresh, "--feed", f"127.0.0.1:{PORT + 1}"],
+         "--refresh", load.refresh, "--rows", "100",
+         "--feed", f"127.0.0.1:{PORT + 1}", "--feed", f"127.0.0.1:{PORT + 2}"],
         stderr=subprocess.DEVNULL,
     )
     try:
-        feed = server.accept()[0]
+        feed, second_feed = (server.accept()[0] for server in servers)
         start = time.time()
         in_background(drive, feed, start, load.interval)
+        in_background(crowd, second_feed, load)
         while True:
             with display(f"s0-{WATCHED}") as glance:
                 seen = age(json.loads(glance.makefile().readline()), start)
@@ -136,16 +158,26 @@ def copes_with(load):
             assert time.time() < start + PATIENCE, "the minibuses were never listed"
             time.sleep(0.2)
 
-        stops = [f"s{n % LINES}-{n // LINES % STOPS * 500}" for n in range(load.displays)]
-        return watch(load, start, display(f"s0-{WATCHED}"), [display(stop) for stop in stops])
+        watched = display(f"s0-{WATCHED}")
+        others = [
+            display("s1-500" if load.crowd else f"s{n % LINES}-{n // LINES % STOPS * 500}")
+            for n in range(load.displays)
+        ]
+        if load.is_noisy:
+            in_background(make_noise, others)
+        return watch(load, start, watched, others)
     finally:
         keeper.kill()
         keeper.wait()
-        server.close()
+        for server in servers:
+            server.close()
 
 
 LOADS = [
     Load("many displays", displays=800, refresh="100ms"),
+    Load("huge pictures", displays=100, refresh="100ms", crowd=30_000),
+    Load("noisy displays", displays=200, refresh="1s", is_noisy=True),
+    Load("a feed that floods", displays=800, refresh="1s", crowd=20, floods=True, longest_wait=3),
 ]
 
 if __name__ == "__main__":
