@@ -34,6 +34,7 @@
 16. A feed that went quiet over 90 s before a minibus's latest report never holds it in the wrong
     place.
 17. A halt of over 15 minutes between stops is never learned as travel time.
+18. Busy displays never keep a feed from being read.
 
 ## Other rules
 Reports
@@ -185,6 +186,9 @@ The network
 - A route that's longer than the equator is refused.
 
 Displays
+- If there isn't time for everything, displays wait their turn in order, and refreshes come later. A
+  picture is dated when it's made, and still expires three refreshes after that.
+- A feed that has reports waiting gets as much time as all the displays together, and no more.
 - An unknown stop gets `{"error":"no such stop"}`, and is disconnected.
 - A display is disconnected if it names no stop within a minute, or if a message can't be written to
   it for three refreshes.

@@ -77,6 +77,9 @@ These aren't learned:
 
 ## Limits
 - Feeds and displays use plain TCP with no sign-in, so they belong on a private network.
+- It works on one core. If there isn't time for everything, reports are still taken in as they arrive,
+  and refreshes come later. A display is blank from `expires_at` until its next picture, so choose a
+  `--refresh` that leaves time. A feed that floods gets as much time as all the displays together.
 - The plate is the only thing by which two reports are known to be of one minibus.
 - The distances and times are estimates, and stand until there are real traces.
 - A countdown starts a report or two after a minibus is clear of a terminus, even one that it only
@@ -185,7 +188,7 @@ waiting, that a silence counts toward parking, that a through minibus keeps its 
 halt isn't learned, the ranges, noticing that a
 minibus has reached a stop, turned short or taken another branch, a warning's `after` and which
 route wins a tie, that a warning changes no row's order or minutes, refreshes, reconnecting, and
-that a broken feed or a stuck or noisy display holds up no other. It has all been tried on simulated
+that a broken feed or a stuck or noisy display holds up no other, and that busy displays hold up no feed. It has all been tried on simulated
 traffic, and not on real traces.
 
 Every index and sum in the program's own code is proved safe, except that a feed's count of skipped
@@ -205,4 +208,5 @@ src/stages.tests has minibuses that pull up on either side of a stop's point, wi
 src/main.tests runs the whole program on a simulated network, and test/city.py runs the built one
 with 10,000 minibuses, 300 routes and 800 displays. test/flood.py floods it from displays,
 test/plates.py with 300,000 made-up plates, test/turns.py with 50,000 minibuses that turn short, and
-test/stages.py with 100,000 that wait at one stop.
+test/stages.py with 100,000 that wait at one stop. test/busy.py gives it more to do than it has time
+for, in four ways. slow/busy_city.py, which is run by hand, has a display at each of 3,150 stops.

@@ -14,7 +14,9 @@ from busy import Load, copes_with
 
 _, most_files = resource.getrlimit(resource.RLIMIT_NOFILE)
 resource.setrlimit(resource.RLIMIT_NOFILE, (most_files, most_files))
-load = Load("every stop", displays=3150, refresh="1s", seconds=120, interval=10, oldest=20)
+load = Load(
+    "every stop", displays=3150, refresh="1s", seconds=120, interval=10, oldest=20, longest_wait=20
+)
 with tempfile.TemporaryDirectory() as folder:
     os.chdir(folder)
     sys.exit(not copes_with(load))

@@ -6,6 +6,7 @@ import streams
 import tasks
 import ./keeper { Keeper }
 import ./reports
+import ./rota { FeedTurn }
 
 const max_line_bytes = 64 << 10
 
@@ -48,7 +49,8 @@ fn Feed.read_until_closed(edit self, peer: Peer) {
 
   // Lines that have already arrived take no wait, so a busy feed has to give way to the other
   // tasks.
-  while tasks.yield_now() {
+  var turn = FeedTurn.new()
+  while turn.carry_on() {
     has_line = tasks.limit_waits(longest_silence, () => connection.next_line(edit lines)) catch e {
       if e.cause is not :long_line(_) { fail e }
       @skip_line("it's over {max_line_bytes} bytes long")

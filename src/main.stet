@@ -5,6 +5,7 @@ import cli
 import io
 import json { Json }
 import net
+import semaphore { Semaphore }
 import settings
 import tasks
 import server/listener
@@ -12,6 +13,7 @@ import ./displays { Rows }
 import ./feeds
 import ./keeper { Keeper }
 import ./network { Network, RoutePlan, StopPlan }
+import ./rota { DisplayTime, Line, SingleFile }
 
 // Only reports change the displays, and a tracker that has no fix gives the keeper none.
 claim before Keeper.accept(report, _, _) { report.lat != 0.0 or report.lon != 0.0 }
@@ -55,11 +57,15 @@ fn main() -> u8 {
   options = cli.read<Options>("minibus-board") catch e { return cli.report(e) }
   plan = read_network(options.network.path()) catch e { return io.report(2, "minibus-board: {e}") }
   display_settings = displays.Settings { refresh: options.refresh, rows: options.rows }
-  with Keeper = keeper.State.new(plan) {
+  with Keeper = keeper.State.new(plan),
+      Line = Semaphore.new(rota.displays_at_once),
+      SingleFile = Semaphore.new(1),
+      DisplayTime = rota.Meter.new() {
     has_listened = listener.serve(
       options.listen.host,
       options.listen.port,
-      listener.Options { files_per_connection: 0 },
+      // A new display waits in the rota's line, which moves faster than the listener's own.
+      listener.Options { files_per_connection: 0, queues_new_callers: false },
       port => Log.line("displays can connect on port {port}"),
       display => displays.serve(edit display, display_settings),
       (_, _) => {},

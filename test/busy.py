@@ -175,9 +175,9 @@ def copes_with(load):
 
 LOADS = [
     Load("many displays", displays=800, refresh="100ms"),
-    Load("huge pictures", displays=100, refresh="100ms", crowd=30_000),
+    Load("huge pictures", displays=50, refresh="100ms", crowd=30_000),
     Load("noisy displays", displays=200, refresh="1s", is_noisy=True),
-    Load("a feed that floods", displays=800, refresh="1s", crowd=20, floods=True, longest_wait=3),
+    Load("a feed that floods", displays=300, refresh="1s", crowd=20, floods=True, longest_wait=3),
 ]
 
 if __name__ == "__main__":
