@@ -100,13 +100,23 @@ pub fn Route.is_by_an_end(self, progress: Metres) -> Bool {
     or progress >= @road.length - (@destination.terminus_metres + end_margin_metres)
 }
 
+// The map is cut into strips from north to south, for ruling out most stops quickly.
+const strip_metres = 100
+
+fn strip_at(east: Int) -> Int { east.floor_div(strip_metres) }
+
 // Other modules refer to a stop or a route by its index here.
 pub type Network {
   pub readonly plane: Plane,
   pub readonly stops: List<Stop> = [],
   pub readonly routes: List<Route> = [],
   stops_by_id: Map<Text, Size> = Map(),
+  stops_by_strip: Map<Int, List<Size>> = Map(),
 }
+  claim every _, strip in @stops_by_strip {
+    every stop in strip { stop < @stops.size }
+  }
+
   claim every id, stop in @stops_by_id { stop < @stops.size and @stops[stop].id == id }
   claim every route in @routes {
     every call in route.calls { call.stop < @stops.size }
@@ -127,6 +137,7 @@ fn Network.add_stop(edit self, plan: StopPlan) {
   if @stops_by_id.has(plan.id) { fail BadNetwork.repeated_stop(plan.id) }
   point = @plane.point(plan.lat, plan.lon)
   @stops_by_id[plan.id] = @stops.size
+  @stops_by_strip.get_or_insert(strip_at(point.east), []).push(@stops.size)
   @stops.push(Stop { id: plan.id, name: plan.name, point, terminus_metres: plan.terminus_metres })
 }
 
@@ -196,15 +207,17 @@ pub fn Network.places(self, point: Point) -> Places {
 
 // Returns the nearest stop that's within so many metres of a point.
 pub fn Network.stop_near(self, point: Point, metres: Metres) -> Size? {
-  @stops_near(point, metres).min_by(stop => point.metres_to(@stops[stop].point))
+  @stops_near(point, metres).min_by(stop => (point.metres_to(@stops[stop].point), stop))
 }
 
 pub fn Network.stops_near(self, point: Point, metres: Metres) -> List<Size> {
   claim every stop in result { stop < @stops.size }
 
   var near = List<Size>()
-  for index, stop in @stops {
-    if point.is_within(metres, stop.point) { near.push(index) }
+  for strip in strip_at(point.east - metres)..=strip_at(point.east + metres) {
+    for stop in @stops_by_strip.get(strip) else [] {
+      if point.is_within(metres, @stops[stop].point) { near.push(stop) }
+    }
   }
 
   near

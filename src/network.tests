@@ -57,3 +57,17 @@ test "where loading areas overlap, the nearer terminus is meant" {
   expect network.terminus_at(Point { east: 60, north: 0 }) == network.find_stop("yard")
   expect network.terminus_at(Point { east: 1000, north: 0 }) is none
 }
+
+type Nearby = Int where -250 <= it <= 250
+
+test "the stops near a point are all that a search of every stop finds" (
+  places: List<(Nearby, Nearby)>,
+  from: (Nearby, Nearby),
+) {
+  stops = List.filled_by(places.size, n => town.stop("{n}", "Stop", places[n].0, places[n].1))
+  network = Network.new([town.stop("centre", "Centre", 0)] + stops, [])
+  point = Point { east: from.0, north: from.1 }
+  all = List.filled_by(network.stops.size, n => Size(n))
+  expect network.stops_near(point, 60).sorted()
+    == all.filter(stop => point.is_within(60, network.stops[stop].point))
+}

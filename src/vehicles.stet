@@ -370,7 +370,7 @@ fn Vehicle.stop_stood_at(self, network: Network, fix: Fix) -> Size? {
 
   network.stops_near(fix.point, stop_metres)
     .filter(stop => @kerbs.has_kept_to(stop, fix.time - standing_after))
-    .min_by(stop => fix.point.metres_to(network.stops[stop].point))
+    .min_by(stop => (fix.point.metres_to(network.stops[stop].point), stop))
 }
 
 fn Vehicle.is_resting(self, network: Network, fix: Fix) -> Bool {
