@@ -1,12 +1,13 @@
 # Notes
 
 ## Open questions
-- **Does a turn still count once the only feed that saw it has gone quiet?** It does, for rule 3. That
-  feed has no say in how far along the minibus is, but the direction that it showed stands. So a
-  minibus that's standing stays unmatched until it drives on, even if the turn was a wild position.
-- **Is a minibus standing as soon as a second tracker has it 45 m on from the first?** A minibus that
-  crawls at 1 m/s looks the same, and keeps its countdown. So standing can take up to 3½ minutes to
-  show, as "Standing" says.
+- **Does a turn still count once the only feed that saw it has gone quiet?** It does, for rule 3.
+  That feed has no say in how far along the minibus is, but the direction that it showed stands. So
+  a minibus that's standing stays unmatched until it drives on, even if the turn was a wild
+  position.
+- **Is a minibus standing as soon as a second tracker has it 45 m on from the first?** A minibus
+  that crawls at 1 m/s looks the same, and keeps its countdown. So standing can take up to 3½
+  minutes to show, as "Standing" says.
 
 ## Rules that must always hold
 1. A minibus appears only once on a display, however many feeds report it.
@@ -69,11 +70,11 @@ Matching
   unmatched for a report or two as it comes out of a dead end.
 - In a dead end, it keeps the direction that it came in with. If it came in as one route does, it
   isn't matched to any that it entered by the way out, or to another direction of the same name that
-  it wasn't on the road of. That ends on a stretch that's used once, other than a loop at the far end
-  that both go round.
-- That outlasts one position outside, a jump or leaving the road, but a silence of over 3 minutes only if it ends within
-  40 m. After any other, as for one that's first seen in there or within 25 m of its mouth, either
-  direction can match.
+  it wasn't on the road of. That ends on a stretch that's used once, other than a loop at the far
+  end that both go round.
+- That outlasts one position outside, a jump or leaving the road, but a silence of over 3 minutes
+  only if it ends within 40 m. After any other, as for one that's first seen in there or within 25 m
+  of its mouth, either direction can match.
 - On a shared road, the route that it has followed for longest wins. Any within 300 m of that are
   listed too, and it's then shown only at the stops that they all have ahead, or where it has
   pulled up.
@@ -92,14 +93,15 @@ Route names
 
 Standing
 - A minibus that stays within 40 m of a place for a minute is standing. After an hour it's parked,
-  and isn't shown. Feeds needn't agree on the place, but it stops counting 90 s after the minibus was
-  last seen there.
+  and isn't shown. Feeds needn't agree on the place, but it stops counting 90 s after the minibus
+  was last seen there.
 - It's also standing while each tracker keeps it within 40 m of where that tracker had it, however
-  they take turns, if they're up to 100 m apart and aren't all silent for over 3 minutes. A tracker's
-  first position counts as keeping it there. So does its first since the halt began, once another
-  has seen the minibus stay.
-- That shows at a report whose own tracker has had it there for a minute, or once the halt has lasted
-  a minute for each 40 m between the trackers. Until then it may be creeping, and stays `coming`.
+  they take turns, if they're up to 100 m apart and aren't all silent for over 3 minutes. A
+  tracker's first position counts as keeping it there. So does its first since the halt began, once
+  another has seen the minibus stay.
+- That shows at a report whose own tracker has had it there for a minute, or once the halt has
+  lasted a minute for each 40 m between the trackers. Until then it may be creeping, and stays
+  `coming`.
 - A standing minibus is `waiting` at the nearest stop within 60 m of the place that it has stayed at
   for longest, if that's a minute and the place still counts. Failing that, it's `waiting` at the
   nearest stop that's within 60 m of all its positions of the last minute, including one that's just
@@ -134,8 +136,8 @@ Ranges
   45 minutes. With fewer than 3, it also covers 40 km/h to 10 km/h.
 - Time in traffic counts toward a trip. Time that's spent `loading` or `waiting` doesn't, and nor
   does standing at another route's terminus.
-- If a minibus stands between stops for over 15 minutes, matched or not, and even if it's parked, its
-  trip over that leg isn't learned on any route. Its later legs are.
+- If a minibus stands between stops for over 15 minutes, matched or not, and even if it's parked,
+  its trip over that leg isn't learned on any route. Its later legs are.
 - The late end has 45 s added for a halt, the early end has the report's age taken off, and both are
   rounded outward.
 - Nothing is saved. After a restart, minibuses are matched and times are learned again.
@@ -188,7 +190,7 @@ The network
 Displays
 - If there isn't time for everything, displays wait their turn in order, and refreshes come later. A
   picture is dated when it's made, and still expires three refreshes after that.
-- A feed that has reports waiting gets as much time as all the displays together, and no more.
+- A feed that has reports waiting gets about as much time as all the displays together.
 - An unknown stop gets `{"error":"no such stop"}`, and is disconnected.
 - A display is disconnected if it names no stop within a minute, or if a message can't be written to
   it for three refreshes.

@@ -77,9 +77,10 @@ These aren't learned:
 
 ## Limits
 - Feeds and displays use plain TCP with no sign-in, so they belong on a private network.
-- It works on one core. If there isn't time for everything, reports are still taken in as they arrive,
-  and refreshes come later. A display is blank from `expires_at` until its next picture, so choose a
-  `--refresh` that leaves time. A feed that floods gets as much time as all the displays together.
+- It works on one core. If there isn't time for everything, reports are still taken in as they
+  arrive, and refreshes come later. A display is blank from `expires_at` until its next picture, so
+  choose a `--refresh` that leaves time. A feed that floods gets about as much time as all the
+  displays together, so it can delay refreshes that already take over half the time.
 - The plate is the only thing by which two reports are known to be of one minibus.
 - The distances and times are estimates, and stand until there are real traces.
 - A countdown starts a report or two after a minibus is clear of a terminus, even one that it only
@@ -89,16 +90,17 @@ These aren't learned:
   100 m beyond, if it's nearer to another stop, or if it's by any route's terminus or at its own
   last stop.
 - A minibus that's first seen in a dead end that both directions serve, or that moves there during a
-  silence of over 3 minutes, is listed for both inside it, and at neither's later stops until it's out.
-  Wild positions as it turns in can give it the wrong direction until then.
+  silence of over 3 minutes, is listed for both inside it, and at neither's later stops until it's
+  out. Wild positions as it turns in can give it the wrong direction until then.
 - Positions can't tell a rest from a jam. A halt of up to 15 minutes between stops is learned as
   traffic, and widens that leg's ranges. After a longer one, the trip over that leg isn't learned.
   Moving up by over 40 m, or a position that's as far out, begins a new halt.
 - Feeds aren't ranked. A tracker that's far behind may hide a minibus briefly, and a turn may be
   noticed one report late.
 - After a feed's last new position for a minibus, that minibus may be missing or misplaced for 90 s,
-  and until its next report. Two feeds that pass on one tracker can do this too, since only the first
-  copy of a report is a new position. A turn that the quiet feed saw stands until the minibus drives on.
+  and until its next report. Two feeds that pass on one tracker can do this too, since only the
+  first copy of a report is a new position. A turn that the quiet feed saw stands until the minibus
+  drives on.
 - Trackers that are over 500 m apart, or stuck, can hide a minibus or show it in the wrong place.
 - Wild positions that look like a departure are taken for one. One that looks like a turn can
   briefly hide a minibus, or list it as going the other way.
@@ -135,18 +137,19 @@ listed, in the right place and direction, is only tested, and REVIEWS.md has cas
   that route at some point on the way, except as `loading`, whatever other feeds say. How long it
   stays off after either kind of turn is only tested.
 - **Silence.** A minibus isn't listed once its newest report is over 90 s old.
-- **Late reports.** A report is late if its minibus has a fresh one that's at least as new. By itself
-  it moves no minibus, puts none on a display, keeps none there longer and takes none off. What its
-  route name does at the next report is only tested.
-- **Quiet feeds.** The keeper has a matched minibus no further along than a feed has put it whose
-  last new position is at most 90 s older than the minibus's latest report.
+- **Late reports.** A report is late if its minibus has a fresh one that's at least as new. By
+  itself it moves no minibus, puts none on a display, keeps none there longer and takes none off.
+  What its route name does at the next report is only tested.
+- **Quiet feeds.** However far along a route the keeper has a minibus, some feed has put it that far
+  whose last new position is at most 90 s older than the minibus's latest report. That it's listed
+  again once a feed has gone quiet, and in which direction, is only tested.
 - **Made-up plates.** However many other plates the other feeds report, a minibus stays in the
   pictures that it's in, and its own feed's newer report of it is still taken. So is a first report,
   if that feed isn't at its own limit.
-- **Who is listed.** No plate is listed twice. A minibus is listed exactly when its last report is at
-  most 90 s old (or 15 s ahead), it's matched and isn't parked, and the keeper has it either no
-  further on than the stop on all its routes, or pulled up there as NOTES.md says. It has a countdown
-  exactly when the keeper also takes it to be moving. Warnings have no part in either.
+- **Who is listed.** No plate is listed twice. A minibus is listed exactly when its last report is
+  at most 90 s old (or 15 s ahead), it's matched and isn't parked, and the keeper has it either no
+  further on than the stop on all its routes, or pulled up there as NOTES.md says. It has a
+  countdown exactly when the keeper also takes it to be moving. Warnings have no part in either.
 - **Warnings.** A row has one exactly when, on one of its routes, the stop remembers at least two
   turns of the last hour that the minibus isn't over 100 m beyond. `turned` and `of` are the counts
   of a route that has the most. A minibus that's waiting at or beyond this stop's point has none.
@@ -156,8 +159,8 @@ listed, in the right place and direction, is only tested, and REVIEWS.md has cas
   From the start of the count, one wild position can't make enough for a minibus that's otherwise
   standing or going the other way. That it takes exactly three, when the count starts again, and
   wild positions on whole trips are only tested.
-- **The last stop's yard.** A report in the loading area of a route's last stop calls off any turn of
-  that minibus on that route that doesn't count yet.
+- **The last stop's yard.** A report in the loading area of a route's last stop calls off any turn
+  of that minibus on that route that doesn't count yet.
 - **No report is lost,** unless its minibus has one that's at least as new, or its plate is new and
   its feed is at its limit. A report changes no other minibus's position or routes.
 - **Limits on a feed.** At most 50,000 of the remembered minibuses were first reported by any one
@@ -184,12 +187,12 @@ Where the proofs stop:
 ## What's only tested
 All that the proofs stop at, and everything else: reading reports, that a lagging tracker doesn't
 make a minibus flicker or undo a turn, which route name counts, when a minibus is standing or
-waiting, that a silence counts toward parking, that a through minibus keeps its route, and one in a dead end its direction, learning travel times, that a long
-halt isn't learned, the ranges, noticing that a
-minibus has reached a stop, turned short or taken another branch, a warning's `after` and which
-route wins a tie, that a warning changes no row's order or minutes, refreshes, reconnecting, and
-that a broken feed or a stuck or noisy display holds up no other, and that busy displays hold up no feed. It has all been tried on simulated
-traffic, and not on real traces.
+waiting, that a silence counts toward parking, that a through minibus keeps its route, and one in a
+dead end its direction, learning travel times, that a long halt isn't learned, the ranges, noticing
+that a minibus has reached a stop, turned short or taken another branch, a warning's `after` and
+which route wins a tie, that a warning changes no row's order or minutes, refreshes, reconnecting,
+that a broken feed or a stuck or noisy display holds up no other, and that busy displays hold up no
+feed. It has all been tried on simulated traffic, and not on real traces.
 
 Every index and sum in the program's own code is proved safe, except that a feed's count of skipped
 lines is checked at run time to fit in 64 bits. The proof doesn't cover the libraries for sockets,

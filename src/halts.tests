@@ -33,12 +33,12 @@ test "a silent feed's place counts for 90 s" {
   expect length_after([(0, 0, 0), (60, 0, 0), (second, 600, 1)]) == length
 }
 
-test "a tracker that takes over within 100 m carries the halt on, and one further off starts its own" {
+test "a tracker that takes over carries the halt on, if it's within 100 m" {
   (east, length) = each((100, 180s), (101, 0s))
   expect length_after([(0, 0, 0), (60, 0, 0), (180, east, 1)]) == length
 }
 
-test "a tracker that last saw it on the way in doesn't end the halt, and one that sees it leave does" {
+test "a tracker that last saw it on the way in ends the halt only by seeing it leave" {
   standing: List<(Int, Int, Size)> = [(0, -500, 1), (100, 0, 0), (200, 0, 0), (300, 60, 1)]
   expect length_after(standing) == 200s
   expect length_after(standing + [each((400, 101, 1), (400, -41, 0))]) == 0s

@@ -1,5 +1,5 @@
 #!/usr/bin/env python3
-"""Checks that the built program, $PROGRAM, reads its feeds when it has more to do than it has time for.
+"""Checks that the built program, $PROGRAM, reads its feeds even when it's overloaded.
 
 One feed has the city's 10,000 minibuses, which drive at 6 m/s. This takes the real program, since
 work takes no time in a simulation.
