@@ -265,7 +265,10 @@ fn is_bound_for(network: Network, vehicle: Vehicle, stop: Size) -> Bool {
   proved require vehicle.belongs_to(network)
 
   not vehicle.matches.is_empty() and vehicle.matches.all(found => {
-    network.routes[found.route].next_call(stop, vehicle.reached(found)) is not none
+    // The first test is only for speed. Most routes don't call at the stop at all.
+    route = network.routes[found.route]
+    route.calls.any(call => call.stop == stop)
+      and route.next_call(stop, vehicle.reached(found)) is not none
   })
 }
 
