@@ -1,14 +1,5 @@
 # Notes
 
-## Open questions
-- **Does a turn still count once the only feed that saw it has gone quiet?** It does, for rule 3.
-  That feed has no say in how far along the minibus is, but the direction that it showed stands. So
-  a minibus that's standing stays unmatched until it drives on, even if the turn was a wild
-  position.
-- **Is a minibus standing as soon as a second tracker has it 45 m on from the first?** A minibus
-  that crawls at 1 m/s looks the same, and keeps its countdown. So standing can take up to 3½
-  minutes to show, as "Standing" says.
-
 ## Rules that must always hold
 1. A minibus appears only once on a display, however many feeds report it.
 2. A minibus that's still loading at the terminus never gets a countdown.
@@ -124,9 +115,9 @@ At its own stop (distances are along the route)
   `metres` is 0 and there's no `may_turn`.
 - It has passed the stop, though it's `waiting`, once any feed has put it over 100 m beyond the
   point. That's the 60 m of `waiting` and the 40 m of standing.
-- If it came less than 135 m beyond, it can back up without that being a turn. It's then listed
-  while the furthest of the feeds' latest positions of the last 90 s is within 100 m of the point.
-  Where the road comes by twice, that's only on the first pass.
+- If it came less than 135 m beyond, and backs up by less than the 75 m that make a turn, it's
+  listed while the furthest of the feeds' latest positions of the last 90 s is within 100 m of the
+  point. Where the road comes by twice, that's only on the first pass.
 - Where a route calls at the stop twice, it's standing at the nearer call, or on a tie, the first.
   On a pass that doesn't call there, it's listed only for a call that's still ahead.
 - If the call is the last on any of its routes, it's listed only while they all have the stop ahead.
@@ -192,5 +183,5 @@ Displays
   picture is dated when it's made, and still expires three refreshes after that.
 - A feed that has reports waiting gets about as much time as all the displays together.
 - An unknown stop gets `{"error":"no such stop"}`, and is disconnected.
-- A display is disconnected if it names no stop within a minute, or if a message can't be written to
-  it for three refreshes.
+- A display is disconnected if it's silent for a minute before it has named its stop, or if a
+  message can't be written to it for three refreshes. Each byte of the name starts the minute again.

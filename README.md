@@ -99,11 +99,15 @@ These aren't learned:
   noticed one report late.
 - After a feed's last new position for a minibus, that minibus may be missing or misplaced for 90 s,
   and until its next report. Two feeds that pass on one tracker can do this too, since only the
-  first copy of a report is a new position. A turn that the quiet feed saw stands until the minibus
-  drives on.
+  first copy of a report is a new position.
+- A turn that only a quiet feed saw still stands. So a minibus that's standing stays unlisted until
+  it drives on, even if the turn was a wild position.
+- When trackers disagree, standing can take 3½ minutes to show. Until then the minibus looks like
+  one that's crawling, and keeps its countdown.
 - Trackers that are over 500 m apart, or stuck, can hide a minibus or show it in the wrong place.
 - Wild positions that look like a departure are taken for one. One that looks like a turn can
-  briefly hide a minibus, or list it as going the other way.
+  hide a minibus, or list it as going the other way. That's brief if it's moving, but for one that's
+  standing, it lasts until it drives on.
 - Positions alone can't always tell a wild one from a turn. Several wild positions, or one that's
   300 m or more ahead, can still be taken for turning short.
 - With no route name, a turn may count on every route that the minibus is matched to. So can a wild
