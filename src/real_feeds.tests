@@ -1,8 +1,7 @@
 // What real feeds do, from the lines that they send to the rows on a display.
-import ./board
-import ./fleet { Fleet, TooManyPlates }
+import ./fleet { TooManyPlates }
 import ./network { Network }
-import ./reports
+import ./replays { Replay, Seen, unnamed }
 import ./town { degrees, second }
 
 const feed_a = 0
@@ -19,81 +18,59 @@ fn without_fix(at_second: Int) -> Text { line(at_second, 0) }
 // Where a minibus is that drives at 10 m/s, from 400 m.
 fn drive(at_second: Int) -> Int { 400 + at_second * 10 }
 
-fn Fleet.hear(edit self, feed: Size, now: Int, text: Str) {
-  @forget_silent(second(now))
-  report = reports.parse(text, second(now)) catch _ { return }
-  @accept(report, feed, second(now))
-}
-
-// Returns the minibus's row at a stop, such as "near Town on 46, 111", or "" if it has none.
-fn Fleet.row(self, stop_id: Str, now: Int) -> Text {
-  stop = @network.find_stop(stop_id) else panic("the town has no such stop")
-  rows = board.picture(self, stop, second(now), 30s).arrivals.map(arrival => {
-    status: Text = match arrival.status.value {
-      :coming(_) => "coming"
-      :loading(place) => "loading at {place.at}"
-      :near(place) => "near {place.at}"
-      :waiting(place) => "waiting at {place.at}"
-      :held_up => "held up"
-    }
-
-    "{status} on {arrival.routes.map(route => route.name).join(", ")}"
-  })
-
-  rows.join("; ")
-}
-
 test "a second feed that has no fix doesn't hide a minibus" {
-  var fleet = Fleet.new(town.new())
+  var replay = Replay.new()
   for now in 0..=150 by 5 {
     if now % 10 == 0 {
-      fleet.hear(feed_a, now, line(now, drive(now)))
+      replay.hear_line(feed_a, now, line(now, drive(now)))
     } else {
-      fleet.hear(feed_b, now, without_fix(now))
+      replay.hear_line(feed_b, now, without_fix(now))
     }
 
-    expect fleet.row("fork", now) == if now < 10 { "" } else { "coming on 46, 111" }
+    expect replay.named_row("fork", now) == if now < 10 { "" } else { "coming on 46, 111" }
   }
 }
 
 test "a tracker that loses its fix neither hides a minibus nor keeps it fresh" {
-  var fleet = Fleet.new(town.new())
+  var replay = Replay.new()
   for now in 0..=110 by 10 {
-    fleet.hear(feed_a, now, if now <= 20 { line(now, drive(now)) } else { without_fix(now) })
-    if now >= 10 { expect fleet.row("fork", now) == "coming on 46, 111" }
+    replay.hear_line(feed_a, now, if now <= 20 { line(now, drive(now)) } else { without_fix(now) })
+    if now >= 10 { expect replay.named_row("fork", now) == "coming on 46, 111" }
   }
 
-  expect fleet.row("fork", 111) == ""
+  expect replay.named_row("fork", 111) == ""
 }
 
 test "a minibus that reports every 4 or 10 minutes is parked after an hour" {
-  var fleet = Fleet.new(town.new())
+  var replay = Replay.new()
   for now in 0..=4200 by each(240, 600) {
-    fleet.hear(feed_a, now, line(now, 20))
-    expect fleet.row("market", now) == if now < 3600 { "loading at Town on 46, 111" } else { "" }
+    replay.hear_line(feed_a, now, line(now, 20))
+    expect replay.named_row("market", now)
+      == if now < 3600 { "loading at Town on 46, 111" } else { "" }
   }
 
-  fleet.hear(feed_a, 4210, line(4210, 80))
-  expect fleet.row("market", 4210) == "loading at Town on 46, 111"
+  replay.hear_line(feed_a, 4210, line(4210, 80))
+  expect replay.named_row("market", 4210) == "loading at Town on 46, 111"
 }
 
-// Each entry is a second and a place, which feed A reports at once.
-fn after(entries: [(Int, Int)]) -> Fleet {
-  var fleet = Fleet.new(town.new())
-  for (now, east) in entries { fleet.hear(feed_a, now, line(now, east)) }
-  fleet
+// Each entry is a second and a place, whose line feed A sends at once.
+fn from_feed_a(entries: [(Int, Int)]) -> Replay {
+  var replay = Replay.new()
+  for (now, east) in entries { replay.hear_line(feed_a, now, line(now, east)) }
+  replay
 }
 
 test "a minibus that queues just outside the area is still loading after 10 minutes' silence" {
-  var fleet = after([(0, 100), (10, 130)])
-  expect fleet.row("market", 600) == ""
-  fleet.hear(feed_a, 610, line(610, 130))
-  expect fleet.row("market", 610) == "loading at Town on 46, 111"
+  var replay = from_feed_a([(0, 100), (10, 130)])
+  expect replay.named_row("market", 600) == ""
+  replay.hear_line(feed_a, 610, line(610, 130))
+  expect replay.named_row("market", 610) == "loading at Town on 46, 111"
 }
 
 test "a silence counts toward the hour if it ends within 40 m of the last report" {
   (east, row) = each((90, ""), (91, "loading at Town on 46, 111"))
-  expect after([(-10, 20), (0, 50), (2100, east), (3600, east)]).row("market", 3600) == row
+  expect from_feed_a([(-10, 20), (0, 50), (2100, east), (3600, east)]).named_row("market", 3600)
+    == row
 }
 
 // After a silence of up to 35 minutes, either feed reports, with up to 40 m of GPS error.
@@ -107,18 +84,19 @@ test "however seldom a standing minibus reports, it's loading for just an hour" 
   east: QueuePlace,
   silences: List<Silence>,
 ) {
-  var fleet = after([(-10, -100), (0, east)]), now = 0
+  var replay = from_feed_a([(-10, -100), (0, east)]), now = 0
   for Silence { minutes, drift, feed } in silences {
-    expect fleet.row("market", now + 91) == ""
+    expect replay.named_row("market", now + 91) == ""
     now += minutes * 60
-    fleet.hear(feed, now, line(now, east + drift))
-    expect fleet.row("market", now) == if now < 3600 { "loading at Town on 46, 111" } else { "" }
+    replay.hear_line(feed, now, line(now, east + drift))
+    expect replay.named_row("market", now)
+      == if now < 3600 { "loading at Town on 46, 111" } else { "" }
   }
 }
 
 test "a minibus that's next heard of just outside the far terminus isn't loading at the first" {
   now = each(200, 1200)
-  expect after([(0, 20), (now, 2850)]).row("estate", now) == ""
+  expect from_feed_a([(0, 20), (now, 2850)]).named_row("estate", now) == ""
 }
 
 type Later = Int where 91 <= it <= 2100
@@ -130,40 +108,41 @@ test "after a silence, a minibus loads only where it's been seen in the area" (
   on_the_way: ClearOfTown,
   east: ByEstate,
 ) {
-  fleet = after([(0, 20), (now, on_the_way), (now + 10, east)])
+  var replay = from_feed_a([(0, 20), (now, on_the_way), (now + 10, east)])
   for stop in town.stops() {
-    row = fleet.row(stop.id, now + 10)
+    row = replay.named_row(stop.id, now + 10)
     expect not row.contains("Town") and not row.contains("coming")
     expect not row.contains("loading") or max(on_the_way, east) >= 2880
   }
 }
 
 test "a feed that's 2 s behind another still names the route, for 90 s" {
-  var fleet = after([(0, 400), (10, 500)])
+  var replay = from_feed_a([(0, 400), (10, 500)])
   for now in 20..=150 by 10 {
     if now <= 30 {
-      fleet.hear(feed_b, now - 9, line(now - 12, drive(now - 12), `"111"`))
+      replay.hear_line(feed_b, now - 9, line(now - 12, drive(now - 12), `"111"`))
     }
 
-    fleet.hear(feed_a, now, line(now, drive(now)))
-    expect fleet.row("school", now) == if now <= 100 { "coming on 111" } else { "" }
-    expect fleet.row("fork", now) == if now <= 100 { "coming on 111" } else { "coming on 46, 111" }
+    replay.hear_line(feed_a, now, line(now, drive(now)))
+    expect replay.named_row("school", now) == if now <= 100 { "coming on 111" } else { "" }
+    expect replay.named_row("fork", now)
+      == if now <= 100 { "coming on 111" } else { "coming on 46, 111" }
   }
 }
 
 test "a name outlasts a jump, but not the clock's being set back" {
   (named_at, row) = each((-5, "coming on 111"), (600, "coming on 46, 111"))
-  var fleet = after([(named_at, 400)])
-  fleet.hear(feed_b, named_at, line(named_at, 400, `"111"`))
-  for now in [0, 10] { fleet.hear(feed_a, now, line(now, 1500 + now * 10)) }
-  expect fleet.row("fork", 10) == row
+  var replay = from_feed_a([(named_at, 400)])
+  replay.hear_line(feed_b, named_at, line(named_at, 400, `"111"`))
+  for now in [0, 10] { replay.hear_line(feed_a, now, line(now, 1500 + now * 10)) }
+  expect replay.named_row("fork", 10) == row
 }
 
 test "a late report's name doesn't bring back a stop that has been passed" {
-  var fleet = after([(0, 900), (10, 1010)])
-  fleet.hear(feed_b, 11, line(8, 980, `"111"`))
-  fleet.hear(feed_a, 20, line(20, 990))
-  expect fleet.row("market", 20) == "" and fleet.row("school", 20) == "coming on 111"
+  var replay = from_feed_a([(0, 900), (10, 1010)])
+  replay.hear_line(feed_b, 11, line(8, 980, `"111"`))
+  replay.hear_line(feed_a, 20, line(20, 990))
+  expect replay.named_row("market", 20) == "" and replay.named_row("school", 20) == "coming on 111"
 }
 
 table Name  | json: Str | routes: Str {
@@ -199,35 +178,36 @@ type Sayings = List<Saying> where it.size <= 24
 test "in whatever order feeds are heard, their names count and late positions don't" (
   sayings: Sayings,
 ) {
-  var fleet = after([(-10, 400), (0, 500)]), now = 0, newest = 0
+  var replay = from_feed_a([(-10, 400), (0, 500)]), now = 0, newest = 0
   var words: List<Word> = [Word { feed: feed_a, dated: 0, name: :unnamed }]
   for Saying { feed, name, wait, delay, if_late } in sayings {
     now = min(now + wait * 15, newest + 90)
     dated = now - delay * 15
     words.push(Word { feed, dated, name })
     is_late = dated <= newest
-    fleet.hear(feed, now, line(dated, if is_late { if_late } else { 500 + dated }, name.json))
+    replay.hear_line(feed, now, line(dated, if is_late { if_late } else { 500 + dated }, name.json))
     if is_late { continue }
     newest = dated
-    expect fleet.row("fork", now) == "coming on {name_at(dated, words).routes}"
+    expect replay.named_row("fork", now) == "coming on {name_at(dated, words).routes}"
   }
 }
 
 test "a route can be a whole number, and no other" {
   (route, row) = each(("111", "coming on 111"), ("1.5", ""))
-  var fleet = Fleet.new(town.new())
+  var replay = Replay.new()
   for now in 0..=150 by 10 {
-    fleet.hear(feed_a, now, line(now, drive(now), route))
+    replay.hear_line(feed_a, now, line(now, drive(now), route))
     if now >= 10 {
-      expect fleet.row("school", now) == row and fleet.row("fork", now) == row
+      expect replay.named_row("school", now) == row and replay.named_row("fork", now) == row
     }
   }
 }
 
 test "a line with a route name of 201 bytes might as well never have come" {
-  var fleet = after([(0, 400), (10, 500)])
-  fleet.hear(feed_a, 20, line(20, 1100, "\"{"x".repeat(201)}\""))
-  expect fleet.row("market", 100) == "coming on 46, 111" and fleet.row("market", 101) == ""
+  var replay = from_feed_a([(0, 400), (10, 500)])
+  replay.hear_line(feed_a, 20, line(20, 1100, "\"{"x".repeat(201)}\""))
+  expect replay.named_row("market", 100) == "coming on 46, 111"
+    and replay.named_row("market", 101) == ""
 }
 
 // The town, with route 7 from Fork to School along 111's road.
@@ -241,51 +221,57 @@ fn with_route_7() -> Network {
 fn through_fork(now: Int) -> Int { min(1500 + now * 10, 2000) + max(now - 170, 0) * 10 }
 
 // Feed A reports that minibus every 10 s, up to this second.
-fn through_fork_until(end: Int, route: Str = `"46"`) -> Fleet {
-  var fleet = Fleet.new(with_route_7())
-  for now in 0..=end by 10 { fleet.hear(feed_a, now, line(now, through_fork(now), route)) }
-  fleet
+fn through_fork_until(end: Int, route: Str = `"46"`) -> Replay {
+  var replay = Replay.new([], with_route_7())
+  for now in 0..=end by 10 {
+    replay.hear_line(feed_a, now, line(now, through_fork(now), route))
+  }
+
+  replay
 }
 
 test "a named minibus keeps its route while it stands at another route's terminus" {
   for now in 40..=210 {
     expected = if now < 210 { "near Fork on 46" } else { "coming on 46" }
-    expect through_fork_until(now).row("estate", now) == expected
+    expect through_fork_until(now).named_row("estate", now) == expected
   }
 }
 
 test "a minibus that stands at a terminus loads there, if it has that route's name or none" {
-  fleet = through_fork_until(110, each("null", `"7"`))
-  expect fleet.row("school", 110) == "loading at Fork on 7" and fleet.row("estate", 110) == ""
+  var replay = through_fork_until(110, each("null", `"7"`))
+  expect replay.named_row("school", 110) == "loading at Fork on 7"
+    and replay.named_row("estate", 110) == ""
 }
 
 test "turning, going stale or losing its name removes a through minibus" {
-  var fleet = through_fork_until(170)
-  expect fleet.row("estate", 260) == "near Fork on 46" and fleet.row("estate", 261) == ""
-  fleet.hear(feed_a, 180, each(line(180, 1925, `"46"`), line(180, 2000)))
-  expect fleet.row("estate", 180) == ""
+  var replay = through_fork_until(170)
+  expect replay.named_row("estate", 260) == "near Fork on 46"
+    and replay.named_row("estate", 261) == ""
+  replay.hear_line(feed_a, 180, each(line(180, 1925, `"46"`), line(180, 2000)))
+  expect replay.named_row("estate", 180) == ""
 }
 
 test "parking ends a through minibus's trip" {
-  var fleet = through_fork_until(50)
+  var replay = through_fork_until(50)
   for now in 110..=3650 by 60 {
-    fleet.hear(feed_a, now, line(now, 2000, `"46"`))
-    expect fleet.row("estate", now) == if now < 3650 { "near Fork on 46" } else { "" }
+    replay.hear_line(feed_a, now, line(now, 2000, `"46"`))
+    expect replay.named_row("estate", now) == if now < 3650 { "near Fork on 46" } else { "" }
   }
 
-  fleet.hear(feed_a, 3660, line(3660, 2050, `"46"`))
-  expect fleet.row("estate", 3660) == ""
+  replay.hear_line(feed_a, 3660, line(3660, 2050, `"46"`))
+  expect replay.named_row("estate", 3660) == ""
 }
 
 test "standing within 100 m of its own name's loading area ends a trip" {
   (east, row) = each((2779, "near Yard on 46"), (2780, ""))
   stops = town.stops() + [town.stop("yard", "Yard", 2700)]
-  var fleet = Fleet.new(Network.new(stops, town.routes() + [town.route("7", ["yard", "school"])]))
+  var replay =
+    Replay.new([], Network.new(stops, town.routes() + [town.route("7", ["yard", "school"])]))
   for (now, place) in [(0, 2500), (30, east), (90, east)] {
-    fleet.hear(feed_a, now, line(now, place, `"46"`))
+    replay.hear_line(feed_a, now, line(now, place, `"46"`))
   }
 
-  expect fleet.row("estate", 90) == row
+  expect replay.named_row("estate", 90) == row
 }
 
 // A minibus drives up to 150 m in 10 s, and then stands.
@@ -298,7 +284,7 @@ test "another route's terminus takes a named minibus off no display ahead" (
   hops: Hops,
   behind: Behind?,
 ) {
-  var fleets = [Fleet.new(with_route_7()), Fleet.new(town.new())]
+  var both = [Replay.new([], with_route_7()), Replay.new()]
   var places: List<Int> = [1500, 1700] + List.filled(8, 1890)
   for (metres, minutes) in hops {
     places += List.filled(1 + minutes * 6, min(places[places.size - 1] + metres, 2700))
@@ -306,17 +292,19 @@ test "another route's terminus takes a named minibus off no display ahead" (
 
   for step, east in places {
     now = step * 10
-    for edit fleet in fleets {
-      fleet.hear(feed_a, now, line(now, east, `"46"`))
+    for edit replay in both {
+      replay.hear_line(feed_a, now, line(now, east, `"46"`))
 
       // A second tracker joins in once the minibus is standing, and reports more often.
       if step >= 9 and behind is some(metres) {
-        for later in [now + 3, now + 6] { fleet.hear(feed_b, later, line(later, east - metres)) }
+        for later in [now + 3, now + 6] {
+          replay.hear_line(feed_b, later, line(later, east - metres))
+        }
       }
     }
 
     for stop in town.stops() {
-      (row, usual) = (fleets[0].row(stop.id, now + 6), fleets[1].row(stop.id, now + 6))
+      (row, usual) = (both[0].named_row(stop.id, now + 6), both[1].named_row(stop.id, now + 6))
 
       // Beyond a stop's point, a minibus is listed only as `waiting`, which it isn't at a terminus.
       is_beyond_point = stop.id == "fork" and east > 2000 and usual == "waiting at Fork on 46"
@@ -326,30 +314,31 @@ test "another route's terminus takes a named minibus off no display ahead" (
   }
 }
 
-fn Fleet.hear_plate(edit self, feed: Size, number: Int, now: Int, east: Int = 20) {
-  @accept(town.report("KDA{number}", now, east), feed, second(now))
+// A report from Town's loading area, under a numbered plate.
+fn loading(feed: Size, number: Int, now: Int) -> Seen {
+  unnamed(now, 20, feed: feed, plate: "KDA{number}")
 }
 
 test "a feed's plates beyond 50,000 are skipped, and nothing else is" {
-  var fleet = Fleet.new(town.new())
-  for number in 0..50_000 { fleet.hear_plate(feed_a, number, 0) }
-  expect fleet.hear_plate(feed_a, 50_000, 0) fails TooManyPlates {}
-  expect fleet.vehicles.size == 50_000 and not fleet.vehicles.has("KDA50000")
+  var replay = Replay.new()
+  for number in 0..50_000 { replay.hear(loading(feed_a, number, 0)) }
+  expect replay.hear(loading(feed_a, 50_000, 0)) fails TooManyPlates {}
+  expect replay.fleet.vehicles.size == 50_000 and not replay.fleet.vehicles.has("KDA50000")
 
-  fleet.hear_plate(feed_a, 0, 10)
-  fleet.hear_plate(feed_b, 50_000, 0)
-  fleet.hear_plate(feed_a, 50_000, 10)
-  expect fleet.row("market", 100) == "loading at Town on 46, 111; loading at Town on 46, 111"
+  replay.hear(loading(feed_a, 0, 10))
+  replay.hear(loading(feed_b, 50_000, 0))
+  replay.hear(loading(feed_a, 50_000, 10))
+  expect replay.named_row("market", 100) == "loading at Town on 46, 111; loading at Town on 46, 111"
 }
 
 test "a plate counts against the feed that first reported it, until it's forgotten" {
-  var fleet = Fleet.new(town.new())
-  for number in 0..50_000 { fleet.hear_plate(feed_a, number, min(number, 1)) }
-  fleet.hear_plate(feed_b, 1, 600, east: 1500)
-  fleet.forget_silent(second(2100))
-  expect fleet.hear_plate(feed_a, 50_000, 2100) fails TooManyPlates {}
+  var replay = Replay.new()
+  for number in 0..50_000 { replay.hear(loading(feed_a, number, min(number, 1))) }
+  replay.hear(unnamed(600, 1500, feed: feed_b, plate: "KDA1"))
+  replay.fleet.forget_silent(second(2100))
+  expect replay.hear(loading(feed_a, 50_000, 2100)) fails TooManyPlates {}
 
-  fleet.forget_silent(second(2101))
-  expect fleet.hear_plate(feed_a, 50_000, 2101) succeeds
-  expect fleet.hear_plate(feed_a, 50_001, 2101) fails TooManyPlates {}
+  replay.fleet.forget_silent(second(2101))
+  expect replay.hear(loading(feed_a, 50_000, 2101)) succeeds
+  expect replay.hear(loading(feed_a, 50_001, 2101)) fails TooManyPlates {}
 }
