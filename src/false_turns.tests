@@ -1,21 +1,15 @@
 // Looks for turns that no minibus made, on every route, after every report.
-import ./fleet { Fleet }
 import ./geometry { Point }
 import ./network { Network }
-import ./reports { Report }
-import ./town { degrees, inbound, outbound, second, to_school }
+import ./replays { Replay, Seen, main_road, path, seen }
+import ./town { inbound, outbound, second, to_school }
 
-// One minibus's reports, as the keeper takes them in.
-type Watch { fleet: Fleet = Fleet.new(town.new()), name: Text? = "46" }
-
-// Returns the routes on which this report makes a turn count.
-fn Watch.hear(edit self, at: Int, feed: Size, east: Int, north: Int = 0) -> List<Size> {
-  report = Report { ..town.report("A", at, east), lat: degrees(north), route: @name }
-  @fleet.accept(report, feed, second(at))
+// Returns the routes on which the report of this second made a turn count.
+fn Replay.turns_at(self, now: Int) -> List<Size> {
   var turned_on = List<Size>()
   for index, route in @fleet.network.routes {
     entries = @fleet.history.at(index, route.road.length)
-    if entries.any(entry => entry.turned_at is not none and entry.settled == second(at)) {
+    if entries.any(entry => entry.turned_at is not none and entry.settled == second(now)) {
       turned_on.push(index)
     }
   }
@@ -48,14 +42,15 @@ fn Crew.way_out(self) -> List<Point> {
 fn Crew.turns(self, points: [Point], wild_at: Int, wild: Point, is_passed_on: Bool) -> List<Size> {
   lags: List<Int?> = [0, @second_tracker]
   name: Text? = if not @is_named { none } else if @is_for_school { "111" } else { "46" }
-  var watch = Watch { name }, turned_on = List<Size>()
+  var replay = Replay.new(), turned_on = List<Size>()
   for at in 0..points.size * 10 + 30 {
     for feed, tracker in lags {
       lag = tracker else continue
       if (at - lag) % 10 != 0 { continue }
       real = points.get((at - lag) / 10) else continue
       point = if at - lag == wild_at * 10 and (feed == 0 or is_passed_on) { wild } else { real }
-      turned_on += watch.hear(at, feed, point.east, point.north)
+      replay.hear(Seen { second: at, point, feed, name })
+      turned_on += replay.turns_at(at)
     }
   }
 
@@ -68,17 +63,17 @@ type Wild { east: Error, north: Error?, is_passed_on: Bool }
 
 fn is_far_ahead(route: Size, wild: Point, real: Point) -> Bool {
   road = town.new().routes[route].road
-  road.places(wild) is [seen] and road.places(real) is [place] and seen - place >= 300
+  road.places(wild) is [ahead] and road.places(real) is [place] and ahead - place >= 300
 }
 
 fn check_crew(crew: Crew, wild: Wild, wild_at: Int) {
   out = crew.way_out()
   points = out + out.reversed()
   real = points[wild_at]
-  seen = Point { east: real.east + wild.east, north: real.north + (wild.north else 0) }
+  point = Point { east: real.east + wild.east, north: real.north + (wild.north else 0) }
   driven: List<Size> = if wild_at < out.size { [outbound, to_school] } else { [inbound] }
-  excused = driven.filter(route => is_far_ahead(route, seen, real))
-  expect crew.turns(points, wild_at, seen, wild.is_passed_on).all(route => excused.has(route))
+  excused = driven.filter(route => is_far_ahead(route, point, real))
+  expect crew.turns(points, wild_at, point, wild.is_passed_on).all(route => excused.has(route))
 }
 
 test "one wild position is no turn, unless it's 300 m ahead on a road that's being driven" (
@@ -130,18 +125,18 @@ test "a turn counts exactly when one feed has seen three advances" (
   events: Events,
   has_one_feed: Bool,
 ) {
-  var watch = Watch {}, at = 0, east = 1300, last_feed = 0
+  var replay = Replay.new(), at = 0, east = 1300, last_feed = 0
   var positions = List.filled(3, List<Int>()), furthest = [0; 3]
   for (drawn, event) in events {
     feed = if has_one_feed { 0 } else { drawn }
     if event is :is_late {
-      if at > 0 { _ = watch.hear(at, feed, east - 200) }
+      if at > 0 { replay.hear(seen(at, east - 200, feed: feed)) }
       continue
     }
 
     at += if event is :is_back_after_silence { 181 } else { 5 }
     east += if event is :moves(tens) { tens * 10 } else { 100 }
-    _ = watch.hear(at, feed, east, if event is :is_off_road { -100 } else { 0 })
+    replay.hear(seen(at, east, if event is :is_off_road { -100 } else { 0 }, feed))
     if event is :is_off_road | :is_back_after_silence {
       positions = List.filled(3, List<Int>())
       furthest = [0; 3]
@@ -157,10 +152,11 @@ test "a turn counts exactly when one feed has seen three advances" (
   }
 
   // Only a minibus that's matched has a route to lose.
-  if watch.fleet.vehicles.get("A")?.matches.any(found => found.route == outbound) != true { return }
-  _ = watch.hear(at + 5, last_feed, east - 300)
-  turned_on = watch.hear(at + 10, last_feed, east - 400)
-  expect turned_on.has(outbound) == has_three_advances(positions)
+  matches = replay.fleet.vehicles.get("A")?.matches else return
+  if not matches.any(found => found.route == outbound) { return }
+  replay.hear(seen(at + 5, east - 300, feed: last_feed))
+  replay.hear(seen(at + 10, east - 400, feed: last_feed))
+  expect replay.turns_at(at + 10).has(outbound) == has_three_advances(positions)
 }
 
 // A minibus leaves the road short of Estate, is seen once from near there, and drives home.
@@ -176,19 +172,15 @@ test "a minibus that's seen in its last stop's loading area got there, whatever 
 ) {
   var stops = town.stops()
   stops[3].terminus_metres = terminus_metres
-  var watch = Watch { fleet: Fleet.new(Network.new(stops, town.routes())) }
-  for step in 0..=3 {
-    _ = watch.hear(step * 10, 0, visit.left_at - 300 + step * 100)
-  }
-
-  if visit.by_side_street { _ = watch.hear(40, 0, visit.left_at, -200) }
-  _ = watch.hear(100, visit.feed, 3000 + visit.east, visit.north)
-  _ = watch.hear(170, 0, visit.left_at - 300)
-  turned_on = watch.hear(180, 0, visit.left_at - 400)
+  var script = main_road().reports(path(visit.left_at - 300, [visit.left_at]))
+  if visit.by_side_street { script.push(seen(40, visit.left_at, north: -200)) }
+  script.push(seen(100, 3000 + visit.east, visit.north, visit.feed))
+  script += main_road().reports([visit.left_at - 300, visit.left_at - 400], start: 170)
+  replay = Replay.having_heard(script, Network.new(stops, town.routes()))
 
   got_there = visit.east.pow(2) + visit.north.pow(2) <= terminus_metres.pow(2)
-  expect turned_on == if got_there { [] } else { [outbound] }
+  expect replay.turns_at(180) == if got_there { [] } else { [outbound] }
 
   // Being seen there isn't an outcome by itself.
-  expect watch.fleet.history.at(outbound, 3000).is_empty() == got_there
+  expect replay.fleet.history.at(outbound, 3000).is_empty() == got_there
 }

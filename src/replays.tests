@@ -75,6 +75,14 @@ pub fn Street.reports(
   })
 }
 
+// Adds the next reports of the script's last minibus, 10 s apart, from these metres east of Town.
+pub fn followed_by(script: [Seen], places: [Int], north: Int = 0) -> List<Seen> {
+  last = script.last() else panic("the script is empty")
+  script + List.filled_by(places.size, n => {
+    Seen { ..last, second: last.second + (n + 1) * 10, point: Point { east: places[n], north } }
+  })
+}
+
 // A fleet, and a script of reports for it. Looking at a display first plays the script up to that
 // second. A test can also give it reports one at a time, in any order, with `hear`.
 pub type Replay { pub fleet: Fleet, to_come: List<Seen> }
