@@ -1,7 +1,7 @@
 // Minibuses that serve a dead end, on a route that runs both ways.
 import random
 import ./network { Network, RoutePlan }
-import ./replays { Replay, Seen, Street, main_road, path }
+import ./replays { Replay, Street, main_road, path }
 import ./town { degrees }
 
 // Route 46 turns off the main road at 1,500 m, calls at Hospital, and comes back.
@@ -81,7 +81,7 @@ test "a name that only the other direction has still counts" {
   routes[1].name = "47"
   (name, market, fork) =
     each((none, "", "coming to Estate, 980 m"), (some("47"), "coming to Town, 980 m", ""))
-  reports = to_estate().reports(path(1020, [3020])).map(seen => Seen { ..seen, name })
+  reports = to_estate().reports(path(1020, [3020]), name: name)
   var replay = Replay.new(reports, with_hospital(routes))
   expect replay.row("market", 200) == market and replay.row("fork", 200) == fork
 }

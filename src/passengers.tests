@@ -1,17 +1,13 @@
 // These tests know where a minibus really is, and check the displays as a passenger would. They use
 // none of the program's own limits or helpers.
 import random
-import ./board { Arrival }
-import ./fleet { Fleet }
-import ./reports
-import ./town { report, second }
+import ./board
+import ./network { StopPlan }
+import ./replays { Replay, seen, unnamed }
+import ./town
 
 // The main road's stops are the town's first four.
 const stops_east = [0, 1000, 2000, 3000]
-
-fn shown(fleet: Fleet, stop: Size, at_second: Int) -> List<Arrival> {
-  board.picture(fleet, stop, second(at_second), 30s).arrivals
-}
 
 table Move   | metres: Int | seconds: Int {
   dash_east  | 400         | 30
@@ -26,24 +22,25 @@ table Move   | metres: Int | seconds: Int {
 type Start = Int where 0 <= it <= 3000
 
 test "whatever a minibus does, no display misleads" (start: Start, moves: List<(Move, Bool)>) {
-  var fleet = Fleet.new(town.new()), east: Int = start, now = 0
-  fleet.accept(report("KDA1", now, east), 0, second(now))
+  var replay = Replay.new(), east: Int = start, now = 0
+  replay.hear(unnamed(now, east))
   for (move, is_echoed) in moves {
     if not (0 <= east + move.metres <= 3000) { continue }
-    before = report("KDA1", now, east)
+    echo = unnamed(now, east, feed: 1)
     east += move.metres
     now += move.seconds
-    fleet.accept(report("KDA1", now, east), 0, second(now))
+    replay.hear(unnamed(now, east))
 
     // A second feed passes on the same tracker's reports, late.
-    if is_echoed { fleet.accept(before, 1, second(now)) }
+    if is_echoed { replay.hear(echo, arrives: now) }
 
     is_at_terminus = east <= 120 or east >= 2880
     is_well_clear = 700 <= east <= 2300
     for stop, stop_east in stops_east {
-      arrivals = shown(fleet, stop, now)
+      StopPlan { id, name, .. } = town.stops()[stop]
+      arrivals = replay.arrivals(id, now)
       expect arrivals.size <= 1
-      expect shown(fleet, stop, now + 91) == []
+      expect replay.arrivals(id, now + 91) == []
 
       // A minibus that's plainly on its way is shown. Estate isn't on every route that goes east.
       is_approaching = (stop_east - east) * move.metres > 0
@@ -55,9 +52,8 @@ test "whatever a minibus does, no display misleads" (start: Start, moves: List<(
       if arrival.status.value is :loading(_) { continue }
       expect not (is_at_terminus and arrival.status.value is :coming(_))
       heading = if arrival.routes[0].to == "Town" { -1 } else { 1 }
-      is_waiting_here = arrival.status.value is :waiting(place)
-        and place.at == town.stops()[stop].name
-        and arrival.metres == 0
+      is_waiting_here =
+        arrival.status.value is :waiting(place) and place.at == name and arrival.metres == 0
 
       // It hasn't passed the stop. It can wait 60 m beyond, and then creep 40 m.
       expect (east - stop_east) * heading <= if is_waiting_here { 100 } else { 0 }
@@ -70,7 +66,7 @@ test "whatever a minibus does, no display misleads" (start: Start, moves: List<(
 data Promise { at_second: Int, countdown: board.Countdown }
 
 test "in steady traffic, with GPS error and short halts, ranges narrow and hold" (seed: u64) {
-  var rng = random.new(seed), fleet = Fleet.new(town.new()), now = 0
+  var rng = random.new(seed), replay = Replay.new(), now = 0
   var first_widths = List<Int>(), kept = 0, made = 0
   for trip in 0..8 {
     var east = 0, promises = List<Promise>()
@@ -78,15 +74,15 @@ test "in steady traffic, with GPS error and short halts, ranges narrow and hold"
       now += 10
       is_halted = rng.below(10) == 0
       if not is_halted { east += 60 + rng.below(30) }
-      fleet.accept(report("KDA{trip}", now, east + rng.below(31) - 15), 0, second(now))
-      for arrival in shown(fleet, 2, now) {
+      replay.hear(unnamed(now, east + rng.below(31) - 15, plate: "KDA{trip}"))
+      for arrival in replay.arrivals("fork", now) {
         if arrival.plate == "KDA{trip}" and arrival.status.value is :coming(countdown) {
           promises.push(Promise { at_second: now, countdown })
         }
       }
     }
 
-    fleet.accept(report("KDA{trip}", now + 10, east + 75), 0, second(now + 10))
+    replay.hear(unnamed(now + 10, east + 75, plate: "KDA{trip}"))
     first_widths.push(promises[0].countdown.max_minutes - promises[0].countdown.min_minutes)
     made += promises.size
     kept += promises.count(promise => {
@@ -121,30 +117,27 @@ test "what a feed said before it fell silent stops counting" (
   lead: Lead,
   speed: Speed,
 ) {
-  var fleet = Fleet.new(town.new()), never_heard_it = Fleet.new(town.new())
+  var replay = Replay.new(), never_heard_it = Replay.new()
   for now in -last.minutes * 60..=0 by 30 {
-    fleet.accept(
-      reports.Report { ..report("KDA1", now, last.east), route: last.route.text() },
-      0,
-      second(now),
-    )
+    replay.hear(seen(now, last.east, name: last.route.text()))
   }
 
   for now in 10..=400 by 10 {
     east = last.east + lead + speed * now
     if east > 2700 { break }
-    fleet.accept(report("KDA1", now, east), 1, second(now))
-    never_heard_it.accept(report("KDA1", now, east), 1, second(now))
+    replay.hear(unnamed(now, east, feed: 1))
+    never_heard_it.hear(unnamed(now, east, feed: 1))
     if now < 150 { continue }
-    for stop in 0..5 {
-      expect rows(fleet, stop, now) == rows(never_heard_it, stop, now)
+    for stop in town.stops() {
+      expect without_ranges(replay.arrivals(stop.id, now))
+        == without_ranges(never_heard_it.arrivals(stop.id, now))
     }
   }
 }
 
 // The ranges are left out, since they depend on which legs were timed.
-fn rows(fleet: Fleet, stop: Size, at_second: Int) -> List<(List<board.Service>, Bool)> {
-  shown(fleet, stop, at_second).map(arrival => (arrival.routes, arrival.status.value is :coming(_)))
+fn without_ranges(arrivals: [board.Arrival]) -> List<(List<board.Service>, Bool)> {
+  arrivals.map(arrival => (arrival.routes, arrival.status.value is :coming(_)))
 }
 
 // After a turn, a second feed may put the minibus anywhere, and the first on a side street.
@@ -152,22 +145,20 @@ type Afterward = second_feed(Start) | side_street
 type Afterwards = List<Afterward> where it.size <= 18
 
 test "for 90 s, no other feed undoes a turn" (turn: Midway, afterwards: Afterwards) {
-  var fleet = Fleet.new(town.new())
+  var replay = Replay.new()
   for (now, east) in [(-20, turn - 200), (-10, turn), (0, turn - 80)] {
-    fleet.accept(report("KDA1", now, east), 0, second(now))
+    replay.hear(unnamed(now, east))
   }
 
   for index, afterward in afterwards {
     now = (index + 1) * 5
-    (seen, feed) = match afterward {
-      :second_feed(east) => (report("KDA1", now, east), Size(1))
-      :side_street =>
-        (reports.Report { ..report("KDA1", now, turn), lat: town.degrees(-100) }, Size(0))
-    }
+    replay.hear(match afterward {
+      :second_feed(east) => unnamed(now, east, feed: 1)
+      :side_street => unnamed(now, turn, north: -100)
+    })
 
-    fleet.accept(seen, feed, second(now))
-    for stop in 0..5 {
-      for arrival in shown(fleet, stop, now) {
+    for stop in town.stops() {
+      for arrival in replay.arrivals(stop.id, now) {
         expect arrival.status.value is :loading(_)
           or arrival.routes.all(route => route.to == "Town")
       }

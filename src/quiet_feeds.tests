@@ -67,7 +67,7 @@ test "two slow trackers that take turns are each still compared with itself" {
 
 test "a feed that comes back to a road that's used twice isn't taken to be on its old pass" {
   street = Street { corners: [(0, 0), (2500, 0), (2500, 500), (2000, 500), (2000, 0), (0, 0)] }
-  steady = street.reports(path(400, [4600])).map(seen => Seen { ..seen, name: none })
+  steady = street.reports(path(400, [4600]), name: none)
   copies = [1, 41].map(n => Seen { ..steady[n], feed: 1 })
   var replay = Replay.new(copies + steady, Layout.looped.network())
   expect replay.row("market", 410) == "coming to Town, 500 m"
@@ -112,7 +112,7 @@ type SecondFeed { offset: Offset?, picks: Picks }
 fn check_quiet_feed(layout: Layout, actions: [Action], second: SecondFeed) {
   street = if layout == :ring { ring_road() } else { main_road() }
   places = layout.places(actions)
-  steady = street.reports(places).map(seen => Seen { ..seen, name: none })
+  steady = street.reports(places, name: none)
   var picked = List<Seen>()
   for index, is_picked in second.picks.first_items(places.size) {
     if not is_picked { continue }

@@ -37,7 +37,7 @@ test "a longer wait at a stop leaves the leg to be learned" {
   var replay =
     Replay.new(["A", "B", "C"].flat_map(plate => main_road().reports(places, plate: plate)))
   now = places.size * 10
-  _ = replay.arrivals("fork", now)
+  replay.play_to(now)
   route = replay.fleet.network.routes[town.outbound]
   expect replay.fleet.times.estimate(route, town.outbound, 1000, 2000, town.second(now)).longest
     < 4m
@@ -65,7 +65,7 @@ test "a leg is learned with a halt of up to 15 minutes, and never with a longer 
   trip += main_road().reports(path(pause.place + heading * 100, [end]), start: now + 10)
   var replay =
     Replay.new(["A", "B", "C"].flat_map(plate => trip.map(seen => Seen { ..seen, plate })))
-  _ = replay.arrivals("fork", now + 300)
+  replay.play_to(now + 300)
 
   // With nothing learned, 1,000 m may take up to 6 minutes.
   index = if pause.goes_home { town.inbound } else { town.outbound }

@@ -2,20 +2,20 @@
 import ./replays { Replay, Seen, main_road, path }
 import ./town
 
-fn pulls_up(way_in: [Int], east: Int) -> Replay {
+fn stands_at(way_in: [Int], east: Int) -> Replay {
   Replay.new(main_road().reports(way_in + List.filled(60, east)))
 }
 
 test "a minibus that stands within 60 m of a stop is waiting, wherever it slowed down" {
   now = each(100, 600)
-  var short = pulls_up(path(635, [935]), 970)
+  var short = stands_at(path(635, [935]), 970)
   expect short.row("market", now) == "waiting at Market to Estate, 30 m"
   expect short.row("fork", now) == "waiting at Market to Estate, 1030 m"
 
-  var beyond = pulls_up(path(765, [1065]), 1040)
+  var beyond = stands_at(path(765, [1065]), 1040)
   expect beyond.row("market", now) == "waiting at Market to Estate, 0 m"
 
-  var outside = pulls_up(path(635, [935]), 935)
+  var outside = stands_at(path(635, [935]), 935)
   expect outside.row("market", now) == "held up to Estate, 65 m"
 }
 
@@ -56,7 +56,7 @@ test "a standing minibus is waiting if its last minute's positions are all by th
 
   var replay = Replay.new(reports)
   for index, seen in reports {
-    _ = replay.row("fork", seen.second)
+    replay.play_to(seen.second)
     activity = replay.fleet.vehicles["A"].activity
     by_stop = reports[..=index].map(earlier => (earlier.point.east - 1000).abs() <= 60)
     in_last_minute = reports[..=index].count(earlier => seen.second - earlier.second <= 60)
@@ -106,7 +106,7 @@ test "a halt that two slow trackers report isn't learned once it's over 15 minut
   halt = by_turns(1400, 1500).filter(seen => seen.second <= last)
   way_in = main_road().reports(path(400, [1400]))
   var replay = Replay.new(way_in + halt + main_road().reports(path(1600, [2100]), start: last + 10))
-  _ = replay.row("fork", last + 60)
+  replay.play_to(last + 60)
   route = replay.fleet.network.routes[town.outbound]
   span = replay.fleet.times.estimate(route, town.outbound, 1000, 2000, town.second(last + 60))
   expect span.longest.seconds() / 60 == minutes
@@ -135,7 +135,7 @@ test "a minibus isn't standing if each slow tracker sees it move on" (metres: Cr
 
   var replay = Replay.new(reports)
   for seen in reports[2..] {
-    _ = replay.row("fork", seen.second)
+    replay.play_to(seen.second)
     expect replay.fleet.vehicles["A"].activity == :moving
   }
 }

@@ -7,7 +7,6 @@
 // Route 46 runs from town to estate and back. Route 111 runs from town to school, turning off
 // halfway between fork and estate.
 import ./network { Network, RoutePlan, StopPlan }
-import ./reports { Plate, Report }
 
 pub fn degrees(metres: Int) -> F64 { F64(metres) / 111_195.0 }
 
@@ -57,8 +56,3 @@ pub fn loop_route() -> RoutePlan {
 
 // A time, in seconds from the start of a test.
 pub fn second(n: Int) -> Moment { Moment.from_seconds(1_800_000_000 + n) }
-
-// A report from the main road.
-pub fn report(plate: Plate, at_second: Int, east: Int) -> Report {
-  Report { plate, time: second(at_second), lat: 0.0, lon: degrees(east) }
-}

@@ -2,10 +2,10 @@
 // displays against where they really are. It uses none of the program's own limits or helpers.
 import random
 import ./board { Arrival }
-import ./fleet { Fleet }
 import ./network { Network, RoutePlan }
-import ./reports { Plate, Report }
-import ./town { degrees, second }
+import ./replays { Replay, unnamed }
+import ./reports { Plate }
+import ./town { degrees }
 
 // The street has a corner every 500 m, and a stop every 1,000 m. A place is metres along it.
 const corners = [(0, 0), (500, 0), (900, 300), (900, 800), (1300, 1100), (1700, 800), (2200, 800)]
@@ -95,14 +95,14 @@ fn Minibus.has_turned_unseen(self, now: Int) -> Bool {
 }
 
 // Sends the reports that are due in this second, and returns whether there were any.
-fn Minibus.report(edit self, edit fleet: Fleet, edit rng: random.Rng, now: Int) -> Bool {
+fn Minibus.report(edit self, edit replay: Replay, edit rng: random.Rng, now: Int) -> Bool {
   if now >= @journey.size { return false }
   is_due = [now % @trackers.intervals.0 == 0, now % @trackers.intervals.1 == 1]
   for feed, lag in [0, @trackers.lag] {
     if not is_due[feed] or now < lag { continue }
     (east, north) = position(@journey[now - lag].place)
-    (lat, lon) = (degrees(north + rng.below(29) - 14), degrees(east + rng.below(29) - 14))
-    fleet.accept(Report { plate: @plate, time: second(now), lat, lon }, feed, second(now))
+    (north_error, east_error) = (rng.below(29) - 14, rng.below(29) - 14)
+    replay.hear(unnamed(now, east + east_error, north + north_error, feed, @plate))
   }
 
   if is_due[0] {
@@ -162,7 +162,7 @@ fn Minibus.check(edit self, layout: Layout, stop_place: Int, shown: [Arrival], n
 }
 
 fn check_traffic(layout: Layout, drivers: [Driver], seed: u64) {
-  var fleet = Fleet.new(layout.network()), rng = random.new(seed)
+  var replay = Replay.new([], layout.network()), rng = random.new(seed)
   var minibuses = List.filled_by(drivers.size, n => {
     Minibus { plate: "KDA{n}", trackers: drivers[n].trackers, journey: drivers[n].journey() }
   })
@@ -170,11 +170,11 @@ fn check_traffic(layout: Layout, drivers: [Driver], seed: u64) {
   end = minibuses.map(minibus => minibus.journey.size).max() else 0
   for now in 0..=end + 90 {
     for edit minibus in minibuses {
-      has_reported = minibus.report(edit fleet, edit rng, now)
+      has_reported = minibus.report(edit replay, edit rng, now)
       is_stale = now == minibus.journey.size + 90
       if not has_reported and not is_stale { continue }
-      for stop, stop_place in stop_places {
-        shown = board.picture(fleet, stop, second(now), 30s).arrivals
+      for stop_place in stop_places {
+        shown = replay.arrivals("{stop_place}", now)
         if is_stale {
           expect shown.all(arrival => arrival.plate != minibus.plate)
         } else {
