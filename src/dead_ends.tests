@@ -109,6 +109,30 @@ test "it keeps its direction round a loop at the far end" {
   expect replay.row("fork", reports.size * 10) == "coming to Estate, 700 m"
 }
 
+test "with no name, it keeps its direction through two dead ends in a row" {
+  stops = town.stops()
+    + [town.stop("hospital", "Hospital", 1500, 700), town.stop("clinic", "Clinic", 2300, -400)]
+  var out = town.route("46", ["town", "market", "hospital", "fork", "clinic", "estate"])
+  for (at, east) in [(5, 2300), (4, 2300), (3, 1500), (2, 1500)] {
+    out.path.insert(at, :bend(0.0, degrees(east)))
+  }
+
+  network = Network.new(stops, [out, RoutePlan { ..out, path: out.path.reversed() }])
+  street = Street {
+    corners: to_estate(700).corners[..4] + [(2300, 0), (2300, -400), (2300, 0), (3000, 0)],
+  }
+
+  var replay = Replay.new(street.reports(path(1020, [4820]), name: none), network)
+  for now in 0..=380 by 10 {
+    expect replay.row("market", now) == ""
+    if now == 200 { expect replay.row("fork", now) == "coming to Estate, 380 m" }
+    if now == 330 {
+      expect replay.row("estate", now) == "coming to Estate, 880 m"
+        and replay.row("fork", now) == ""
+    }
+  }
+}
+
 // A minibus is first seen on the main road, and drives at a steady speed, with GPS error. A second
 // tracker may follow some seconds behind, or one position in the dead end may be off the road.
 type Depth = Int where 20 <= it <= 1200

@@ -56,6 +56,14 @@ test "a feed that had a standing minibus further on counts for just 90 s" {
   expect replay.row("fork", 600) == "held up to Estate, 1150 m"
 }
 
+test "a turn that only a quiet feed saw stands until the minibus drives on" {
+  (east, from, row) = each((1425, 140, ""), (1426, 200, "held up to Estate, 500 m"))
+  steady = main_road().reports(path(1000, [1500]) + List.filled(55, 1500) + [1600])
+  var replay = Replay.new(steady + main_road().reports([1500, east], start: 125, feed: 1))
+  for now in from..=600 by 10 { expect replay.row("fork", now) == row }
+  expect replay.row("fork", 610) == "coming to Estate, 400 m"
+}
+
 test "two slow trackers that take turns are each still compared with itself" {
   first = main_road().reports([500, 1100, 1700], interval: 240)
   second = main_road().reports([800, 1400, 1300], start: 120, interval: 240, feed: 1)

@@ -1,17 +1,20 @@
 // Minibuses that stand between stops, and the ranges that are promised after them.
+import ./board { Service }
 import ./replays { Replay, Seen, main_road, path }
 import ./town
 
 // Four minibuses drive from Market to Fork in 100 s each. Returns Fork's range for the next, in
 // minutes, when that's at Market.
-fn range_after(stander: [Seen]) -> (Int, Int) {
-  var reports = stander + main_road().reports(path(800, [1000]), start: 3810, plate: "F")
+fn range_after(stander: [Seen], name: Text = "46") -> (Int, Int) {
+  var reports =
+    stander + main_road().reports(path(800, [1000]), start: 3810, plate: "F", name: name)
   for n in 0..4 {
     reports += main_road().reports(path(800, [2200]), start: 3000 + n * 150, plate: "B{n}")
   }
 
   var replay = Replay.new(reports)
   [row] = replay.arrivals("fork", 3830) else panic("only F is on its way")
+  expect row.routes == [Service { name, to: if name == "111" { "School" } else { "Estate" } }]
   :coming(range) = row.status.value else panic("F is moving")
   (range.min_minutes, range.max_minutes)
 }
@@ -30,6 +33,17 @@ test "a minibus that was parked by the road spoils no range, matched or not" {
 test "a halt of 15 minutes is traffic, and a longer one isn't" {
   expect range_after(stands_from(2800)) == (1, 22)
   expect range_after(stands_from(2790)) == (1, 3)
+}
+
+test "the same holds on a route that shares the road, whatever the minibus is named" {
+  expect range_after(stands_from(2800), "111") == (1, 22)
+  expect range_after(stands_from(2790), "111") == (1, 3)
+}
+
+test "moving up by 40 m is the same halt, and by 41 m is a new one" {
+  (east, range) = each((1340, (1, 3)), (1341, (1, 29)))
+  places = [1100, 1200] + List.filled(60, 1300) + List.filled(61, east) + path(1400, [2200])
+  expect range_after(main_road().reports(places, start: 2480)) == range
 }
 
 test "a longer wait at a stop leaves the leg to be learned" {

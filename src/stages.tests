@@ -75,6 +75,17 @@ fn town_with(routes: [network.RoutePlan]) -> Network {
   Network.new(town.stops(), routes) catch e { panic("{e}") }
 }
 
+test "it's waiting at the nearest stop, or on a tie the first, even if no route calls there" {
+  network = Network.new(town.stops() + [town.stop("clinic", "Clinic", 1040)], town.routes())
+  var midway = Replay.new(pulls_up(1020), network)
+  expect midway.arrivals("market", 120) == [waiting(0)]
+  expect midway.arrivals("fork", 120) == [waiting(980)]
+
+  var nearer = Replay.new(pulls_up(1021), network)
+  expect nearer.row("fork", 120) == "waiting at Clinic to Estate, 979 m"
+  expect nearer.row("market", 120) == "" and nearer.row("clinic", 120) == ""
+}
+
 test "where a route calls twice, the row is for the call that it's standing at" {
   (east, heading, metres) = each((1020, 1, 0), (980, 1, 20), (980, -1, 0), (1020, -1, 20))
   shown = at_market(pulls_up(east, heading: heading, name: "9"), town_with([town.loop_route()]))

@@ -1,5 +1,6 @@
 // Minibuses that stand still, and the status that they're shown with.
-import ./replays { Replay, Seen, main_road, path }
+import ./board { Countdown }
+import ./replays { Replay, Seen, main_road, path, seen }
 import ./town
 
 fn stands_at(way_in: [Int], east: Int) -> Replay {
@@ -17,6 +18,34 @@ test "a minibus that stands within 60 m of a stop is waiting, wherever it slowed
 
   var outside = stands_at(path(635, [935]), 935)
   expect outside.row("market", now) == "held up to Estate, 65 m"
+}
+
+test "a position that's just 60 s old is one of its last minute's" {
+  var replay = stands_at(path(635, [935]), 970)
+  expect replay.row("market", 80) == "coming to Estate, 30 m"
+  expect replay.row("market", 90) == "held up to Estate, 30 m"
+  expect replay.row("market", 100) == "waiting at Market to Estate, 30 m"
+}
+
+test "a second tracker that's 100 m on shows it standing once the halt has lasted 150 s" {
+  (now, status) = each(
+    (249, board.Status.coming(Countdown { min_minutes: 0, max_minutes: 4 })),
+    (250, board.Status.held_up),
+  )
+  var replay = Replay.new(main_road().reports(path(400, [1400])) + [seen(now, 1500, feed: 1)])
+  expect replay.arrivals("fork", now) is [row] and row.status.value == status and row.metres == 500
+}
+
+test "one position that's over 40 m out unparks a minibus for another hour" {
+  (east, is_unparked) = each((70, true), (60, false))
+  var places = List.filled(733, 20)
+  places[371] = east
+  var replay = Replay.new(main_road().reports(places))
+  for now in 3600..=7320 by 10 {
+    is_loading = is_unparked and 3710 <= now <= 7310
+    expect replay.row("market", now)
+      == if is_loading { "loading at Town to Estate, 1000 m" } else { "" }
+  }
 }
 
 // From 110 s, two feeds report it by turns, 120 s apart.
@@ -55,11 +84,11 @@ test "a standing minibus is waiting if its last minute's positions are all by th
   }
 
   var replay = Replay.new(reports)
-  for index, seen in reports {
-    replay.play_to(seen.second)
+  for index, report in reports {
+    replay.play_to(report.second)
     activity = replay.fleet.vehicles["A"].activity
     by_stop = reports[..=index].map(earlier => (earlier.point.east - 1000).abs() <= 60)
-    in_last_minute = reports[..=index].count(earlier => seen.second - earlier.second <= 60)
+    in_last_minute = reports[..=index].count(earlier => report.second - earlier.second <= 60)
     if by_stop.last_items(in_last_minute).all(is_by => is_by) { expect activity != :held_up }
     if not by_stop.has(true) { expect activity is not :waiting(_) }
   }
@@ -91,19 +120,19 @@ test "however its trackers take turns, a standing minibus is held up, and parked
   }
 
   var replay = Replay.new(reports)
-  for seen in reports[4..] {
+  for report in reports[4..] {
     // At first, a tracker that's ahead can't be told from a minibus that's creeping on.
     is_known_tracker =
-      reports[3..].any(other => other.feed == seen.feed and other.second <= seen.second - 60)
-    if 60 <= seen.second < 210 and not is_known_tracker { continue }
-    status = if seen.second < 60 { "coming" } else if seen.second < 3600 { "held" } else { "" }
-    expect replay.row("fork", seen.second).cut(' ').0 == status
+      reports[3..].any(other => other.feed == report.feed and other.second <= report.second - 60)
+    if 60 <= report.second < 210 and not is_known_tracker { continue }
+    status = if report.second < 60 { "coming" } else if report.second < 3600 { "held" } else { "" }
+    expect replay.row("fork", report.second).cut(' ').0 == status
   }
 }
 
 test "a halt that two slow trackers report isn't learned once it's over 15 minutes" {
   (last, minutes) = each((950, 18), (1070, 6))
-  halt = by_turns(1400, 1500).filter(seen => seen.second <= last)
+  halt = by_turns(1400, 1500).filter(report => report.second <= last)
   way_in = main_road().reports(path(400, [1400]))
   var replay = Replay.new(way_in + halt + main_road().reports(path(1600, [2100]), start: last + 10))
   replay.play_to(last + 60)
@@ -114,7 +143,7 @@ test "a halt that two slow trackers report isn't learned once it's over 15 minut
 
 test "a silence that ends where either tracker had it counts toward the hour" {
   (east, feed, is_parked) = each((10, 0, true), (110, 1, true), (111, 1, false))
-  before = by_turns(10, 70).filter(seen => seen.second < 3000)
+  before = by_turns(10, 70).filter(report => report.second < 3000)
   var replay = Replay.new(before + main_road().reports([east], start: 3710, feed: feed))
   expect replay.row("fork", 3710).is_empty() == is_parked
 }
@@ -134,8 +163,8 @@ test "a minibus isn't standing if each slow tracker sees it move on" (metres: Cr
   })
 
   var replay = Replay.new(reports)
-  for seen in reports[2..] {
-    replay.play_to(seen.second)
+  for report in reports[2..] {
+    replay.play_to(report.second)
     expect replay.fleet.vehicles["A"].activity == :moving
   }
 }
