@@ -5,22 +5,19 @@ One feed has the city's 10,000 minibuses, which drive at 6 m/s. This takes the r
 work takes no time in a simulation.
 """
 import json
-import os
 import selectors
-import socket
-import subprocess
 import sys
 import threading
 import time
 from dataclasses import dataclass
-from datetime import datetime, timezone
+from datetime import datetime
 
 sys.dont_write_bytecode = True
-from city import LINES, MINIBUSES, PORT, STOPS, network, position
+import harness
+from city import LINES, MINIBUSES, STOPS, network, position
 
 SPEED = 6        # m/s
 WATCHED = 9500   # The stop that's this far along line 0 has all of that line's minibuses ahead.
-PATIENCE = 60    # seconds
 
 
 @dataclass
@@ -38,9 +35,7 @@ class Load:
 
 
 def report(plate, when, line, metres):
-    lat, lon = position(line, metres)
-    stamp = datetime.fromtimestamp(when, timezone.utc).isoformat()
-    return f'{{"plate":"{plate}","time":"{stamp}","lat":{lat},"lon":{lon},"route":"{line}"}}\n'
+    return harness.report(plate, when, position(line, metres), str(line))
 
 
 def metres_along(minibus, seconds):
@@ -50,9 +45,9 @@ def metres_along(minibus, seconds):
 def drive(feed, start, interval):
     """Sends each minibus's reports as they're due, after two that get it matched."""
     def send(reports):
-        feed.sendall("".join(
+        feed.sendall(b"".join(
             report(f"KDA{n}", start + at, n % LINES, metres_along(n, at)) for n, at in reports
-        ).encode())
+        ))
 
     send((n, at) for at in (-25, -1) for n in range(MINIBUSES))
     sent = 0
@@ -64,7 +59,7 @@ def drive(feed, start, interval):
 
 
 def crowd(feed, load):
-    lines = "".join(report(f"KDB{n}", time.time(), 1, 0) for n in range(load.crowd)).encode()
+    lines = b"".join(report(f"KDB{n}", time.time(), 1, 0) for n in range(load.crowd))
     feed.sendall(lines)
     while load.floods:
         feed.sendall(lines)
@@ -89,12 +84,6 @@ def in_background(work, *arguments):
             pass
 
     threading.Thread(target=run, daemon=True).start()
-
-
-def display(stop_id):
-    connection = socket.create_connection(("127.0.0.1", PORT))
-    connection.sendall(f"{stop_id}\n".encode())
-    return connection
 
 
 def age(picture, start):
@@ -134,43 +123,26 @@ def watch(load, start, watched, others):
 
 
 def copes_with(load):
-    with open("city.json", "w") as file:
-        json.dump(network(), file)
-
-    socket.setdefaulttimeout(PATIENCE)
-    servers = [socket.create_server(("127.0.0.1", PORT + n)) for n in (1, 2)]
-    keeper = subprocess.Popen(
-        [os.environ["PROGRAM"], "city.json", "--listen", f"127.0.0.1:{PORT}",
-         "--refresh", load.refresh, "--rows", "100",
-         "--feed", f"127.0.0.1:{PORT + 1}", "--feed", f"127.0.0.1:{PORT + 2}"],
-        stderr=subprocess.DEVNULL,
-    )
-    try:
-        feed, second_feed = (server.accept()[0] for server in servers)
+    options = "--refresh", load.refresh, "--rows", "100"
+    with harness.feed_servers() as servers, harness.running_keeper(network(), *options):
+        feed, second_feed = harness.accept_feeds(servers)
         start = time.time()
         in_background(drive, feed, start, load.interval)
         in_background(crowd, second_feed, load)
-        while True:
-            with display(f"s0-{WATCHED}") as glance:
-                seen = age(json.loads(glance.makefile().readline()), start)
-            if seen is not None and seen <= load.interval + 1:
-                break
-            assert time.time() < start + PATIENCE, "the minibuses were never listed"
-            time.sleep(0.2)
 
-        watched = display(f"s0-{WATCHED}")
+        def has_caught_up(picture):
+            oldest = age(picture, start)
+            return oldest is not None and oldest <= load.interval + 1
+
+        harness.wait_for_picture(f"s0-{WATCHED}", has_caught_up)
+        watched = harness.display(f"s0-{WATCHED}")
         others = [
-            display("s1-500" if load.crowd else f"s{n % LINES}-{n // LINES % STOPS * 500}")
+            harness.display("s1-500" if load.crowd else f"s{n % LINES}-{n // LINES % STOPS * 500}")
             for n in range(load.displays)
         ]
         if load.is_noisy:
             in_background(make_noise, others)
         return watch(load, start, watched, others)
-    finally:
-        keeper.kill()
-        keeper.wait()
-        for server in servers:
-            server.close()
 
 
 LOADS = [

@@ -6,22 +6,23 @@ Two feeds each report the same 10,000 minibuses, on 300 routes, to 800 displays.
 import asyncio
 import json
 import math
-import os
 import signal
+import sys
 import time
-from datetime import datetime, timezone
+
+sys.dont_write_bytecode = True
+import harness
 
 LINES = 150          # Each has a route out from the centre and a route back.
 STOPS = 21           # on each line, 500 m apart, with a bend every 50 m
 MINIBUSES = 10_000
 DISPLAYS = 800       # This fits under the usual limit of 1,024 open files.
-PORT = int(os.environ["PORT"])
 PATIENCE = 100       # seconds
 
 
 def position(line, metres):
     angle = 2 * math.pi * line / LINES
-    degrees = (1000 + metres) / 111_195
+    degrees = (1000 + metres) / harness.METRES_PER_DEGREE
     return -1.286 + degrees * math.sin(angle), 36.825 + degrees * math.cos(angle)
 
 
@@ -49,10 +50,8 @@ def whereabouts(minibus, step):
 
 def report(minibus, step, plate, start):
     line, metres = whereabouts(minibus, step)
-    lat, lon = position(line, metres)
-    when = datetime.fromtimestamp(start + (step - 2) * 5, timezone.utc).isoformat()
-    fields = {"plate": plate.format(minibus), "time": when, "lat": lat, "lon": lon}
-    return json.dumps(fields | {"route": str(line)}) + "\n"
+    when = start + (step - 2) * 5
+    return harness.report(plate.format(minibus), when, position(line, metres), str(line))
 
 
 def expected(line, stop_metres):
@@ -67,7 +66,7 @@ def expected(line, stop_metres):
 
 async def display(number):
     line, stop_metres = number % LINES, 2000 + number // LINES * 1500
-    reader, writer = await asyncio.open_connection("127.0.0.1", PORT, limit=1 << 22)
+    reader, writer = await asyncio.open_connection(harness.HOST, harness.PORT, limit=1 << 22)
     writer.write(f"s{line}-{stop_metres}\n".encode())
     while True:
         picture = json.loads(await reader.readline())
@@ -77,41 +76,33 @@ async def display(number):
             return writer.close()
 
 
-async def feed(port, plate, start):
-    text = "".join(report(n, step, plate, start) for step in range(3) for n in range(MINIBUSES))
+async def feed(server, plate, start):
+    """Sends all its reports and hangs up, each time that the keeper connects."""
+    lines = b"".join(report(n, step, plate, start) for step in range(3) for n in range(MINIBUSES))
 
     async def serve(_, writer):
-        writer.write(text.encode())
+        writer.write(lines)
         await writer.drain()
         writer.close()
 
-    return await asyncio.start_server(serve, "127.0.0.1", port)
+    return await asyncio.start_server(serve, sock=server)
 
 
-async def main():
-    with open("city.json", "w") as file:
-        json.dump(network(), file)
-
+async def main(servers):
     start = time.time()
-    feeds = [await feed(PORT + 1, "KDA {}", start), await feed(PORT + 2, "kda-{}", start)]
-    keeper = await asyncio.create_subprocess_exec(
-        os.environ["PROGRAM"], "city.json", "--listen", f"127.0.0.1:{PORT}", "--refresh", "5s",
-        "--feed", f"127.0.0.1:{PORT + 1}", "--feed", f"127.0.0.1:{PORT + 2}",
-        stderr=asyncio.subprocess.PIPE,
-    )
+    first = await feed(servers[0], "KDA {}", start)
+    second = await feed(servers[1], "kda-{}", start)
     try:
-        while b"displays can connect" not in (logged := await keeper.stderr.readline()):
-            assert logged, "it didn't start"
-        await asyncio.gather(*(display(number) for number in range(DISPLAYS)))
-        print(f"every display was right after {time.time() - start:.1f} s")
-        keeper.send_signal(signal.SIGTERM)
-        assert await keeper.wait() == 0
+        with harness.running_keeper(network(), "--refresh", "5s") as keeper:
+            await asyncio.gather(*(display(number) for number in range(DISPLAYS)))
+            print(f"every display was right after {time.time() - start:.1f} s")
+            keeper.send_signal(signal.SIGTERM)
+            assert await asyncio.to_thread(keeper.wait) == 0
     finally:
-        if keeper.returncode is None:
-            keeper.kill()
-        for server in feeds:
-            server.close()
+        first.close()
+        second.close()
 
 
 if __name__ == "__main__":
-    asyncio.run(asyncio.wait_for(main(), PATIENCE))
+    with harness.feed_servers() as listening:
+        asyncio.run(asyncio.wait_for(main(listening), PATIENCE))
