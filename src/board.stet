@@ -65,7 +65,7 @@ spec fn has_ahead(network: Network, vehicle: Vehicle, found: Match, stop: Size) 
 pub spec fn is_honest(listed: Arrival, fleet: Fleet, stop: Size, now: Moment) -> Bool {
   vehicle = fleet.vehicles.get(listed.plate) else return false
   may_count_down =
-    vehicle.activity is :moving and not fleet.network.is_in_loading_area(vehicle.last.point)
+    vehicle.activity is :moving and not fleet.network.is_in_any_loading_area(vehicle.last.point)
   is_due(fleet.network, vehicle, stop, now)
     and (listed.status.value is :coming(_)) == may_count_down
     and describes(listed, vehicle, fleet.network)

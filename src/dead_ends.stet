@@ -42,7 +42,7 @@ pub fn DeadEnds.observe(
     next[index] = match (@by_route.get(index), @before.get(index)) {
       (some(way), _) if way.is_settled() and is_on_loop => way
       _ if is_outside => :outside(along[0])
-      _ if route.is_at_terminus(point) => :unknown
+      _ if route.is_in_own_loading_area(point) => :unknown
       (some(way), _) if way.is_settled() => way
       (_, some(way)) if way.is_settled() => way
       (some(:outside(from)), _) => if from < along[0] or has_set_off(followed, index) {

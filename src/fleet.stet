@@ -29,8 +29,8 @@ pub type Fleet {
   claim every _, vehicle in @vehicles { vehicle.belongs_to(@network) }
   claim every _, vehicle in @vehicles { vehicle.is_placed(@network) }
 
-  // A minibus that was last seen at a terminus is staying there, and so doesn't count as moving.
-  claim every _, vehicle in @vehicles { vehicle.keeps_stay(none, @network) }
+  // A minibus that was last seen at a terminus hasn't left it, and so doesn't count as moving.
+  claim every _, vehicle in @vehicles { vehicle.keeps_visit(none, @network) }
 
   // No feed can fill the memory with minibuses.
   claim every feed: Size { first_reported_by(feed, @vehicles) <= 50_000 }
@@ -89,7 +89,7 @@ pub spec fn Fleet.has_taken(self, report: Report, feed: Size, before: Vehicle?) 
     and vehicle.last.feed == feed
     and vehicle.first_feed == (before?.first_feed else feed)
     and vehicle.last.point == @network.plane.point(report.lat, report.lon)
-    and vehicle.keeps_stay(before?.stay, @network)
+    and vehicle.keeps_visit(before?.visit, @network)
     and vehicle.keeps_sightings(before?.sightings, @network)
     and vehicle.drives_on(before, @network)
 }

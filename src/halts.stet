@@ -45,7 +45,7 @@ const apart_metres = 100
 // The minibus has stayed for as long as no tracker has seen it move.
 type Relay { by_feed: Map<Size, Spots> = Map(), since: Moment? = none, length: Duration = 0s }
 
-// Where each tracker has had the minibus, of those that have seen it during this stay.
+// Where each tracker has had the minibus, of those that have seen it during this halt.
 fn Relay.places(self) -> List<Spot> {
   since = @since else return []
   @by_feed.filter_map((_, own) => own.longest()).filter(spot => spot.last_seen().time >= since)
@@ -66,8 +66,8 @@ fn Relay.observe(edit self, point: Point, witness: Witness) {
   length = witness.time - since
   spread = @places().map(spot => point.metres_to(spot.point)).max() else 0
 
-  // A tracker that has seen the minibus move may have done so before the stay began, but that takes
-  // another's word for the stay.
+  // A tracker that has seen the minibus move may have done so before the halt began, but that takes
+  // another's word for the halt.
   agrees = here.stayed > 0s or (spread <= apart_metres and (earlier is none or @length > 0s))
 
   // Until a tracker has seen it stand, what lies between them may be ground that it has covered.

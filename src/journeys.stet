@@ -20,7 +20,7 @@ pub data Journey {
 
 // Takes in the route's runs after that position, and returns an outcome for each call that it has
 // reached. The minibus needn't be matched any more, since it loses a route by finishing it.
-pub fn Journey.drive_on(edit self, route: Route, on_route: [Run]) -> List<Outcome> {
+pub fn Journey.reach_stops(edit self, route: Route, on_route: [Run]) -> List<Outcome> {
   from = @track.progress
   onward =
     on_route.filter_map(run => if run.track.covers(from) { run.track.progress } else { none })

@@ -69,7 +69,8 @@ pub data Route { name: Text, terminus: Stop, destination: Stop, road: Road, call
 // Whether a minibus may be serving it, given the name that the feeds give, if any.
 pub fn Route.goes_by(self, name: Str?) -> Bool { name is none or name == @name }
 
-pub fn Route.is_at_terminus(self, point: Point) -> Bool {
+// Whether a point is in the loading area that this route begins in.
+pub fn Route.is_in_own_loading_area(self, point: Point) -> Bool {
   point.is_within(@terminus.terminus_metres, @terminus.point)
 }
 
@@ -223,7 +224,7 @@ pub fn Network.stops_near(self, point: Point, metres: Metres) -> List<Size> {
   near
 }
 
-pub spec fn Network.is_in_loading_area(self, point: Point) -> Bool {
+pub spec fn Network.is_in_any_loading_area(self, point: Point) -> Bool {
   any route in @routes {
     east = point.east - route.terminus.point.east
     north = point.north - route.terminus.point.north
@@ -233,12 +234,12 @@ pub spec fn Network.is_in_loading_area(self, point: Point) -> Bool {
 
 // Returns the stop whose loading area a point is in, or the nearest if there are several.
 pub fn Network.terminus_at(self, point: Point) -> Size? {
-  claim (result is not none) == @is_in_loading_area(point)
+  claim (result is not none) == @is_in_any_loading_area(point)
   claim if result is some(stop) { stop < @stops.size }
 
   var nearest: Size? = none
   for route in @routes {
-    if not route.is_at_terminus(point) { continue }
+    if not route.is_in_own_loading_area(point) { continue }
     if nearest is some(other)
         and point.metres_to(@stops[other].point) <= point.metres_to(route.terminus.point) {
       continue

@@ -23,8 +23,8 @@ test "a circular route calls at its terminus twice" {
 
 test "a terminus reaches 120 m by default" {
   route = town.new().routes[town.outbound]
-  expect route.is_at_terminus(Point { east: 0, north: -120 })
-  expect not route.is_at_terminus(Point { east: 121, north: 0 })
+  expect route.is_in_own_loading_area(Point { east: 0, north: -120 })
+  expect not route.is_in_own_loading_area(Point { east: 121, north: 0 })
 }
 
 test "the nearest stop is found only if it's near" {

@@ -7,7 +7,7 @@ import ./keeper { State }
 import ./network { Network, Route }
 import ./reports { Plate, Report }
 import ./stages
-import ./stays
+import ./termini
 import ./tracks { Mark }
 import ./vehicles
 import ./witnesses { Witness }
@@ -49,10 +49,10 @@ pub fn creeping_gets_no_countdown(
   request: Request,
 ) -> ProofOnly<Bool> {
   proved require state.fleet.is_news(first.report, first.feed)
-  proved require state.fleet.network.is_in_loading_area(first.point(state.fleet.network))
+  proved require state.fleet.network.is_in_any_loading_area(first.point(state.fleet.network))
   proved require every heard in later {
     if heard.report.plate == first.report.plate {
-      stays.is_creeping(state.fleet.network, heard.point(state.fleet.network))
+      termini.is_creeping(state.fleet.network, heard.point(state.fleet.network))
     }
   }
 
@@ -61,7 +61,7 @@ pub fn creeping_gets_no_countdown(
   plate = first.report.plate
   hear(edit state, first)
   for heard in later {
-    invariant state.fleet.vehicles.get(plate) is some(vehicle) and vehicle.stay is not none
+    invariant state.fleet.vehicles.get(plate) is some(vehicle) and vehicle.visit is not none
 
     hear(edit state, heard)
   }
@@ -79,7 +79,7 @@ pub fn wild_positions_get_no_countdown(
   request: Request,
 ) -> ProofOnly<Bool> {
   proved require state.fleet.is_news(first.report, first.feed)
-  proved require state.fleet.network.is_in_loading_area(first.point(state.fleet.network))
+  proved require state.fleet.network.is_in_any_loading_area(first.point(state.fleet.network))
   claim result
 
   plate = first.report.plate
@@ -88,15 +88,15 @@ pub fn wild_positions_get_no_countdown(
   spec var may_have_left = false
   for heard in later {
     invariant may_have_left
-      or (state.fleet.vehicles.get(plate)?.stay is some(stay)
-        and every feed in stay.seen_away { wild_feeds.has(feed) })
+      or (state.fleet.vehicles.get(plate)?.visit is some(visit)
+        and every feed in visit.seen_away { wild_feeds.has(feed) })
 
     spec is_news = state.fleet.is_news(heard.report, heard.feed)
     hear(edit state, heard)
     if heard.report.plate != plate { continue }
 
     point = state.fleet.network.plane.point(heard.report.lat, heard.report.lon)
-    spec is_out = not stays.is_creeping(state.fleet.network, point)
+    spec is_out = not termini.is_creeping(state.fleet.network, point)
     spec may_have_left = may_have_left or (is_out and wild_feeds.has(heard.feed))
     spec wild_feeds = if is_out {
       wild_feeds + [heard.feed]
@@ -128,16 +128,16 @@ pub fn other_feeds_give_no_countdown(
   request: Request,
 ) -> ProofOnly<Bool> {
   proved require state.fleet.is_news(first.report, first.feed), are_from_other_feeds(later, first)
-  proved require state.fleet.network.is_in_loading_area(first.point(state.fleet.network))
-    or (state.fleet.vehicles.get(first.report.plate)?.stay is not none
-      and stays.is_creeping(state.fleet.network, first.point(state.fleet.network)))
+  proved require state.fleet.network.is_in_any_loading_area(first.point(state.fleet.network))
+    or (state.fleet.vehicles.get(first.report.plate)?.visit is not none
+      and termini.is_creeping(state.fleet.network, first.point(state.fleet.network)))
   claim result
 
   plate = first.report.plate
   hear(edit state, first)
   for heard in later {
-    invariant state.fleet.vehicles.get(plate)?.stay is some(stay)
-      and stay.seen_here.has(Witness { feed: first.feed, time: first.report.time })
+    invariant state.fleet.vehicles.get(plate)?.visit is some(visit)
+      and visit.seen_here.has(Witness { feed: first.feed, time: first.report.time })
 
     hear(edit state, heard)
   }
@@ -210,7 +210,7 @@ spec fn Heard.is_clear_of(
   every route in network.routes {
     point = @point(network)
     if service.names(route) {
-      not route.is_at_terminus(point) and every metres in route.road.places(point) {
+      not route.is_in_own_loading_area(point) and every metres in route.road.places(point) {
         not is_ahead(network, route, stop_id, metres - beyond)
       }
     }
@@ -312,14 +312,14 @@ pub fn other_feeds_bring_back_no_stop(
 spec fn Heard.is_beyond(self, network: Network, index: Size, stop_id: Text) -> Bool {
   route = network.routes.get(index) else return false
   places = @places(network, index)
-  not route.is_at_terminus(@point(network))
+  not route.is_in_own_loading_area(@point(network))
     and places.size > 0
     and every metres in places { not is_ahead(network, route, stop_id, metres) }
 }
 
 spec fn Heard.is_off(self, network: Network, index: Size) -> Bool {
   route = network.routes.get(index) else return false
-  not route.is_at_terminus(@point(network)) and @places(network, index).is_empty()
+  not route.is_in_own_loading_area(@point(network)) and @places(network, index).is_empty()
 }
 
 // Whether a move is 75 m backward, or begins or ends more than so many metres beyond the stop.
@@ -411,12 +411,12 @@ pub fn turning_back_slowly_removes(
   spec network = state.fleet.network
   plate = first.report.plate
   hear(edit state, first)
-  proof vehicles.has_reached_its_place(state.fleet.vehicles[plate], network, route, metres)
+  proof vehicles.remembers_its_place(state.fleet.vehicles[plate], network, route, metres)
   spec var has_stayed = true
   spec var has_fallen_back = false
   for heard in later {
     invariant if has_stayed {
-      state.fleet.vehicles[plate].has_reached(route, metres, first.feed) and not has_fallen_back
+      state.fleet.vehicles[plate].remembers(route, metres, first.feed) and not has_fallen_back
     }
 
     spec before = state.fleet
@@ -433,7 +433,7 @@ pub fn turning_back_slowly_removes(
     spec earlier = before.vehicles[plate]
     proof if has_stayed and state.fleet.has_taken(heard.report, heard.feed, earlier) {
       vehicle = state.fleet.vehicles[plate]
-      vehicles.still_has_reached(earlier, vehicle, network, route, metres, first.feed)
+      vehicles.still_remembers(earlier, vehicle, network, route, metres, first.feed)
 
       // It's still listed, so this report can't be the one that fell back.
       prove not is_back

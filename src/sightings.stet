@@ -39,7 +39,8 @@ pub spec fn Sightings.follow(
   by: Witness,
 ) -> Bool {
   (every index, route in network.routes {
-    if not route.is_at_terminus(point) and route.road.places(point).first() is some(metres) {
+    if not route.is_in_own_loading_area(point)
+        and route.road.places(point).first() is some(metres) {
       @has(index, Mark { metres, witness: by })
     }
   })
@@ -54,7 +55,7 @@ pub spec fn Sightings.follow(
 
 spec fn outlasts(mark: Mark, index: Size, network: Network, point: Point, by: Witness) -> Bool {
   route = network.routes.get(index) else return false
-  is_off = route.road.places(point).is_empty() and not route.is_at_terminus(point)
+  is_off = route.road.places(point).is_empty() and not route.is_in_own_loading_area(point)
   by.time - mark.witness.time <= 90s and (mark.witness.feed != by.feed or is_off)
 }
 
@@ -77,7 +78,8 @@ pub fn Sightings.observe(
       }
     }
 
-    is_replaced = places.has(index) or network.routes.get(index)?.is_at_terminus(point) == true
+    is_replaced =
+      places.has(index) or network.routes.get(index)?.is_in_own_loading_area(point) == true
     kept = marks.filter(
       mark => mark.witness.stands_at(witness.time)
         and not (is_replaced and mark.witness.feed == witness.feed)
@@ -102,11 +104,11 @@ fn Sightings.add(edit self, network: Network, point: Point, places: Places, witn
   for index, along in places {
     invariant every done, at in places {
       _rest.has(done)
-        or network.routes[done].is_at_terminus(point)
+        or network.routes[done].is_in_own_loading_area(point)
         or @has(done, Mark { metres: at[0], witness })
     }
 
-    if network.routes[index].is_at_terminus(point) { continue }
+    if network.routes[index].is_in_own_loading_area(point) { continue }
     @by_route.get_or_insert(index, []).push(Mark { metres: along[0], witness })
   }
 }

@@ -7,14 +7,14 @@ import ./halts { Halt, Spot, halt_metres, standing_after }
 import ./journeys { Journey, Outcome }
 import ./kerbs { Kerbs }
 import ./network { Network, Places, Route }
-import ./retreats { Retreats }
+import ./reversals { Reversals }
 import ./runs { Move, Run }
+import ./short_turns { ShortTurns }
 import ./sightings { Sightings }
 import ./signs { Signs }
-import ./stays { Stay }
 import ./stopwatch { LegTime }
+import ./termini { TerminusVisit }
 import ./travel_times { Lap }
-import ./turns { Turns }
 import ./witnesses { Witness }
 
 // A report, placed on the map.
@@ -79,11 +79,11 @@ pub type Vehicle {
   pub readonly activity: Activity = :moving,
   halt: Halt = Halt.new(),
   kerbs: Kerbs = Kerbs.new(),
-  pub readonly stay: Stay?,
+  pub readonly visit: TerminusVisit?,
   pub readonly sightings: Sightings,
-  turns: Turns,
+  reversals: Reversals,
   signs: Signs,
-  retreats: Retreats = Retreats.new(),
+  short_turns: ShortTurns = ShortTurns.new(),
   dead_ends: DeadEnds = DeadEnds.new(),
   // There's an entry for each route whose road the minibus is on.
   runs: Map<Size, List<Run>> = Map(),
@@ -92,17 +92,17 @@ pub type Vehicle {
 // Whether all the stops and routes that it names are in this network.
 pub spec fn Vehicle.belongs_to(self, network: Network) -> Bool {
   (every found in @matches { found.route < network.routes.size })
-    and stays.is_in(@stay, network)
-    and @retreats.are_in(network)
+    and termini.is_in(@visit, network)
+    and @short_turns.are_in(network)
     and if @activity is :loading(stop) | :near(stop) | :waiting(stop) { stop < network.stops.size }
 }
 
-// Whether its last fix has left it at a terminus, if it should have, given its stay before that.
-pub spec fn Vehicle.keeps_stay(self, earlier: Stay?, network: Network) -> Bool {
+// Whether its last fix has left it at a terminus, if it should have, given its visit before that.
+pub spec fn Vehicle.keeps_visit(self, earlier: TerminusVisit?, network: Network) -> Bool {
   witness = Witness { feed: @last.feed, time: @last.time }
-  stays.follows(@stay, earlier, network, @last.point, witness)
-    and stays.remembers(@stay, earlier, witness)
-    and if @stay is not none { @activity is not :moving }
+  termini.follows(@visit, earlier, network, @last.point, witness)
+    and termini.remembers(@visit, earlier, witness)
+    and if @visit is not none { @activity is not :moving }
 }
 
 pub spec fn Vehicle.keeps_sightings(self, earlier: Sightings?, network: Network) -> Bool {
@@ -136,7 +136,7 @@ spec fn Vehicle.is_under_way(self, found: Match) -> Bool {
 
 spec fn Vehicle.is_loading_for(self, found: Match, network: Network) -> Bool {
   route = network.routes.get(found.route) else return false
-  route.is_at_terminus(@last.point)
+  route.is_in_own_loading_area(@last.point)
     or (@runs.get(found.route) is some(on_route)
       and any run in on_route { run.track.progress == found.progress })
 }
@@ -167,13 +167,13 @@ spec fn drive_on(
 
 // Whether it has a turn on a route, which is either still open or among these outcomes.
 spec fn Vehicle.has_turn(self, route: Size, outcomes: [Outcome]) -> Bool {
-  @retreats.is_open_on(route)
+  @short_turns.is_open_on(route)
     or any outcome in outcomes { outcome.route == route and outcome.turned_at is not none }
 }
 
 // Whether a turn is already open on a route, or it has made the advances that a new one needs.
 spec fn Vehicle.may_turn_on(self, route: Size) -> Bool {
-  @retreats.is_open_on(route)
+  @short_turns.is_open_on(route)
     or (@runs.get(route) is some(on_route) and any run in on_route { run.track.is_established() })
 }
 
@@ -184,14 +184,14 @@ spec fn Vehicle.spares_arrivals(self, outcomes: [Outcome], network: Network) -> 
   }
 }
 
-// A minibus that's matched afresh keeps its stay, sightings, turns and signs, since a silence or a
-// jump doesn't show it leaving a terminus, coming back or changing its route. Its halt can outlast
-// a silence too, and so can the way that it came into a dead end.
+// A minibus that's matched afresh keeps its visit, sightings, reversals and signs, since a silence
+// or a jump doesn't show it leaving a terminus, coming back or changing its route. Its halt can
+// outlast a silence too, and so can the way that it came into a dead end.
 pub fn Vehicle.new(network: Network, fix: Fix, earlier: read Vehicle? = none) -> Vehicle {
   claim result.last == fix and result.first_feed == (earlier?.first_feed else fix.feed)
-  claim if stays.is_in(earlier?.stay, network) { result.belongs_to(network) }
+  claim if termini.is_in(earlier?.visit, network) { result.belongs_to(network) }
   claim result.activity is :loading(_) | :parked or result.matches.is_empty()
-  claim result.keeps_stay(earlier?.stay, network)
+  claim result.keeps_visit(earlier?.visit, network)
   claim result.keeps_sightings(earlier?.sightings, network)
   claim result.is_placed(network)
   claim result.drives_on(none, network)
@@ -199,9 +199,9 @@ pub fn Vehicle.new(network: Network, fix: Fix, earlier: read Vehicle? = none) ->
   var vehicle = Vehicle {
     first_feed: earlier?.first_feed else fix.feed,
     last: fix,
-    stay: earlier?.stay,
+    visit: earlier?.visit,
     sightings: earlier?.sightings else Sightings.new(),
-    turns: earlier?.turns else Turns.new(),
+    reversals: earlier?.reversals else Reversals.new(),
     signs: earlier?.signs else Signs.new(),
   }
 
@@ -224,10 +224,10 @@ pub data Findings { laps: List<Lap>, outcomes: List<Outcome> }
 // Takes in the next fix, which mustn't be older than the last.
 pub fn Vehicle.observe(edit self, network: Network, fix: Fix) -> Findings {
   proved require every found in @matches { found.route < network.routes.size }
-  proved require @retreats.are_in(network)
+  proved require @short_turns.are_in(network)
   claim @last == fix
   claim if (old self).belongs_to(network) { @belongs_to(network) }
-  claim @keeps_stay(old @stay, network)
+  claim @keeps_visit(old @visit, network)
   claim @keeps_sightings(old @sightings, network)
   claim @is_placed(network)
   claim @drives_on(old self, network)
@@ -241,7 +241,7 @@ pub fn Vehicle.observe(edit self, network: Network, fix: Fix) -> Findings {
   places = network.places(fix.point)
   @signs.lapse(fix.time)
   @read_sign(fix)
-  @stay = stays.next(@stay, network, fix.point, fix.witness())
+  @visit = termini.next(@visit, network, fix.point, fix.witness())
   @sightings.observe(network, fix.point, places, fix.witness())
   @halt.observe(fix.point, fix.witness())
   @kerbs.observe(network.stops_near(fix.point, stop_metres), fix.time)
@@ -250,7 +250,7 @@ pub fn Vehicle.observe(edit self, network: Network, fix: Fix) -> Findings {
   if @stands_at_terminus() and not @is_passing_through(network, fix.point) { @runs.clear() }
 
   laps = @follow_routes(network, fix, places, was_driving)
-  @turns.observe(@runs, fix.witness())
+  @reversals.observe(@runs, fix.witness())
   @dead_ends.observe(network, fix.point, places, @runs)
   @last = fix
   @classify(network)
@@ -289,12 +289,12 @@ fn Vehicle.settle(
   take journeys: List<Journey>,
 ) -> List<Outcome> {
   proved require every journey in journeys { journey.route < network.routes.size }
-  proved require @retreats.are_in(network)
-  claim @retreats.are_in(network)
+  proved require @short_turns.are_in(network)
+  claim @short_turns.are_in(network)
   claim @spares_arrivals(result, network)
   claim every route: Size {
     if @has_turn(route, result) {
-      (old @retreats).is_open_on(route)
+      (old @short_turns).is_open_on(route)
         or any journey in old journeys { journey.route == route and journey.track.is_established() }
     }
   }
@@ -303,26 +303,26 @@ fn Vehicle.settle(
   for edit journey in journeys {
     invariant every outcome in outcomes { outcome.turned_at is none }
 
-    outcomes += journey.drive_on(network.routes[journey.route], @runs_on(journey.route))
+    outcomes += journey.reach_stops(network.routes[journey.route], @runs_on(journey.route))
   }
 
-  @retreats.follow(journeys)
+  @short_turns.follow(journeys)
   keeps_a_route = journeys.any(journey => @matches.any(found => found.route == journey.route))
-  if not keeps_a_route { @retreats.begin(network, journeys, @last.time) }
-  spec begun = @retreats
+  if not keeps_a_route { @short_turns.begin(network, journeys, @last.time) }
+  spec begun = @short_turns
   for found in @matches {
     invariant every route: Size {
-      if @retreats.is_open_on(route) { begun.is_open_on(route) }
+      if @short_turns.is_open_on(route) { begun.is_open_on(route) }
     }
 
-    @retreats.call_off(found.route)
+    @short_turns.call_off(found.route)
   }
 
-  outcomes + @retreats.observe(network, @last.point, places, @last.witness())
+  outcomes + @short_turns.observe(network, @last.point, places, @last.witness())
 }
 
 fn Vehicle.stands_at_terminus(self) -> Bool {
-  @stay is not none and @halt.length() >= standing_after
+  @visit is not none and @halt.length() >= standing_after
 }
 
 // Whether it's on a trip along a route that a feed names, and no route of that name begins here.
@@ -334,7 +334,9 @@ fn Vehicle.is_passing_through(self, network: Network, point: Point) -> Bool {
   })
 
   is_on_trip
-    and not network.routes.any(route => route.name == name and stays.is_by_start(route, point))
+    and not network.routes.any(
+      route => route.name == name and termini.is_near_own_loading_area(route, point)
+    )
 }
 
 // How far it has come along a route that it's matched to, by any feed's account.
@@ -348,9 +350,9 @@ fn Vehicle.classify(edit self, network: Network) {
   @matches = @routes_under_way(network)
   if @halt.length() >= parked_after {
     @activity = :parked
-  } else if @stay is some(stay) {
-    @activity = if @matches.is_empty() { :loading(stay.stop) } else { :near(stay.stop) }
-    if @matches.is_empty() { @matches = @routes_loading(network, stay) }
+  } else if @visit is some(visit) {
+    @activity = if @matches.is_empty() { :loading(visit.stop) } else { :near(visit.stop) }
+    if @matches.is_empty() { @matches = @routes_loading(network, visit) }
   } else if @halt.length() >= standing_after {
     stop = @stop_stood_at(network, @last)
     @activity = if stop is some(found) { :waiting(found) } else { :held_up }
@@ -374,7 +376,7 @@ fn Vehicle.stop_stood_at(self, network: Network, fix: Fix) -> Size? {
 }
 
 fn Vehicle.is_resting(self, network: Network, fix: Fix) -> Bool {
-  @halt.length() > longest_jam and @stay is none and @stop_stood_at(network, fix) is none
+  @halt.length() > longest_jam and @visit is none and @stop_stood_at(network, fix) is none
 }
 
 // Takes in just a fix's route name, which shows once the next fix has been observed.
@@ -429,7 +431,7 @@ fn Vehicle.routes_under_way(self, network: Network) -> List<Match> {
   claim every found in result { @is_under_way(found) }
 
   name = @signs.name()
-  ruled_out = @turns.against(@last.witness()) + @dead_ends.ruled_out(network, name)
+  ruled_out = @reversals.against(@last.witness()) + @dead_ends.ruled_out(network, name)
   var candidates = List<Candidate>()
   for route, on_route in @runs {
     invariant every candidate in candidates { @is_under_way(candidate.found) }
@@ -451,20 +453,20 @@ fn Vehicle.routes_under_way(self, network: Network) -> List<Match> {
   if has_finished { [] } else { matches }
 }
 
-// Returns the routes that begin where the minibus is staying. Inside a loading area, it hasn't
+// Returns the routes that begin where the minibus is visiting. Inside a loading area, it hasn't
 // passed any stop. Just outside, it has to have been inside, and be on the route's road.
-fn Vehicle.routes_loading(self, network: Network, stay: Stay) -> List<Match> {
+fn Vehicle.routes_loading(self, network: Network, visit: TerminusVisit) -> List<Match> {
   claim every found in result { @is_loading_for(found, network) }
 
-  if not stays.is_by_terminus(network, @last.point) { return [] }
+  if not termini.is_near_any_loading_area(network, @last.point) { return [] }
   name = @signs.name()
   var matches = List<Match>()
   for index, route in network.routes {
     if not route.goes_by(name) { continue }
-    if route.is_at_terminus(@last.point) {
+    if route.is_in_own_loading_area(@last.point) {
       matches.push(Match { route: index, progress: 0 })
-    } else if stay.was_inside
-        and route.calls[0].stop == stay.stop
+    } else if visit.was_inside
+        and route.calls[0].stop == visit.stop
         and @runs.get(index) is some([run, ..]) {
       matches.push(Match { route: index, progress: run.track.progress })
     }

@@ -5,14 +5,15 @@ import ./journeys { Journey, Outcome }
 import ./network { Network, Places, Route }
 import ./witnesses { Witness }
 
-const retreat_metres = 300
-const retreat_within = 5m
+// A turn counts once the minibus is this far back, if that takes no longer than this.
+const back_metres = 300
+const counts_within = 5m
 
-// What one feed has seen, and whether its last report had the minibus `retreat_metres` behind that.
+// What one feed has seen, and whether its last report had the minibus `back_metres` behind that.
 data Account { furthest: Metres, is_behind: Bool = false }
 
 // A turn that doesn't count yet.
-data Retreat {
+data ShortTurn {
   route: Size,
   place: Metres,
   lost_at: Moment,
@@ -20,28 +21,28 @@ data Retreat {
   branches: List<Size>,          // all the routes that the minibus had been matched to
 }
 
-pub type Retreats {
-  open: List<Retreat> = [],
+pub type ShortTurns {
+  open: List<ShortTurn> = [],
   routes: List<Size> = [],  // all that the minibus has been matched to, since it last lost them all
 }
 
-pub fn Retreats.new() -> Retreats { Retreats {} }
+pub fn ShortTurns.new() -> ShortTurns { ShortTurns {} }
 
-pub spec fn Retreats.are_in(self, network: Network) -> Bool {
-  every retreat in @open { retreat.route < network.routes.size }
+pub spec fn ShortTurns.are_in(self, network: Network) -> Bool {
+  every turn in @open { turn.route < network.routes.size }
 }
 
-pub spec fn Retreats.is_open_on(self, route: Size) -> Bool {
-  any retreat in @open { retreat.route == route }
+pub spec fn ShortTurns.is_open_on(self, route: Size) -> Bool {
+  any turn in @open { turn.route == route }
 }
 
 // Takes in the journeys that a minibus was on before its latest position.
-pub fn Retreats.follow(edit self, journeys: [Journey]) {
+pub fn ShortTurns.follow(edit self, journeys: [Journey]) {
   for journey in journeys { @routes.push_unique(journey.route) }
 }
 
 // Takes in all the journeys that a minibus was on, when it has lost them at once.
-pub fn Retreats.begin(edit self, network: Network, lost: [Journey], time: Moment) {
+pub fn ShortTurns.begin(edit self, network: Network, lost: [Journey], time: Moment) {
   proved require every journey in lost { journey.route < network.routes.size }
   claim if (old self).are_in(network) { @are_in(network) }
   claim every route: Size {
@@ -56,7 +57,7 @@ pub fn Retreats.begin(edit self, network: Network, lost: [Journey], time: Moment
     if not track.is_established() { continue }
     var accounts = Map<Size, Account>()
     for (feed, metres) in track.furthest_by_feed() { accounts[feed] = Account { furthest: metres } }
-    @open.push(Retreat { route, place: furthest, lost_at: time, accounts, branches })
+    @open.push(ShortTurn { route, place: furthest, lost_at: time, accounts, branches })
   }
 }
 
@@ -66,10 +67,10 @@ fn is_usual_turn(route: Route, place: Metres) -> Bool {
 }
 
 // The minibus is matched to this route, so it isn't turning short on it.
-pub fn Retreats.call_off(edit self, route: Size) { @open.retain(retreat => retreat.route != route) }
+pub fn ShortTurns.call_off(edit self, route: Size) { @open.retain(turn => turn.route != route) }
 
 // Takes in the next position, and returns the outcomes of the turns that it makes count.
-pub fn Retreats.observe(
+pub fn ShortTurns.observe(
   edit self,
   network: Network,
   point: Point,
@@ -93,16 +94,16 @@ pub fn Retreats.observe(
   var outcomes = List<Outcome>()
   for waiting in replace(edit @open, []) {
     route = network.routes[waiting.route]
-    if witness.time - waiting.lost_at > retreat_within { continue }
+    if witness.time - waiting.lost_at > counts_within { continue }
 
     // The last stop's loading area can be off the road, so getting there can look like leaving it.
     if route.is_at_destination(point) { continue }
     if waiting.has_branched_off(places) { continue }
-    var retreat = copy waiting
-    if retreat.is_confirmed_by(witness.feed, places.get(retreat.route) else []) {
-      outcomes += retreat.outcomes(route)
+    var turn = copy waiting
+    if turn.is_confirmed_by(witness.feed, places.get(turn.route) else []) {
+      outcomes += turn.outcomes(route)
     } else {
-      @open.push(retreat)
+      @open.push(turn)
     }
   }
 
@@ -111,13 +112,13 @@ pub fn Retreats.observe(
 
 // A wild position can lose this route just as the minibus takes another branch. Its way home from
 // there would then look like a turn here.
-fn Retreat.has_branched_off(self, places: Places) -> Bool {
+fn ShortTurn.has_branched_off(self, places: Places) -> Bool {
   not places.has(@route) and @branches.any(route => places.has(route))
 }
 
 // Takes in a report's places on the route, and returns whether it's its feed's second in a row
 // that's far behind.
-fn Retreat.is_confirmed_by(edit self, feed: Size, along: [Metres]) -> Bool {
+fn ShortTurn.is_confirmed_by(edit self, feed: Size, along: [Metres]) -> Bool {
   nearest = along.min_by(metres => (metres - @place).abs())
 
   // A feed that lags has yet to show the minibus coming up to the turn. But one that finds it
@@ -128,11 +129,11 @@ fn Retreat.is_confirmed_by(edit self, feed: Size, along: [Metres]) -> Bool {
   }
 
   was_behind = account.is_behind
-  account.is_behind = nearest is some(metres) and account.furthest - metres >= retreat_metres
+  account.is_behind = nearest is some(metres) and account.furthest - metres >= back_metres
   was_behind and account.is_behind
 }
 
-fn Retreat.outcomes(self, route: Route) -> List<Outcome> {
+fn ShortTurn.outcomes(self, route: Route) -> List<Outcome> {
   route.calls
     .filter(call => not route.is_reached(call, @place))
     .map(call => Outcome { route: @route, call: call.at, turned_at: @place })
