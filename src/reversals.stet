@@ -15,7 +15,7 @@ pub fn Reversals.observe(edit self, followed: Map<Size, List<Run>>, witness: Wit
   for route, on_route in followed {
     if on_route.all(run => run.track.has_turned_at(witness)) {
       @seen[(route, witness.feed)] = witness
-    } else if on_route.any(run => run.track.has_advanced(witness.feed)) {
+    } else if on_route.any(run => run.track.has_gone_forward(witness.feed)) {
       _ = @seen.swap_remove((route, witness.feed))
     }
   }

@@ -88,7 +88,7 @@ fn leading_to(runs: [Run], places: [Metres], mark: Mark, reach: Int) -> Size? {
 }
 
 fn Run.advance(edit self, route: Route, mark: Mark, took: Duration?) -> List<LegTime> {
-  start = @track.start
+  start = @track.followed_from
 
   // It's behind its start if a feed that has now gone quiet had it there from before a turn.
   if not @track.advance(mark) or @track.progress < start {

@@ -1,4 +1,6 @@
 // Follows one minibus along one route, and tells going forward from turning back.
+part proofs/tracks
+
 import ./geometry { Metres }
 import ./witnesses { Witness }
 
@@ -30,19 +32,38 @@ fn Advances.after(self, metres: Metres) -> Advances {
 // What one feed has seen. Two trackers on one minibus can disagree by hundreds of metres, so its
 // direction is judged by comparing each with itself.
 data Trail {
-  start: Metres,
-  origin: Metres,  // its start, before any doubt moved that
+  // Where this feed's account begins: its first position, or its furthest at another feed's turn.
+  first_place: Metres,
+  // The minibus has to get `proof_metres` beyond this to be going forward. It's `first_place`,
+  // unless this feed has since been doubted for being far behind the others.
+  baseline: Metres,
   furthest: Metres,
   latest: Witness,
+  advances: Advances,
   is_lagging: Bool = false,
   turn: Witness? = none,  // when it saw the minibus turn, until it sees it drive forward again
-  advances: Advances?,    // none from another feed's turn until its own next position
+  // Another feed has seen a turn since this one's last position. So its advances no longer count,
+  // and it's dropped if it goes quiet.
+  predates_turn: Bool = false,
 }
 
 fn Trail.new(mark: Mark) -> Trail {
   Mark { metres, witness } = mark
   advances = Advances { last: metres }
-  Trail { start: metres, origin: metres, furthest: metres, latest: witness, advances }
+  Trail { first_place: metres, baseline: metres, furthest: metres, latest: witness, advances }
+}
+
+// Takes in its feed's next mark, which is no turn.
+fn Trail.extend(edit self, mark: Mark) {
+  @advances = if @predates_turn {
+    Advances { last: mark.metres }
+  } else {
+    @advances.after(mark.metres)
+  }
+
+  @predates_turn = false
+  @latest = mark.witness
+  @furthest = max(@furthest, mark.metres)
 }
 
 // Whether it has a say in where the minibus is, at a new position from this witness.
@@ -51,7 +72,8 @@ fn Trail.counts_at(self, witness: Witness) -> Bool {
 }
 
 pub type Track {
-  pub readonly start: Metres,
+  // Where the minibus joined the route or last turned, for comparing how long it has followed each.
+  pub readonly followed_from: Metres,
   // The furthest that the minibus has come, by the feeds that haven't gone quiet. GPS error can't
   // take it back before a stop.
   pub readonly progress: Metres,
@@ -61,17 +83,17 @@ pub type Track {
   pub readonly has_set_off: Bool = false,
   trails: Map<Size, Trail>,  // by feed
 }
-  claim @start <= @progress
+  claim @followed_from <= @progress
   claim every feed, trail in @trails { trail.latest.feed == feed }
 
 pub fn Track.new(mark: Mark) -> Track {
   trails = Map.of_pairs([(mark.witness.feed, Trail.new(mark))])
-  Track { start: mark.metres, progress: mark.metres, trails }
+  Track { followed_from: mark.metres, progress: mark.metres, trails }
 }
 
-pub fn Track.metres_followed(self) -> Metres { @progress - @start }
+pub fn Track.metres_followed(self) -> Metres { @progress - @followed_from }
 
-pub fn Track.covers(self, metres: Metres) -> Bool { @start <= metres <= @progress }
+pub fn Track.covers(self, metres: Metres) -> Bool { @followed_from <= metres <= @progress }
 
 // Returns each feed's number, and the furthest that it has put the minibus.
 pub fn Track.furthest_by_feed(self) -> List<(Size, Metres)> {
@@ -92,14 +114,14 @@ pub fn Track.has_turned_at(self, witness: Witness) -> Bool {
 }
 
 // Whether this feed has seen the minibus drive forward since it joined the route or last turned.
-pub fn Track.has_advanced(self, feed: Size) -> Bool {
-  @trails.get(feed) is some(trail) and trail.furthest - trail.start >= proof_metres
+pub fn Track.has_gone_forward(self, feed: Size) -> Bool {
+  @trails.get(feed) is some(trail) and trail.furthest - trail.baseline >= proof_metres
 }
 
 // Whether one feed has seen enough advances, since the minibus joined the route or last turned, to
 // be sure that it's driving this way.
 pub fn Track.is_established(self) -> Bool {
-  @trails.any((_, trail) => trail.advances is some(seen) and seen.count >= least_advances)
+  @trails.any((_, trail) => not trail.predates_turn and trail.advances.count >= least_advances)
 }
 
 // Whether a mark shows that the minibus may have turned: it's 75 m behind the furthest that its own
@@ -119,7 +141,7 @@ spec fn Track.is_far_ahead_of(self, mark: Mark) -> Bool {
 // Whether the track remembers that this feed has put the minibus at least this far along, and no
 // other has seen a turn since its last position.
 pub spec fn Track.remembers(self, metres: Int, feed: Size) -> Bool {
-  @trails.get(feed) is some(trail) and trail.furthest >= metres and trail.advances is not none
+  @trails.get(feed) is some(trail) and trail.furthest >= metres and not trail.predates_turn
 }
 
 // Whether the minibus is at least this far along, on this feed's word.
@@ -156,7 +178,7 @@ pub spec fn Track.drives_on(self, earlier: Track, mark: Mark) -> Bool {
   not earlier.is_reversed_by(mark)
     and @takes_furthest(earlier, mark)
     and every feed, trail in earlier.trails {
-      if trail.advances is not none { @remembers(trail.furthest, feed) }
+      if not trail.predates_turn { @remembers(trail.furthest, feed) }
     }
 }
 
@@ -177,22 +199,27 @@ pub fn Track.advance(edit self, mark: Mark) -> Bool {
     return false
   }
 
-  has_advanced = metres - trail.start >= proof_metres
-  if has_advanced { trail.turn = none }
+  has_gone_forward = metres - trail.baseline >= proof_metres
+  if has_gone_forward { trail.turn = none }
   if @progress - metres >= doubt_metres and not trail.is_lagging {
     // It takes a new 100 m to tell a lag from a turn, unless that's already being counted.
-    if trail.turn is none { trail.start = metres }
+    if trail.turn is none { trail.baseline = metres }
     trail.is_lagging = true
     @is_under_way = false
-  } else if has_advanced and not @has_turn_against(witness) {
+  } else if has_gone_forward and not @has_turn_against(witness) {
     @is_under_way = true
     @has_set_off = true
   }
 
-  trail.latest = witness
-  trail.advances = trail.advances?.after(metres) else Advances { last: metres }
-  trail.furthest = max(trail.furthest, metres)
+  trail.extend(mark)
   @trails[witness.feed] = trail
+
+  // Whichever feed has it furthest on has a say. This step keeps the search short.
+  prove @progress <= @trails[witness.feed].furthest or any feed, other in (old self).trails {
+    has_say(feed, other, mark) and feed != witness.feed and @trails.get(feed) is some(kept)
+      and kept.furthest == @progress and kept.latest == other.latest
+  }
+
   true
 }
 
@@ -201,79 +228,44 @@ pub fn Track.advance(edit self, mark: Mark) -> Bool {
 fn Track.place_by_current_feeds(edit self, mark: Mark) {
   claim @takes_furthest(old self, mark)
 
-  @trails.retain((_, trail) => trail.counts_at(mark.witness) or trail.advances is not none)
-  var furthest = mark.metres, origin: Metres? = none
+  @trails.retain((_, trail) => trail.counts_at(mark.witness) or not trail.predates_turn)
+  var furthest = mark.metres, first_place: Metres? = none
   for _, trail in @trails {
     if not trail.counts_at(mark.witness) { continue }
     furthest = max(furthest, trail.furthest)
-    origin = max(origin else 0, trail.origin)
+    first_place = max(first_place else 0, trail.first_place)
   }
 
   if furthest < @progress {
     // A feed isn't in doubt for being far behind one that has gone quiet.
     for _, edit trail in @trails {
-      if furthest - trail.furthest < doubt_metres { trail.start = trail.origin }
+      if furthest - trail.furthest < doubt_metres { trail.baseline = trail.first_place }
     }
   }
 
-  @start = min(min(@start, origin else furthest), furthest)
+  @followed_from = min(min(@followed_from, first_place else furthest), furthest)
   @progress = furthest
-}
-
-// If each feed's marks only stand still or go backward along the route, apart from one that may be
-// anywhere, the track is never established. This is never run, and is proved to return true.
-pub fn one_wild_mark_establishes_nothing(marks: [Mark], wild: Size) -> ProofOnly<Bool> {
-  proved require marks.size > 0
-  proved require every at, mark in marks {
-    at == wild or stays_behind(marks, at, wild, mark.witness.feed, mark.metres)
-  }
-
-  claim result
-
-  var track = Track.new(marks[0])
-  for at in 1..marks.size {
-    invariant every feed, trail in track.trails {
-      if trail.advances is some(seen) {
-        if stays_behind(marks, at, wild, feed, seen.last) {
-          seen.count <= if wild < at { 1 } else { 0 }
-        } else {
-          seen.count == 0 and wild < at
-        }
-      }
-    }
-
-    _ = track.advance(marks[at])
-  }
-
-  proof_only(not track.is_established())
-}
-
-// Whether none of a feed's marks from this index on is further along, except the wild one.
-spec fn stays_behind(marks: [Mark], from: Int, wild: Int, feed: Size, metres: Int) -> Bool {
-  every at, mark in marks {
-    if at >= from and at != wild and mark.witness.feed == feed { mark.metres <= metres }
-  }
 }
 
 // The other feeds' furthest points stand until each sees the turn itself, since this may be old
 // news from a feed that lags.
 fn Track.restart(edit self, mark: Mark) {
   // A feed that's first heard again after a turn is seeing that one, and not a new one.
-  is_new_turn = @trails.get(mark.witness.feed)?.advances is not none
+  is_new_turn = @trails.get(mark.witness.feed) is some(own) and not own.predates_turn
   @trails.retain((_, trail) => trail.latest.overrules(mark.witness))
   @progress = mark.metres
   for _, edit trail in @trails {
     if is_new_turn {
-      trail.start = trail.furthest
-      trail.origin = trail.furthest
+      trail.baseline = trail.furthest
+      trail.first_place = trail.furthest
     }
 
-    trail.advances = none
+    trail.predates_turn = true
     @progress = max(@progress, trail.furthest)
   }
 
   @trails[mark.witness.feed] = Trail { ..Trail.new(mark), turn: mark.witness }
-  @start = @progress
+  @followed_from = @progress
   @is_under_way = false
   @has_set_off = false
 }
