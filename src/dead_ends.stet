@@ -2,7 +2,7 @@
 // nothing that the minibus does in there can tell them apart.
 import ./geometry { Metres, Point, Road }
 import ./network { Network, Places }
-import ./runs { Run }
+import ./runs { Runs }
 
 // Where a minibus is on a route's road. All but the first are on a stretch that it uses twice.
 type Way =
@@ -20,14 +20,8 @@ pub type DeadEnds {
 
 pub fn DeadEnds.new() -> DeadEnds { DeadEnds {} }
 
-// Takes in the next position, and each route's runs after it.
-pub fn DeadEnds.observe(
-  edit self,
-  network: Network,
-  point: Point,
-  places: Places,
-  followed: Map<Size, List<Run>>,
-) {
+// Takes in the next position, and the runs after it.
+pub fn DeadEnds.observe(edit self, network: Network, point: Point, places: Places, followed: Runs) {
   proved require network.has_places(point, places)
 
   // A minibus that pulls off the road, as into a forecourt, hasn't come in again.
@@ -45,7 +39,7 @@ pub fn DeadEnds.observe(
       _ if route.is_in_own_loading_area(point) => :unknown
       (some(way), _) if way.is_settled() => way
       (_, some(way)) if way.is_settled() => way
-      (some(:outside(from)), _) => if from < along[0] or has_set_off(followed, index) {
+      (some(:outside(from)), _) => if from < along[0] or followed.has_set_off(index) {
         :with_route
       } else {
         :against_route
@@ -66,12 +60,8 @@ fn first_way(road: Road, point: Point, along: [Metres]) -> Way {
   if road.is_nearer_at(way_out, way_in, point) { :against_route } else { :unknown }
 }
 
-fn has_set_off(followed: Map<Size, List<Run>>, route: Size) -> Bool {
-  followed.get(route) is some(on_route) and on_route.any(run => run.track.has_set_off)
-}
-
-fn DeadEnds.drives_one(self, way: Way, followed: Map<Size, List<Run>>) -> Bool {
-  @by_route.any((route, own) => own == way and has_set_off(followed, route))
+fn DeadEnds.drives_one(self, way: Way, followed: Runs) -> Bool {
+  @by_route.any((route, own) => own == way and followed.has_set_off(route))
 }
 
 fn DeadEnds.has_named(self, network: Network, name: Str) -> Bool {

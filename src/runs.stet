@@ -1,9 +1,13 @@
-// Follows one minibus along a route whose road may come by the same spot more than once. A position
-// there could be on any of those passes, so each is followed until the direction tells them apart.
+// Follows one minibus along every route whose road it's on. A road may come by the same spot more
+// than once, and a position there could be on any of those passes, so each is followed until the
+// direction tells them apart.
+part specs/runs
+
 import ./geometry { Metres, Point }
-import ./network { Route }
+import ./network { Network, Places, Route }
 import ./stopwatch { LegTime, Step, Stopwatch }
 import ./tracks { Mark, Track }
+import ./travel_times { Lap }
 import ./witnesses { Witness }
 
 // A minibus's move to its latest position.
@@ -23,27 +27,77 @@ pub type Run {
 }
   claim @stopwatch.metres <= @timed_to
 
-// Whether the run has come at least as far as one of a point's places on the route.
-pub spec fn Run.has_reached(self, route: Route, point: Point, feed: Size) -> Bool {
-  any metres in route.road.places(point) { @track.has_reached(metres, feed) }
+// For each route whose road the minibus is on, there's a run for each pass, in order.
+pub type Runs { by_route: Map<Size, List<Run>> = Map() }
+
+pub fn Runs.new() -> Runs { Runs {} }
+
+pub fn Runs.on(self, route: Size) -> [Run] { @by_route.get(route) else [] }
+
+// Moves on to the minibus's next position, and returns the laps that this ends.
+pub fn Runs.follow(edit self, network: Network, places: Places, move: Move) -> List<Lap> {
+  proved require network.has_places(move.to, places)
+  claim @are_placed(network, move.to, move.witness)
+  claim @drives_on(old self, network, move.to, move.witness)
+
+  var followed = Map<Size, List<Run>>(), laps = List<Lap>()
+  for index, along in places {
+    var times = List<LegTime>()
+    followed[index] = follow_route(@on(index), network.routes[index], along, move, edit times)
+    for time in times {
+      laps.push(Lap { route: index, leg: time.leg, took: time.took, finished: move.witness.time })
+    }
+  }
+
+  @by_route = followed
+  laps
 }
 
-// Whether the run is one of the earlier ones, after a position that's on the road and is no turn.
-pub spec fn Run.drives_on(
-  self,
-  earlier: [Run],
-  route: Route,
-  point: Point,
-  witness: Witness,
-) -> Bool {
-  any run in earlier {
-    any metres in route.road.places(point) { @track.drives_on(run.track, Mark { metres, witness }) }
+// A route that the minibus is driving forward along, how far along it is, and for how many metres
+// it has followed it.
+pub data UnderWay { route: Size, progress: Metres, followed: Metres }
+
+pub fn Runs.under_way(self) -> List<UnderWay> {
+  claim every found in result { @is_under_way_at(found.route, found.progress) }
+
+  var under_way = List<UnderWay>()
+  for route, on_route in @by_route {
+    invariant every found in under_way { @is_under_way_at(found.route, found.progress) }
+
+    for Run { track, .. } in on_route {
+      if not track.is_under_way { continue }
+      under_way.push(UnderWay {
+        route,
+        progress: track.progress,
+        followed: track.metres_followed(),
+      })
+    }
   }
+
+  under_way
+}
+
+pub fn Runs.has_set_off(self, route: Size) -> Bool { @on(route).any(run => run.track.has_set_off) }
+
+// Whether it has set off along any route of this name.
+pub fn Runs.is_on_trip(self, network: Network, name: Str) -> Bool {
+  @by_route.any((route, _) => network.routes.get(route)?.name == name and @has_set_off(route))
+}
+
+pub fn Runs.has_gone_forward(self, route: Size, feed: Size) -> Bool {
+  @on(route).any(run => run.track.has_gone_forward(feed))
+}
+
+// Returns the routes on which this witness's position was a turn, whichever pass it's on.
+pub fn Runs.reversed_at(self, witness: Witness) -> List<Size> {
+  @by_route.filter_map((route, on_route) => {
+    if on_route.all(run => run.track.has_turned_at(witness)) { route } else { none }
+  })
 }
 
 // Returns a run for each place on the route where the minibus may be now, in order. The legs that
 // it has just finished are added to `times`.
-pub fn follow(
+fn follow_route(
   runs: [Run],
   route: Route,
   places: [Metres],

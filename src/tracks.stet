@@ -216,8 +216,11 @@ pub fn Track.advance(edit self, mark: Mark) -> Bool {
 
   // Whichever feed has it furthest on has a say. This step keeps the search short.
   prove @progress <= @trails[witness.feed].furthest or any feed, other in (old self).trails {
-    has_say(feed, other, mark) and feed != witness.feed and @trails.get(feed) is some(kept)
-      and kept.furthest == @progress and kept.latest == other.latest
+    has_say(feed, other, mark)
+      and feed != witness.feed
+      and @trails.get(feed) is some(kept)
+      and kept.furthest == @progress
+      and kept.latest == other.latest
   }
 
   true

@@ -8,11 +8,10 @@ import ./journeys { Journey, Outcome }
 import ./kerbs { Kerbs }
 import ./network { Network, Places, Route }
 import ./reversals { Reversals }
-import ./runs { Move, Run }
+import ./runs { Move, Run, Runs }
 import ./short_turns { ShortTurns }
 import ./sightings { Sightings }
 import ./signs { Signs }
-import ./stopwatch { LegTime }
 import ./termini { TerminusVisit }
 import ./travel_times { Lap }
 import ./witnesses { Witness }
@@ -85,8 +84,7 @@ pub type Vehicle {
   signs: Signs,
   short_turns: ShortTurns = ShortTurns.new(),
   dead_ends: DeadEnds = DeadEnds.new(),
-  // There's an entry for each route whose road the minibus is on.
-  runs: Map<Size, List<Run>> = Map(),
+  runs: Runs = Runs.new(),
 }
 
 // Whether all the stops and routes that it names are in this network.
@@ -111,58 +109,27 @@ pub spec fn Vehicle.keeps_sightings(self, earlier: Sightings?, network: Network)
 
 // Whether its runs and its matches agree with its last position, and rest on no quiet feed's place.
 pub spec fn Vehicle.is_placed(self, network: Network) -> Bool {
-  are_placed(@runs, network, @last)
+  @runs.are_placed(network, @last.point, Witness { feed: @last.feed, time: @last.time })
     and @sightings.are_current_at(@last.time)
     and every found in @matches {
       if @activity is :loading(_) { @is_loading_for(found, network) } else { @is_under_way(found) }
     }
 }
 
-spec fn are_placed(followed: Map<Size, List<Run>>, network: Network, fix: Fix) -> Bool {
-  every index, on_route in followed {
-    network.routes.get(index) is some(route)
-      and on_route.size == route.road.places(fix.point).size
-      and every run in on_route {
-        run.has_reached(route, fix.point, fix.feed) and run.track.is_current_at(fix.time)
-      }
-  }
-}
-
 spec fn Vehicle.is_under_way(self, found: Match) -> Bool {
-  @runs.get(found.route) is some(on_route) and any run in on_route {
-    run.track.is_under_way and run.track.progress == found.progress
-  }
+  @runs.is_under_way_at(found.route, found.progress)
 }
 
 spec fn Vehicle.is_loading_for(self, found: Match, network: Network) -> Bool {
   route = network.routes.get(found.route) else return false
-  route.is_in_own_loading_area(@last.point)
-    or (@runs.get(found.route) is some(on_route)
-      and any run in on_route { run.track.progress == found.progress })
+  route.is_in_own_loading_area(@last.point) or @runs.is_at(found.route, found.progress)
 }
 
 // Whether it's under way only where its last fix took it on, without a turn, from its earlier
 // state. With no earlier state, it's under way nowhere.
 pub spec fn Vehicle.drives_on(self, earlier: Vehicle?, network: Network) -> Bool {
-  drive_on(@runs, earlier, network, @last)
-}
-
-spec fn drive_on(
-  followed: Map<Size, List<Run>>,
-  earlier: Vehicle?,
-  network: Network,
-  fix: Fix,
-) -> Bool {
-  every index, on_route in followed {
-    every run in on_route {
-      if run.track.is_under_way {
-        earlier is some(vehicle)
-          and vehicle.runs.get(index) is some(before)
-          and network.routes.get(index) is some(route)
-          and run.drives_on(before, route, fix.point, Witness { feed: fix.feed, time: fix.time })
-      }
-    }
-  }
+  witness = Witness { feed: @last.feed, time: @last.time }
+  @runs.drives_on(earlier?.runs, network, @last.point, witness)
 }
 
 // Whether it has a turn on a route, which is either still open or among these outcomes.
@@ -173,8 +140,7 @@ spec fn Vehicle.has_turn(self, route: Size, outcomes: [Outcome]) -> Bool {
 
 // Whether a turn is already open on a route, or it has made the advances that a new one needs.
 spec fn Vehicle.may_turn_on(self, route: Size) -> Bool {
-  @short_turns.is_open_on(route)
-    or (@runs.get(route) is some(on_route) and any run in on_route { run.track.is_established() })
+  @short_turns.is_open_on(route) or @runs.is_established_on(route)
 }
 
 // Whether it has no turn on any route whose last stop it's at.
@@ -247,7 +213,7 @@ pub fn Vehicle.observe(edit self, network: Network, fix: Fix) -> Findings {
   @kerbs.observe(network.stops_near(fix.point, stop_metres), fix.time)
 
   // Standing at a terminus ends a trip, so the way in says nothing about the way out.
-  if @stands_at_terminus() and not @is_passing_through(network, fix.point) { @runs.clear() }
+  if @stands_at_terminus() and not @is_passing_through(network, fix.point) { @runs = Runs.new() }
 
   laps = @follow_routes(network, fix, places, was_driving)
   @reversals.observe(@runs, fix.witness())
@@ -269,7 +235,7 @@ fn Vehicle.journeys(self) -> List<Journey> {
   if @activity is :loading(_) { return [] }
   var journeys = List<Journey>()
   for found in @matches {
-    for Run { track, .. } in @runs_on(found.route) {
+    for Run { track, .. } in @runs.on(found.route) {
       if track.is_under_way and track.progress == found.progress {
         journeys.push(Journey { route: found.route, track, furthest: @reached(found) })
       }
@@ -278,8 +244,6 @@ fn Vehicle.journeys(self) -> List<Journey> {
 
   journeys
 }
-
-fn Vehicle.runs_on(self, route: Size) -> [Run] { @runs.get(route) else [] }
 
 // Returns what the last fix settles, given the journeys that the minibus was on before it.
 fn Vehicle.settle(
@@ -303,7 +267,7 @@ fn Vehicle.settle(
   for edit journey in journeys {
     invariant every outcome in outcomes { outcome.turned_at is none }
 
-    outcomes += journey.reach_stops(network.routes[journey.route], @runs_on(journey.route))
+    outcomes += journey.reach_stops(network.routes[journey.route], @runs.on(journey.route))
   }
 
   @short_turns.follow(journeys)
@@ -329,11 +293,7 @@ fn Vehicle.stands_at_terminus(self) -> Bool {
 fn Vehicle.is_passing_through(self, network: Network, point: Point) -> Bool {
   name = @signs.name() else return false
   if @halt.length() >= parked_after { return false }
-  is_on_trip = @runs.any((index, on_route) => {
-    network.routes.get(index)?.name == name and on_route.any(run => run.track.has_set_off)
-  })
-
-  is_on_trip
+  @runs.is_on_trip(network, name)
     and not network.routes.any(
       route => route.name == name and termini.is_near_own_loading_area(route, point)
     )
@@ -345,7 +305,7 @@ pub fn Vehicle.reached(self, found: Match) -> Metres {
 }
 
 fn Vehicle.classify(edit self, network: Network) {
-  proved require every route, _ in @runs { route < network.routes.size }
+  proved require @runs.are_placed(network, @last.point, @last.witness())
 
   @matches = @routes_under_way(network)
   if @halt.length() >= parked_after {
@@ -398,8 +358,6 @@ fn Vehicle.follow_routes(
   was_driving: Bool,
 ) -> List<Lap> {
   proved require network.has_places(fix.point, places)
-  claim are_placed(@runs, network, fix)
-  claim drive_on(@runs, old self, network, fix)
 
   took = if was_driving { fix.time - @last.time } else { none }
   move = Move {
@@ -410,44 +368,22 @@ fn Vehicle.follow_routes(
     is_resting: @is_resting(network, fix),
   }
 
-  var followed = Map<Size, List<Run>>(), laps = List<Lap>()
-  for index, along in places {
-    var times = List<LegTime>()
-    followed[index] = runs.follow(@runs_on(index), network.routes[index], along, move, edit times)
-    for time in times {
-      laps.push(Lap { route: index, leg: time.leg, took: time.took, finished: fix.time })
-    }
-  }
-
-  @runs = followed
-  laps
+  @runs.follow(network, places, move)
 }
-
-data Candidate { found: Match, followed: Metres }
 
 // Returns the routes that the minibus has driven along for longest, unless it has finished them.
 fn Vehicle.routes_under_way(self, network: Network) -> List<Match> {
-  proved require every route, _ in @runs { route < network.routes.size }
+  proved require @runs.are_placed(network, @last.point, @last.witness())
   claim every found in result { @is_under_way(found) }
 
   name = @signs.name()
   ruled_out = @reversals.against(@last.witness()) + @dead_ends.ruled_out(network, name)
-  var candidates = List<Candidate>()
-  for route, on_route in @runs {
-    invariant every candidate in candidates { @is_under_way(candidate.found) }
-
-    if ruled_out.has(route) or not network.routes[route].goes_by(name) { continue }
-    for Run { track, .. } in on_route {
-      if not track.is_under_way { continue }
-      found = Match { route, progress: track.progress }
-      candidates.push(Candidate { found, followed: track.metres_followed() })
-    }
-  }
-
-  longest = candidates.max_by(candidate => candidate.followed)?.followed else return []
+  var candidates = @runs.under_way()
+  candidates.retain(way => not ruled_out.has(way.route) and network.routes[way.route].goes_by(name))
+  longest = candidates.max_by(way => way.followed)?.followed else return []
   matches = candidates
-    .filter(candidate => candidate.followed + match_margin_metres > longest)
-    .map(candidate => candidate.found)
+    .filter(way => way.followed + match_margin_metres > longest)
+    .map(way => Match { route: way.route, progress: way.progress })
 
   has_finished = matches.all(found => found.progress >= network.routes[found.route].road.length)
   if has_finished { [] } else { matches }
@@ -467,7 +403,7 @@ fn Vehicle.routes_loading(self, network: Network, visit: TerminusVisit) -> List<
       matches.push(Match { route: index, progress: 0 })
     } else if visit.was_inside
         and route.calls[0].stop == visit.stop
-        and @runs.get(index) is some([run, ..]) {
+        and @runs.on(index) is [run, ..] {
       matches.push(Match { route: index, progress: run.track.progress })
     }
   }

@@ -27,9 +27,7 @@ pub proof fn matches_drove_on(earlier: Vehicle, vehicle: Vehicle, network: Netwo
 
 // Whether a feed is remembered to have put the minibus at least this far along a route.
 pub spec fn Vehicle.remembers(self, route: Size, metres: Int, feed: Size) -> Bool {
-  if @runs.get(route) is some(on_route) {
-    every run in on_route { run.track.remembers(metres, feed) }
-  }
+  @runs.remembers(route, metres, feed)
 }
 
 pub proof fn remembers_its_place(vehicle: Vehicle, network: Network, route: Size, metres: Int) {
