@@ -3,11 +3,12 @@ import format { Flat }
 import json { Json }
 import ./fleet { Fleet }
 import ./geometry { Metres }
+import ./matching { Match }
 import ./network { Network, Route }
 import ./reports { Plate }
 import ./stages
 import ./travel_times { Span }
-import ./vehicles { Match, Vehicle }
+import ./vehicles { Vehicle }
 import ./warnings { Entry, Tally }
 
 // One message to a display. It replaces all earlier ones, and is void after `expires_at`.

@@ -1,9 +1,10 @@
 // All the minibuses that the feeds have reported, and what their trips have taught.
+import ./fixes { Fix }
 import ./geometry { Metres }
 import ./network { Network }
 import ./reports { Plate, Report }
 import ./travel_times { TravelTimes }
-import ./vehicles { Fix, Vehicle }
+import ./vehicles { Vehicle }
 import ./warnings { History }
 
 // A tracker may report seldom while the engine is off, and its minibus is still loading or parked.
@@ -120,7 +121,7 @@ pub fn Fleet.accept(edit self, report: Report, feed: Size, now: Moment) {
       return vehicle.read_sign(fix)
     }
 
-    if could_follow(vehicle.last, fix) {
+    if vehicle.last.can_lead_to(fix) {
       findings = vehicle.observe(@network, fix)
       for lap in findings.laps { @times.record(lap) }
       for outcome in findings.outcomes { @history.record(report.plate, outcome, report.time) }
@@ -133,12 +134,6 @@ pub fn Fleet.accept(edit self, report: Report, feed: Size, now: Moment) {
   }
 
   @vehicles[report.plate] = Vehicle.new(@network, fix, @vehicles.get(report.plate))
-}
-
-fn could_follow(last: Fix, next: Fix) -> Bool {
-  next.time > last.time
-    and not last.is_long_before(next)
-    and next.point.is_within(last.reach_to(next), last.point)
 }
 
 // A stale minibus is off the displays long before it's forgotten.

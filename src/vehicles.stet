@@ -2,10 +2,12 @@
 part proofs/vehicles
 
 import ./dead_ends { DeadEnds }
+import ./fixes { Fix }
 import ./geometry { Metres, Point }
-import ./halts { Halt, Spot, halt_metres, standing_after }
+import ./halts { Halt, Spot, standing_after }
 import ./journeys { Journey, Outcome }
 import ./kerbs { Kerbs }
+import ./matching { Match }
 import ./network { Network, Places, Route }
 import ./reversals { Reversals }
 import ./runs { Move, Run, Runs }
@@ -15,37 +17,6 @@ import ./signs { Signs }
 import ./termini { TerminusVisit }
 import ./travel_times { Lap }
 import ./witnesses { Witness }
-
-// A report, placed on the map.
-pub data Fix { time: Moment, point: Point, feed: Size, route: Text? = none }
-
-fn Fix.witness(self) -> Witness { Witness { feed: @feed, time: @time } }
-
-// A move that's further than this speed and this error can explain didn't happen. Two trackers
-// can each be out by as much.
-const top_metres_per_second = 40
-const error_metres = 250
-
-// The most metres that the minibus can have moved between this fix and the next.
-pub fn Fix.reach_to(self, next: Fix) -> Int {
-  error = if next.feed == @feed { error_metres } else { 2 * error_metres }
-  (next.time - @time).seconds() * top_metres_per_second + error
-}
-
-// After a longer silence, there's no telling which way a minibus has driven.
-const longest_gap = 3m
-
-pub fn Fix.is_long_before(self, next: Fix) -> Bool { next.time - @time > longest_gap }
-
-fn Fix.may_hide_a_trip_to(self, next: Fix) -> Bool {
-  @is_long_before(next) and not next.point.is_within(halt_metres, @point)
-}
-
-// A route that the minibus may be serving, and how many metres along it the minibus has come.
-pub data Match { route: Size, progress: Metres }
-
-// Routes share roads. One that has been followed this much less far than another is ruled out.
-const match_margin_metres = 300
 
 // The cases that hold a number name a stop.
 pub type Activity =
@@ -112,17 +83,12 @@ pub spec fn Vehicle.is_placed(self, network: Network) -> Bool {
   @runs.are_placed(network, @last.point, Witness { feed: @last.feed, time: @last.time })
     and @sightings.are_current_at(@last.time)
     and every found in @matches {
-      if @activity is :loading(_) { @is_loading_for(found, network) } else { @is_under_way(found) }
+      if @activity is :loading(_) {
+        found.fits_loading_at(@last.point, network, @runs)
+      } else {
+        @runs.is_under_way_at(found.route, found.progress)
+      }
     }
-}
-
-spec fn Vehicle.is_under_way(self, found: Match) -> Bool {
-  @runs.is_under_way_at(found.route, found.progress)
-}
-
-spec fn Vehicle.is_loading_for(self, found: Match, network: Network) -> Bool {
-  route = network.routes.get(found.route) else return false
-  route.is_in_own_loading_area(@last.point) or @runs.is_at(found.route, found.progress)
 }
 
 // Whether it's under way only where its last fix took it on, without a turn, from its earlier
@@ -213,7 +179,11 @@ pub fn Vehicle.observe(edit self, network: Network, fix: Fix) -> Findings {
   @kerbs.observe(network.stops_near(fix.point, stop_metres), fix.time)
 
   // Standing at a terminus ends a trip, so the way in says nothing about the way out.
-  if @stands_at_terminus() and not @is_passing_through(network, fix.point) { @runs = Runs.new() }
+  if @stands_at_terminus()
+      and (@halt.length() >= parked_after
+        or not matching.is_passing_through(network, @runs, @signs.name(), fix.point)) {
+    @runs = Runs.new()
+  }
 
   laps = @follow_routes(network, fix, places, was_driving)
   @reversals.observe(@runs, fix.witness())
@@ -289,30 +259,22 @@ fn Vehicle.stands_at_terminus(self) -> Bool {
   @visit is not none and @halt.length() >= standing_after
 }
 
-// Whether it's on a trip along a route that a feed names, and no route of that name begins here.
-fn Vehicle.is_passing_through(self, network: Network, point: Point) -> Bool {
-  name = @signs.name() else return false
-  if @halt.length() >= parked_after { return false }
-  @runs.is_on_trip(network, name)
-    and not network.routes.any(
-      route => route.name == name and termini.is_near_own_loading_area(route, point)
-    )
-}
-
 // How far it has come along a route that it's matched to, by any feed's account.
-pub fn Vehicle.reached(self, found: Match) -> Metres {
-  max(found.progress, @sightings.furthest(found.route))
-}
+pub fn Vehicle.reached(self, found: Match) -> Metres { found.reached(@sightings) }
 
 fn Vehicle.classify(edit self, network: Network) {
-  proved require @runs.are_placed(network, @last.point, @last.witness())
+  proved require @runs.are_in(network)
 
-  @matches = @routes_under_way(network)
+  name = @signs.name()
+  ruled_out = @reversals.against(@last.witness()) + @dead_ends.ruled_out(network, name)
+  @matches = matching.routes_under_way(network, @runs, name, ruled_out)
   if @halt.length() >= parked_after {
     @activity = :parked
   } else if @visit is some(visit) {
     @activity = if @matches.is_empty() { :loading(visit.stop) } else { :near(visit.stop) }
-    if @matches.is_empty() { @matches = @routes_loading(network, visit) }
+    if @matches.is_empty() {
+      @matches = matching.routes_loading(network, @runs, name, visit, @last.point)
+    }
   } else if @halt.length() >= standing_after {
     stop = @stop_stood_at(network, @last)
     @activity = if stop is some(found) { :waiting(found) } else { :held_up }
@@ -369,44 +331,4 @@ fn Vehicle.follow_routes(
   }
 
   @runs.follow(network, places, move)
-}
-
-// Returns the routes that the minibus has driven along for longest, unless it has finished them.
-fn Vehicle.routes_under_way(self, network: Network) -> List<Match> {
-  proved require @runs.are_placed(network, @last.point, @last.witness())
-  claim every found in result { @is_under_way(found) }
-
-  name = @signs.name()
-  ruled_out = @reversals.against(@last.witness()) + @dead_ends.ruled_out(network, name)
-  var candidates = @runs.under_way()
-  candidates.retain(way => not ruled_out.has(way.route) and network.routes[way.route].goes_by(name))
-  longest = candidates.max_by(way => way.followed)?.followed else return []
-  matches = candidates
-    .filter(way => way.followed + match_margin_metres > longest)
-    .map(way => Match { route: way.route, progress: way.progress })
-
-  has_finished = matches.all(found => found.progress >= network.routes[found.route].road.length)
-  if has_finished { [] } else { matches }
-}
-
-// Returns the routes that begin where the minibus is visiting. Inside a loading area, it hasn't
-// passed any stop. Just outside, it has to have been inside, and be on the route's road.
-fn Vehicle.routes_loading(self, network: Network, visit: TerminusVisit) -> List<Match> {
-  claim every found in result { @is_loading_for(found, network) }
-
-  if not termini.is_near_any_loading_area(network, @last.point) { return [] }
-  name = @signs.name()
-  var matches = List<Match>()
-  for index, route in network.routes {
-    if not route.goes_by(name) { continue }
-    if route.is_in_own_loading_area(@last.point) {
-      matches.push(Match { route: index, progress: 0 })
-    } else if visit.was_inside
-        and route.calls[0].stop == visit.stop
-        and @runs.on(index) is [run, ..] {
-      matches.push(Match { route: index, progress: run.track.progress })
-    }
-  }
-
-  matches
 }

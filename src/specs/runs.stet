@@ -13,6 +13,10 @@ spec fn Run.drives_on(self, earlier: [Run], route: Route, point: Point, witness:
   }
 }
 
+pub spec fn Runs.are_in(self, network: Network) -> Bool {
+  every index, _ in @by_route { index < network.routes.size }
+}
+
 // Whether there's a run for each of a position's places, and none rests on a quiet feed's place.
 pub spec fn Runs.are_placed(self, network: Network, point: Point, by: Witness) -> Bool {
   every index, on_route in @by_route {
