@@ -1,6 +1,5 @@
 // A minibus's reported position, and how far it can have come since the one before.
 import ./geometry { Point }
-import ./halts { halt_metres }
 import ./witnesses { Witness }
 
 // A report, placed on the map.
@@ -23,10 +22,6 @@ pub fn Fix.reach_to(self, next: Fix) -> Int {
 const longest_gap = 3m
 
 pub fn Fix.is_long_before(self, next: Fix) -> Bool { next.time - @time > longest_gap }
-
-pub fn Fix.may_hide_a_trip_to(self, next: Fix) -> Bool {
-  @is_long_before(next) and not next.point.is_within(halt_metres, @point)
-}
 
 // Whether the minibus can be followed from this fix to the next. If not, it's matched afresh.
 pub fn Fix.can_lead_to(self, next: Fix) -> Bool {

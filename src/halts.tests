@@ -1,8 +1,15 @@
+import ./town
+
 // Each entry is a second, a place and a feed.
 fn length_after(entries: [(Int, Int, Size)]) -> Duration {
+  network = town.new()
   var halt = Halt.new()
   for (second, east, feed) in entries {
-    halt.observe(Point { east, north: 0 }, Witness { feed, time: Moment.from_seconds(second) })
+    halt.observe(network, Fix {
+      time: Moment.from_seconds(second),
+      point: Point { east, north: 0 },
+      feed,
+    })
   }
 
   halt.length()

@@ -208,7 +208,14 @@ pub fn Network.places(self, point: Point) -> Places {
 
 // Returns the nearest stop that's within so many metres of a point.
 pub fn Network.stop_near(self, point: Point, metres: Metres) -> Size? {
-  @stops_near(point, metres).min_by(stop => (point.metres_to(@stops[stop].point), stop))
+  @nearest_stop(point, @stops_near(point, metres))
+}
+
+// Returns the nearest of these stops to a point, or on a tie, the first in the network.
+pub fn Network.nearest_stop(self, point: Point, among: [Size]) -> Size? {
+  proved require every stop in among { stop < @stops.size }
+
+  among.min_by(stop => (point.metres_to(@stops[stop].point), stop))
 }
 
 pub fn Network.stops_near(self, point: Point, metres: Metres) -> List<Size> {

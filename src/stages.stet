@@ -3,11 +3,11 @@
 part proofs/stages
 
 import ./geometry { Metres }
-import ./halts { halt_metres }
+import ./halts { halt_metres, stop_metres }
 import ./matching { Match }
 import ./network { Call, Network, Route }
 import ./tracks { turn_metres }
-import ./vehicles { Vehicle, stop_metres }
+import ./vehicles { Vehicle }
 
 // `waiting` can rest on one feed's word, while another has the minibus well down the road. It has
 // passed the stop if any feed has it further on than a minibus that's standing there could be.

@@ -4,9 +4,8 @@ part proofs/vehicles
 import ./dead_ends { DeadEnds }
 import ./fixes { Fix }
 import ./geometry { Metres, Point }
-import ./halts { Halt, Spot, standing_after }
+import ./halts { Halt, halt_metres }
 import ./journeys { Journey, Outcome }
-import ./kerbs { Kerbs }
 import ./matching { Match }
 import ./network { Network, Places, Route }
 import ./reversals { Reversals }
@@ -38,9 +37,6 @@ const parked_after = 1h
 // Positions can't tell a rest from a jam, so a longer halt between stops is taken for a rest.
 const longest_jam = 15m
 
-// A minibus that stands this close to a stop is waiting at it.
-pub const stop_metres = 60
-
 pub type Vehicle {
   pub readonly first_feed: Size,  // the feed that first reported it
   pub readonly last: Fix,
@@ -48,7 +44,6 @@ pub type Vehicle {
   pub readonly matches: List<Match> = [],
   pub readonly activity: Activity = :moving,
   halt: Halt = Halt.new(),
-  kerbs: Kerbs = Kerbs.new(),
   pub readonly visit: TerminusVisit?,
   pub readonly sightings: Sightings,
   reversals: Reversals,
@@ -137,13 +132,13 @@ pub fn Vehicle.new(network: Network, fix: Fix, earlier: read Vehicle? = none) ->
     signs: earlier?.signs else Signs.new(),
   }
 
-  if earlier is some(known) and known.last.is_long_before(fix) {
-    last_seen = Spot { point: known.last.point, witness: known.last.witness() }
-    vehicle.halt = known.halt.after_silence(last_seen, fix.point)
-  }
+  if earlier is some(known) {
+    was_silent = known.last.is_long_before(fix)
+    if was_silent { vehicle.halt = known.halt.after_silence(known.last, fix) }
 
-  if earlier is some(known) and not known.last.may_hide_a_trip_to(fix) {
-    vehicle.dead_ends = known.dead_ends
+    // If it has moved during a silence, it may have left a dead end and come in the other way.
+    may_have_left = was_silent and not fix.point.is_within(halt_metres, known.last.point)
+    if not may_have_left { vehicle.dead_ends = known.dead_ends }
   }
 
   _ = vehicle.observe(network, fix)
@@ -175,8 +170,7 @@ pub fn Vehicle.observe(edit self, network: Network, fix: Fix) -> Findings {
   @read_sign(fix)
   @visit = termini.next(@visit, network, fix.point, fix.witness())
   @sightings.observe(network, fix.point, places, fix.witness())
-  @halt.observe(fix.point, fix.witness())
-  @kerbs.observe(network.stops_near(fix.point, stop_metres), fix.time)
+  @halt.observe(network, fix)
 
   // Standing at a terminus ends a trip, so the way in says nothing about the way out.
   if @stands_at_terminus()
@@ -255,9 +249,7 @@ fn Vehicle.settle(
   outcomes + @short_turns.observe(network, @last.point, places, @last.witness())
 }
 
-fn Vehicle.stands_at_terminus(self) -> Bool {
-  @visit is not none and @halt.length() >= standing_after
-}
+fn Vehicle.stands_at_terminus(self) -> Bool { @visit is not none and @halt.is_standing() }
 
 // How far it has come along a route that it's matched to, by any feed's account.
 pub fn Vehicle.reached(self, found: Match) -> Metres { found.reached(@sightings) }
@@ -275,30 +267,16 @@ fn Vehicle.classify(edit self, network: Network) {
     if @matches.is_empty() {
       @matches = matching.routes_loading(network, @runs, name, visit, @last.point)
     }
-  } else if @halt.length() >= standing_after {
-    stop = @stop_stood_at(network, @last)
+  } else if @halt.is_standing() {
+    stop = @halt.stop(network, @last)
     @activity = if stop is some(found) { :waiting(found) } else { :held_up }
   } else {
     @activity = :moving
   }
 }
 
-// Returns the stop that a standing minibus is at, if any, as of its latest fix. Its halt may have
-// begun before it pulled up, so its last minute's positions will also do.
-fn Vehicle.stop_stood_at(self, network: Network, fix: Fix) -> Size? {
-  claim if result is some(stop) { stop < network.stops.size }
-
-  if @halt.longest() is some(spot) and spot.stayed >= standing_after {
-    if network.stop_near(spot.point, stop_metres) is some(stop) { return stop }
-  }
-
-  network.stops_near(fix.point, stop_metres)
-    .filter(stop => @kerbs.has_kept_to(stop, fix.time - standing_after))
-    .min_by(stop => (fix.point.metres_to(network.stops[stop].point), stop))
-}
-
 fn Vehicle.is_resting(self, network: Network, fix: Fix) -> Bool {
-  @halt.length() > longest_jam and @visit is none and @stop_stood_at(network, fix) is none
+  @halt.length() > longest_jam and @visit is none and @halt.stop(network, fix) is none
 }
 
 // Takes in just a fix's route name, which shows once the next fix has been observed.
