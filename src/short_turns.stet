@@ -1,7 +1,9 @@
 // Decides whether a minibus that has lost all its routes is turning short. A detour, a wild
 // position or a tracker that lags loses them too, so one feed has to see it well on its way back.
+import ./fixes { Fix }
 import ./geometry { Metres, Point }
 import ./journeys { Journey, Outcome }
+import ./matching { Match }
 import ./network { Network, Places, Route }
 import ./witnesses { Witness }
 
@@ -36,13 +38,56 @@ pub spec fn ShortTurns.is_open_on(self, route: Size) -> Bool {
   any turn in @open { turn.route == route }
 }
 
-// Takes in the journeys that a minibus was on before its latest position.
-pub fn ShortTurns.follow(edit self, journeys: [Journey]) {
-  for journey in journeys { @routes.push_unique(journey.route) }
+// Whether there's a turn on a route, which is either still open or among these outcomes.
+pub spec fn ShortTurns.has_turn(self, route: Size, outcomes: [Outcome]) -> Bool {
+  @is_open_on(route)
+    or any outcome in outcomes { outcome.route == route and outcome.turned_at is not none }
+}
+
+// Whether there's no turn on any route whose last stop a point is at.
+pub spec fn ShortTurns.spares_arrivals(
+  self,
+  outcomes: [Outcome],
+  network: Network,
+  point: Point,
+) -> Bool {
+  every index, route in network.routes {
+    if route.destination.has_in_area(point) { not @has_turn(index, outcomes) }
+  }
+}
+
+// Takes in the next fix, with the journeys that the minibus was on before it and its matches after
+// it. Returns the outcomes of the turns that it makes count.
+pub fn ShortTurns.observe(
+  edit self,
+  network: Network,
+  fix: Fix,
+  places: Places,
+  earlier: [Journey],
+  matches: [Match],
+) -> List<Outcome> {
+  proved require every journey in earlier { journey.route < network.routes.size }
+  proved require @are_in(network)
+  claim @are_in(network)
+  claim @spares_arrivals(result, network, fix.point)
+  claim every route: Size {
+    if @has_turn(route, result) {
+      (old self).is_open_on(route)
+        or any journey in earlier { journey.route == route and journey.track.is_established() }
+    }
+  }
+
+  for journey in earlier { @routes.push_unique(journey.route) }
+  keeps_a_route = earlier.any(journey => matches.any(found => found.route == journey.route))
+  if not keeps_a_route { @begin(network, earlier, fix.time) }
+
+  // A minibus isn't turning short on a route that it's matched to.
+  @open.retain(turn => not matches.any(found => found.route == turn.route))
+  @settle(network, fix.point, places, fix.witness())
 }
 
 // Takes in all the journeys that a minibus was on, when it has lost them at once.
-pub fn ShortTurns.begin(edit self, network: Network, lost: [Journey], time: Moment) {
+fn ShortTurns.begin(edit self, network: Network, lost: [Journey], time: Moment) {
   proved require every journey in lost { journey.route < network.routes.size }
   claim if (old self).are_in(network) { @are_in(network) }
   claim every route: Size {
@@ -66,11 +111,8 @@ fn is_usual_turn(route: Route, place: Metres) -> Bool {
   route.is_by_an_end(place) or route.road.is_used_twice_at(place)
 }
 
-// The minibus is matched to this route, so it isn't turning short on it.
-pub fn ShortTurns.call_off(edit self, route: Size) { @open.retain(turn => turn.route != route) }
-
-// Takes in the next position, and returns the outcomes of the turns that it makes count.
-pub fn ShortTurns.observe(
+// Returns the outcomes of the open turns that a position makes count, and drops those that it ends.
+fn ShortTurns.settle(
   edit self,
   network: Network,
   point: Point,

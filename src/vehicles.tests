@@ -1,3 +1,4 @@
+import ./geometry { Point }
 import ./town { inbound, outbound, to_school }
 
 // One minibus in the town, which reports every 10 s.
