@@ -119,8 +119,9 @@ pub fn Road.places(self, point: Point) -> List<Metres> {
   kept.map(pass => pass.along)
 }
 
-// Whether the road comes by its own point at this distance another time. The two passes are one
-// place at the tip of a dead end, so that's told by the way out's being beside the way in.
+// Whether the road comes by its own point at this distance another time, far enough along for
+// `places` to tell the two passes apart. They're one place at the tip of a dead end, so that's told
+// by the way out's being beside the way in.
 pub fn Road.is_used_twice_at(self, metres: Metres) -> Bool {
   beyond_tip = bend_metres + 1
   way_in = @point_at(max(metres - beyond_tip, 0))
@@ -128,11 +129,21 @@ pub fn Road.is_used_twice_at(self, metres: Metres) -> Bool {
     or @places(way_in).any(way_out => metres < way_out <= metres + 2 * beyond_tip)
 }
 
-// The same, but however close together the passes are, as they are all through a short dead end.
-pub fn Road.doubles_back_at(self, metres: Metres) -> Bool {
-  @passes(@point_at(metres)).size > 1
-    or @passes(@point_at(max(metres - 10, 0))).any(way_out => way_out.along > metres)
-    or @is_used_twice_at(metres)
+// Whether this distance is in a dead end of any depth, or on some other stretch that's used twice.
+// All of a short dead end is one place, so `is_used_twice_at` alone would miss it.
+pub fn Road.may_be_dead_end_at(self, metres: Metres) -> Bool {
+  @has_two_passes_at(metres) or @is_used_twice_at(metres)
+}
+
+// At the very tip of a dead end the two passes meet, so they're also looked for this far before it.
+// Any distance will do that's more than rounding error, and less than the dead end's depth.
+const before_tip_metres = 10
+
+// Whether the road comes by its own point at this distance another time, however soon.
+fn Road.has_two_passes_at(self, metres: Metres) -> Bool {
+  if @passes(@point_at(metres)).size > 1 { return true }
+  way_in = @point_at(max(metres - before_tip_metres, 0))
+  @passes(way_in).any(way_out => way_out.along > metres)
 }
 
 // Whether a point is plainly nearer to the road at this distance along it than at that other.

@@ -54,8 +54,8 @@ test "a road doubles back all through a dead end, however short, and not beyond 
   depth = each(20, 60, 100, 1000)
   road = road_through([at(0, 0), at(1000, 0), at(1000, depth), at(1000, 0), at(2000, 0)])
   for metres in 0..=road.length {
-    if 1000 <= metres <= 1000 + 2 * depth { expect road.doubles_back_at(metres) }
-    if metres < 925 or metres > 1075 + 2 * depth { expect not road.doubles_back_at(metres) }
+    if 1000 <= metres <= 1000 + 2 * depth { expect road.may_be_dead_end_at(metres) }
+    if metres < 925 or metres > 1075 + 2 * depth { expect not road.may_be_dead_end_at(metres) }
   }
 }
 
