@@ -14,18 +14,27 @@ VALLEY_ROAD = (-1.2925, 36.8060)
 SECONDS = 120
 
 
-def report(plate, lat, lon):
-    now = datetime.now(timezone.utc).isoformat()
-    return json.dumps({"plate": plate, "time": now, "lat": lat, "lon": lon}) + "\n"
+def report(plate, when, lat, lon):
+    stamp = datetime.fromtimestamp(when, timezone.utc).isoformat()
+    return json.dumps({"plate": plate, "time": stamp, "lat": lat, "lon": lon}) + "\n"
+
+
+def reports(start, second):
+    driving = [a + (b - a) * second / SECONDS for a, b in zip(SERENA, VALLEY_ROAD)]
+    when = start + second
+    return (report("KDA 123A", when, *KENCOM) + report("KCB 456B", when, *driving)).encode()
 
 
 with socket.create_server(("127.0.0.1", int(sys.argv[1]))) as server:
     server.settimeout(SECONDS)
     keeper, _ = server.accept()
+    start = time.time()
+
+    # A minibus is listed once it has driven 100 m, so the feed begins with where it was earlier.
+    keeper.sendall(reports(start, -15))
     for second in range(SECONDS):
-        driving = [a + (b - a) * second / SECONDS for a, b in zip(SERENA, VALLEY_ROAD)]
         try:
-            keeper.sendall((report("KDA 123A", *KENCOM) + report("KCB 456B", *driving)).encode())
+            keeper.sendall(reports(start, second))
         except ConnectionError:
             break
         time.sleep(1)
