@@ -149,34 +149,38 @@ These rules hold for every network, whatever came before, from a report that has
 stop's picture, before `--rows` and the JSON. They leave out late reports, and new plates from a
 feed that's at its limit, except where they name them. src/promises.stet has the exact terms.
 
-- **Who is listed.** No plate is listed twice, or once its newest report is over 90 s old. Otherwise
-  the picture has exactly the minibuses that the keeper has on their way to the stop or pulled up
-  there. Only those that it takes to be moving have a countdown.
+- **Who is listed.** No plate is listed twice, or while its newest report is over 90 s old or 15 s
+  ahead. Otherwise a picture has exactly the minibuses that the keeper takes to be in service, and
+  on their way to the stop or pulled up there. Only those that it takes to be moving have a
+  countdown.
 - **Loading.** A minibus that's reported in a loading area has no countdown until one feed has twice
   put it over 100 m outside, with no nearer report in between. For 90 s after a feed has it there,
   no other feed can give it one.
 - **Passing.** A report that's beyond a stop, or off the road, takes the minibus off that stop for
   that route, unless it's in the route's own loading area, or is `waiting` at most 100 m beyond. For
   90 s after a report beyond the stop, no other feed can bring it back, except as so `waiting`.
-- **Waiting.** A minibus that's `waiting` at a stop has a row there if it's reporting, matched and
-  at most 100 m beyond, and all its routes call there and go on. At or beyond the point, that row
-  has `metres` 0 and no warning.
+- **Waiting.** A minibus that's `waiting` at a stop has a row there if it's reporting and matched,
+  the keeper has it at most 100 m beyond, and all its routes call there and go on. At or beyond the
+  point, that row has `metres` 0 and no warning.
 - **Turning back.** When one feed's reports fall back 75 m along a route, at once or slowly, the
   minibus is taken off that route's displays, except as `loading`. How long it stays off is only
   tested.
-- **Late reports.** By itself, one moves no minibus, and changes no display's list of minibuses.
-- **Quiet feeds.** The keeper never has a minibus further along than some feed has put it whose last
-  new position is at most 90 s older than the minibus's latest report.
+- **Late reports.** A report is late if its minibus has a fresh one that's at least as new. By
+  itself it moves no minibus, puts none on a display and takes none off.
+- **Quiet feeds.** However far along the keeper has a minibus, some feed has put it that far whose
+  last new position is at most 90 s older than the minibus's latest report.
 - **Made-up plates.** However many plates other feeds make up, a minibus stays listed, and its own
-  feed's reports of it are still taken. At most 50,000 remembered minibuses are from any one feed.
+  feed's reports of it are still taken. No feed was first to report over 50,000 of the minibuses
+  that are remembered.
 - **Reports.** None is lost, or changes another minibus's position or routes. An accepted one is
   within the limits on a plate and a route, and isn't at latitude 0, longitude 0.
-- **Warnings.** Any other row has one exactly when, on one of its routes, the stop remembers two
-  minibuses' turns of the last hour that this one isn't over 100 m beyond. `turned` and `of` count
-  each plate once, on a route that has the most.
+- **Warnings.** Unless it's waiting at or beyond the point, a minibus has one exactly when, on one
+  of its routes, the stop remembers two or more turns of the last hour that it isn't over 100 m
+  beyond. `turned` and `of` count each plate once, on a route that has the most.
 - **False turns.** A turn can begin only on a route that the minibus has been seen to advance along.
-  From a fresh start, one wild position isn't enough for that. A report in the last stop's loading
-  area calls off a turn that doesn't count yet.
+  From a fresh start, one wild position can't do that for one that's otherwise standing or going the
+  other way. A report in a route's last stop's loading area calls off a turn on it that doesn't
+  count yet.
 - **Expiry.** A picture expires after the lifetime that it's given.
 - **No crashes.** Taking in a report, making a picture and forgetting minibuses can't panic. Every
   index and sum in the program's own code is safe, except that a feed's count of skipped lines is
@@ -203,7 +207,7 @@ A report passes through these modules of src/, from top to bottom:
 
 | Modules | What they do |
 |-|-|
-| main, feeds, rota | Read the options and the feeds, and share the time between feeds and displays. |
+| main, feeds, rota | Read the options and the feeds, and share time with the displays. |
 | reports, network, geometry | Parse a report, and place it among the stops and roads. |
 | keeper, fleet | Hold all the minibuses, and what their trips have taught. |
 | vehicles, fixes | Take one minibus on to its next position. Start at `Vehicle.observe`. |
