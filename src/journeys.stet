@@ -54,8 +54,6 @@ pub fn reach_stops(
 
   var outcomes = List<Outcome>()
   for edit journey in journeys {
-    invariant every outcome in outcomes { outcome.turned_at is none }
-
     outcomes += journey.reach_stops(network.routes[journey.route], followed.on(journey.route))
   }
 

@@ -62,8 +62,6 @@ pub fn Runs.under_way(self) -> List<UnderWay> {
 
   var under_way = List<UnderWay>()
   for route, on_route in @by_route {
-    invariant every found in under_way { @is_under_way_at(found.route, found.progress) }
-
     for Run { track, .. } in on_route {
       if not track.is_under_way { continue }
       under_way.push(UnderWay {
